@@ -1,0 +1,111 @@
+// A sheet of paper, with a grid of walls on each side.
+//
+// Both sides use the front's coordinates, as if the paper were clear. So a square of the back is
+// directly behind the front's square at the same place, and so are their left walls.
+
+pub const max_extent = 32
+
+// A number of squares across or down.
+pub type Extent = Int where 2 <= it <= max_extent
+pub type Coordinate = Int where 0 <= it < max_extent
+
+pub data Grid { width: Extent, height: Extent }
+
+// Squares are counted from the top left.
+pub data Square { x: Coordinate, y: Coordinate }
+
+pub type Side = front | back
+
+// One side of one square.
+pub data Face { side: Side, square: Square }
+
+pub table Direction | bit: u8 {
+  up                | 1
+  right             | 2
+  down              | 4
+  left              | 8
+}
+
+// A square's walls, with the `bit` of each direction that has one.
+pub type Walls = u8
+
+pub const all_walls: Walls = 15
+
+// A row of squares fills one 32-byte vector.
+pub type Row = [Walls; max_extent]
+pub type Rows = [Row; max_extent]
+
+// A wall between two squares is recorded in both of them.
+pub type Sheet { pub readonly grid: Grid, pub readonly front: Rows, pub readonly back: Rows }
+
+pub table Direction.opposite(self) -> Direction {
+  :up    => :down
+  :right => :left
+  :down  => :up
+  :left  => :right
+}
+
+pub fn Grid.has(self, square: Square) -> Bool { square.x < @width and square.y < @height }
+
+// Lists the squares in reading order.
+pub fn Grid.squares(self) -> List<Square> {
+  var squares = List<Square>()
+  for y in 0..@height {
+    for x in 0..@width { squares.push(Square { x, y }) }
+  }
+
+  squares
+}
+
+// Returns the next square in that direction, or none at the edge of the grid.
+pub fn Grid.neighbor(self, square: Square, direction: Direction) -> Square? {
+  (x, y) = match direction {
+    :up => (square.x, square.y - 1)
+    :right => (square.x + 1, square.y)
+    :down => (square.x, square.y + 1)
+    :left => (square.x - 1, square.y)
+  }
+
+  if 0 <= x < @width and 0 <= y < @height { Square { x, y } } else { none }
+}
+
+pub fn Sheet.blank(grid: Grid) -> Sheet { filled(grid, 0) }
+
+// Returns a sheet that has every wall.
+pub fn Sheet.solid(grid: Grid) -> Sheet { filled(grid, all_walls) }
+
+fn filled(grid: Grid, walls: Walls) -> Sheet {
+  rows = [[walls; max_extent]; max_extent]
+  Sheet { grid, front: rows, back: rows }
+}
+
+pub fn Sheet.walls(self, face: Face) -> Walls {
+  match face.side {
+    :front => @front[face.square.y][face.square.x]
+    :back => @back[face.square.y][face.square.x]
+  }
+}
+
+pub fn Sheet.has_wall(self, face: Face, direction: Direction) -> Bool {
+  @walls(face) & direction.bit != 0
+}
+
+pub fn Sheet.add_wall(edit self, face: Face, direction: Direction) {
+  @set_wall(face, direction, true)
+}
+
+pub fn Sheet.remove_wall(edit self, face: Face, direction: Direction) {
+  @set_wall(face, direction, false)
+}
+
+fn Sheet.set_wall(edit self, face: Face, direction: Direction, is_present: Bool) {
+  edit rows = if face.side is :front { @front } else { @back }
+  set_bit(edit rows[face.square.y][face.square.x], direction, is_present)
+  if @grid.neighbor(face.square, direction) is some(next) {
+    set_bit(edit rows[next.y][next.x], direction.opposite(), is_present)
+  }
+}
+
+fn set_bit(edit walls: Walls, direction: Direction, is_present: Bool) {
+  walls = if is_present { walls | direction.bit } else { walls & ~direction.bit }
+}
