@@ -1,0 +1,104 @@
+// What a folded sheet shows, worked out one square at a time. This is the plain version, which
+// defines folding for the rest of the program.
+//
+// A fold lifts the flap between a crease and its edge, and lays it over the front. The rest of the
+// sheet stays where it is, so a position means the same place on the table however it's folded.
+// Nothing ever goes under the sheet, so a flap shows the back, even if it carries earlier flaps.
+import ./sheet { Coordinate, Direction, Face, Grid, Sheet, Square, Walls, max_extent }
+
+pub type Edge = left | right | top | bottom
+
+// A grid line. Line n runs just before column n or row n.
+pub type Line = Int where 0 <= it <= max_extent
+
+pub data Crease { edge: Edge, line: Line }
+
+// The part of the table that the paper covers.
+pub data Area { left: Line, top: Line, right: Line, bottom: Line }
+
+// What shows at a position: a face of the sheet, and its walls as they look from above.
+pub data Sight { face: Face, walls: Walls }
+
+pub fn Edge.has_upright_creases(self) -> Bool { self is :left | :right }
+
+// Returns the crease that's `depth` squares in from an edge, if its flap would leave some of the
+// front showing. With a deeper one, there would be nowhere to stand.
+pub fn Crease.at_depth(grid: Grid, edge: Edge, depth: Int) -> Crease? {
+  span = if edge.has_upright_creases() { grid.width } else { grid.height }
+  if depth < 1 or depth >= span - depth { return none }
+  Crease { edge, line: if edge is :left | :top { depth } else { span - depth } }
+}
+
+pub fn Area.of_grid(grid: Grid) -> Area {
+  Area { left: 0, top: 0, right: grid.width, bottom: grid.height }
+}
+
+pub fn Area.has(self, square: Square) -> Bool {
+  @left <= square.x < @right and @top <= square.y < @bottom
+}
+
+// Says whether the crease crosses the paper, with a flap that's narrower than what it lands on.
+pub fn Area.can_fold(self, crease: Crease) -> Bool {
+  line = crease.line
+  match crease.edge {
+    :left => 0 < line - @left < @right - line
+    :right => 0 < @right - line < line - @left
+    :top => 0 < line - @top < @bottom - line
+    :bottom => 0 < @bottom - line < line - @top
+  }
+}
+
+pub fn Area.folded(self, crease: Crease) -> Area {
+  match crease.edge {
+    :left => Area { ..self, left: crease.line }
+    :right => Area { ..self, right: crease.line }
+    :top => Area { ..self, top: crease.line }
+    :bottom => Area { ..self, bottom: crease.line }
+  }
+}
+
+// Returns the square of this area that's as far from the crease on its other side, if there is one.
+pub fn Area.across(self, crease: Crease, square: Square) -> Square? {
+  is_upright = crease.edge.has_upright_creases()
+  x = if is_upright { 2 * crease.line - 1 - square.x } else { square.x }
+  y = if is_upright { square.y } else { 2 * crease.line - 1 - square.y }
+  if @left <= x < @right and @top <= y < @bottom { Square { x, y } } else { none }
+}
+
+// Returns the way that a direction on a flap points once the flap is folded, or the reverse.
+pub fn Crease.mirror(self, direction: Direction) -> Direction {
+  is_sideways = direction is :left | :right
+  if is_sideways == @edge.has_upright_creases() { direction.opposite() } else { direction }
+}
+
+pub fn Crease.mirror_walls(self, walls: Walls) -> Walls {
+  var mirrored: Walls = 0
+  for direction in Direction.all {
+    if walls & direction.bit != 0 { mirrored |= @mirror(direction).bit }
+  }
+
+  mirrored
+}
+
+// Returns the area that's left after these folds.
+pub fn area_after(grid: Grid, folds: [Crease]) -> Area {
+  var area = Area.of_grid(grid)
+  for crease in folds { area = area.folded(crease) }
+  area
+}
+
+// Returns what shows at a position after these folds, or none if there's no paper there.
+pub fn look(sheet: Sheet, folds: [Crease], square: Square) -> Sight? {
+  front = Face { side: :front, square }
+  var area = Area.of_grid(sheet.grid), sight = Sight { face: front, walls: sheet.walls(front) }
+  for crease in folds {
+    if area.across(crease, square) is some(lifted) {
+      back = Face { side: :back, square: lifted }
+      sight = Sight { face: back, walls: crease.mirror_walls(sheet.walls(back)) }
+    }
+
+    area = area.folded(crease)
+  }
+
+  if area.has(square) { sight } else { none }
+}
