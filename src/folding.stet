@@ -57,6 +57,19 @@ pub fn Area.folded(self, crease: Crease) -> Area {
   }
 }
 
+// Returns the part of this area that the crease's flap lands on.
+pub fn Area.covered_by(self, crease: Crease) -> Area {
+  require @can_fold(crease)
+
+  line = crease.line
+  match crease.edge {
+    :left => Area { ..self, left: line, right: 2 * line - @left }
+    :right => Area { ..self, left: 2 * line - @right, right: line }
+    :top => Area { ..self, top: line, bottom: 2 * line - @top }
+    :bottom => Area { ..self, top: 2 * line - @bottom, bottom: line }
+  }
+}
+
 // Returns the square of this area that's as far from the crease on its other side, if there is one.
 pub fn Area.across(self, crease: Crease, square: Square) -> Square? {
   is_upright = crease.edge.has_upright_creases()

@@ -27,7 +27,7 @@ pub table Direction | bit: u8 {
 }
 
 // A square's walls, with the `bit` of each direction that has one.
-pub type Walls = u8
+pub type Walls = u8 where it <= 15
 
 pub const all_walls: Walls = 15
 

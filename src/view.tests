@@ -1,0 +1,29 @@
+import random
+import ./samples
+import ./sheet { Grid }
+
+fn cell_of(sight: Sight?) -> Cell {
+  shown = sight else return no_paper
+  if shown.face.side is :back { shown.walls | on_flap } else { shown.walls }
+}
+
+fn expect_plain_view(sheet: Sheet, folds: [Crease]) {
+  var view = View.flat(sheet)
+  for crease in folds { view = view.folded(sheet, crease) }
+
+  for square in (Grid { width: max_extent, height: max_extent }).squares() {
+    expect view.cell(square) == cell_of(folding.look(sheet, folds, square))
+  }
+}
+
+test "a view matches the square-by-square version" (grid: Grid, seed: u32) {
+  var rng = random.new(seed)
+  sheet = samples.random_sheet(grid, 2, edit rng)
+  expect_plain_view(sheet, samples.random_folds(grid, rng.below(5), edit rng))
+}
+
+test "every crease of the largest sheet matches the square-by-square version" {
+  var rng = random.new(1)
+  sheet = samples.random_sheet(Grid { width: max_extent, height: max_extent }, 2, edit rng)
+  for crease in samples.all_creases(sheet.grid) { expect_plain_view(sheet, [crease]) }
+}
