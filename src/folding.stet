@@ -60,6 +60,9 @@ pub fn Area.folded(self, crease: Crease) -> Area {
 // Returns the part of this area that the crease's flap lands on.
 pub fn Area.covered_by(self, crease: Crease) -> Area {
   require @can_fold(crease)
+  claim every square: Square {
+    result.has(square) == (@folded(crease).has(square) and @across(crease, square) is not none)
+  }
 
   line = crease.line
   match crease.edge {
@@ -85,33 +88,77 @@ pub fn Crease.mirror(self, direction: Direction) -> Direction {
 }
 
 pub fn Crease.mirror_walls(self, walls: Walls) -> Walls {
-  var mirrored: Walls = 0
-  for direction in Direction.all {
-    if walls & direction.bit != 0 { mirrored |= @mirror(direction).bit }
+  claim every direction: Direction {
+    (result & @mirror(direction).bit != 0) == (walls & direction.bit != 0)
   }
 
-  mirrored
+  @mirror_wall(walls, :up)
+    | @mirror_wall(walls, :right)
+    | @mirror_wall(walls, :down)
+    | @mirror_wall(walls, :left)
+}
+
+fn Crease.mirror_wall(self, walls: Walls, direction: Direction) -> Walls {
+  if walls & direction.bit != 0 { @mirror(direction).bit } else { 0 }
 }
 
 // Returns the area that's left after these folds.
 pub fn area_after(grid: Grid, folds: [Crease]) -> Area {
+  claim result == area_left(grid, folds)
+
   var area = Area.of_grid(grid)
-  for crease in folds { area = area.folded(crease) }
+  for done, crease in folds {
+    invariant area == area_left(grid, folds[..done])
+
+    area = area.folded(crease)
+  }
+
   area
 }
 
 // Returns what shows at a position after these folds, or none if there's no paper there.
 pub fn look(sheet: Sheet, folds: [Crease], square: Square) -> Sight? {
-  front = Face { side: :front, square }
-  var area = Area.of_grid(sheet.grid), sight = Sight { face: front, walls: sheet.walls(front) }
-  for crease in folds {
-    if area.across(crease, square) is some(lifted) {
-      back = Face { side: :back, square: lifted }
-      sight = Sight { face: back, walls: crease.mirror_walls(sheet.walls(back)) }
-    }
+  claim result == sight_at(sheet, folds, square)
 
+  var area = Area.of_grid(sheet.grid), sight = front_sight(sheet, square)
+  for done, crease in folds {
+    invariant area == area_left(sheet.grid, folds[..done])
+    invariant sight == top_layer(sheet, folds[..done], square)
+
+    if area.across(crease, square) is some(lifted) { sight = flap_sight(sheet, crease, lifted) }
     area = area.folded(crease)
   }
 
   if area.has(square) { sight } else { none }
+}
+
+fn front_sight(sheet: Sheet, square: Square) -> Sight {
+  face = Face { side: :front, square }
+  Sight { face, walls: sheet.walls(face) }
+}
+
+pub fn flap_sight(sheet: Sheet, crease: Crease, lifted: Square) -> Sight {
+  face = Face { side: :back, square: lifted }
+  Sight { face, walls: crease.mirror_walls(sheet.walls(face)) }
+}
+
+// These say the same as `area_after` and `look`, by the last fold, which is the form that proofs
+// use.
+pub spec fn area_left(grid: Grid, folds: [Crease]) -> Area {
+  last = folds.last() else return Area.of_grid(grid)
+  area_left(grid, folds[..folds.size - 1]).folded(last)
+}
+
+pub spec fn sight_at(sheet: Sheet, folds: [Crease], square: Square) -> Sight? {
+  if area_left(sheet.grid, folds).has(square) { top_layer(sheet, folds, square) } else { none }
+}
+
+pub spec fn top_layer(sheet: Sheet, folds: [Crease], square: Square) -> Sight {
+  last = folds.last() else return front_sight(sheet, square)
+  earlier = folds[..folds.size - 1]
+  if area_left(sheet.grid, earlier).across(last, square) is some(lifted) {
+    flap_sight(sheet, last, lifted)
+  } else {
+    top_layer(sheet, earlier, square)
+  }
 }

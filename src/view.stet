@@ -1,7 +1,7 @@
 // A whole folded sheet as it looks from above, worked out a row of 32 squares at a time.
 import arrays
 import ./folding { Area, Crease, Line, Sight }
-import ./sheet { Row, Sheet, Square, all_walls, max_extent }
+import ./sheet { Coordinate, Row, Sheet, Square, Walls, all_walls, max_extent }
 
 // What shows at one position: its walls in the low four bits, and the flags below.
 pub type Cell = u8
@@ -12,10 +12,11 @@ pub const on_flap: Cell = 16
 pub const no_paper: Cell = 32 | all_walls
 
 type Lanes = [u8; max_extent]
+type Cells = [Lanes; max_extent]
 
 const empty_row: Lanes = [no_paper; max_extent]
 
-pub type View { pub readonly area: Area, cells: [Lanes; max_extent] }
+pub type View { pub readonly area: Area, cells: Cells }
 
 // These give the cell that a flap shows, for each set of walls on the back. The first swaps left
 // with right, and the second swaps up with down.
@@ -25,7 +26,21 @@ const up_for_down: [Cell; 16] = [16, 20, 18, 22, 17, 21, 19, 23, 24, 28, 26, 30,
 
 pub fn View.cell(self, square: Square) -> Cell { @cells[square.y][square.x] }
 
+// Says that each square of this view is what the plain version shows after these folds.
+pub spec fn View.shows(self, sheet: Sheet, folds: [Crease]) -> Bool {
+  @area == folding.area_left(sheet.grid, folds) and every square: Square {
+    @cell(square) == cell_for(folding.sight_at(sheet, folds, square))
+  }
+}
+
+spec fn cell_for(sight: Sight?) -> Cell {
+  shown = sight else return no_paper
+  if shown.face.side is :back { shown.walls | on_flap } else { shown.walls }
+}
+
 pub simd fn View.flat(sheet: Sheet) -> View {
+  claim result.shows(sheet, [])
+
   area = Area.of_grid(sheet.grid)
   is_paper = columns_of(area)
   var cells = [empty_row; max_extent]
@@ -37,31 +52,96 @@ pub simd fn View.flat(sheet: Sheet) -> View {
 }
 
 // Returns the view after one more fold.
-pub simd fn View.folded(self, sheet: Sheet, crease: Crease) -> View {
+pub fn View.folded(self, sheet: Sheet, crease: Crease) -> View {
   require @area.can_fold(crease)
-
-  area = @area.folded(crease)
-  is_paper = columns_of(area)
-  var cells = [empty_row; max_extent]
-  for y in area.top..area.bottom { cells[y] = blend(is_paper, @cells[y], empty_row) }
-
-  covered = @area.covered_by(crease)
-  is_covered = columns_of(covered)
-  for y in covered.top..covered.bottom {
-    flap = if crease.edge.has_upright_creases() {
-      look_up(left_for_right, reversed(sheet.back[y], crease.line))
-    } else {
-      look_up(up_for_down, sheet.back[2 * crease.line - 1 - y])
-    }
-
-    cells[y] = blend(is_covered, flap, cells[y])
+  claim every folds: List<Crease> {
+    if @shows(sheet, folds) { result.shows(sheet, folds + [crease]) }
   }
 
+  area = @area.folded(crease)
+  var cells = cropped(@cells, area)
+  lay_flap(edit cells, sheet, @area, crease)
   View { area, cells }
+}
+
+simd fn cropped(cells: Cells, area: Area) -> Cells {
+  claim every y in 0..max_extent {
+    every x in 0..max_extent {
+      result[y][x] == if area.has(Square { x, y }) { cells[y][x] } else { no_paper }
+    }
+  }
+
+  is_paper = columns_of(area)
+  var kept = [empty_row; max_extent]
+  for y in area.top..area.bottom { kept[y] = blend(is_paper, cells[y], empty_row) }
+  kept
+}
+
+// Lays the back of a crease's flap over the cells of the area that it lands on.
+simd fn lay_flap(edit cells: Cells, sheet: Sheet, area: Area, crease: Crease) {
+  require area.can_fold(crease)
+  claim every y in 0..max_extent {
+    every x in 0..max_extent {
+      cells[y][x] == under_flap(sheet, area, crease, Square { x, y }, (old cells)[y][x])
+    }
+  }
+
+  covered = area.covered_by(crease)
+  is_covered = columns_of(covered)
+  for y in covered.top..covered.bottom {
+    invariant every row in 0..max_extent {
+      every x in 0..max_extent {
+        cells[row][x]
+          == if row < y {
+            under_flap(sheet, area, crease, Square { x, y: row }, (old cells)[row][x])
+          } else {
+            (old cells)[row][x]
+          }
+      }
+    }
+
+    cells[y] = blend(is_covered, flap_row(sheet, area, crease, y), cells[y])
+  }
+}
+
+// Returns what the flap puts in a row that it reaches. Lanes beyond the flap hold junk.
+inline fn flap_row(sheet: Sheet, area: Area, crease: Crease, y: Coordinate) -> Lanes {
+  require crease.edge.has_upright_creases() or 0 <= 2 * crease.line - 1 - y < max_extent
+  claim every x in 0..max_extent {
+    if area.across(crease, Square { x, y }) is some(lifted) {
+      result[x] == cell_for(folding.flap_sight(sheet, crease, lifted))
+    }
+  }
+
+  proof tables_mirror_walls(crease)
+  if crease.edge.has_upright_creases() {
+    look_up(left_for_right, reversed(sheet.back[y], crease.line))
+  } else {
+    look_up(up_for_down, sheet.back[2 * crease.line - 1 - y])
+  }
+}
+
+proof fn tables_mirror_walls(crease: Crease) {
+  claim every walls: Walls {
+    crease.mirror_walls(walls) | on_flap
+      == if crease.edge.has_upright_creases() { left_for_right[walls] } else { up_for_down[walls] }
+  }
+}
+
+// The cell that shows at a square once the flap is down, given the one that showed before.
+spec fn under_flap(sheet: Sheet, area: Area, crease: Crease, square: Square, before: Cell) -> Cell {
+  lifted = area.across(crease, square) else return before
+  if area.folded(crease).has(square) {
+    cell_for(folding.flap_sight(sheet, crease, lifted))
+  } else {
+    before
+  }
 }
 
 // Returns a mask with all bits set in the area's columns.
 inline fn columns_of(area: Area) -> Lanes {
+  claim every x in 0..max_extent { (result[x] != 0) == (area.left <= x < area.right) }
+
   var mask = [u8(0); max_extent]
   for x in 0..max_extent {
     mask[x] = if u8(area.left) <= u8(x) < u8(area.right) { 255 } else { 0 }
@@ -71,6 +151,10 @@ inline fn columns_of(area: Area) -> Lanes {
 }
 
 inline fn blend(mask: Lanes, chosen: Lanes, other: Lanes) -> Lanes {
+  claim every x in 0..max_extent {
+    result[x] == if mask[x] != 0 { chosen[x] } else { other[x] }
+  }
+
   var blended = empty_row
   for x in 0..max_extent {
     blended[x] = if mask[x] != 0 { chosen[x] } else { other[x] }
@@ -82,6 +166,10 @@ inline fn blend(mask: Lanes, chosen: Lanes, other: Lanes) -> Lanes {
 // Reverses a row about a grid line. Lanes that would come from beyond the row's ends wrap around,
 // and the blend leaves them out.
 inline fn reversed(row: Row, line: Line) -> Row {
+  claim every x in 0..max_extent {
+    if 0 <= 2 * line - 1 - x < max_extent { result[x] == row[2 * line - 1 - x] }
+  }
+
   last = u8.wrap(2 * line - 1)
   var turned = row
   for x in 0..max_extent { turned[x] = row[(last -% u8(x)) & 31] }
@@ -89,6 +177,8 @@ inline fn reversed(row: Row, line: Line) -> Row {
 }
 
 inline fn look_up(cells: [Cell; 16], row: Row) -> Lanes {
+  claim every x in 0..max_extent { result[x] == cells[row[x]] }
+
   var found = empty_row
   for x in 0..max_extent { found[x] = cells[row[x]] }
   found
