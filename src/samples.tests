@@ -1,7 +1,8 @@
-// Random sheets and creases, for the other tests.
+// Sheets, creases and puzzles for the other tests.
 import random
 import ./folding { Area, Crease, Edge }
-import ./sheet { Direction, Face, Grid, Sheet, Side }
+import ./puzzle { Move, Puzzle }
+import ./sheet { Direction, Face, Grid, Sheet, Side, Square }
 
 // Returns a sheet on which about one wall in `one_in` is present.
 pub fn random_sheet(grid: Grid, one_in: Int, edit rng: random.Rng) -> Sheet {
@@ -42,3 +43,34 @@ pub fn random_folds(grid: Grid, count: Int, edit rng: random.Rng) -> List<Crease
 
   folds
 }
+
+pub const bridge_crease = Crease { edge: :left, line: 1 }
+
+// The smallest puzzle. A wall cuts the front in two, and the back of the first column leads past
+// it.
+//
+//   +---+---+---+
+//   |   :     S |
+//   +---+---+---+
+//   |   :     G |
+//   +---+---+---+
+pub fn bridge() -> Puzzle {
+  var sheet = Sheet.blank(Grid { width: 3, height: 2 })
+  for x in 0..3 {
+    sheet.add_wall(Face { side: :front, square: Square { x, y: 0 } }, :down)
+  }
+
+  Puzzle {
+    sheet,
+    creases: [bridge_crease],
+    start: Square { x: 2, y: 0 },
+    goal: Square { x: 2, y: 1 },
+  }
+}
+
+pub const bridge_solution: List<Move> = [
+  :fold(bridge_crease),
+  :walk(:left),
+  :walk(:down),
+  :walk(:right),
+]

@@ -1,0 +1,83 @@
+// The rules of the game, in terms of the plain version of folding.
+import ./folding { Crease, look, sight_at }
+import ./sheet { Direction, Face, Sheet, Square }
+
+pub const max_creases = 4
+
+pub type Creases = List<Crease> where 1 <= it.size <= max_creases
+
+// The start and the goal are both on the front.
+pub data Puzzle { sheet: Sheet, creases: Creases, start: Square, goal: Square }
+
+// `unfold` opens the last fold that was made.
+pub type Move = walk(Direction) | fold(Crease) | unfold
+
+// How the sheet is folded, from the first fold to the last, and where the player's finger is.
+pub data Place { folds: List<Crease>, square: Square }
+
+pub fn Puzzle.first_place(self) -> Place { Place { folds: [], square: @start } }
+
+// The goal counts even while the sheet is folded, unless a flap hides it.
+pub fn Puzzle.is_won(self, place: Place) -> Bool {
+  look(@sheet, place.folds, place.square)?.face == Face { side: :front, square: @goal }
+}
+
+// Returns where a move leads, or none if it isn't allowed.
+pub fn Puzzle.after(self, place: Place, move: Move) -> Place? {
+  // Folding and unfolding leave the player on the same face of the same square, in plain sight.
+  claim if result is some(next) and move is not :walk(_) {
+    next.square == place.square
+      and sight_at(@sheet, place.folds, place.square) is some(before)
+      and sight_at(@sheet, next.folds, next.square) is some(now)
+      and now.face == before.face
+  }
+
+  // A step goes to the next square of paper, and neither square shows a wall between them.
+  claim if result is some(next) and move is :walk(direction) {
+    next.folds == place.folds
+      and @sheet.grid.neighbor(place.square, direction) == next.square
+      and sight_at(@sheet, place.folds, place.square) is some(here)
+      and sight_at(@sheet, next.folds, next.square) is some(there)
+      and here.walls & direction.bit == 0
+      and there.walls & direction.opposite().bit == 0
+  }
+
+  match move {
+    :walk(direction) => walk(@sheet, place, direction)
+    :fold(crease) => {
+      area = folding.area_after(@sheet.grid, place.folds)
+      if not @creases.has(crease) or not area.can_fold(crease) { return none }
+      refold(@sheet, place, copy place.folds + [crease])
+    }
+    :unfold => {
+      if place.folds.is_empty() { return none }
+      refold(@sheet, place, copy place.folds[..place.folds.size - 1])
+    }
+  }
+}
+
+// Where a flap's edge meets the paper below it, each has a wall of its own, and either one blocks.
+fn walk(sheet: Sheet, place: Place, direction: Direction) -> Place? {
+  square = try sheet.grid.neighbor(place.square, direction)
+  here = try look(sheet, place.folds, place.square)
+  there = try look(sheet, place.folds, square)
+  if here.walls & direction.bit != 0 or there.walls & direction.opposite().bit != 0 { return none }
+  Place { folds: copy place.folds, square }
+}
+
+fn refold(sheet: Sheet, place: Place, take folds: List<Crease>) -> Place? {
+  before = try look(sheet, place.folds, place.square)
+  now = try look(sheet, folds, place.square)
+  if now.face == before.face { Place { folds, square: place.square } } else { none }
+}
+
+// Returns where these moves lead from the start, or none if one of them isn't allowed.
+pub fn Puzzle.follow(self, moves: [Move]) -> Place? {
+  var place = @first_place()
+  for move in moves { place = try @after(place, move) }
+  place
+}
+
+pub fn Puzzle.is_solved_by(self, moves: [Move]) -> Bool {
+  @follow(moves) is some(place) and @is_won(place)
+}
