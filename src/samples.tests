@@ -44,6 +44,19 @@ pub fn random_folds(grid: Grid, count: Int, edit rng: random.Rng) -> List<Crease
   folds
 }
 
+// Returns a puzzle that's small enough for a slow search. It may have no solution, or a flat one.
+pub fn random_puzzle(edit rng: random.Rng) -> Puzzle {
+  grid = Grid { width: rng.between(3, 7), height: rng.between(2, 6) }
+  choices = all_creases(grid)
+  ends = rng.sample(grid.squares(), 2)
+  Puzzle {
+    sheet: random_sheet(grid, rng.between(2, 3), edit rng),
+    creases: rng.sample(choices, rng.between(1, min(choices.size, puzzle.max_creases))),
+    start: ends[0],
+    goal: ends[1],
+  }
+}
+
 pub const bridge_crease = Crease { edge: :left, line: 1 }
 
 // The smallest puzzle. A wall cuts the front in two, and the back of the first column leads past

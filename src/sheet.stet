@@ -11,6 +11,8 @@ pub type Coordinate = Int where 0 <= it < max_extent
 
 pub data Grid { width: Extent, height: Extent }
 
+pub const largest_grid = Grid { width: max_extent, height: max_extent }
+
 // Squares are counted from the top left.
 pub data Square { x: Coordinate, y: Coordinate }
 

@@ -1,7 +1,9 @@
 // A whole folded sheet as it looks from above, worked out a row of 32 squares at a time.
 import arrays
 import ./folding { Area, Crease, Line, Sight }
-import ./sheet { Coordinate, Row, Sheet, Square, Walls, all_walls, max_extent }
+import ./sheet {
+  Coordinate, Direction, Row, Sheet, Square, Walls, all_walls, largest_grid, max_extent,
+}
 
 // What shows at one position: its walls in the low four bits, and the flags below.
 pub type Cell = u8
@@ -25,6 +27,13 @@ const left_for_right: [Cell; 16] = [16, 17, 24, 25, 20, 21, 28, 29, 18, 19, 26, 
 const up_for_down: [Cell; 16] = [16, 20, 18, 22, 17, 21, 19, 23, 24, 28, 26, 30, 25, 29, 27, 31]
 
 pub fn View.cell(self, square: Square) -> Cell { @cells[square.y][square.x] }
+
+// Returns where a step leads, unless there's a wall in the way or no paper to step on.
+pub inline fn View.step(self, square: Square, direction: Direction) -> Square? {
+  if @cell(square) & direction.bit != 0 { return none }
+  next = try largest_grid.neighbor(square, direction)
+  if @cell(next) & direction.opposite().bit == 0 { next } else { none }
+}
 
 // Says that each square of this view is what the plain version shows after these folds.
 pub spec fn View.shows(self, sheet: Sheet, folds: [Crease]) -> Bool {

@@ -11,7 +11,7 @@ fn expect_plain_view(sheet: Sheet, folds: [Crease]) {
   var view = View.flat(sheet)
   for crease in folds { view = view.folded(sheet, crease) }
 
-  for square in (Grid { width: max_extent, height: max_extent }).squares() {
+  for square in largest_grid.squares() {
     expect view.cell(square) == cell_of(folding.look(sheet, folds, square))
   }
 }
@@ -24,6 +24,6 @@ test "a view matches the square-by-square version" (grid: Grid, seed: u32) {
 
 test "every crease of the largest sheet matches the square-by-square version" {
   var rng = random.new(1)
-  sheet = samples.random_sheet(Grid { width: max_extent, height: max_extent }, 2, edit rng)
+  sheet = samples.random_sheet(largest_grid, 2, edit rng)
   for crease in samples.all_creases(sheet.grid) { expect_plain_view(sheet, [crease]) }
 }
