@@ -73,11 +73,30 @@ fn refold(sheet: Sheet, place: Place, take folds: List<Crease>) -> Place? {
 
 // Returns where these moves lead from the start, or none if one of them isn't allowed.
 pub fn Puzzle.follow(self, moves: [Move]) -> Place? {
-  var place = @first_place()
-  for move in moves { place = try @after(place, move) }
+  claim result == @place_after(moves)
+
+  var place: Place? = @first_place()
+  for done, move in moves {
+    invariant place == @place_after(moves[..done])
+
+    if place is some(current) { place = @after(current, move) }
+  }
+
   place
 }
 
 pub fn Puzzle.is_solved_by(self, moves: [Move]) -> Bool {
+  claim result == @wins(moves)
+
   @follow(moves) is some(place) and @is_won(place)
+}
+
+pub spec fn Puzzle.place_after(self, moves: [Move]) -> Place? {
+  last = moves.last() else return @first_place()
+  place = @place_after(moves[..moves.size - 1]) else return none
+  @after(place, last)
+}
+
+pub spec fn Puzzle.wins(self, moves: [Move]) -> Bool {
+  @place_after(moves) is some(place) and @is_won(place)
 }
