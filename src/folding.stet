@@ -6,7 +6,12 @@
 // Nothing ever goes under the sheet, so a flap shows the back, even if it carries earlier flaps.
 import ./sheet { Coordinate, Direction, Face, Grid, Sheet, Square, Walls, max_extent }
 
-pub type Edge = left | right | top | bottom
+pub table Edge | outward: Direction {
+  left         | :left
+  right        | :right
+  top          | :up
+  bottom       | :down
+}
 
 // A grid line. Line n runs just before column n or row n.
 pub type Line = Int where 0 <= it <= max_extent

@@ -1,5 +1,5 @@
 // The rules of the game, in terms of the plain version of folding.
-import ./folding { Crease, look, sight_at }
+import ./folding { Crease, Sight, look, sight_at }
 import ./sheet { Direction, Face, Sheet, Square }
 
 pub const max_creases = 4
@@ -57,11 +57,15 @@ pub fn Puzzle.after(self, place: Place, move: Move) -> Place? {
 }
 
 // Where a flap's edge meets the paper below it, each has a wall of its own, and either one blocks.
+pub fn is_open(here: Sight, direction: Direction, there: Sight) -> Bool {
+  here.walls & direction.bit == 0 and there.walls & direction.opposite().bit == 0
+}
+
 fn walk(sheet: Sheet, place: Place, direction: Direction) -> Place? {
   square = try sheet.grid.neighbor(place.square, direction)
   here = try look(sheet, place.folds, place.square)
   there = try look(sheet, place.folds, square)
-  if here.walls & direction.bit != 0 or there.walls & direction.opposite().bit != 0 { return none }
+  if not is_open(here, direction, there) { return none }
   Place { folds: copy place.folds, square }
 }
 

@@ -57,6 +57,13 @@ pub fn random_puzzle(edit rng: random.Rng) -> Puzzle {
   }
 }
 
+pub fn keeps_walls(sheet: Sheet, drawn: Sheet) -> Bool {
+  Side.all.all(side => sheet.grid.squares().all(square => {
+    face = Face { side, square }
+    drawn.walls(face) & ~sheet.walls(face) == 0
+  }))
+}
+
 pub const bridge_crease = Crease { edge: :left, line: 1 }
 
 // The smallest puzzle. A wall cuts the front in two, and the back of the first column leads past

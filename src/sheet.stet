@@ -81,6 +81,11 @@ fn filled(grid: Grid, walls: Walls) -> Sheet {
   Sheet { grid, front: rows, back: rows }
 }
 
+// Returns the next face in that direction on the same side, or none at the edge of the sheet.
+pub fn Sheet.neighbor(self, face: Face, direction: Direction) -> Face? {
+  Face { side: face.side, square: try @grid.neighbor(face.square, direction) }
+}
+
 pub fn Sheet.walls(self, face: Face) -> Walls {
   match face.side {
     :front => @front[face.square.y][face.square.x]
