@@ -12,8 +12,11 @@ import ./sheet { Direction, Face, Sheet, Side, Square, max_extent }
 // What the user chose. `drawn` has the walls that must be in the puzzle.
 pub data Design { drawn: Sheet, creases: Creases, start: Square? = none, goal: Square? = none }
 
-// A passage keeps growing from its tip this often, and otherwise branches somewhere else.
+// A dead end keeps growing from its tip this often, and otherwise branches somewhere else.
 const winding = 0.85
+
+// How many times a crossing is tried before the whole route is given up.
+const crossing_tries = 8
 
 // About one in this many squares along a flap's edge gets a false door.
 const false_door_spacing = 4
@@ -21,16 +24,20 @@ const false_door_spacing = 4
 // The route is carved with at most one flap folded each way, so this says which one a square is on.
 type Layer = front | side_flap | end_flap
 
+// The higher this is, the farther the route wanders, and the less room each part leaves for the
+// next.
+pub type Sprawl = F64 where 0.0 < it <= 1.0
+
 type Marks = [[Bool; max_extent]; max_extent]
 
 // A face is used once it's part of a passage.
-type Builder { drawn: Sheet, sheet: Sheet, used: [Marks; 2], square: Square }
+type Builder { drawn: Sheet, sheet: Sheet, used: [Marks; 2], square: Square, sprawl: Sprawl }
 
 // A position on the folded sheet, and the step that first reached it.
 type Reached { square: Square, from: (Size, Direction)? }
 
 // Returns none if the route ran into a corner. Another try may succeed.
-pub fn build(design: Design, edit rng: random.Rng) -> Puzzle? {
+pub fn build(design: Design, sprawl: Sprawl, edit rng: random.Rng) -> Puzzle? {
   grid = design.drawn.grid
   start = design.start else Square { x: rng.below(grid.width), y: rng.below(grid.height) }
   var builder = Builder {
@@ -38,11 +45,12 @@ pub fn build(design: Design, edit rng: random.Rng) -> Puzzle? {
     sheet: Sheet.solid(grid),
     used: [[[false; max_extent]; max_extent]; 2],
     square: start,
+    sprawl,
   }
 
   builder.use(Face { side: :front, square: start })
   for folds in plan_crossings(design.creases, edit rng) {
-    if not builder.carve_crossing(folds, edit rng) { return none }
+    builder = try builder.with_crossing(folds, edit rng)
   }
 
   if not builder.carve_to(
@@ -75,6 +83,15 @@ fn plan_crossings(creases: [Crease], edit rng: random.Rng) -> List<List<Crease>>
   }
 
   crossings
+}
+
+fn Builder.with_crossing(self, folds: [Crease], edit rng: random.Rng) -> Builder? {
+  for _ in 0..crossing_tries {
+    var attempt = copy self
+    if attempt.carve_crossing(folds, edit rng) { return attempt }
+  }
+
+  none
 }
 
 // Carves the route on to a square where these folds can be made, over each flap, and back to the
@@ -117,7 +134,9 @@ fn Builder.carve_to(
     }
   }
 
-  var at = rng.choice(ends) else return false
+  // The tree lists nearer squares first, for the most part.
+  nearest = (F64(ends.size) * @sprawl).ceil().to_int() else panic("sprawl is from 0 to 1")
+  var at = rng.choice(ends.first_items(nearest)) else return false
   @square = tree[at].square
   while tree[at].from is some((previous, direction)) {
     @open_wall(folds, tree[previous].square, direction)
@@ -133,7 +152,7 @@ fn Builder.wander(self, folds: [Crease], layer: Layer, edit rng: random.Rng) -> 
   var tree: List<Reached> = [Reached { square: @square, from: none }], tips: List<Size> = [0]
   var is_reached: Marks = [[false; max_extent]; max_extent]
   is_reached[@square.y][@square.x] = true
-  grow(edit tips, edit rng, (tip, direction) => {
+  grow(edit tips, winding * @sprawl, edit rng, (tip, direction) => {
     next = try @sheet.grid.neighbor(tree[tip].square, direction)
     if is_reached[next.y][next.x]
         or not @can_step(folds, layer, tree[tip].square, direction, next) {
@@ -214,7 +233,7 @@ fn Builder.fill(edit self, edit rng: random.Rng) {
 
 fn Builder.grow_dead_ends(edit self, take tips: List<Face>, edit rng: random.Rng) {
   rng.shuffle(edit tips)
-  grow(edit tips, edit rng, (tip, direction) => {
+  grow(edit tips, winding, edit rng, (tip, direction) => {
     next = try @sheet.neighbor(tip, direction)
     if @is_used(next) or @drawn.has_wall(tip, direction) { return none }
     @carve(tip, direction)
@@ -223,10 +242,16 @@ fn Builder.grow_dead_ends(edit self, take tips: List<Face>, edit rng: random.Rng
 }
 
 // Grows a tree until it can't. `extend` tries to add a branch to a tip, and returns the new tip.
-fn grow<T: Plain>(edit tips: List<T>, edit rng: random.Rng, extend: fn(T, Direction) -> T?) {
+// `stay_chance` is how often it goes on from the newest tip.
+fn grow<T: Plain>(
+  edit tips: List<T>,
+  stay_chance: F64,
+  edit rng: random.Rng,
+  extend: fn(T, Direction) -> T?,
+) {
   var directions = [Direction.up, :right, :down, :left]
   while not tips.is_empty() {
-    at = if rng.chance(winding) { tips.size - 1 } else { rng.below(tips.size) }
+    at = if rng.chance(stay_chance) { tips.size - 1 } else { rng.below(tips.size) }
     rng.shuffle(edit directions)
     var grown: T? = none
     for direction in directions {

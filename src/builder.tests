@@ -14,7 +14,7 @@ test "a candidate keeps the drawn walls, and its carved route solves it" (seed: 
   var rng = random.new(seed)
   design = random_design(edit rng)
   for _ in 0..5 {
-    candidate = build(design, edit rng) else continue
+    candidate = build(design, 0.5, edit rng) else continue
     expect samples.keeps_walls(candidate.sheet, design.drawn)
     expect Search(candidate).shortest_route() is not none
   }
@@ -30,7 +30,7 @@ test "a candidate uses the chosen start and goal, and leaves no square walled in
   }
 
   for _ in 0..40 {
-    candidate = build(design, edit rng) else continue
+    candidate = build(design, 0.5, edit rng) else continue
     built += 1
     expect candidate.start == design.start and candidate.goal == design.goal
     for square in candidate.sheet.grid.squares() {

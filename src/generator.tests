@@ -1,0 +1,46 @@
+import ./folding { Crease, Edge }
+import ./samples
+import ./sheet { Face, Grid, Sheet, Square }
+
+const quick = Effort { tries: 400, finalists: 2 }
+
+fn design_of(width: sheet.Extent, height: sheet.Extent, depths: [(Edge, Int)]) -> Design {
+  grid = Grid { width, height }
+  creases = depths.map(((edge, depth)) => Crease.at_depth(grid, edge, depth) else panic("too deep"))
+  Design { drawn: Sheet.blank(grid), creases }
+}
+
+test "it finds a maze for each kind of design" {
+  design = each(
+    design_of(3, 2, [(:left, 1)]),
+    design_of(6, 7, [(:bottom, 3)]),
+    design_of(8, 6, [(:left, 2), (:right, 3)]),
+    design_of(8, 8, [(:top, 1), (:top, 3)]),
+    design_of(7, 7, [(:left, 2), (:right, 2), (:top, 2), (:bottom, 2)]),
+  )
+
+  expect generate(design, 1, quick)?.puzzle.creases == design.creases
+}
+
+test "a seed repeats its maze, and another gives a new one" {
+  design = design_of(6, 6, [(:left, 2)])
+  expect generate(design, 1, quick)?.puzzle == generate(design, 1, quick)?.puzzle
+  expect generate(design, 1, quick)?.puzzle != generate(design, 2, quick)?.puzzle
+}
+
+test "it keeps the drawn walls" (seed: u32) {
+  var rng = random.new(seed), design = design_of(7, 6, [(:right, 2), (:top, 2)])
+  design.drawn = samples.random_sheet(design.drawn.grid, 12, edit rng)
+  if generate(design, seed, Effort { tries: 20, finalists: 1 }) is some(found) {
+    expect samples.keeps_walls(found.puzzle.sheet, design.drawn)
+  }
+}
+
+test "it offers nothing if the drawn walls shut a flap" {
+  var design = design_of(5, 3, [(:left, 1)])
+  for y in 0..3 {
+    design.drawn.add_wall(Face { side: :back, square: Square { x: 0, y } }, :left)
+  }
+
+  expect generate(design, 1, Effort { tries: 30 }) is none
+}
