@@ -34,6 +34,15 @@ pub fn Crease.at_depth(grid: Grid, edge: Edge, depth: Int) -> Crease? {
   Crease { edge, line: if edge is :left | :top { depth } else { span - depth } }
 }
 
+// Returns where the crease is on the back of the sheet, once that's turned like a page.
+pub fn Crease.turned_over(self, grid: Grid) -> Crease {
+  match @edge {
+    :left => Crease { edge: :right, line: grid.width - @line }
+    :right => Crease { edge: :left, line: grid.width - @line }
+    :top | :bottom => self
+  }
+}
+
 pub fn Area.of_grid(grid: Grid) -> Area {
   Area { left: 0, top: 0, right: grid.width, bottom: grid.height }
 }

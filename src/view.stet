@@ -35,6 +35,18 @@ pub inline fn View.step(self, square: Square, direction: Direction) -> Square? {
   if @cell(next) & direction.opposite().bit == 0 { next } else { none }
 }
 
+// Says whether a wall shows on a level grid line, in one column. It may be on either layer.
+pub fn View.has_level_wall(self, x: Coordinate, line: Line) -> Bool {
+  (line > @area.top and @cells[line - 1][x] & Direction.down.bit != 0)
+    or (line < @area.bottom and @cells[line][x] & Direction.up.bit != 0)
+}
+
+// Says the same of an upright grid line, in one row.
+pub fn View.has_upright_wall(self, line: Line, y: Coordinate) -> Bool {
+  (line > @area.left and @cells[y][line - 1] & Direction.right.bit != 0)
+    or (line < @area.right and @cells[y][line] & Direction.left.bit != 0)
+}
+
 // Says that each square of this view is what the plain version shows after these folds.
 pub spec fn View.shows(self, sheet: Sheet, folds: [Crease]) -> Bool {
   @area == folding.area_left(sheet.grid, folds) and every square: Square {
@@ -55,6 +67,26 @@ pub simd fn View.flat(sheet: Sheet) -> View {
   var cells = [empty_row; max_extent]
   for y in 0..area.bottom {
     cells[y] = blend(is_paper, arrays.map(sheet.front[y], walls => Cell(walls)), empty_row)
+  }
+
+  View { area, cells }
+}
+
+// Returns the back as it's printed, which is how it looks when the sheet is turned like a page.
+pub simd fn View.turned_over(sheet: Sheet) -> View {
+  claim result.area == Area.of_grid(sheet.grid)
+  claim every y in 0..sheet.grid.height {
+    every x in 0..sheet.grid.width {
+      result.cells[y][x] == left_for_right[sheet.back[y][sheet.grid.width - 1 - x]]
+    }
+  }
+
+  area = Area.of_grid(sheet.grid)
+  is_paper = columns_of(area)
+  var cells = [empty_row; max_extent]
+  for y in 0..area.bottom {
+    row = look_up(left_for_right, reversed(sheet.back[y], sheet.grid.width))
+    cells[y] = blend(is_paper, row, empty_row)
   }
 
   View { area, cells }
@@ -124,7 +156,7 @@ inline fn flap_row(sheet: Sheet, area: Area, crease: Crease, y: Coordinate) -> L
 
   proof tables_mirror_walls(crease)
   if crease.edge.has_upright_creases() {
-    look_up(left_for_right, reversed(sheet.back[y], crease.line))
+    look_up(left_for_right, reversed(sheet.back[y], 2 * crease.line))
   } else {
     look_up(up_for_down, sheet.back[2 * crease.line - 1 - y])
   }
@@ -172,14 +204,15 @@ inline fn blend(mask: Lanes, chosen: Lanes, other: Lanes) -> Lanes {
   blended
 }
 
-// Reverses a row about a grid line. Lanes that would come from beyond the row's ends wrap around,
-// and the blend leaves them out.
-inline fn reversed(row: Row, line: Line) -> Row {
+// Reverses the first `count` squares of a row, which may reach beyond its end. Lanes that have no
+// square to take hold junk, which a blend leaves out.
+inline fn reversed(row: Row, count: Int) -> Row {
+  require 0 <= count <= 2 * max_extent
   claim every x in 0..max_extent {
-    if 0 <= 2 * line - 1 - x < max_extent { result[x] == row[2 * line - 1 - x] }
+    if 0 <= count - 1 - x < max_extent { result[x] == row[count - 1 - x] }
   }
 
-  last = u8.wrap(2 * line - 1)
+  last = u8.wrap(count - 1)
   var turned = row
   for x in 0..max_extent { turned[x] = row[(last -% u8(x)) & 31] }
   turned
