@@ -4,7 +4,7 @@
 // A fold lifts the flap between a crease and its edge, and lays it over the front. The rest of the
 // sheet stays where it is, so a position means the same place on the table however it's folded.
 // Nothing ever goes under the sheet, so a flap shows the back, even if it carries earlier flaps.
-import ./sheet { Coordinate, Direction, Face, Grid, Sheet, Square, Walls, max_extent }
+import ./sheet { Coordinate, Direction, Extent, Face, Grid, Sheet, Square, Walls, max_extent }
 
 pub table Edge | outward: Direction {
   left         | :left
@@ -26,10 +26,15 @@ pub data Sight { face: Face, walls: Walls }
 
 pub fn Edge.has_upright_creases(self) -> Bool { self is :left | :right }
 
+// Returns the number of squares from this edge to the opposite one.
+pub fn Edge.span(self, grid: Grid) -> Extent {
+  if @has_upright_creases() { grid.width } else { grid.height }
+}
+
 // Returns the crease that's `depth` squares in from an edge, if its flap would leave some of the
 // front showing. With a deeper one, there would be nowhere to stand.
 pub fn Crease.at_depth(grid: Grid, edge: Edge, depth: Int) -> Crease? {
-  span = if edge.has_upright_creases() { grid.width } else { grid.height }
+  span = edge.span(grid)
   if depth < 1 or depth >= span - depth { return none }
   Crease { edge, line: if edge is :left | :top { depth } else { span - depth } }
 }

@@ -1,0 +1,71 @@
+// The command line.
+import cli
+import ./folding { Crease, Edge }
+import ./puzzle { Creases, max_creases }
+import ./sheet { Extent, Grid }
+
+// Makes a maze that's solved by folding the paper, for example with: 10x12 --left 3 --top 3
+pub data Options {
+  size: Text,         // the grid's columns and rows, from 2x2 to 32x32
+  left: List<Int>,    // add a crease N squares from the left edge
+  right: List<Int>,   // add a crease N squares from the right edge
+  top: List<Int>,     // add a crease N squares from the top edge
+  bottom: List<Int>,  // add a crease N squares from the bottom edge
+  seed: u64?,         // make the maze that has this number, and not a new one
+}
+
+pub Options is cli.Cli {
+  size as "SIZE",
+  left as "--left N",
+  right as "--right N",
+  top as "--top N",
+  bottom as "--bottom N",
+  seed as "--seed N"
+}
+
+pub type BadOption { pub readonly message: Text }
+
+pub fn Options.grid(self) -> Grid {
+  parse_grid(@size) else fail BadOption {
+    message: "the size has to be like 10x12, with each number from 2 to {sheet.max_extent}",
+  }
+}
+
+fn parse_grid(text: Str) -> Grid? {
+  (columns, some(rows)) = text.cut('x') else return none
+  Grid { width: try Extent.of(try columns.to_int()), height: try Extent.of(try rows.to_int()) }
+}
+
+pub fn Options.creases(self, grid: Grid) -> Creases {
+  var creases = List<Crease>()
+  for edge in Edge.all {
+    for depth in @depths(edge).sorted() {
+      crease = Crease.at_depth(grid, edge, depth)
+        else fail BadOption { message: misfit(grid, edge, depth) }
+      if creases.has(crease) {
+        fail BadOption { message: "--{edge.name} {depth} was given twice" }
+      }
+
+      creases.push(crease)
+    }
+  }
+
+  Creases.of(creases) else fail BadOption {
+    message: "choose 1 to {max_creases} creases, with --left, --right, --top or --bottom",
+  }
+}
+
+fn Options.depths(self, edge: Edge) -> [Int] {
+  match edge {
+    :left => @left
+    :right => @right
+    :top => @top
+    :bottom => @bottom
+  }
+}
+
+fn misfit(grid: Grid, edge: Edge, depth: Int) -> Text {
+  unit = if edge.has_upright_creases() { "columns" } else { "rows" }
+  "--{edge.name} {depth} doesn't fit: a flap needs at least one of the {edge.span(grid)} {unit}, "
+    + "and fewer than half, so that there's somewhere to stand"
+}
