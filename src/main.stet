@@ -1,11 +1,12 @@
 // paper-maze SIZE --left N …
 //
-// Exits with 1 if it finds no maze, and with 2 for a mistake in the options.
+// Exits with 1 if it finds no maze, and with 2 for a mistake in the options or the drawing.
 import cli
 import io
 import system
 import ./builder { Design }
 import ./drawing
+import ./drawing_reader { Mistake }
 import ./generator
 import ./options { BadOption, Options }
 import ./sheet { Sheet }
@@ -15,21 +16,39 @@ const new_seeds = 1_000_000
 
 type NoMaze {}
 
-fn run(options: Options) {
+const sketch_help = """
+  # Type over the spaces to draw walls: | below a corner, and --- between two. Dots are creases.
+  # You may put an S and a G on the front, for the start and the goal.
+  # The back is shown turned over. Leave gaps in its edges, as they're the doors of the flaps.
+  """
+
+fn read_design(options: Options) -> Design {
   grid = options.grid()
-  design = Design { drawn: Sheet.blank(grid), creases: options.creases(grid) }
+  var design = Design { drawn: Sheet.blank(grid), creases: options.creases(grid) }
+  if options.walls is some(file) {
+    drawing_reader.read_into(edit design, io.read_text(file.path()))
+  }
+
+  design
+}
+
+fn print_drawing(heading: Str, design: Design) {
+  Console.print("{heading}\n\n{drawing.draw(design).trim_end()}")
+}
+
+fn run(options: Options) {
+  design = read_design(options)
+  if options.sketch { return print_drawing(sketch_help, design) }
+
   seed = options.seed else u64(Random.below(new_seeds))
   maze = generator.generate(design, seed) else fail NoMaze {}
   puzzle = maze.puzzle
-  Console.print("# Maze {seed}\n")
-  Console.print(
-    drawing.draw(Design {
-      drawn: puzzle.sheet,
-      creases: puzzle.creases,
-      start: puzzle.start,
-      goal: puzzle.goal,
-    }).trim_end()
-  )
+  print_drawing("# Maze {seed}", Design {
+    drawn: puzzle.sheet,
+    creases: puzzle.creases,
+    start: puzzle.start,
+    goal: puzzle.goal,
+  })
 }
 
 fn report(exit_code: u8, message: Str) -> u8 {
@@ -40,9 +59,14 @@ fn main() -> u8 {
   options = cli.read<Options>("paper-maze") catch e { return cli.report(e) }
   run(options) catch failure {
     return match failure {
-      NoMaze(_) =>
-        report(1, "found no maze that needs every crease. Try a larger grid or fewer creases")
+      NoMaze(_) => report(
+        1,
+        "found no maze that needs every crease. Try a larger grid, or fewer creases or walls",
+      )
       BadOption(bad) => report(2, bad.message)
+      Mistake(mistake) =>
+        report(2, "line {mistake.line_number} of the walls: {mistake.problem.message}")
+      io.Error(error) => report(2, "{error}")
     }
   }
 

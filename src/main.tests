@@ -1,5 +1,5 @@
 // These tests run the real main on a simulated machine.
-import server/scenarios { CommandResult, run_command }
+import server/scenarios { CommandResult, run_command, write_file }
 
 fn with_tool(scene: fn()) { scenarios.run(main, autostart: false, scene) }
 
@@ -34,5 +34,31 @@ test "bad creases are refused" with scenarios {
     expect run_command("9x8 --bottom 4") == refusal(
       "--bottom 4 doesn't fit: a flap needs at least one of the 8 rows, and fewer than half, so that there's somewhere to stand"
     )
+  })
+}
+
+test "walls drawn on a sketch are in the maze" with scenarios {
+  with_tool(() => {
+    var lines = run_command("5x4 --left 1 --sketch").stdout.lines().map(line => "{line}")
+    top = lines.find("FRONT") else panic("no front")
+    lines[top + 2] = "  S :       |     G"
+    lines[top + 5] = "+   +---+---+   +   +"
+    write_file("walls.txt", lines.join("\n"))
+
+    run = run_command("5x4 --left 1 --walls walls.txt --seed 1")
+    (_, some(front)) = run.stdout.cut_text("FRONT\n") else panic("no front")
+    made = front.lines()
+    expect made[1][2] == 'S' and made[1][12] == '|' and made[1][18] == 'G'
+    expect made[4][4..13] == "+---+---+"
+  })
+}
+
+test "a drawing that can't be read is refused" with scenarios {
+  with_tool(() => {
+    expect run_command("5x4 --left 1 --walls walls.txt")
+      == refusal("\"walls.txt\": no such file or folder")
+    write_file("walls.txt", "FRONT\n+___+   +   +   +   +\n")
+    expect run_command("5x4 --left 1 --walls walls.txt")
+      == refusal("line 2 of the walls: only - and . may go between two corners")
   })
 }

@@ -11,6 +11,8 @@ pub data Options {
   right: List<Int>,   // add a crease N squares from the right edge
   top: List<Int>,     // add a crease N squares from the top edge
   bottom: List<Int>,  // add a crease N squares from the bottom edge
+  walls: cli.File?,   // keep the walls, and any S and G, that are drawn in this file
+  sketch: Bool,       // only print the grid, to save and draw walls on
   seed: u64?,         // make the maze that has this number, and not a new one
 }
 
@@ -20,6 +22,7 @@ pub Options is cli.Cli {
   right as "--right N",
   top as "--top N",
   bottom as "--bottom N",
+  walls as "--walls FILE",
   seed as "--seed N"
 }
 
