@@ -1,6 +1,7 @@
 // paper-maze SIZE --left N …
 //
-// Exits with 1 if it finds no maze, and with 2 for a mistake in the options or the drawing.
+// Exits with 1 if it finds no maze, with 2 for a mistake in the options or the drawing, and with 3
+// if it can't save the pages.
 import cli
 import io
 import system
@@ -8,6 +9,9 @@ import ./builder { Design }
 import ./drawing
 import ./drawing_reader { Mistake }
 import ./generator
+import ./maze { Maze }
+import ./pdf
+import ./printout
 import ./options { BadOption, Options }
 import ./sheet { Sheet }
 
@@ -15,6 +19,7 @@ import ./sheet { Sheet }
 const new_seeds = 1_000_000
 
 type NoMaze {}
+type NotSaved { error: io.Error }
 
 const sketch_help = """
   # Type over the spaces to draw walls: | below a corner, and --- between two. Dots are creases.
@@ -36,12 +41,23 @@ fn print_drawing(heading: Str, design: Design) {
   Console.print("{heading}\n\n{drawing.draw(design).trim_end()}")
 }
 
+fn save_pages(options: Options, maze: Maze, seed: u64) {
+  folder: Path = if options.out is some(out) { out.path() } else { "." }
+  maze_path: Path = "{folder}/maze-{seed}.pdf"
+  pages = printout.maze_pages(maze, "Folding maze {seed}", options.paper)
+  io.make_folders(folder)
+  io.save(maze_path, pdf.document(pages, is_two_sided: true))
+  io.print_error("Saved maze-{seed}.pdf, to print on both sides.")
+}
+
 fn run(options: Options) {
   design = read_design(options)
   if options.sketch { return print_drawing(sketch_help, design) }
 
   seed = options.seed else u64(Random.below(new_seeds))
   maze = generator.generate(design, seed) else fail NoMaze {}
+  save_pages(options, maze, seed) catch error { fail NotSaved { error } }
+
   puzzle = maze.puzzle
   print_drawing("# Maze {seed}", Design {
     drawn: puzzle.sheet,
@@ -66,6 +82,7 @@ fn main() -> u8 {
       BadOption(bad) => report(2, bad.message)
       Mistake(mistake) =>
         report(2, "line {mistake.line_number} of the walls: {mistake.problem.message}")
+      NotSaved(unsaved) => report(3, "{unsaved.error}")
       io.Error(error) => report(2, "{error}")
     }
   }

@@ -1,5 +1,5 @@
 // These tests run the real main on a simulated machine.
-import server/scenarios { CommandResult, run_command, write_file }
+import server/scenarios { CommandResult, read_file, run_command, write_file }
 
 fn with_tool(scene: fn()) { scenarios.run(main, autostart: false, scene) }
 
@@ -60,5 +60,21 @@ test "a drawing that can't be read is refused" with scenarios {
     write_file("walls.txt", "FRONT\n+___+   +   +   +   +\n")
     expect run_command("5x4 --left 1 --walls walls.txt")
       == refusal("line 2 of the walls: only - and . may go between two corners")
+  })
+}
+
+test "the maze is saved as two pages, in a folder that's made for it" with scenarios {
+  with_tool(() => {
+    expect run_command("5x4 --left 1 --seed 7 --paper letter -o new/mazes").exit_code == 0
+    file = read_file("new/mazes/maze-7.pdf") else panic("it wasn't saved")
+    expect file.contains("/Count 2") and file.contains("[0 0 612.00 792.00]")
+  })
+}
+
+test "a maze that can't be saved isn't shown" with scenarios {
+  with_tool(() => {
+    write_file("taken", "")
+    run = run_command("5x4 --left 1 --seed 7 -o taken")
+    expect run.exit_code == 3 and run.stdout == "" and run.stderr.contains("taken")
   })
 }

@@ -1,19 +1,22 @@
 // The command line.
 import cli
 import ./folding { Crease, Edge }
+import ./pdf { Paper }
 import ./puzzle { Creases, max_creases }
 import ./sheet { Extent, Grid }
 
 // Makes a maze that's solved by folding the paper, for example with: 10x12 --left 3 --top 3
 pub data Options {
-  size: Text,         // the grid's columns and rows, from 2x2 to 32x32
-  left: List<Int>,    // add a crease N squares from the left edge
-  right: List<Int>,   // add a crease N squares from the right edge
-  top: List<Int>,     // add a crease N squares from the top edge
-  bottom: List<Int>,  // add a crease N squares from the bottom edge
-  walls: cli.File?,   // keep the walls, and any S and G, that are drawn in this file
-  sketch: Bool,       // only print the grid, to save and draw walls on
-  seed: u64?,         // make the maze that has this number, and not a new one
+  size: Text,          // the grid's columns and rows, from 2x2 to 32x32
+  left: List<Int>,     // add a crease N squares from the left edge
+  right: List<Int>,    // add a crease N squares from the right edge
+  top: List<Int>,      // add a crease N squares from the top edge
+  bottom: List<Int>,   // add a crease N squares from the bottom edge
+  walls: cli.File?,    // keep the walls, and any S and G, that are drawn in this file
+  sketch: Bool,        // only print the grid, to save and draw walls on
+  out: cli.File?,      // the folder for the PDF files, if not the current one
+  paper: Paper = :a4,  // the size of the paper
+  seed: u64?,          // make the maze that has this number, and not a new one
 }
 
 pub Options is cli.Cli {
@@ -23,6 +26,8 @@ pub Options is cli.Cli {
   top as "--top N",
   bottom as "--bottom N",
   walls as "--walls FILE",
+  out as "-o --out FOLDER",
+  paper as "--paper",
   seed as "--seed N"
 }
 

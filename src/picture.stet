@@ -1,0 +1,122 @@
+// Draws the parts of a maze on a page.
+import arrays
+import ./folding { Area, Crease }
+import ./pdf { Color, Font, Page, Pen, Point }
+import ./sheet { Grid, Square }
+import ./view { View }
+
+pub const ink = Color { red: 0.1, green: 0.1, blue: 0.16 }
+pub const flap_tint = Color { red: 1.0, green: 0.94, blue: 0.72 }
+const white = Color { red: 1.0, green: 1.0, blue: 1.0 }
+const start_color = Color { red: 0.1, green: 0.55, blue: 0.25 }
+const goal_color = Color { red: 0.85, green: 0.2, blue: 0.2 }
+
+// A maze's creases are lettered in order. The letters tell them apart on a printer without color.
+pub table Label | letter: Str | color: Color {
+  a             | "A"         | Color { red: 0.1, green: 0.42, blue: 0.9 }
+  b             | "B"         | Color { red: 0.9, green: 0.45, blue: 0.0 }
+  c             | "C"         | Color { red: 0.62, green: 0.25, blue: 0.8 }
+  d             | "D"         | Color { red: 0.0, green: 0.6, blue: 0.62 }
+}
+
+// A wall's thickness, in squares. It's thick enough to show when a flap's edge hides half of it.
+const wall_width = 0.16
+
+// Where a grid is on a page. `pitch` is the size of a square.
+pub data Frame { grid: Grid, origin: Point, pitch: F64 }
+
+// Returns the largest frame that fits in a box, centered across it and starting at its top.
+pub fn Frame.fit(grid: Grid, top_left: Point, width: F64, height: F64) -> Frame {
+  pitch = min(width / F64(grid.width), height / F64(grid.height))
+  Frame { grid, origin: top_left.moved((width - pitch * F64(grid.width)) / 2.0, 0.0), pitch }
+}
+
+// Returns where two grid lines meet.
+pub fn Frame.corner(self, x: Int, y: Int) -> Point {
+  @origin.moved(@pitch * F64(x), @pitch * F64(y))
+}
+
+pub fn Frame.center(self, square: Square) -> Point {
+  @corner(square.x, square.y).moved(@pitch / 2.0, @pitch / 2.0)
+}
+
+pub fn Frame.fill(self, edit page: Page, area: Area, color: Color) {
+  page.fill_box(@corner(area.left, area.top), @corner(area.right, area.bottom), color)
+}
+
+// Walls that touch the paper's edge reach `bleed` points farther beyond it.
+pub fn Frame.draw_walls(self, edit page: Page, view: View, bleed: F64 = 0.0) {
+  area = view.area
+  for y in area.top..=area.bottom {
+    for x in area.left..=area.right {
+      if x < area.right and view.has_level_wall(x, y) {
+        @draw_wall(edit page, Area { left: x, top: y, right: x + 1, bottom: y }, area, bleed)
+      }
+
+      if y < area.bottom and view.has_upright_wall(x, y) {
+        @draw_wall(edit page, Area { left: x, top: y, right: x, bottom: y + 1 }, area, bleed)
+      }
+    }
+  }
+}
+
+fn Frame.draw_wall(self, edit page: Page, wall: Area, paper: Area, bleed: F64) {
+  reach = arrays.map(
+    [
+      wall.left == paper.left,
+      wall.top == paper.top,
+      wall.right == paper.right,
+      wall.bottom == paper.bottom,
+    ],
+    is_at_edge => wall_width * @pitch / 2.0 + if is_at_edge { bleed } else { 0.0 },
+  )
+
+  top_left = @corner(wall.left, wall.top).moved(-reach[0], -reach[1])
+  page.fill_box(top_left, @corner(wall.right, wall.bottom).moved(reach[2], reach[3]), ink)
+}
+
+// Draws a crease as a dashed line across an area, with its letter on a corner between squares,
+// where it hides no passage. That's the corner nearest the middle that's on no other crease.
+pub fn Frame.draw_crease(self, edit page: Page, area: Area, creases: [Crease], index: Size) {
+  crease = creases[index]
+  label = Label.all[index]
+  is_upright = crease.edge.has_upright_creases()
+  (first, last) = if is_upright { (area.top, area.bottom) } else { (area.left, area.right) }
+  pen = Pen { color: label.color, width: @pitch * wall_width / 3.0, dash: @pitch / 6.0 }
+  page.stroke([@along(crease, first), @along(crease, last)], pen)
+
+  crossings = creases
+    .filter(other => other.edge.has_upright_creases() != is_upright)
+    .map(other => Int(other.line))
+  corners = List.filled_by(last - first + 1, step => first + step)
+  spot = corners.min_by(line => (crossings.has(line), (2 * line - first - last).abs()))
+    else panic("an area has corners")
+  draw_badge(edit page, @along(crease, spot), 0.27 * @pitch, label.letter, label.color)
+}
+
+fn Frame.along(self, crease: Crease, line: Int) -> Point {
+  if crease.edge.has_upright_creases() {
+    @corner(crease.line, line)
+  } else {
+    @corner(line, crease.line)
+  }
+}
+
+pub fn Frame.draw_start(self, edit page: Page, square: Square) {
+  draw_badge(edit page, @center(square), 0.36 * @pitch, "S", start_color)
+}
+
+pub fn Frame.draw_goal(self, edit page: Page, square: Square) {
+  draw_badge(edit page, @center(square), 0.36 * @pitch, "G", goal_color)
+}
+
+// The capitals that are used here are all about 0.72 of the font's size, both across and up.
+fn draw_badge(edit page: Page, center: Point, radius: F64, letter: Str, color: Color) {
+  size = 1.5 * radius
+  page.fill_disc(center, radius, color)
+  page.write(
+    center.moved(-0.36 * size, 0.36 * size),
+    Font { size, color: white, is_bold: true },
+    letter,
+  )
+}

@@ -1,0 +1,90 @@
+// The maze itself, as two pages to print on the two sides of one sheet.
+import ./folding { Area, Crease }
+import ./maze { Maze }
+import ./pdf { Font, Page, Paper, Point }
+import ./picture { Frame, ink }
+import ./sheet { Grid }
+import ./view { View }
+
+pub const margin = 44.0
+pub const heading_font = Font { size: 18.0, color: ink, is_bold: true }
+pub const body_font = Font { size: 10.5, color: ink }
+pub const line_height = 14.5
+
+const grid_top = 88.0
+
+// A small grid gets squares of this size, and doesn't fill the page.
+const max_pitch = 64.0
+
+// Printers don't line up the two sides exactly. So the walls at the back's edge reach this far past
+// the cut, and still show where the doors are.
+const bleed = 8.0
+
+const instructions = """
+  Print on both sides, flipping on the long edge. Cut along the middle of the border on this side.
+  Crease each dashed line, folding the narrow flap toward you, and open it again.
+
+  1. Trace a way from S to G. You can't do it while the paper is flat: you'll need every crease!
+  2. You may fold a flap over whenever the square you're on stays in sight, and stays where it is.
+  3. Walk on and off a flap through the doors in its edge, if there's no wall on the other side.
+  4. You may fold one flap over another. Open the last one first, but never while you're on it.
+  5. Stay on the paper. Dashed lines aren't walls. Never fold a flap back to show its underside.
+  """
+
+pub fn maze_pages(maze: Maze, title: Str, paper: Paper) -> List<Page> {
+  puzzle = maze.puzzle
+  grid = puzzle.sheet.grid
+  frame = frame_on(paper, grid)
+
+  var front = titled_page(paper, title)
+  draw_side(edit front, frame, View.flat(puzzle.sheet), puzzle.creases, 0.0)
+  frame.draw_start(edit front, puzzle.start)
+  frame.draw_goal(edit front, puzzle.goal)
+  for index, line in instructions.lines() {
+    front.write(
+      Point { x: margin, y: instructions_top(paper) + line_height * F64(index) },
+      body_font,
+      line,
+    )
+  }
+
+  var back = titled_page(paper, "{title}: the back")
+  creases = puzzle.creases.map(crease => crease.turned_over(grid))
+  for crease in creases {
+    frame.fill(edit back, flap_of(grid, crease), picture.flap_tint)
+  }
+
+  draw_side(edit back, frame, View.turned_over(puzzle.sheet), creases, bleed)
+  [front, back]
+}
+
+pub fn titled_page(paper: Paper, title: Str) -> Page {
+  var page = Page(paper)
+  page.write(Point { x: margin, y: margin + 14.0 }, heading_font, title)
+  page
+}
+
+// The grid has to be centered across the page, or the back wouldn't be behind the front.
+fn frame_on(paper: Paper, grid: Grid) -> Frame {
+  height = min(instructions_top(paper) - 32.0 - grid_top, max_pitch * F64(grid.height))
+  Frame.fit(grid, Point { x: margin, y: grid_top }, paper.width - 2.0 * margin, height)
+}
+
+fn instructions_top(paper: Paper) -> F64 {
+  paper.height - margin - line_height * F64(instructions.lines().size - 1)
+}
+
+fn draw_side(edit page: Page, frame: Frame, view: View, creases: [Crease], edge_bleed: F64) {
+  frame.draw_walls(edit page, view, edge_bleed)
+  for index in 0..creases.size { frame.draw_crease(edit page, view.area, creases, index) }
+}
+
+fn flap_of(grid: Grid, crease: Crease) -> Area {
+  whole = Area.of_grid(grid)
+  match crease.edge {
+    :left => Area { ..whole, right: crease.line }
+    :right => Area { ..whole, left: crease.line }
+    :top => Area { ..whole, bottom: crease.line }
+    :bottom => Area { ..whole, top: crease.line }
+  }
+}
