@@ -56,6 +56,26 @@ pub fn Area.has(self, square: Square) -> Bool {
   @left <= square.x < @right and @top <= square.y < @bottom
 }
 
+pub fn Area.overlap(self, other: Area) -> Area? {
+  both = Area {
+    left: max(@left, other.left),
+    top: max(@top, other.top),
+    right: min(@right, other.right),
+    bottom: min(@bottom, other.bottom),
+  }
+
+  if both.left < both.right and both.top < both.bottom { both } else { none }
+}
+
+// Says whether the crease runs across this area, or along its edge.
+pub fn Area.has_line_of(self, crease: Crease) -> Bool {
+  if crease.edge.has_upright_creases() {
+    @left <= crease.line <= @right
+  } else {
+    @top <= crease.line <= @bottom
+  }
+}
+
 // Says whether the crease crosses the paper, with a flap that's narrower than what it lands on.
 pub fn Area.can_fold(self, crease: Crease) -> Bool {
   line = crease.line

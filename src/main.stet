@@ -14,6 +14,7 @@ import ./pdf
 import ./printout
 import ./options { BadOption, Options }
 import ./sheet { Sheet }
+import ./solution
 
 // A new maze's number is short enough to copy from the page.
 const new_seeds = 1_000_000
@@ -41,13 +42,17 @@ fn print_drawing(heading: Str, design: Design) {
   Console.print("{heading}\n\n{drawing.draw(design).trim_end()}")
 }
 
+// The solution is saved first, so that a failure can't leave a new maze without one.
 fn save_pages(options: Options, maze: Maze, seed: u64) {
   folder: Path = if options.out is some(out) { out.path() } else { "." }
-  maze_path: Path = "{folder}/maze-{seed}.pdf"
-  pages = printout.maze_pages(maze, "Folding maze {seed}", options.paper)
+  title = "Folding maze {seed}"
+  steps = solution.solution_pages(maze, title, options.paper)
+  sides = printout.maze_pages(maze, title, options.paper)
+
   io.make_folders(folder)
-  io.save(maze_path, pdf.document(pages, is_two_sided: true))
-  io.print_error("Saved maze-{seed}.pdf, to print on both sides.")
+  io.save("{folder}/solution-{seed}.pdf", pdf.document(steps, is_two_sided: false))
+  io.save("{folder}/maze-{seed}.pdf", pdf.document(sides, is_two_sided: true))
+  io.print_error("Saved maze-{seed}.pdf, to print on both sides, and solution-{seed}.pdf.")
 }
 
 fn run(options: Options) {

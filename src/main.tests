@@ -63,11 +63,13 @@ test "a drawing that can't be read is refused" with scenarios {
   })
 }
 
-test "the maze is saved as two pages, in a folder that's made for it" with scenarios {
+test "the maze is saved as two pages, apart from its solution, in a new folder" with scenarios {
   with_tool(() => {
     expect run_command("5x4 --left 1 --seed 7 --paper letter -o new/mazes").exit_code == 0
     file = read_file("new/mazes/maze-7.pdf") else panic("it wasn't saved")
     expect file.contains("/Count 2") and file.contains("[0 0 612.00 792.00]")
+    steps = read_file("new/mazes/solution-7.pdf") else panic("the solution wasn't saved")
+    expect steps.contains("Step 1") and not file.contains("Step 1")
   })
 }
 

@@ -7,7 +7,7 @@ import ./view { View }
 
 pub const ink = Color { red: 0.1, green: 0.1, blue: 0.16 }
 pub const flap_tint = Color { red: 1.0, green: 0.94, blue: 0.72 }
-const white = Color { red: 1.0, green: 1.0, blue: 1.0 }
+pub const white = Color { red: 1.0, green: 1.0, blue: 1.0 }
 const start_color = Color { red: 0.1, green: 0.55, blue: 0.25 }
 const goal_color = Color { red: 0.85, green: 0.2, blue: 0.2 }
 
@@ -42,6 +42,20 @@ pub fn Frame.center(self, square: Square) -> Point {
 
 pub fn Frame.fill(self, edit page: Page, area: Area, color: Color) {
   page.fill_box(@corner(area.left, area.top), @corner(area.right, area.bottom), color)
+}
+
+pub fn Frame.outline(self, edit page: Page, area: Area, pen: Pen) {
+  first = @corner(area.left, area.top)
+  page.stroke(
+    [
+      first,
+      @corner(area.right, area.top),
+      @corner(area.right, area.bottom),
+      @corner(area.left, area.bottom),
+      first,
+    ],
+    pen,
+  )
 }
 
 // Walls that touch the paper's edge reach `bleed` points farther beyond it.

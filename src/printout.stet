@@ -10,8 +10,7 @@ pub const margin = 44.0
 pub const heading_font = Font { size: 18.0, color: ink, is_bold: true }
 pub const body_font = Font { size: 10.5, color: ink }
 pub const line_height = 14.5
-
-const grid_top = 88.0
+pub const content_top = 88.0
 
 // A small grid gets squares of this size, and doesn't fill the page.
 const max_pitch = 64.0
@@ -66,8 +65,8 @@ pub fn titled_page(paper: Paper, title: Str) -> Page {
 
 // The grid has to be centered across the page, or the back wouldn't be behind the front.
 fn frame_on(paper: Paper, grid: Grid) -> Frame {
-  height = min(instructions_top(paper) - 32.0 - grid_top, max_pitch * F64(grid.height))
-  Frame.fit(grid, Point { x: margin, y: grid_top }, paper.width - 2.0 * margin, height)
+  height = min(instructions_top(paper) - 32.0 - content_top, max_pitch * F64(grid.height))
+  Frame.fit(grid, Point { x: margin, y: content_top }, paper.width - 2.0 * margin, height)
 }
 
 fn instructions_top(paper: Paper) -> F64 {

@@ -1,0 +1,131 @@
+// The solution's pages. Each step has a picture of the sheet as it's folded then, and directions.
+import ./folding { Area, Crease, look }
+import ./maze { Maze }
+import ./pdf { Color, Font, Page, Paper, Pen, Point }
+import ./picture { Frame, Label }
+import ./printout { body_font, content_top, line_height, margin }
+import ./puzzle { Puzzle }
+import ./sheet { Square }
+import ./view { View }
+import ./walkthrough { Change, Step }
+
+const steps_per_page = 3
+const runs_per_line = 4
+const picture_width = 250.0
+const gap = 22.0
+
+const step_font = Font { size: 13.0, color: picture.ink, is_bold: true }
+const trail_color = Color { red: 0.93, green: 0.2, blue: 0.55 }
+const table_color = Color { red: 0.94, green: 0.94, blue: 0.95 }
+const flap_edge = Pen { color: Color { red: 0.75, green: 0.6, blue: 0.25 }, width: 0.6 }
+
+pub fn solution_pages(maze: Maze, title: Str, paper: Paper) -> List<Page> {
+  steps = walkthrough.steps_of(maze)
+  height = (paper.height - margin - content_top) / F64(steps_per_page)
+  var pages = List<Page>()
+  for index, step in steps {
+    slot = index % steps_per_page
+    if slot == 0 {
+      pages.push(printout.titled_page(paper, "{title}: the solution"))
+    }
+
+    edit page = pages[pages.size - 1]
+
+    top_left = Point { x: margin, y: content_top + height * F64(slot) }
+    frame = Frame.fit(maze.puzzle.sheet.grid, top_left, picture_width, height - gap)
+    draw_step(edit page, frame, maze.puzzle, step)
+
+    text_at = top_left.moved(picture_width + gap, 10.0)
+
+    // allow(slow-guard): a line of directions is short
+    page.write(text_at, step_font, "Step {index + 1} of {steps.size}")
+    for row, line in directions(
+      maze.puzzle,
+      step,
+      is_first: index == 0,
+      is_last: index == steps.size - 1,
+    ) {
+      page.write(text_at.moved(0.0, line_height * F64(row + 1) + 2.0), body_font, line)
+    }
+  }
+
+  pages
+}
+
+fn directions(puzzle: Puzzle, step: Step, is_first: Bool, is_last: Bool) -> List<Text> {
+  var lines = List<Text>()
+  if is_first { lines.push("Start at S, with the paper flat.") }
+  for change in step.changes { lines.push(describe(puzzle, change)) }
+
+  runs = step.runs.map(run => "{run.direction.name} {run.length}")
+  for at in 0..runs.size by runs_per_line {
+    end = min(at + runs_per_line, runs.size)
+    lines.push(
+      "{if at == 0 { "Go " } else { "" }}{runs[at..end].join(", ")}{if end == runs.size { "." } else { "," }}"
+    )
+  }
+
+  if is_last { lines.push("You've reached G!") }
+  lines
+}
+
+fn describe(puzzle: Puzzle, change: Change) -> Text {
+  match change {
+    :fold(crease) => "Fold the {crease.edge.name} flap over, along {letter_of(puzzle, crease)}."
+    :open(crease) => "Open the {crease.edge.name} flap, along {letter_of(puzzle, crease)}."
+  }
+}
+
+fn letter_of(puzzle: Puzzle, crease: Crease) -> Text {
+  Label.all[
+    puzzle.creases.find(crease) else panic("a solution folds the maze's own creases")
+  ].letter
+}
+
+// The gray behind the paper shows where it lay when it was flat.
+fn draw_step(edit page: Page, frame: Frame, puzzle: Puzzle, step: Step) {
+  var view = View.flat(puzzle.sheet), flaps = List<Area>()
+  frame.fill(edit page, view.area, table_color)
+  for crease in step.folds {
+    flaps.push(view.area.covered_by(crease))
+    view = view.folded(puzzle.sheet, crease)
+  }
+
+  frame.fill(edit page, view.area, picture.white)
+  for flap in flaps {
+    if flap.overlap(view.area) is some(shown) {
+      frame.fill(edit page, shown, picture.flap_tint)
+      frame.outline(edit page, shown, flap_edge)
+    }
+  }
+
+  frame.draw_walls(edit page, view)
+  for index, crease in puzzle.creases {
+    if view.area.has_line_of(crease) {
+      frame.draw_crease(edit page, view.area, puzzle.creases, index)
+    }
+  }
+
+  draw_trail(edit page, frame, step.path)
+  if is_showing(puzzle, step.folds, puzzle.start) { frame.draw_start(edit page, puzzle.start) }
+  if is_showing(puzzle, step.folds, puzzle.goal) { frame.draw_goal(edit page, puzzle.goal) }
+}
+
+fn is_showing(puzzle: Puzzle, folds: [Crease], square: Square) -> Bool {
+  look(puzzle.sheet, folds, square)?.face.side == :front
+}
+
+// Draws a line with a dot at its start and an arrowhead at its end.
+fn draw_trail(edit page: Page, frame: Frame, path: [Square]) {
+  require path.size >= 2
+
+  points = path.map(square => frame.center(square))
+  pen = Pen { color: trail_color, width: 0.2 * frame.pitch }
+  page.stroke(points, pen)
+  page.fill_disc(points[0], 0.28 * frame.pitch, trail_color)
+
+  tip = points[points.size - 1]
+  x = 0.25 * (points[points.size - 2].x - tip.x)
+  y = 0.25 * (points[points.size - 2].y - tip.y)
+  page.stroke([tip.moved(x - y, y + x), tip, tip.moved(x + y, y - x)], pen)
+}
