@@ -1,34 +1,52 @@
-// Tries candidates until enough of them need every crease, and offers the one with the longest
-// route.
+// Tries candidates until enough of them need every crease, and offers the most puzzling of those.
 import random
 import ./builder { Design, Sprawl }
 import ./maze { Maze }
-import ./puzzle { Puzzle }
+import ./puzzle { Move, Puzzle }
 import ./search { Search }
+import ./sheet { Direction }
 
 // How many candidates to try at most, and how many good ones to choose among.
 pub data Effort { tries: Size = 10_000, finalists: Size = 24 }
 
+data Finalist { puzzle: Puzzle, route: List<Move> }
+
 // Returns none if no try gave a maze. The same design and seed always give the same answer.
 pub fn generate(design: Design, seed: u64, effort: Effort = Effort {}) -> Maze? {
-  var rng = random.new(seed), finalists = List<(Puzzle, Size)>()
+  var rng = random.new(seed), finalists = List<Finalist>()
   for tries in 0..effort.tries {
     if finalists.size == effort.finalists { break }
     candidate = builder.build(design, sprawl_after(tries), edit rng) else continue
-    if route_length(candidate) is some(length) { finalists.push((candidate, length)) }
+    if route_with_every_crease(candidate) is some(route) {
+      finalists.push(Finalist { puzzle: candidate, route })
+    }
   }
 
-  (best, _) = try finalists.max_by(((_, length)) => length)
-  maze.verify(best) else panic("the fast search accepted a puzzle that the plain rules refuse")
+  best = try finalists.max_by(finalist => (finalist.forks(), finalist.route.size))
+  maze.verify(best.puzzle)
+    else panic("the fast search accepted a puzzle that the plain rules refuse")
 }
 
 // A sprawling route is more fun, but a crowded sheet only has room for a direct one. So the search
 // starts out ambitious, and settles for less as it goes on.
 fn sprawl_after(tries: Size) -> Sprawl { 0.1 + 0.9 / (1.0 + F64(tries) / 200.0) }
 
-// Returns the fewest moves that solve the puzzle, if it has a solution and needs every crease.
-fn route_length(candidate: Puzzle) -> Size? {
+// Returns the shortest solution, if the puzzle has one and needs every crease.
+fn route_with_every_crease(candidate: Puzzle) -> List<Move>? {
   search = Search(candidate)
   if candidate.creases.any(crease => search.is_solvable_without(crease)) { return none }
-  search.shortest_route()?.size
+  search.shortest_route()
+}
+
+// Counts the steps of the route that come to a choice of ways. Length alone would favor one long
+// corridor that fills the sheet.
+fn Finalist.forks(self) -> Int {
+  var place = @puzzle.first_place(), forks = 0
+  for move in @route {
+    place = @puzzle.after(place, move) else panic("the search made a move that isn't allowed")
+    ways = Direction.all.count(direction => @puzzle.after(place, :walk(direction)) is not none)
+    if move is :walk(_) and ways > 2 { forks += 1 }
+  }
+
+  forks
 }

@@ -44,3 +44,10 @@ test "it offers nothing if the drawn walls shut a flap" {
 
   expect generate(design, 1, Effort { tries: 30 }) is none
 }
+
+test "a fork is a square with a way on and a wrong turn" {
+  var puzzle = samples.bridge()
+  expect Finalist { puzzle, route: [:walk(:left), :walk(:left)] }.forks() == 0
+  puzzle.sheet.remove_wall(Face { side: :front, square: Square { x: 1, y: 0 } }, :down)
+  expect Finalist { puzzle, route: [:walk(:left), :walk(:left)] }.forks() == 1
+}
