@@ -35,16 +35,12 @@ pub fn solution_pages(maze: Maze, title: Str, paper: Paper) -> List<Page> {
     frame = Frame.fit(maze.puzzle.sheet.grid, top_left, picture_width, height - gap)
     draw_step(edit page, frame, maze.puzzle, step)
 
+    lines = directions(maze.puzzle, step, is_first: index == 0, is_last: index == steps.size - 1)
     text_at = top_left.moved(picture_width + gap, 10.0)
 
-    // allow(slow-guard): a line of directions is short
+    // allow(slow-guard): the heading is a few bytes long
     page.write(text_at, step_font, "Step {index + 1} of {steps.size}")
-    for row, line in directions(
-      maze.puzzle,
-      step,
-      is_first: index == 0,
-      is_last: index == steps.size - 1,
-    ) {
+    for row, line in lines {
       page.write(text_at.moved(0.0, line_height * F64(row + 1) + 2.0), body_font, line)
     }
   }

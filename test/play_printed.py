@@ -1,0 +1,179 @@
+#!/usr/bin/env python3
+"""Plays mazes as a person would, from nothing but the ink in the built program's two PDF files.
+
+It puts the back page behind the front, folds the paper in piles, and follows the solution's words.
+Then it tries every way of playing that leaves out a crease.
+"""
+import functools
+import os
+import re
+import subprocess
+
+STEPS = {"up": (0, -1), "right": (1, 0), "down": (0, 1), "left": (-1, 0)}
+NUMBER = r"([\d.]+)"
+
+
+def pages_of(name):
+    with open(name) as file:
+        text = file.read()
+    width = float(re.search(rf"MediaBox \[0 0 {NUMBER}", text)[1])
+    return width, re.findall(r"stream\n(.*?)\nendstream", text, re.S)
+
+
+def found(pattern, page):
+    return [tuple(map(float, match)) for match in re.findall(pattern, page)]
+
+
+def dark_boxes(page):
+    return found(rf"0\.10 0\.10 0\.16 rg {NUMBER} {NUMBER} {NUMBER} {NUMBER} re f", page)
+
+
+class Paper:
+    def __init__(self, name, columns, rows):
+        self.page_width, (front, back) = pages_of(name)
+        self.columns, self.rows = columns, rows
+        self.ink = {False: dark_boxes(front), True: dark_boxes(back)}
+
+        # The cut follows the middle of the front's border.
+        boxes = self.ink[False]
+        half = min(min(w, h) for _, _, w, h in boxes) / 2
+        self.left = min(x for x, _, _, _ in boxes) + half
+        self.top = max(y + h for _, y, _, h in boxes) - half
+        self.pitch = (max(x + w for x, _, w, _ in boxes) - half - self.left) / columns
+
+        self.start, self.goal = (tuple(map(int, self.mark(front, each))) for each in "SG")
+        self.creases = self.read_creases(front, False)
+        assert self.creases == self.read_creases(back, True), "the creases don't line up"
+
+    def on_grid(self, x, y, is_back):
+        x = self.page_width - x if is_back else x
+        return (x - self.left) / self.pitch, (self.top - y) / self.pitch
+
+    def mark(self, page, letter, is_back=False):
+        [(x, y)] = found(rf"{NUMBER} {NUMBER} Td \({letter}\)", page)
+        return self.on_grid(x, y, is_back)
+
+    def read_creases(self, page, is_back):
+        """Returns each letter's crease, as an axis and a grid line."""
+        creases = {}
+        lines = found(rf"\[[\d.]+\] 0 d {NUMBER} {NUMBER} m {NUMBER} {NUMBER} l", page)
+        for letter, (x, y, far_x, _) in zip("ABCD", lines):
+            axis = 0 if x == far_x else 1
+            line = self.on_grid(x, y, is_back)[axis]
+            assert abs(line - round(line)) < 0.01, "a crease is off the grid"
+            assert abs(self.mark(page, letter, is_back)[axis] - line) < 0.3, "a letter is astray"
+            creases[letter] = (axis, round(line))
+        return creases
+
+    def flap_name(self, letter):
+        axis, line = self.creases[letter]
+        is_first = 2 * line < (self.columns, self.rows)[axis]
+        return (("right", "left"), ("bottom", "top"))[axis][is_first]
+
+    @functools.cache
+    def has_wall(self, scrap, step):
+        """A scrap is a square of paper, and whether it has been reversed along each axis."""
+        (column, row), (x_sign, y_sign) = scrap
+        is_back = x_sign != y_sign
+        x = self.left + self.pitch * (column + 0.5 + 0.46 * step[0] * x_sign)
+        y = self.top - self.pitch * (row + 0.5 + 0.46 * step[1] * y_sign)
+        x = self.page_width - x if is_back else x
+        return any(a <= x <= a + w and b <= y <= b + h for a, b, w, h in self.ink[is_back])
+
+    @functools.cache
+    def piles(self, folds):
+        if not folds:
+            squares = [(x, y) for x in range(self.columns) for y in range(self.rows)]
+            return {square: [(square, (1, 1))] for square in squares}
+
+        axis, line = self.creases[folds[-1]]
+        is_first = self.flap_name(folds[-1]) in ("left", "top")
+        before = self.piles(folds[:-1])
+        after = {at: pile for at, pile in before.items() if (at[axis] < line) != is_first}
+        for at in before.keys() - after.keys():
+            to = tuple(2 * line - 1 - n if i == axis else n for i, n in enumerate(at))
+            turned = [
+                (square, tuple(-sign if i == axis else sign for i, sign in enumerate(signs)))
+                for square, signs in reversed(before[at])
+            ]
+            after[to] = after.get(to, []) + turned
+        return after
+
+    def showing(self, folds, at):
+        return self.piles(folds).get(at, [None])[-1]
+
+    def is_won(self, folds, at):
+        return self.showing(folds, at) == (self.goal, (1, 1))
+
+    def walk(self, folds, at, step):
+        to = (at[0] + step[0], at[1] + step[1])
+        there = self.showing(folds, to)
+        if not there or self.has_wall(self.showing(folds, at), step):
+            return None
+        return None if self.has_wall(there, (-step[0], -step[1])) else (folds, to)
+
+    def refold(self, folds, at, new_folds):
+        return (new_folds, at) if self.showing(new_folds, at) == self.showing(folds, at) else None
+
+
+def follow_solution(paper, name):
+    words = " ".join(re.findall(r"\((.*)\) Tj", "".join(pages_of(name)[1])))
+    folds, at = (), paper.start
+    pattern = r"(Fold|Open) the (\w+) flap(?: over)?, along (\w)|(up|right|down|left) (\d+)"
+    for verb, flap, letter, direction, count in re.findall(pattern, words):
+        if verb:
+            assert flap == paper.flap_name(letter), "the wrong flap is named"
+            assert verb == "Fold" or folds[-1] == letter, "a flap is opened out of turn"
+            place = paper.refold(folds, at, folds + (letter,) if verb == "Fold" else folds[:-1])
+            assert place, "a fold hides the player's square"
+            folds, at = place
+        for _ in range(int(count or 0)):
+            place = paper.walk(folds, at, STEPS[direction])
+            assert place, "the solution goes through a wall"
+            folds, at = place
+    assert paper.is_won(folds, at), "the solution doesn't end at the goal"
+
+
+def is_solvable(paper, letters):
+    pending = [((), paper.start)]
+    seen = set(pending)
+    while pending:
+        folds, at = pending.pop()
+        if paper.is_won(folds, at):
+            return True
+        places = [paper.walk(folds, at, step) for step in STEPS.values()]
+        places += [paper.refold(folds, at, folds + (each,)) for each in letters - set(folds)]
+        places.append(paper.refold(folds, at, folds[:-1]))
+        for place in places:
+            if place and place not in seen:
+                seen.add(place)
+                pending.append(place)
+    return False
+
+
+def play(options, seed):
+    print(options, seed, flush=True)
+    command = [os.environ["PROGRAM"], *options.split(), "--seed", str(seed)]
+    subprocess.run(command, check=True, capture_output=True)
+    paper = Paper(f"maze-{seed}.pdf", *map(int, options.split()[0].split("x")))
+    letters = set(paper.creases)
+    assert len(letters) == len(re.findall("--(left|right|top|bottom)", options))
+
+    follow_solution(paper, f"solution-{seed}.pdf")
+    assert is_solvable(paper, letters)
+    assert not is_solvable(paper, set()), "it can be solved flat"
+    for letter in letters:
+        assert not is_solvable(paper, letters - {letter}), f"it can be solved without {letter}"
+
+
+for seed in range(5):
+    play("3x2 --left 1", seed)
+    play("7x9 --bottom 4 --paper letter", seed)
+    play("10x12 --left 3 --top 3", seed)
+    play("11x6 --left 4 --right 3", seed)
+    play("12x9 --right 2 --right 3 --right 5", seed)
+    play("8x8 --left 2 --right 2 --top 2 --bottom 2", seed)
+
+play("2x32 --top 5 --bottom 6", 1)
+play("32x32 --left 8 --right 5 --top 9 --bottom 7 --paper letter", 1)
+play("32x32 --left 15 --right 15 --top 15 --bottom 15", 1)
