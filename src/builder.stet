@@ -5,7 +5,7 @@
 // the front stay apart, and only the flaps connect them. Folds can still line up a shortcut by
 // chance, so a puzzle from here is only a candidate.
 import random
-import ./folding { Crease, Sight, look }
+import ./folding { Crease, Edge, Sight, look }
 import ./puzzle { Creases, Puzzle }
 import ./sheet { Direction, Face, Sheet, Side, Square, max_extent }
 
@@ -35,6 +35,21 @@ type Builder { drawn: Sheet, sheet: Sheet, used: [Marks; 2], square: Square, spr
 
 // A position on the folded sheet, and the step that first reached it.
 type Reached { square: Square, from: (Size, Direction)? }
+
+// Returns an edge that has a crease, but whose back is drawn as one long wall. `build` could never
+// carve a door there, and a full border is a natural thing to draw.
+pub fn Design.sealed_edge(self) -> Edge? {
+  edges = @creases.map(crease => crease.edge)
+  edges.first_where(edge => door_sites(@drawn, edge).is_empty())
+}
+
+// Lists the faces along an edge of the back where no wall was drawn.
+fn door_sites(drawn: Sheet, edge: Edge) -> List<Face> {
+  faces = drawn.grid.squares().map(square => Face { side: :back, square })
+  faces.filter(
+    face => drawn.neighbor(face, edge.outward) is none and not drawn.has_wall(face, edge.outward)
+  )
+}
 
 // Returns none if the route ran into a corner. Another try may succeed.
 pub fn build(design: Design, sprawl: Sprawl, edit rng: random.Rng) -> Puzzle? {
@@ -203,16 +218,10 @@ fn Builder.open_wall(edit self, folds: [Crease], square: Square, direction: Dire
 // Opens some doors in the flap's edge that lead only to dead ends, so that the real ones don't
 // stand out.
 fn Builder.add_false_doors(edit self, crease: Crease, edit rng: random.Rng) {
-  outward = crease.edge.outward
-  for square in @sheet.grid.squares() {
-    face = Face { side: :back, square }
-    if @sheet.neighbor(face, outward) is not none
-        or @is_used(face)
-        or @drawn.has_wall(face, outward) {
-      continue
+  for face in door_sites(@drawn, crease.edge) {
+    if not @is_used(face) and rng.below(false_door_spacing) == 0 {
+      @carve(face, crease.edge.outward)
     }
-
-    if rng.below(false_door_spacing) == 0 { @carve(face, outward) }
   }
 }
 

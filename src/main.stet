@@ -8,6 +8,7 @@ import system
 import ./builder { Design }
 import ./drawing
 import ./drawing_reader { Mistake }
+import ./folding { Edge }
 import ./generator
 import ./maze { Maze }
 import ./pdf
@@ -20,6 +21,7 @@ import ./solution
 const new_seeds = 1_000_000
 
 type NoMaze {}
+type NoDoor { edge: Edge }
 type NotSaved { error: io.Error }
 
 const sketch_help = """
@@ -59,6 +61,7 @@ fn run(options: Options) {
   design = read_design(options)
   if options.sketch { return print_drawing(sketch_help, design) }
 
+  if design.sealed_edge() is some(edge) { fail NoDoor { edge } }
   seed = options.seed else u64(Random.below(new_seeds))
   maze = generator.generate(design, seed) else fail NoMaze {}
   save_pages(options, maze, seed) catch error { fail NotSaved { error } }
@@ -83,6 +86,10 @@ fn main() -> u8 {
       NoMaze(_) => report(
         1,
         "found no maze that needs every crease. Try a larger grid, or fewer creases or walls",
+      )
+      NoDoor(flap) => report(
+        2,
+        "the {flap.edge.name} flap has no room for a door: leave a gap in the back's border",
       )
       BadOption(bad) => report(2, bad.message)
       Mistake(mistake) =>

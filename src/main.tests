@@ -80,3 +80,13 @@ test "a maze that can't be saved isn't shown" with scenarios {
     expect run.exit_code == 3 and run.stdout == "" and run.stderr.contains("taken")
   })
 }
+
+test "a flap that's drawn with no room for a door is refused" with scenarios {
+  with_tool(() => {
+    corners = "+   +   +   +"
+    write_file("walls.txt", "BACK\n{corners}\n|\n{corners}\n|\n{corners}\n")
+    expect run_command("3x2 --right 1 --walls walls.txt")
+      == refusal("the right flap has no room for a door: leave a gap in the back's border")
+    expect run_command("3x2 --left 1 --walls walls.txt --seed 1").exit_code == 0
+  })
+}
