@@ -42,6 +42,9 @@ pub fn Puzzle.after(self, place: Place, move: Move) -> Place? {
       and there.walls & direction.opposite().bit == 0
   }
 
+  // No fair move is refused, or a maze could have a shortcut that its check never tried.
+  claim if is_fair(self, place, move) { result is not none }
+
   match move {
     :walk(direction) => walk(@sheet, place, direction)
     :fold(crease) => {
@@ -54,6 +57,26 @@ pub fn Puzzle.after(self, place: Place, move: Move) -> Place? {
       refold(@sheet, place, copy place.folds[..place.folds.size - 1])
     }
   }
+}
+
+spec fn is_fair(puzzle: Puzzle, place: Place, move: Move) -> Bool {
+  here = sight_at(puzzle.sheet, place.folds, place.square) else return false
+  match move {
+    :walk(direction) => puzzle.sheet.grid.neighbor(place.square, direction) is some(next)
+      and sight_at(puzzle.sheet, place.folds, next) is some(there)
+      and here.walls & direction.bit == 0
+      and there.walls & direction.opposite().bit == 0
+    :fold(crease) =>
+      puzzle.creases.has(crease) and is_clear_of(puzzle, place.folds, crease, place.square)
+    :unfold => place.folds.last() is some(crease)
+      and is_clear_of(puzzle, place.folds[..place.folds.size - 1], crease, place.square)
+  }
+}
+
+// After these folds, the crease can be folded, and its flap neither lifts nor covers the square.
+spec fn is_clear_of(puzzle: Puzzle, folds: [Crease], crease: Crease, square: Square) -> Bool {
+  area = folding.area_left(puzzle.sheet.grid, folds)
+  area.can_fold(crease) and area.folded(crease).has(square) and area.across(crease, square) is none
 }
 
 // Where a flap's edge meets the paper below it, each has a wall of its own, and either one blocks.
