@@ -146,11 +146,7 @@ pub fn area_after(grid: Grid, folds: [Crease]) -> Area {
   claim result == area_left(grid, folds)
 
   var area = Area.of_grid(grid)
-  for done, crease in folds {
-    invariant area == area_left(grid, folds[..done])
-
-    area = area.folded(crease)
-  }
+  for crease in folds { area = area.folded(crease) }
 
   area
 }

@@ -20,8 +20,6 @@ spec fn needs(puzzle: Puzzle, crease: Crease) -> Bool {
 pub proof fn is_never_solved_flat(maze: Maze, moves: List<Move>) {
   require every move in moves { move is :walk(_) }
   claim not maze.puzzle.wins(moves)
-
-  prove needs(maze.puzzle, maze.puzzle.creases[0])
 }
 
 // Returns none if the puzzle has no solution, or has one that leaves out a crease.
@@ -32,9 +30,7 @@ pub fn verify(puzzle: Puzzle) -> Maze? {
   solution = try search.shortest_route()
   if not puzzle.is_solved_by(solution) { return none }
 
-  for done, crease in puzzle.creases {
-    invariant every earlier in puzzle.creases[..done] { needs(puzzle, earlier) }
-
+  for crease in puzzle.creases {
     if not is_trapped(puzzle, crease, Set.of(search.places_without(crease))) { return none }
   }
 

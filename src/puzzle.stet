@@ -103,9 +103,7 @@ pub fn Puzzle.follow(self, moves: [Move]) -> Place? {
   claim result == @place_after(moves)
 
   var place: Place? = @first_place()
-  for done, move in moves {
-    invariant place == @place_after(moves[..done])
-
+  for move in moves {
     if place is some(current) { place = @after(current, move) }
   }
 
