@@ -1,5 +1,4 @@
 // Draws the parts of a maze on a page.
-import arrays
 import ./folding { Area, Crease }
 import ./pdf { Color, Font, Page, Pen, Point }
 import ./sheet { Grid, Square }
@@ -75,18 +74,14 @@ pub fn Frame.draw_walls(self, edit page: Page, view: View, bleed: F64 = 0.0) {
 }
 
 fn Frame.draw_wall(self, edit page: Page, wall: Area, paper: Area, bleed: F64) {
-  reach = arrays.map(
-    [
-      wall.left == paper.left,
-      wall.top == paper.top,
-      wall.right == paper.right,
-      wall.bottom == paper.bottom,
-    ],
-    is_at_edge => wall_width * @pitch / 2.0 + if is_at_edge { bleed } else { 0.0 },
-  )
+  half = wall_width * @pitch / 2.0
+  left = if wall.left == paper.left { half + bleed } else { half }
+  top = if wall.top == paper.top { half + bleed } else { half }
+  right = if wall.right == paper.right { half + bleed } else { half }
+  bottom = if wall.bottom == paper.bottom { half + bleed } else { half }
 
-  top_left = @corner(wall.left, wall.top).moved(-reach[0], -reach[1])
-  page.fill_box(top_left, @corner(wall.right, wall.bottom).moved(reach[2], reach[3]), ink)
+  top_left = @corner(wall.left, wall.top).moved(-left, -top)
+  page.fill_box(top_left, @corner(wall.right, wall.bottom).moved(right, bottom), ink)
 }
 
 // Draws a crease as a dashed line across an area, with its letter on a corner between squares,

@@ -1,5 +1,4 @@
 // A whole folded sheet as it looks from above, worked out a row of 32 squares at a time.
-import arrays
 import ./folding { Area, Crease, Line, Sight }
 import ./sheet {
   Coordinate, Direction, Row, Sheet, Square, Walls, all_walls, largest_grid, max_extent,
@@ -66,7 +65,7 @@ pub simd fn View.flat(sheet: Sheet) -> View {
   is_paper = columns_of(area)
   var cells = [empty_row; max_extent]
   for y in 0..area.bottom {
-    cells[y] = blend(is_paper, arrays.map(sheet.front[y], walls => Cell(walls)), empty_row)
+    cells[y] = blend(is_paper, as_cells(sheet.front[y]), empty_row)
   }
 
   View { area, cells }
@@ -224,4 +223,12 @@ inline fn look_up(cells: [Cell; 16], row: Row) -> Lanes {
   var found = empty_row
   for x in 0..max_extent { found[x] = cells[row[x]] }
   found
+}
+
+inline fn as_cells(row: Row) -> Lanes {
+  claim every x in 0..max_extent { result[x] == row[x] }
+
+  var cells = empty_row
+  for x in 0..max_extent { cells[x] = row[x] }
+  cells
 }
