@@ -15,3 +15,18 @@
 4. A folded view shows what I'd see on real paper, square by square, with its walls mirrored.
 5. The two printed sides line up, so that the paper in my hands is the maze that was checked.
 6. Every wall that I drew is in the maze, where I drew it.
+
+## Other rules that a user would notice
+- A flap always folds toward the player, from the edge that its option names.
+- A fold has to leave some of the paper under it showing. A crease that was lifted along with a
+  wider flap from the same edge can't be folded until that flap is opened.
+- Reaching the goal wins even while the sheet is folded. The start and the goal are on the front.
+- Creases are lettered A to D in the order left, right, top, bottom, and narrowest first.
+- The solution has the fewest moves, where a step, a fold and an opening each count as one.
+- Of up to 24 good mazes, the one whose route has the most forks is offered.
+- The search gives up after 10,000 tries, so "found no maze" doesn't mean that none exists. It only
+  looks for mazes in which every flap has a door, and refuses a drawing that leaves no room for one.
+- A gap in a drawing may become a wall: only walls, S and G are kept. The front always has a full
+  border.
+- Making a maze with the same number in the same folder replaces both of its files. If the second
+  save fails, the new solution is left beside the old maze, and the command exits with 3.

@@ -7,7 +7,7 @@ import ./sheet { Extent, Grid }
 
 // Makes a maze that's solved by folding the paper, for example with: 10x12 --left 3 --top 3
 pub data Options {
-  size: Text,          // the grid's columns and rows, from 2x2 to 32x32
+  size: Text,          // the grid's columns and rows, up to 32x32
   left: List<Int>,     // add a crease N squares from the left edge
   right: List<Int>,    // add a crease N squares from the right edge
   top: List<Int>,      // add a crease N squares from the top edge

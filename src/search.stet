@@ -4,7 +4,8 @@ import ./puzzle { Move, Place, Puzzle }
 import ./sheet { Direction, Square, max_extent }
 import ./view { View, on_flap }
 
-// One way to fold the sheet. These form a tree, with the flat sheet at its root.
+// One way to fold the sheet. These form a tree, with the flat sheet at its root, and each
+// is listed after its parent.
 type Folding {
   folds: List<Crease>,
   view: View,
