@@ -1,0 +1,104 @@
+#!/usr/bin/env python3
+"""Makes stacks of mazes with the built program, $PROGRAM, and prints how long each stack took.
+
+A maze's number has to make the same maze in every version, on any number of cores. So all that the
+runs print and save is compared with a digest, which was taken before the program was tuned.
+"""
+import hashlib
+import os
+import pathlib
+import random
+import subprocess
+import tempfile
+import time
+
+PROGRAM = os.path.abspath(os.environ["PROGRAM"])
+EDGES = ["left", "right", "top", "bottom"]
+
+# Only `random` itself is sure to give the same numbers in every version of Python.
+fraction = random.Random(1).random
+
+
+def between(low, high):
+    return low + int(fraction() * (high - low + 1))
+
+
+def creases(edges, low, high):
+    return "".join(f" --{edge} {between(low, high)}" for edge in edges)
+
+
+def drawing(columns, rows, share, marks):
+    """Draws about this share of the inner walls of both sides."""
+
+    def wall(symbol, is_inner):
+        return symbol if is_inner and fraction() < share else " " * len(symbol)
+
+    lines = []
+    for side, letters in ("FRONT", marks), ("BACK", {}):
+        lines.append(side)
+        for y in range(rows + 1):
+            lines.append("+" + "".join(wall("---", 0 < y < rows) + "+" for _ in range(columns)))
+            if y < rows:
+                squares = (wall("|", x > 0) + f" {letters.get((x, y), ' ')} " for x in range(columns))
+                lines.append("".join(squares))
+    return "\n".join(lines)
+
+
+def small(index):
+    return "16x20" + creases(EDGES[: index % 4] + EDGES[index % 4 + 1 :], 2, 6), None
+
+
+def large(_):
+    return "32x32" + creases(EDGES, 3, 9), None
+
+
+def drawn(index):
+    corners = [(0, 0), (31, 0), (31, 31), (0, 31)]
+    marks = {corners[index % 4]: "S", corners[(index + 2) % 4]: "G"}
+    return large(index)[0], drawing(32, 32, 0.1 + 0.15 * index / 19, marks)
+
+
+def odd(index):
+    """Any size, creases that may crowd or share an edge, and perhaps just one of S and G."""
+    columns, rows = between(3, 6 + index), between(3, 6 + index)
+    chosen = set()
+    for _ in range(between(1, 4)):
+        edge = between(0, 3)
+        chosen.add(f" --{EDGES[edge]} {between(1, ((columns if edge < 2 else rows) - 1) // 2)}")
+    marks = {(between(0, columns - 1), between(0, rows - 1)): "SG"[index % 2]}
+    options = f"{columns}x{rows} --paper letter" + "".join(sorted(chosen))
+    return options, drawing(columns, rows, 0.15, marks) if index % 3 else None
+
+
+def run_stack(designs, environment):
+    digest, seconds, failures = hashlib.sha256(), 0, 0
+    for seed, (options, walls) in enumerate(designs):
+        with tempfile.TemporaryDirectory(dir=".") as name:
+            folder = pathlib.Path(name)
+            command = [PROGRAM, *options.split(), "--seed", str(seed)]
+            if walls:
+                (folder / "walls.txt").write_text(walls)
+                command += ["--walls", "walls.txt"]
+
+            start = time.perf_counter()
+            run = subprocess.run(command, cwd=folder, env=environment, capture_output=True)
+            seconds += time.perf_counter() - start
+
+            failures += run.returncode == 1
+            digest.update(bytes([run.returncode]) + run.stdout + run.stderr)
+            for file in sorted(folder.glob("*.pdf")):
+                digest.update(file.name.encode() + file.read_bytes())
+    return digest.hexdigest()[:16], seconds, failures
+
+
+STACKS = [
+    (small, "727b57f4c1045235"),
+    (large, "12338f7ce781eb6f"),
+    (drawn, "800560d55b9ef5d0"),
+    (odd, "64ae9326abaf53fa"),
+]
+
+for design, expected in STACKS:
+    digest, seconds, failures = run_stack([design(index) for index in range(20)], os.environ)
+    print(f"{design.__name__:6}{seconds:7.3f} s, {failures} without a maze", flush=True)
+    assert digest == expected, f"the mazes have changed: their digest is {digest}"
