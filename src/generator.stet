@@ -13,6 +13,8 @@ data Finalist { puzzle: Puzzle, route: List<Move> }
 
 // Returns none if no try gave a maze. The same design and seed always give the same answer.
 pub fn generate(design: Design, seed: u64, effort: Effort = Effort {}) -> Maze? {
+  if is_hopeless(design) { return none }
+
   var rng = random.new(seed), finalists = List<Finalist>()
   for tries in 0..effort.tries {
     if finalists.size == effort.finalists { break }
@@ -25,6 +27,14 @@ pub fn generate(design: Design, seed: u64, effort: Effort = Effort {}) -> Maze? 
   best = try finalists.max_by(finalist => (finalist.forks(), finalist.route.size))
   maze.verify(best.puzzle)
     else panic("the fast search accepted a puzzle that the plain rules refuse")
+}
+
+// A candidate has all of the drawn walls and more. So if those alone keep S from G, as when one of
+// them is shut in a corner, every try would fail.
+fn is_hopeless(design: Design) -> Bool {
+  (some(start), some(goal)) = (design.start, design.goal) else return false
+  bare = Puzzle { sheet: design.drawn, creases: design.creases, start, goal }
+  Search(bare).shortest_route() is none
 }
 
 // A sprawling route is more fun, but a crowded sheet only has room for a direct one. So the search

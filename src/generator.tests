@@ -45,6 +45,40 @@ test "it offers nothing if the drawn walls shut a flap" {
   expect generate(design, 1, Effort { tries: 30 }) is none
 }
 
+test "a goal that's walled in is hopeless, unless a flap leads to it" {
+  var design = design_of(7, 3, [(:left, 1)])
+  design.start = Square { x: 4, y: 1 }
+  for y in 0..3 {
+    design.drawn.add_wall(Face { side: :front, square: Square { x: 6, y } }, :left)
+  }
+
+  expect is_hopeless(Design { ..design, goal: Square { x: 6, y: 0 } })
+
+  split = design_of(3, 2, [(:left, 1)])
+  bridge = samples.bridge()
+  expect not is_hopeless(Design {
+    ..split,
+    drawn: bridge.sheet,
+    start: bridge.start,
+    goal: bridge.goal,
+  })
+}
+
+test "no try succeeds at a design that's called hopeless" (seed: u32) {
+  var rng = random.new(seed)
+  puzzle = samples.random_puzzle(edit rng)
+  design = Design {
+    drawn: puzzle.sheet,
+    creases: puzzle.creases,
+    start: puzzle.start,
+    goal: puzzle.goal,
+  }
+
+  if is_hopeless(design) {
+    for _ in 0..20 { expect builder.build(design, 0.5, edit rng) is none }
+  }
+}
+
 test "a fork is a square with a way on and a wrong turn" {
   var puzzle = samples.bridge()
   expect Finalist { puzzle, route: [:walk(:left), :walk(:left)] }.forks() == 0
