@@ -27,6 +27,8 @@ const up_for_down: [Cell; 16] = [16, 20, 18, 22, 17, 21, 19, 23, 24, 28, 26, 30,
 
 pub fn View.cell(self, square: Square) -> Cell { @cells[square.y][square.x] }
 
+pub inline fn View.row(self, y: Coordinate) -> [Cell; max_extent] { @cells[y] }
+
 // Returns where a step leads, unless there's a wall in the way or no paper to step on.
 pub inline fn View.step(self, square: Square, direction: Direction) -> Square? {
   if @cell(square) & direction.bit != 0 { return none }
