@@ -4,10 +4,16 @@
 // until they fill the sheet. A dead end never joins two passages, so the stretches of the route on
 // the front stay apart, and only the flaps connect them. Folds can still line up a shortcut by
 // chance, so a puzzle from here is only a candidate.
-import random
-import ./folding { Crease, Edge, Sight, look }
+//
+// A maze's number has to make the same maze in every version, so the order of the draws is fixed.
+import masks
+import ./canvas { Canvas }
+import ./dice { Dice, limit_for }
+import ./folding { Area, Crease, Edge }
+import ./layout { FaceId, Layer, Layout, Plane, flap_layer, layer_unit }
 import ./puzzle { Creases, Puzzle }
-import ./sheet { Direction, Face, Sheet, Side, Square, max_extent }
+import ./sheet { Face, Grid, Rows, Sheet, Side, Square, max_extent }
+import ./tree { Spot, Tree, spot_count, spot_of, square_at }
 
 // What the user chose. `drawn` has the walls that must be in the puzzle.
 pub data Design { drawn: Sheet, creases: Creases, start: Square? = none, goal: Square? = none }
@@ -21,20 +27,28 @@ const crossing_tries = 8
 // About one in this many squares along a flap's edge gets a false door.
 const false_door_spacing = 4
 
-// The route is carved with at most one flap folded each way, so this says which one a square is on.
-type Layer = front | side_flap | end_flap
-
 // The higher this is, the farther the route wanders, and the less room each part leaves for the
 // next.
 pub type Sprawl = F64 where 0.0 < it <= 1.0
 
-type Marks = [[Bool; max_extent]; max_extent]
+// A design, with all that its tries have in common.
+pub type Site {
+  design: Design,
+  flat: Layout,
+  // The back as if it were the front, which gives the steps that its drawn walls leave open.
+  back: Layout,
+  crossings: List<Crossing>,
+  // The route may finish wherever this has the front layer.
+  finishes: Plane,
+  // The faces where each crease's flap may have a door.
+  doors: List<List<FaceId>>,
+}
 
-// A face is used once it's part of a passage.
-type Builder { drawn: Sheet, sheet: Sheet, used: [Marks; 2], square: Square, sprawl: Sprawl }
+// One fold, or two that cross, for the route to go over.
+type Crossing { folds: List<Crease>, layout: Layout }
 
-// A position on the folded sheet, and the step that first reached it.
-type Reached { square: Square, from: (Size, Direction)? }
+// A route so far, which has come to `spot`.
+type Route { canvas: Canvas, start: Spot, spot: Spot }
 
 // Returns an edge that has a crease, but whose back is drawn as one long wall. `build` could never
 // carve a door there, and a full border is a natural thing to draw.
@@ -44,267 +58,215 @@ pub fn Design.sealed_edge(self) -> Edge? {
 }
 
 // Lists the faces along an edge of the back where no wall was drawn.
-fn door_sites(drawn: Sheet, edge: Edge) -> List<Face> {
-  faces = drawn.grid.squares().map(square => Face { side: :back, square })
-  faces.filter(
-    face => drawn.neighbor(face, edge.outward) is none and not drawn.has_wall(face, edge.outward)
-  )
-}
-
-// Returns none if the route ran into a corner. Another try may succeed.
-pub fn build(design: Design, sprawl: Sprawl, edit rng: random.Rng) -> Puzzle? {
-  grid = design.drawn.grid
-  start = design.start else Square { x: rng.below(grid.width), y: rng.below(grid.height) }
-  var builder = Builder {
-    drawn: design.drawn,
-    sheet: Sheet.solid(grid),
-    used: [[[false; max_extent]; max_extent]; 2],
-    square: start,
-    sprawl,
+fn door_sites(drawn: Sheet, edge: Edge) -> List<FaceId> {
+  whole = Area.of_grid(drawn.grid)
+  strip = match edge {
+    :left => Area { ..whole, right: 1 }
+    :right => Area { ..whole, left: whole.right - 1 }
+    :top => Area { ..whole, bottom: 1 }
+    :bottom => Area { ..whole, top: whole.bottom - 1 }
   }
 
-  builder.use(Face { side: :front, square: start })
-  for folds in plan_crossings(design.creases, edit rng) {
-    builder = try builder.with_crossing(folds, edit rng)
-  }
-
-  if not builder.carve_to(
-    [],
-    :front,
-    edit rng,
-    square => design.goal is none or square == design.goal,
-  ) {
-    return none
-  }
-
-  for crease in design.creases { builder.add_false_doors(crease, edit rng) }
-  builder.fill(edit rng)
-  Puzzle { sheet: builder.sheet, creases: design.creases, start, goal: builder.square }
-}
-
-// Puts the creases in the order that the route uses them. Two that cross may be folded together.
-fn plan_crossings(creases: [Crease], edit rng: random.Rng) -> List<List<Crease>> {
-  var shuffled = copy creases, crossings = List<List<Crease>>()
-  rng.shuffle(edit shuffled)
-  while shuffled.pop() is some(crease) {
-    if shuffled.last() is some(next)
-        and flap_layer(next) != flap_layer(crease)
-        and rng.chance(0.5) {
-      crossings.push([crease, next])
-      _ = shuffled.pop()
-    } else {
-      crossings.push([crease])
+  var sites = List<FaceId>()
+  for y in strip.top..strip.bottom {
+    for x in strip.left..strip.right {
+      square = Square { x, y }
+      if not drawn.has_wall(Face { side: :back, square }, edge.outward) {
+        sites.push(u16(spot_count + spot_of(square)))
+      }
     }
   }
 
-  crossings
+  sites
 }
 
-fn Builder.with_crossing(self, folds: [Crease], edit rng: random.Rng) -> Builder? {
-  for _ in 0..crossing_tries {
-    var attempt = copy self
-    if attempt.carve_crossing(folds, edit rng) { return attempt }
+pub fn Site.new(design: Design) -> Site {
+  drawn = design.drawn
+  var crossings = List<Crossing>()
+  for first in design.creases {
+    crossings.push(Crossing { folds: [first], layout: Layout(drawn, [first]) })
+    for second in design.creases {
+      if flap_layer(second) == flap_layer(first) { continue }
+      crossings.push(Crossing { folds: [first, second], layout: Layout(drawn, [first, second]) })
+    }
   }
 
-  none
+  flat = Layout(drawn, [])
+  var finishes = flat.plane
+  if design.goal is some(goal) {
+    finishes.fill(u8(Int(Layer.nowhere)) * layer_unit)
+    finishes[spot_of(goal)] = flat.plane[spot_of(goal)]
+  }
+
+  Site {
+    design,
+    flat,
+    back: Layout(Sheet.of_rows(drawn.grid, drawn.back, drawn.front), []),
+    crossings,
+    finishes,
+    doors: design.creases.map(crease => door_sites(drawn, crease.edge)),
+  }
+}
+
+// Returns none if the route ran into a corner. Another try may succeed. The tree is only scratch
+// space, which may be used again for the same site.
+pub fn Site.build(self, sprawl: Sprawl, edit tree: Tree, edit dice: Dice) -> Puzzle? {
+  route = try @carve_route(sprawl, edit tree, edit dice)
+  front = @fill(route.canvas, :front, edit tree, edit dice)
+  back = @fill(route.canvas, :back, edit tree, edit dice)
+  Puzzle {
+    sheet: Sheet.of_rows(@flat.grid, front, back),
+    creases: @design.creases,
+    start: square_at(route.start),
+    goal: square_at(route.spot),
+  }
+}
+
+fn Site.carve_route(self, sprawl: Sprawl, edit tree: Tree, edit dice: Dice) -> Route? {
+  grid = @flat.grid
+  start =
+    spot_of(@design.start else Square { x: dice.below(grid.width), y: dice.below(grid.height) })
+  var route = Route { canvas: Canvas(), start, spot: start }
+  route.canvas.use(u16(start))
+
+  for index in @plan_crossings(edit dice) {
+    if not route.cross(@flat, @crossings[index], sprawl, edit tree, edit dice) { return none }
+  }
+
+  if not route.carve_to(@flat, :front, @finishes, sprawl, edit tree, edit dice) { return none }
+
+  // False doors lead only to dead ends, so that the real ones don't stand out.
+  for index, crease in @design.creases {
+    for face in @doors[index] {
+      if not route.canvas.is_used(face) and dice.below(false_door_spacing) == 0 {
+        route.canvas.carve(grid, face, crease.edge.outward)
+      }
+    }
+  }
+
+  route
+}
+
+// Puts the creases in the order that the route uses them. Two that cross may be folded together.
+fn Site.plan_crossings(self, edit dice: Dice) -> List<Size> {
+  var creases: List<Crease> = copy @design.creases, plan = List<Size>()
+  shuffle(edit creases, edit dice)
+  while creases.pop() is some(crease) {
+    var folds: List<Crease> = [crease]
+    if creases.last() is some(next)
+        and flap_layer(next) != flap_layer(crease)
+        and dice.below(2) == 0 {
+      folds.push(next)
+      _ = creases.pop()
+    }
+
+    plan.push(
+      @crossings.find_where(crossing => crossing.folds == folds)
+        else panic("every crossing is laid out")
+    )
+  }
+
+  plan
+}
+
+inline fn shuffle<T>(edit items: [T], edit dice: Dice) {
+  for index in reverse 1..items.size { items.swap(index, dice.below(index + 1)) }
+}
+
+fn Route.cross(
+  edit self,
+  flat: Layout,
+  crossing: Crossing,
+  sprawl: Sprawl,
+  edit tree: Tree,
+  edit dice: Dice,
+) -> Bool {
+  before = copy self
+  for _ in 0..crossing_tries {
+    if @try_to_cross(flat, crossing, sprawl, edit tree, edit dice) { return true }
+    self = before
+  }
+
+  false
 }
 
 // Carves the route on to a square where these folds can be made, over each flap, and back to the
 // front.
-fn Builder.carve_crossing(edit self, folds: [Crease], edit rng: random.Rng) -> Bool {
-  drawn = @drawn
-  if not @carve_to(
-    [],
-    :front,
-    edit rng,
-    square => look(drawn, folds, square)?.face.side == :front,
-  ) {
-    return false
-  }
+fn Route.try_to_cross(
+  edit self,
+  flat: Layout,
+  crossing: Crossing,
+  sprawl: Sprawl,
+  edit tree: Tree,
+  edit dice: Dice,
+) -> Bool {
+  folded = crossing.layout
+  if not @carve_to(flat, :front, folded.plane, sprawl, edit tree, edit dice) { return false }
 
-  var layers = folds.map(flap_layer)
-  rng.shuffle(edit layers)
+  var layers = crossing.folds.map(flap_layer)
+  shuffle(edit layers, edit dice)
   layers.push(:front)
   for layer in layers {
-    if not @carve_to(folds, layer, edit rng, _ => true) { return false }
+    if not @carve_to(folded, layer, folded.plane, sprawl, edit tree, edit dice) { return false }
   }
 
   true
 }
 
-// Carves the route on to a random square of a layer. Returns false if it can't reach any that
-// suits.
-fn Builder.carve_to(
+// Carves the route on to a random spot at which `ends` has this layer. Returns false if it can't
+// reach any.
+fn Route.carve_to(
   edit self,
-  folds: [Crease],
+  laid: Layout,
   layer: Layer,
-  edit rng: random.Rng,
-  suits: fn(Square) -> Bool,
+  ends: Plane,
+  sprawl: Sprawl,
+  edit tree: Tree,
+  edit dice: Dice,
 ) -> Bool {
-  tree = @wander(folds, layer, edit rng)
-  var ends = List<Size>()
-  for index, reached in tree {
-    if layer_at(reached.square, @sight(folds, reached.square)) == layer and suits(reached.square) {
-      ends.push(index)
-    }
-  }
+  @canvas.offer(edit tree, laid, layer, ends)
+  end_count = tree.grow(tree.plant([u16(@spot)]), limit_for(winding * sprawl), edit dice)
+  if end_count == 0 { return false }
 
   // The tree lists nearer squares first, for the most part.
-  nearest = (F64(ends.size) * @sprawl).ceil().to_int() else panic("sprawl is from 0 to 1")
-  var at = rng.choice(ends.first_items(nearest)) else return false
-  @square = tree[at].square
-  while tree[at].from is some((previous, direction)) {
-    @open_wall(folds, tree[previous].square, direction)
-    @open_wall(folds, tree[at].square, direction.opposite())
-    at = previous
-  }
-
+  nearest = (F64(end_count) * sprawl).ceil().to_int() else panic("sprawl is from 0 to 1")
+  @spot = tree.end(dice.below(nearest))
+  @canvas.carve_path(tree, laid, @spot)
   true
 }
 
-// Grows a random tree of the ways that the route could go on, without carving any of them.
-fn Builder.wander(self, folds: [Crease], layer: Layer, edit rng: random.Rng) -> List<Reached> {
-  var tree: List<Reached> = [Reached { square: @square, from: none }], tips: List<Size> = [0]
-  var is_reached: Marks = [[false; max_extent]; max_extent]
-  is_reached[@square.y][@square.x] = true
-  grow(edit tips, winding * @sprawl, edit rng, (tip, direction) => {
-    next = try @sheet.grid.neighbor(tree[tip].square, direction)
-    if is_reached[next.y][next.x]
-        or not @can_step(folds, layer, tree[tip].square, direction, next) {
-      return none
-    }
-
-    is_reached[next.y][next.x] = true
-    tree.push(Reached { square: next, from: (tip, direction) })
-    tree.size - 1
-  })
-
-  tree
-}
-
-// The route may only step on an unused face, and may only change layers to get to `layer`.
-fn Builder.can_step(
-  self,
-  folds: [Crease],
-  layer: Layer,
-  from: Square,
-  direction: Direction,
-  to: Square,
-) -> Bool {
-  there = look(@drawn, folds, to) else return false
-  here = @sight(folds, from)
-  if @is_used(there.face) or not puzzle.is_open(here, direction, there) { return false }
-  if layer_at(from, here) == layer_at(to, there) { return true }
-
-  layer_at(to, there) == layer
-    and not @opens_on_passage(here.face, own_direction(from, here, direction))
-    and not @opens_on_passage(there.face, own_direction(to, there, direction.opposite()))
-}
-
-// A gap at the edge of a flap also leads to the square that the flap hides. If that's part of
-// another passage, the gap would join the two.
-fn Builder.opens_on_passage(self, face: Face, direction: Direction) -> Bool {
-  @sheet.has_wall(face, direction)
-    and @sheet.neighbor(face, direction) is some(hidden)
-    and @is_used(hidden)
-}
-
-// Removes the wall that shows on one side of a position.
-fn Builder.open_wall(edit self, folds: [Crease], square: Square, direction: Direction) {
-  sight = @sight(folds, square)
-  @carve(sight.face, own_direction(square, sight, direction))
-}
-
-// Opens some doors in the flap's edge that lead only to dead ends, so that the real ones don't
-// stand out.
-fn Builder.add_false_doors(edit self, crease: Crease, edit rng: random.Rng) {
-  for face in door_sites(@drawn, crease.edge) {
-    if not @is_used(face) and rng.below(false_door_spacing) == 0 {
-      @carve(face, crease.edge.outward)
+// Grows dead ends until they fill one side, and returns its walls.
+simd fn Site.fill(self, canvas: Canvas, side: Side, edit tree: Tree, edit dice: Dice) -> Rows {
+  grid = @flat.grid
+  var tips = [u16(0); spot_count], tip_count = 0
+  for y in 0..grid.height {
+    var pending = u64(canvas.used_in_row(side, y))
+    while pending != 0 {
+      tips[tip_count] = u16(y * max_extent + masks.first_set_bit(pending))
+      tip_count += 1
+      pending = masks.clear_first_set_bit(pending)
     }
   }
-}
 
-fn Builder.fill(edit self, edit rng: random.Rng) {
-  for side in Side.all {
-    faces = @sheet.grid.squares().map(square => Face { side, square })
-    @grow_dead_ends(faces.filter(face => @is_used(face)), edit rng)
+  stay_limit = limit_for(winding)
+  shuffle(edit tips[..tip_count], edit dice)
+  canvas.offer_side(edit tree, grid, side, if side is :front { @flat.plane } else { @back.plane })
+  _ = tree.grow(tree.plant(tips[..tip_count]), stay_limit, edit dice)
 
-    // Drawn walls may shut off a part of the sheet, which gets passages of its own.
-    for face in faces {
-      if not @is_used(face) {
-        @use(face)
-        @grow_dead_ends([face], edit rng)
+  // Drawn walls may shut off a part of the sheet, which gets passages of its own.
+  for y in 0..grid.height {
+    first = y * max_extent
+    is_unreached = masks.bitmask_x32(x => tree.arrival(first + x) == 0)
+    var pending = u64(is_unreached & ~canvas.used_in_row(side, y)) & ((u64(1) << grid.width) - 1)
+    while pending != 0 {
+      spot = first + masks.first_set_bit(pending)
+      if tree.arrival(spot) == 0 {
+        _ = tree.grow(tree.plant([u16(spot)]), stay_limit, edit dice)
       }
+
+      pending = masks.clear_first_set_bit(pending)
     }
   }
-}
 
-fn Builder.grow_dead_ends(edit self, take tips: List<Face>, edit rng: random.Rng) {
-  rng.shuffle(edit tips)
-  grow(edit tips, winding, edit rng, (tip, direction) => {
-    next = try @sheet.neighbor(tip, direction)
-    if @is_used(next) or @drawn.has_wall(tip, direction) { return none }
-    @carve(tip, direction)
-    next
-  })
-}
-
-// Grows a tree until it can't. `extend` tries to add a branch to a tip, and returns the new tip.
-// `stay_chance` is how often it goes on from the newest tip.
-fn grow<T: Plain>(
-  edit tips: List<T>,
-  stay_chance: F64,
-  edit rng: random.Rng,
-  extend: fn(T, Direction) -> T?,
-) {
-  var directions = [Direction.up, :right, :down, :left]
-  while not tips.is_empty() {
-    at = if rng.chance(stay_chance) { tips.size - 1 } else { rng.below(tips.size) }
-    rng.shuffle(edit directions)
-    var grown: T? = none
-    for direction in directions {
-      if grown is none { grown = extend(tips[at], direction) }
-    }
-
-    if grown is some(tip) { tips.push(tip) } else { _ = tips.swap_remove(at) }
-  }
-}
-
-fn Builder.carve(edit self, face: Face, direction: Direction) {
-  require not @drawn.has_wall(face, direction)
-
-  @sheet.remove_wall(face, direction)
-  @use(face)
-  if @sheet.neighbor(face, direction) is some(next) { @use(next) }
-}
-
-fn Builder.use(edit self, face: Face) { @used[Int(face.side)][face.square.y][face.square.x] = true }
-
-fn Builder.is_used(self, face: Face) -> Bool { @used[Int(face.side)][face.square.y][face.square.x] }
-
-fn Builder.sight(self, folds: [Crease], square: Square) -> Sight {
-  look(@drawn, folds, square) else panic("the route stays on the paper")
-}
-
-fn flap_layer(crease: Crease) -> Layer {
-  if crease.edge.has_upright_creases() { :side_flap } else { :end_flap }
-}
-
-// A flap from the side moves its squares across, and one from the top or bottom moves them up or
-// down.
-fn layer_at(square: Square, sight: Sight) -> Layer {
-  if sight.face.square.x != square.x {
-    :side_flap
-  } else if sight.face.square.y != square.y {
-    :end_flap
-  } else {
-    :front
-  }
-}
-
-// Turns a direction on the table into one on the face that shows there.
-fn own_direction(square: Square, sight: Sight, direction: Direction) -> Direction {
-  mirrored_on: Layer = if direction is :left | :right { :side_flap } else { :end_flap }
-  if layer_at(square, sight) == mirrored_on { direction.opposite() } else { direction }
+  canvas.walls_left(tree, grid, side)
 }

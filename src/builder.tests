@@ -1,6 +1,8 @@
+import random
+import ./plain_builder
 import ./samples
 import ./search { Search }
-import ./sheet { Grid }
+import ./sheet { Face, Grid }
 
 fn random_design(edit rng: random.Rng) -> Design {
   grid = Grid { width: rng.between(5, 10), height: rng.between(5, 10) }
@@ -13,15 +15,16 @@ fn random_design(edit rng: random.Rng) -> Design {
 test "a candidate keeps the drawn walls, and its carved route solves it" (seed: u32) {
   var rng = random.new(seed)
   design = random_design(edit rng)
+  var dice = Dice(seed), tree = Tree()
   for _ in 0..5 {
-    candidate = build(design, 0.5, edit rng) else continue
+    candidate = Site(design).build(0.5, edit tree, edit dice) else continue
     expect samples.keeps_walls(candidate.sheet, design.drawn)
     expect Search(candidate).shortest_route() is not none
   }
 }
 
 test "a candidate uses the chosen start and goal, and leaves no square walled in" {
-  var rng = random.new(1), built = 0
+  var dice = Dice(1), tree = Tree(), built = 0
   design = Design {
     drawn: Sheet.blank(Grid { width: 8, height: 6 }),
     creases: [Crease { edge: :left, line: 2 }],
@@ -30,7 +33,7 @@ test "a candidate uses the chosen start and goal, and leaves no square walled in
   }
 
   for _ in 0..40 {
-    candidate = build(design, 0.5, edit rng) else continue
+    candidate = Site(design).build(0.5, edit tree, edit dice) else continue
     built += 1
     expect candidate.start == design.start and candidate.goal == design.goal
     for square in candidate.sheet.grid.squares() {
@@ -39,4 +42,34 @@ test "a candidate uses the chosen start and goal, and leaves no square walled in
   }
 
   expect built > 0
+}
+
+fn expect_plain_puzzles(design: Design, seed: u64, tries: Int) {
+  site = Site(design)
+  var dice = Dice(seed), rng = random.new(seed), tree = Tree()
+  for number in 0..tries {
+    sprawl = 1.0 / F64(1 + number % 4)
+    expect site.build(sprawl, edit tree, edit dice) == plain_builder.build(design, sprawl, edit rng)
+    expect dice.draw() == rng.next()
+  }
+}
+
+test "it builds what the plain version does" (seed: u32) {
+  var rng = random.new(seed)
+  expect_plain_puzzles(samples.random_design(9, edit rng), seed, 4)
+}
+
+test "it builds what the plain version does on large sheets" {
+  var rng = random.new(each(0..6))
+  design = samples.random_design(32, edit rng)
+  expect_plain_puzzles(design, 1, 4)
+  expect_plain_puzzles(
+    Design {
+      ..design,
+      drawn: samples.random_sheet(sheet.largest_grid, 8, edit rng),
+      creases: samples.largest_creases,
+    },
+    1,
+    2,
+  )
 }

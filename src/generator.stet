@@ -1,10 +1,11 @@
 // Tries candidates until enough of them need every crease, and offers the most puzzling of those.
-import random
-import ./builder { Design, Sprawl }
+import ./builder { Design, Site, Sprawl }
+import ./dice { Dice }
 import ./maze { Maze }
 import ./puzzle { Move, Puzzle }
 import ./search { Search }
 import ./sheet { Direction }
+import ./tree { Tree }
 
 // How many candidates to try at most, and how many good ones to choose among.
 pub data Effort { tries: Size = 10_000, finalists: Size = 24 }
@@ -15,10 +16,11 @@ data Finalist { puzzle: Puzzle, route: List<Move> }
 pub fn generate(design: Design, seed: u64, effort: Effort = Effort {}) -> Maze? {
   if is_hopeless(design) { return none }
 
-  var rng = random.new(seed), finalists = List<Finalist>()
+  site = Site(design)
+  var dice = Dice(seed), tree = Tree(), finalists = List<Finalist>()
   for tries in 0..effort.tries {
     if finalists.size == effort.finalists { break }
-    candidate = builder.build(design, sprawl_after(tries), edit rng) else continue
+    candidate = site.build(sprawl_after(tries), edit tree, edit dice) else continue
     if route_with_every_crease(candidate) is some(route) {
       finalists.push(Finalist { puzzle: candidate, route })
     }

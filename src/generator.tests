@@ -1,4 +1,6 @@
+import random
 import ./folding { Crease, Edge }
+import ./plain_builder
 import ./samples
 import ./sheet { Face, Grid, Sheet, Square }
 
@@ -75,7 +77,7 @@ test "no try succeeds at a design that's called hopeless" (seed: u32) {
   }
 
   if is_hopeless(design) {
-    for _ in 0..20 { expect builder.build(design, 0.5, edit rng) is none }
+    for _ in 0..20 { expect plain_builder.build(design, 0.5, edit rng) is none }
   }
 }
 

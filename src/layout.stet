@@ -3,7 +3,7 @@
 import masks
 import ./folding { Area, Crease }
 import ./sheet { Coordinate, Direction, Grid, Sheet, all_walls, max_extent }
-import ./tree { Lanes, Spot, spot_count, stride_of }
+import ./tree { Lanes, Spot, border, spot_count, stride_of }
 import ./view { View, no_paper }
 
 // `mirrored` has the bits of a spot's number that the layer's fold reverses.
@@ -54,9 +54,8 @@ pub fn flap_layer(crease: Crease) -> Layer {
 }
 
 pub fn Layout.new(drawn: Sheet, folds: [Crease]) -> Layout {
-  var view = View.flat(drawn), layers = [Layer.nowhere; spot_count]
+  var view = View.flat(drawn), layers = [u8(0); spot_count]
   var column_sum: Int? = none, row_sum: Int? = none
-  cover(edit layers, view.area, :front)
   for crease in folds {
     cover(edit layers, view.area.covered_by(crease), flap_layer(crease))
     view = view.folded(drawn, crease)
@@ -93,14 +92,14 @@ pub fn Layout.new(drawn: Sheet, folds: [Crease]) -> Layout {
   layout
 }
 
-fn cover(edit layers: [Layer; spot_count], area: Area, layer: Layer) {
+fn cover(edit layers: [u8; spot_count], area: Area, layer: Layer) {
   for y in area.top..area.bottom {
-    layers[y * max_extent + area.left..y * max_extent + area.right].fill(layer)
+    layers[y * max_extent + area.left..y * max_extent + area.right].fill(u8(Int(layer)))
   }
 }
 
 // Returns the plane, and the directions in which a step leads to each spot from another layer.
-simd fn steps_between(layers: [Layer; spot_count], view: View) -> (Plane, Plane) {
+simd fn steps_between(layers: [u8; spot_count], view: View) -> (Plane, Plane) {
   // This has a row above and below the sheet, and walls that keep a step from wrapping to the next
   // row. Where there's no paper, the view has every wall.
   var cells = [no_paper; spot_count + 2 * max_extent]
@@ -108,16 +107,8 @@ simd fn steps_between(layers: [Layer; spot_count], view: View) -> (Plane, Plane)
     first = y * max_extent
     row = view.row(y)
     for x in 0..max_extent {
-      layer = if row[x] == no_paper { Layer.nowhere } else { layers[first + x] }
-      border = if x == 0 {
-        Direction.left.bit
-      } else if x == max_extent - 1 {
-        Direction.right.bit
-      } else {
-        0
-      }
-
-      cells[max_extent + first + x] = (row[x] & all_walls) | border | (u8(Int(layer)) * layer_unit)
+      layer = if row[x] == no_paper { u8(Int(Layer.nowhere)) } else { layers[first + x] }
+      cells[max_extent + first + x] = (row[x] & all_walls) | border[x] | (layer <<% 4)
     }
   }
 

@@ -1,5 +1,6 @@
 // Sheets, creases and puzzles for the other tests.
 import random
+import ./builder { Design }
 import ./folding { Area, Crease, Edge }
 import ./puzzle { Move, Puzzle }
 import ./sheet { Direction, Face, Grid, Sheet, Side, Square }
@@ -56,6 +57,26 @@ pub fn random_puzzle(edit rng: random.Rng) -> Puzzle {
     goal: ends[1],
   }
 }
+
+// Returns a design with few or many walls, which may have a start, a goal, both or neither.
+pub fn random_design(max_extent: Int, edit rng: random.Rng) -> Design {
+  grid = Grid { width: rng.between(3, max_extent), height: rng.between(2, max_extent) }
+  ends = rng.sample(grid.squares(), 2)
+  Design {
+    drawn: random_sheet(grid, rng.between(4, 30), edit rng),
+    creases: rng.sample(all_creases(grid), rng.between(1, puzzle.max_creases)),
+    start: if rng.chance(0.5) { ends[0] } else { none },
+    goal: if rng.chance(0.5) { ends[1] } else { none },
+  }
+}
+
+// A crease at each edge of the largest grid.
+pub const largest_creases: List<Crease> = [
+  Crease { edge: :left, line: 9 },
+  Crease { edge: :right, line: 24 },
+  Crease { edge: :top, line: 3 },
+  Crease { edge: :bottom, line: 26 },
+]
 
 pub fn keeps_walls(sheet: Sheet, drawn: Sheet) -> Bool {
   Side.all.all(side => sheet.grid.squares().all(square => {

@@ -76,6 +76,9 @@ pub fn Sheet.blank(grid: Grid) -> Sheet { filled(grid, 0) }
 // Returns a sheet that has every wall.
 pub fn Sheet.solid(grid: Grid) -> Sheet { filled(grid, all_walls) }
 
+// The rows have to record each wall between two squares in both of them.
+pub fn Sheet.of_rows(grid: Grid, front: Rows, back: Rows) -> Sheet { Sheet { grid, front, back } }
+
 fn filled(grid: Grid, walls: Walls) -> Sheet {
   rows = [[walls; max_extent]; max_extent]
   Sheet { grid, front: rows, back: rows }

@@ -14,6 +14,9 @@ pub type Spot = Int where 0 <= it < spot_count
 // One byte for each spot of a row.
 pub type Lanes = [u8; max_extent]
 
+// The walls at the ends of a row, which keep a step from wrapping around to the next.
+pub const border = make_border()
+
 // A spot's entry has the `bit` of each direction in which a step may still lead to it, and this
 // flag if the tree should list it when it gets there.
 pub const is_end: u8 = 16
@@ -63,6 +66,13 @@ pub table stride_of(direction: Direction) -> Int {
 
 pub inline fn shuffle_of(of_four: Int, of_three: Int, of_two: Int) -> Shuffle {
   6 * of_four + 2 * of_three + of_two
+}
+
+fn make_border() -> Lanes {
+  var walls = [u8(0); max_extent]
+  walls[0] = Direction.left.bit
+  walls[max_extent - 1] = Direction.right.bit
+  walls
 }
 
 fn shuffled(take order: [Direction; 4], shuffle: Shuffle) -> [Direction; 4] {
