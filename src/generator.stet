@@ -2,15 +2,15 @@
 import ./builder { Design, Site, Sprawl }
 import ./dice { Dice }
 import ./maze { Maze }
-import ./puzzle { Move, Puzzle }
+import ./puzzle { Puzzle }
 import ./search { Search }
-import ./sheet { Direction }
 import ./tree { Tree }
 
 // How many candidates to try at most, and how many good ones to choose among.
 pub data Effort { tries: Size = 10_000, finalists: Size = 24 }
 
-data Finalist { puzzle: Puzzle, route: List<Move> }
+// Forks count first, since length alone would favor one long corridor that fills the sheet.
+data Finalist { puzzle: Puzzle, forks: Int, length: Int }
 
 // Returns none if no try gave a maze. The same design and seed always give the same answer.
 pub fn generate(design: Design, seed: u64, effort: Effort = Effort {}) -> Maze? {
@@ -21,12 +21,10 @@ pub fn generate(design: Design, seed: u64, effort: Effort = Effort {}) -> Maze? 
   for tries in 0..effort.tries {
     if finalists.size == effort.finalists { break }
     candidate = site.build(sprawl_after(tries), edit tree, edit dice) else continue
-    if route_with_every_crease(candidate) is some(route) {
-      finalists.push(Finalist { puzzle: candidate, route })
-    }
+    if judge(candidate) is some(finalist) { finalists.push(finalist) }
   }
 
-  best = try finalists.max_by(finalist => (finalist.forks(), finalist.route.size))
+  best = try finalists.max_by(finalist => (finalist.forks, finalist.length))
   maze.verify(best.puzzle)
     else panic("the fast search accepted a puzzle that the plain rules refuse")
 }
@@ -43,22 +41,10 @@ fn is_hopeless(design: Design) -> Bool {
 // starts out ambitious, and settles for less as it goes on.
 fn sprawl_after(tries: Size) -> Sprawl { 0.1 + 0.9 / (1.0 + F64(tries) / 200.0) }
 
-// Returns the shortest solution, if the puzzle has one and needs every crease.
-fn route_with_every_crease(candidate: Puzzle) -> List<Move>? {
-  search = Search(candidate)
-  if candidate.creases.any(crease => search.is_solvable_without(crease)) { return none }
-  search.shortest_route()
-}
-
-// Counts the steps of the route that come to a choice of ways. Length alone would favor one long
-// corridor that fills the sheet.
-fn Finalist.forks(self) -> Int {
-  var place = @puzzle.first_place(), forks = 0
-  for move in @route {
-    place = @puzzle.after(place, move) else panic("the search made a move that isn't allowed")
-    ways = Direction.all.count(direction => @puzzle.after(place, :walk(direction)) is not none)
-    if move is :walk(_) and ways > 2 { forks += 1 }
-  }
-
-  forks
+// Returns none unless the puzzle has a solution and needs every crease.
+fn judge(take puzzle: Puzzle) -> Finalist? {
+  search = Search(puzzle)
+  if puzzle.creases.any(crease => search.is_solvable_without(crease)) { return none }
+  route = try search.shortest_route()
+  Finalist { puzzle, forks: search.forks_along(route), length: route.size }
 }

@@ -1,6 +1,8 @@
 import random
 import ./folding { Crease, Edge }
 import ./plain_builder
+import ./plain_search
+import ./puzzle { Move }
 import ./samples
 import ./sheet { Face, Grid, Sheet, Square }
 
@@ -81,9 +83,25 @@ test "no try succeeds at a design that's called hopeless" (seed: u32) {
   }
 }
 
-test "a fork is a square with a way on and a wrong turn" {
-  var puzzle = samples.bridge()
-  expect Finalist { puzzle, route: [:walk(:left), :walk(:left)] }.forks() == 0
-  puzzle.sheet.remove_wall(Face { side: :front, square: Square { x: 1, y: 0 } }, :down)
-  expect Finalist { puzzle, route: [:walk(:left), :walk(:left)] }.forks() == 1
+// The plain version, which is made of the plain builder and the plain search.
+fn plain_generate(design: Design, seed: u64, effort: Effort) -> (Puzzle, List<Move>)? {
+  var rng = random.new(seed), finalists = List<(Puzzle, List<Move>)>()
+  for tries in 0..effort.tries {
+    if finalists.size == effort.finalists { break }
+    candidate =
+      plain_builder.build(design, 0.1 + 0.9 / (1.0 + F64(tries) / 200.0), edit rng) else continue
+    search = plain_search.Search(candidate)
+    if candidate.creases.any(crease => search.is_solvable_without(crease)) { continue }
+    if search.shortest_route() is some(route) { finalists.push((candidate, route)) }
+  }
+
+  try finalists.max_by(((puzzle, route)) => (plain_search.forks(puzzle, route), route.size))
+}
+
+test "it offers the maze that the plain version does" (seed: u32) {
+  var rng = random.new(seed)
+  design = samples.random_design(7, edit rng)
+  effort = Effort { tries: 12, finalists: rng.between(1, 5) }
+  expect generate(design, seed, effort).map(found => (found.puzzle, found.solution))
+    == plain_generate(design, seed, effort)
 }

@@ -1,141 +1,283 @@
 // A breadth-first search over positions and folds.
+//
+// Each place has a byte with a bit for each of its moves: the four steps, and then opening the last
+// fold and making each next one. They're tried in that order, which decides between routes that are
+// equally short.
 import ./folding { Area, Crease }
 import ./puzzle { Move, Place, Puzzle }
-import ./sheet { Direction, Square, max_extent }
-import ./view { View, on_flap }
+import ./sheet { Coordinate, Direction, Sheet, Square, all_walls, max_extent }
+import ./tree { Lanes, Spot, border, spot_count, spot_of, stride_of }
+import ./view { View, no_paper, on_flap }
 
-// One way to fold the sheet. These form a tree, with the flat sheet at its root, and each
-// is listed after its parent.
+const max_moves = 8
+
+// The number of the move that opens the last fold.
+const unfold = 4
+
+// A place's number is its folding's times this, plus its spot. The search is often at one spot of
+// many foldings, and a power of two would put them all in the same few slots of the cache.
+const folding_size = spot_count + 64
+
+// A place that the search has come to. From the top, it has 7 bits for the folding's number, 17 for
+// the place's, and then a byte with the bit of the move that leads back.
+type Visit = u32
+
+// One way to fold the sheet. These form a tree, with the flat sheet at its root.
 type Folding {
   folds: List<Crease>,
-  view: View,
-  covered: Area,  // Where the last flap landed.
-  parent: Size?,
-  children: List<Size> = [],
+  // The number of the place that wins, or `no_place` if a flap hides the goal.
+  winning_place: Int,
+  // What each move adds to a visit. Those that lead backward wrap around.
+  leaps: [Visit; max_moves],
+  move_count: Int = 4,
 }
 
 // Every way to fold one puzzle, ready to be searched any number of times.
-pub type Search { foldings: List<Folding>, start: Square, goal: Square }
+pub type Search { foldings: List<Folding>, moves: List<u8>, start: Spot, goal: Spot }
 
-// A place that the search has reached, packed into 8 bytes. `from` is the visit that led to it.
-type Visit { from: u32, folding: u16, x: u8, y: u8 }
+// `way_back` has the bit of the move back from each place that was reached, and otherwise 0.
+type Explored { way_back: List<u8>, won_at: Int? }
 
-// The visits so far, in order, and a bit for each of their places.
-type Visits { queue: List<Visit> = [], seen: List<[u32; max_extent]>, is_won: Bool = false }
+// These stand in for a way back, at the start and in the foldings that a search leaves out.
+const at_start: u8 = 254
+const left_out: u8 = 255
 
-pub fn Search.new(puzzle: Puzzle) -> Search {
-  nowhere = Area { left: 0, top: 0, right: 0, bottom: 0 }
-  var foldings: List<Folding> = [
-    Folding { folds: [], view: View.flat(puzzle.sheet), covered: nowhere, parent: none },
-  ]
+const no_place = -1
 
-  var parent: Size = 0
-  while parent < foldings.size {
-    area = foldings[parent].view.area
-    for crease in puzzle.creases {
-      if not area.can_fold(crease) { continue }
-      child = foldings.size
-      foldings[parent].children.push(child)
-      foldings.push(Folding {
-        folds: foldings[parent].folds + [crease],
-        view: foldings[parent].view.folded(puzzle.sheet, crease),
-        covered: area.covered_by(crease),
-        parent,
-      })
+// The positions of a byte's bits, lowest first.
+const bit_positions = make_bit_positions()
+
+fn make_bit_positions() -> [[u8; max_moves]; 256] {
+  var positions = [[u8(0); max_moves]; 256]
+  for byte in 0..256 {
+    for bit in 0..max_moves {
+      if byte & (1 << bit) != 0 { positions[byte][(byte % (1 << bit)).count_ones()] = u8(bit) }
     }
-
-    parent += 1
   }
 
-  Search { foldings, start: puzzle.start, goal: puzzle.goal }
+  positions
+}
+
+pub fn Search.new(puzzle: Puzzle) -> Search {
+  var search = Search {
+    foldings: [],
+    moves: [],
+    start: spot_of(puzzle.start),
+    goal: spot_of(puzzle.goal),
+  }
+
+  search.moves.reserve(most_foldings(puzzle.creases.size) * folding_size)
+  search.add_foldings(puzzle, [], View.flat(puzzle.sheet))
+  search
+}
+
+fn most_foldings(crease_count: Int) -> Size {
+  if crease_count == 0 { 1 } else { 1 + crease_count * most_foldings(crease_count - 1) }
+}
+
+// Adds a folding and all that go on top of it. The caller has already linked it to its parent.
+fn Search.add_foldings(edit self, puzzle: Puzzle, folds: [Crease], view: View) {
+  number = @foldings.size
+  var folding = Folding {
+    folds: copy folds,
+    winning_place: if view.cell(puzzle.goal) & on_flap == 0 {
+      number * folding_size + @goal
+    } else {
+      no_place
+    },
+    leaps: [0; max_moves],
+  }
+
+  for direction in Direction.all {
+    folding.leaps[Int(direction)] = leap(0, stride_of(direction), Int(direction.opposite()))
+  }
+
+  if not folds.is_empty() { folding.move_count += 1 }
+  @foldings.push(folding)
+  add_steps(edit @moves, view)
+
+  for crease in puzzle.creases {
+    if not view.area.can_fold(crease) { continue }
+    child = @foldings.size
+    @add_foldings(puzzle, copy folds + [crease], view.folded(puzzle.sheet, crease))
+    @link(number, child, clear_of(view.area, crease))
+  }
+}
+
+fn leap(foldings: Int, spots: Int, move_back: Int) -> Visit {
+  u32.wrap((foldings << 25) + ((foldings * folding_size + spots) << 8) + (1 << move_back))
+}
+
+inline fn place_of(visit: Visit) -> Int { Int((visit >> 8) % (1 << 17)) }
+
+// Returns the part of an area that a crease's flap neither lifts nor covers.
+fn clear_of(area: Area, crease: Crease) -> Area {
+  covered = area.covered_by(crease)
+  match crease.edge {
+    :left => Area { ..area, left: covered.right }
+    :right => Area { ..area, right: covered.left }
+    :top => Area { ..area, top: covered.bottom }
+    :bottom => Area { ..area, bottom: covered.top }
+  }
+}
+
+// Lets the player go between two foldings anywhere in an area.
+fn Search.link(edit self, parent: Size, child: Size, area: Area) {
+  fold = @foldings[parent].move_count
+  @foldings[parent].move_count += 1
+  @foldings[parent].leaps[fold] = leap(child - parent, 0, unfold)
+  @foldings[child].leaps[unfold] = leap(parent - child, 0, fold)
+  add_move(edit @moves[parent * folding_size..][..spot_count], area, fold)
+  add_move(edit @moves[child * folding_size..][..spot_count], area, unfold)
+}
+
+simd fn add_move(edit moves: [u8], area: Area, move: Int) {
+  require moves.size == spot_count
+
+  bit = u8(1 << move)
+  var bits = [u8(0); max_extent]
+  for x in 0..max_extent {
+    bits[x] = if u8(area.left) <= u8(x) < u8(area.right) { bit } else { 0 }
+  }
+
+  for y in area.top..area.bottom {
+    for x in 0..max_extent { moves[y * max_extent + x] |= bits[x] }
+  }
+}
+
+// Adds the steps from each spot of a view. Where there's no paper, the view has every wall.
+simd fn add_steps(edit moves: List<u8>, view: View) {
+  var cells = [no_paper; spot_count + 2 * max_extent]
+  for y in 0..max_extent {
+    row = view.row(y)
+    for x in 0..max_extent { cells[(y + 1) * max_extent + x] = row[x] | border[x] }
+  }
+
+  var steps = [u8(0); folding_size]
+  for spot in 0..spot_count {
+    at = max_extent + spot
+
+    // Opposite directions are two bits apart.
+    before = (cells[at - max_extent] & Direction.down.bit) | (cells[at + 1] & Direction.left.bit)
+    after = (cells[at + max_extent] & Direction.up.bit) | (cells[at - 1] & Direction.right.bit)
+    steps[spot] = ~(cells[at] | (before >> 2) | (after << 2)) & all_walls
+  }
+
+  moves.extend(steps)
 }
 
 // Returns a solution with the fewest moves, if there is one.
 pub fn Search.shortest_route(self) -> List<Move>? {
-  visits = @explore(none)
-  if not visits.is_won { return none }
+  explored = @explore(none)
+  var place = try explored.won_at, route = List<Move>()
+  while place != @start {
+    back = explored.way_back[place].trailing_zeros()
+    previous = @after(place, back)
+    route.push(
+      if back < unfold {
+        :walk(Direction.all[back].opposite())
+      } else if previous > place {
+        :unfold
+      } else {
+        :fold(
+          @foldings[place / folding_size].folds.last() else panic("only the first folding is flat")
+        )
+      }
+    )
 
-  var moves = List<Move>(), at = visits.queue.size - 1
-  while at > 0 {
-    visit = visits.queue[at]
-    moves.push(@move_between(visits.queue[visit.from], visit))
-    at = visit.from
+    place = previous
   }
 
-  moves.reverse()
-  moves
+  route.reverse()
+  route
 }
 
-pub fn Search.is_solvable_without(self, crease: Crease) -> Bool { @explore(crease).is_won }
+fn Search.after(self, place: Int, move: Int) -> Int {
+  place_of(u32(place << 8) +% @foldings[place / folding_size].leaps[move])
+}
+
+// Counts the steps of a route that come to a choice of ways. Its moves have to be allowed.
+pub fn Search.forks_along(self, route: [Move]) -> Int {
+  var place: Int = @start, forks = 0
+  for move in route {
+    match move {
+      :walk(direction) => {
+        place += stride_of(direction)
+        forks += Int((@moves[place] & all_walls).count_ones() > 2)
+      }
+      :unfold => place = @after(place, unfold)
+      :fold(crease) => {
+        folds = @foldings[place / folding_size].folds + [crease]
+        next = @foldings.find_where(folding => folding.folds == folds)
+          else panic("the fold isn't allowed")
+        place = next * folding_size + place % folding_size
+      }
+    }
+  }
+
+  forks
+}
+
+pub fn Search.is_solvable_without(self, crease: Crease) -> Bool {
+  @explore(crease).won_at is not none
+}
 
 // Lists the places that can be reached without this crease, or only some if the goal is among them.
 pub fn Search.places_without(self, crease: Crease) -> List<Place> {
-  @explore(crease).queue
-    .map(visit => Place { folds: @foldings[visit.folding].folds, square: visit.square() })
-}
-
-// Visits places, nearest first. If it reaches the goal, it stops with that as the last visit.
-fn Search.explore(self, banned: Crease?) -> Visits {
-  var visits = Visits { seen: List.filled(@foldings.size, [u32(0); max_extent]) }
-  visits.add(0, 0, @start)
-
-  var at = 0
-  while at < visits.queue.size {
-    visit = visits.queue[at]
-    square = visit.square()
-    folding = @foldings[visit.folding]
-    cell = folding.view.cell(square)
-    if square == @goal and cell & on_flap == 0 {
-      visits.queue.truncate(at + 1)
-      visits.is_won = true
-      break
+  var places = List<Place>()
+  for place, back in @explore(crease).way_back {
+    if back != 0 and back != left_out {
+      places.push(Place {
+        folds: @foldings[place / folding_size].folds,
+        square: tree.square_at(place % folding_size),
+      })
     }
-
-    for direction in Direction.all {
-      if folding.view.step(square, direction) is some(next) { visits.add(at, visit.folding, next) }
-    }
-
-    if folding.parent is some(parent) and not folding.covered.has(square) {
-      visits.add(at, parent, square)
-    }
-
-    for index in folding.children {
-      child = @foldings[index]
-      stays_visible = child.view.area.has(square) and not child.covered.has(square)
-      if stays_visible and child.folds.last() != banned { visits.add(at, index, square) }
-    }
-
-    at += 1
   }
 
-  visits
+  places
 }
 
-fn Search.move_between(self, from: Visit, to: Visit) -> Move {
-  if to.folding < from.folding { return :unfold }
-  if to.folding > from.folding {
-    return :fold(@foldings[to.folding].folds.last() else panic("only the first folding is flat"))
+// Visits places a whole distance at a time, until it comes to the goal. Neither of its inner loops
+// has a branch that's hard to predict.
+simd fn Search.explore(self, banned: Crease?) -> Explored {
+  var way_back = List.filled(@moves.size, u8(0))
+  for number, folding in @foldings {
+    if banned is some(crease) and folding.folds.last() == crease {
+      way_back[number * folding_size..][..spot_count].fill(left_out)
+    }
   }
 
-  :walk(
-    if to.x > from.x {
-      :right
-    } else if to.x < from.x {
-      :left
-    } else if to.y > from.y {
-      :down
-    } else {
-      :up
+  // The start has no way back to leave out, and gets its mark before anything else can come to it.
+  var nearest: List<Visit> = [u32(@start << 8)], next = List<Visit>(), count = 1
+  way_back[@start] = at_start
+  while count > 0 {
+    if next.size < count * max_moves { next.grow_to(2 * count * max_moves, 0) }
+    var next_count = 0
+    for visit in nearest[..count] {
+      place = place_of(visit)
+      folding = @foldings[visit >> 25]
+      if place == folding.winning_place { return Explored { way_back, won_at: place } }
+
+      // Eight visits are written each time, and those that are allowed come first.
+      moves = @moves[place] & ~u8.wrap(visit)
+      positions = bit_positions[moves]
+      leaps = folding.leaps
+      var visits = [u32(0); max_moves]
+      for k in 0..max_moves { visits[k] = (visit & ~255) +% leaps[positions[k] & 7] }
+      edit room = next[next_count..next_count + max_moves]
+      for k in 0..max_moves { room[k] = visits[k] }
+      next_count += moves.count_ones()
     }
-  )
-}
 
-inline fn Visits.add(edit self, from: Int, folding: Int, square: Square) {
-  edit row = @seen[folding][square.y]
-  bit = u32(1) << square.x
-  if row & bit != 0 { return }
-  row |= bit
-  @queue.push(Visit { from: u32(from), folding: u16(folding), x: u8(square.x), y: u8(square.y) })
-}
+    if nearest.size < next_count { nearest.grow_to(2 * next_count, 0) }
+    count = 0
+    for visit in next[..next_count] {
+      edit back = way_back[place_of(visit)]
+      nearest[count] = visit
+      count += Int(back == 0)
+      back = if back == 0 { u8.wrap(visit) } else { back }
+    }
+  }
 
-fn Visit.square(self) -> Square { Square { x: @x, y: @y } }
+  Explored { way_back, won_at: none }
+}

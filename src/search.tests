@@ -1,7 +1,12 @@
 import random
+import ./builder
+import ./plain_builder
+import ./plain_search
+import ./sheet { Face }
 import ./samples { bridge, bridge_crease, bridge_solution }
 
-// The plain search. It returns the fewest moves to each place, by trying every move of the rules.
+// A search by the rules alone. It returns the fewest moves to each place, by trying every move of
+// the rules.
 fn distances(puzzle: Puzzle, creases: [Crease]) -> Map<Place, Int> {
   moves = Direction.all.map(direction => Move.walk(direction))
     + creases.map(crease => Move.fold(crease))
@@ -37,7 +42,7 @@ test "the bridge is solved by its fold, and not without it" {
   expect not search.is_solvable_without(bridge_crease)
 }
 
-test "the route is legal, and as short as the plain search's" (seed: u32) {
+test "the route is legal, and as short as the rules allow" (seed: u32) {
   var rng = random.new(seed)
   puzzle = samples.random_puzzle(edit rng)
   route = Search(puzzle).shortest_route()
@@ -45,7 +50,7 @@ test "the route is legal, and as short as the plain search's" (seed: u32) {
   if route is some(moves) { expect puzzle.is_solved_by(moves) }
 }
 
-test "without a crease, it reaches what the plain search does" (seed: u32) {
+test "without a crease, it reaches what the rules allow" (seed: u32) {
   var rng = random.new(seed)
   puzzle = samples.random_puzzle(edit rng)
   search = Search(puzzle)
@@ -55,4 +60,48 @@ test "without a crease, it reaches what the plain search does" (seed: u32) {
   if not is_solvable {
     expect Set.of(search.places_without(puzzle.creases[0])) == Set.of(found.keys())
   }
+}
+
+fn expect_plain_answers(puzzle: Puzzle) {
+  search = Search(puzzle)
+  plain = plain_search.Search(puzzle)
+  expect search.shortest_route() == plain.shortest_route()
+  for crease in puzzle.creases {
+    expect search.is_solvable_without(crease) == plain.is_solvable_without(crease)
+  }
+
+  if plain.shortest_route() is some(route) {
+    expect search.forks_along(route) == plain_search.forks(puzzle, route)
+  }
+}
+
+test "it gives the plain search's answers" (seed: u32) {
+  var rng = random.new(seed)
+  expect_plain_answers(samples.random_puzzle(edit rng))
+}
+
+test "it gives the plain search's answers on the largest sheet" {
+  var rng = random.new(each(0..3))
+  drawn = samples.random_sheet(sheet.largest_grid, 20, edit rng)
+  design = builder.Design { drawn, creases: samples.largest_creases }
+  for _ in 0..3 {
+    if plain_builder.build(design, 0.3, edit rng) is some(candidate) {
+      expect_plain_answers(candidate)
+    }
+  }
+
+  far = Square { x: 31, y: 31 }
+  expect_plain_answers(Puzzle {
+    sheet: drawn,
+    creases: design.creases,
+    start: Square { x: 0, y: 0 },
+    goal: far,
+  })
+}
+
+test "a fork is a square with a way on and a wrong turn" {
+  var puzzle = bridge()
+  expect Search(puzzle).forks_along([:walk(:left), :walk(:left)]) == 0
+  puzzle.sheet.remove_wall(Face { side: :front, square: Square { x: 1, y: 0 } }, :down)
+  expect Search(puzzle).forks_along([:walk(:left), :walk(:left)]) == 1
 }

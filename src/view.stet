@@ -1,8 +1,6 @@
 // A whole folded sheet as it looks from above, worked out a row of 32 squares at a time.
 import ./folding { Area, Crease, Line, Sight }
-import ./sheet {
-  Coordinate, Direction, Row, Sheet, Square, Walls, all_walls, largest_grid, max_extent,
-}
+import ./sheet { Coordinate, Direction, Row, Sheet, Square, Walls, all_walls, max_extent }
 
 // What shows at one position: its walls in the low four bits, and the flags below.
 pub type Cell = u8
@@ -28,13 +26,6 @@ const up_for_down: [Cell; 16] = [16, 20, 18, 22, 17, 21, 19, 23, 24, 28, 26, 30,
 pub fn View.cell(self, square: Square) -> Cell { @cells[square.y][square.x] }
 
 pub inline fn View.row(self, y: Coordinate) -> [Cell; max_extent] { @cells[y] }
-
-// Returns where a step leads, unless there's a wall in the way or no paper to step on.
-pub inline fn View.step(self, square: Square, direction: Direction) -> Square? {
-  if @cell(square) & direction.bit != 0 { return none }
-  next = try largest_grid.neighbor(square, direction)
-  if @cell(next) & direction.opposite().bit == 0 { next } else { none }
-}
 
 // Says whether a wall shows on a level grid line, in one column. It may be on either layer.
 pub fn View.has_level_wall(self, x: Coordinate, line: Line) -> Bool {

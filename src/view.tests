@@ -1,6 +1,6 @@
 import random
 import ./samples
-import ./sheet { Grid }
+import ./sheet { Grid, largest_grid }
 
 fn cell_of(sight: Sight?) -> Cell {
   shown = sight else return no_paper
