@@ -112,6 +112,19 @@ pub fn Area.covered_by(self, crease: Crease) -> Area {
   }
 }
 
+// Returns the part of this area that the crease's flap neither lifts nor covers.
+pub fn Area.clear_of(self, crease: Crease) -> Area {
+  require @can_fold(crease)
+
+  covered = @covered_by(crease)
+  match crease.edge {
+    :left => Area { ..self, left: covered.right }
+    :right => Area { ..self, right: covered.left }
+    :top => Area { ..self, top: covered.bottom }
+    :bottom => Area { ..self, bottom: covered.top }
+  }
+}
+
 // Returns the square of this area that's as far from the crease on its other side, if there is one.
 pub fn Area.across(self, crease: Crease, square: Square) -> Square? {
   is_upright = crease.edge.has_upright_creases()

@@ -1,4 +1,5 @@
 import random
+import ./folding { Crease }
 import ./samples { bridge, bridge_crease, bridge_solution }
 import ./sheet { Face, Square }
 
@@ -20,13 +21,6 @@ test "a puzzle that can be solved flat is refused, even if folding is quicker" {
 test "a puzzle with a spare crease is refused" {
   expect verify(Puzzle { ..bridge(), creases: [bridge_crease, Crease { edge: :right, line: 2 }] })
     is none
-}
-
-test "evidence that leaves out a place is refused" {
-  places = Search(bridge()).places_without(bridge_crease)
-  expect is_trapped(bridge(), bridge_crease, Set.of(places))
-  left_out = places[each(0..3)]
-  expect not is_trapped(bridge(), bridge_crease, Set.of(places.filter(place => place != left_out)))
 }
 
 test "the check accepts just what the search does" (seed: u32) {

@@ -2,8 +2,9 @@
 import random
 import ./builder { Design }
 import ./folding { Area, Crease, Edge }
-import ./puzzle { Move, Puzzle }
+import ./puzzle { Move, Place, Puzzle }
 import ./sheet { Direction, Face, Grid, Sheet, Side, Square }
+import ./trap { Places }
 
 // Returns a sheet on which about one wall in `one_in` is present.
 pub fn random_sheet(grid: Grid, one_in: Int, edit rng: random.Rng) -> Sheet {
@@ -83,6 +84,19 @@ pub fn keeps_walls(sheet: Sheet, drawn: Sheet) -> Bool {
     face = Face { side, square }
     drawn.walls(face) & ~sheet.walls(face) == 0
   }))
+}
+
+pub fn place_set(places: Places) -> Set<Place> {
+  var set = Set<Place>()
+  for folds, marks in places {
+    for y, row in marks {
+      for x, is_marked in row {
+        if is_marked { set.add(Place { folds, square: Square { x, y } }) }
+      }
+    }
+  }
+
+  set
 }
 
 pub const bridge_crease = Crease { edge: :left, line: 1 }

@@ -4,8 +4,9 @@
 // fold and making each next one. They're tried in that order, which decides between routes that are
 // equally short.
 import ./folding { Area, Crease }
-import ./puzzle { Move, Place, Puzzle }
+import ./puzzle { Move, Puzzle }
 import ./sheet { Coordinate, Direction, Sheet, Square, all_walls, max_extent }
+import ./trap { Places }
 import ./tree { Lanes, Spot, border, spot_count, spot_of, stride_of }
 import ./view { View, no_paper, on_flap }
 
@@ -100,7 +101,7 @@ fn Search.add_foldings(edit self, puzzle: Puzzle, folds: [Crease], view: View) {
     if not view.area.can_fold(crease) { continue }
     child = @foldings.size
     @add_foldings(puzzle, copy folds + [crease], view.folded(puzzle.sheet, crease))
-    @link(number, child, clear_of(view.area, crease))
+    @link(number, child, view.area.clear_of(crease))
   }
 }
 
@@ -109,17 +110,6 @@ fn leap(foldings: Int, spots: Int, move_back: Int) -> Visit {
 }
 
 inline fn place_of(visit: Visit) -> Int { Int((visit >> 8) % (1 << 17)) }
-
-// Returns the part of an area that a crease's flap neither lifts nor covers.
-fn clear_of(area: Area, crease: Crease) -> Area {
-  covered = area.covered_by(crease)
-  match crease.edge {
-    :left => Area { ..area, left: covered.right }
-    :right => Area { ..area, right: covered.left }
-    :top => Area { ..area, top: covered.bottom }
-    :bottom => Area { ..area, bottom: covered.top }
-  }
-}
 
 // Lets the player go between two foldings anywhere in an area.
 fn Search.link(edit self, parent: Size, child: Size, area: Area) {
@@ -222,16 +212,20 @@ pub fn Search.is_solvable_without(self, crease: Crease) -> Bool {
   @explore(crease).won_at is not none
 }
 
-// Lists the places that can be reached without this crease, or only some if the goal is among them.
-pub fn Search.places_without(self, crease: Crease) -> List<Place> {
-  var places = List<Place>()
-  for place, back in @explore(crease).way_back {
-    if back != 0 and back != left_out {
-      places.push(Place {
-        folds: @foldings[place / folding_size].folds,
-        square: tree.square_at(place % folding_size),
-      })
+// Returns the places that can be reached without this crease, or only some if the goal is among
+// them.
+pub simd fn Search.places_without(self, crease: Crease) -> Places {
+  way_back = @explore(crease).way_back
+  var places = Places()
+  for number, folding in @foldings {
+    if folding.folds.has(crease) { continue }
+    reached = way_back[number * folding_size..][..spot_count]
+    var marks = [[false; max_extent]; max_extent]
+    for y in 0..max_extent {
+      for x in 0..max_extent { marks[y][x] = reached[y * max_extent + x] != 0 }
     }
+
+    places[folding.folds] = marks
   }
 
   places

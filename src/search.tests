@@ -2,6 +2,7 @@ import random
 import ./builder
 import ./plain_builder
 import ./plain_search
+import ./puzzle { Place }
 import ./sheet { Face }
 import ./samples { bridge, bridge_crease, bridge_solution }
 
@@ -58,7 +59,7 @@ test "without a crease, it reaches what the rules allow" (seed: u32) {
   is_solvable = fewest_moves(puzzle, found) is not none
   expect search.is_solvable_without(puzzle.creases[0]) == is_solvable
   if not is_solvable {
-    expect Set.of(search.places_without(puzzle.creases[0])) == Set.of(found.keys())
+    expect samples.place_set(search.places_without(puzzle.creases[0])) == Set.of(found.keys())
   }
 }
 

@@ -1,0 +1,53 @@
+import random
+import ./puzzle { Place }
+import ./samples { bridge, bridge_crease }
+import ./search { Search }
+
+// The plain version, which tries each move from each place by the rules.
+fn is_plainly_trapped(puzzle: Puzzle, banned: Crease, places: Set<Place>) -> Bool {
+  moves = Direction.all.map(direction => Move.walk(direction))
+    + puzzle.creases.filter(crease => crease != banned).map(crease => Move.fold(crease))
+    + [Move.unfold]
+  places.has(puzzle.first_place())
+    and places.all(
+      place => not puzzle.is_won(place)
+        and moves.all(move => puzzle.after(place, move) is not some(next) or places.has(next))
+    )
+}
+
+test "evidence that leaves out a place is refused" {
+  var places = Search(bridge()).places_without(bridge_crease)
+  expect is_trapped(bridge(), bridge_crease, places)
+  edit marks = places.get(List<Crease>()) else panic("the flat sheet is missing")
+  marks[0][each(0..3)] = false
+  expect not is_trapped(bridge(), bridge_crease, places)
+}
+
+test "evidence is judged as the plain rules judge it, even with a place changed" (seed: u32) {
+  var rng = random.new(seed)
+  puzzle = samples.random_puzzle(edit rng)
+  banned = puzzle.creases[0]
+  found = Search(puzzle).places_without(banned)
+  for changes in 0..6 {
+    var places = copy found
+    if changes > 0 {
+      folds = rng.choice(places.keys()) else panic("the flat sheet is missing")
+      area = folding.area_after(puzzle.sheet.grid, folds)
+      edit marks = places.get(folds) else panic("it was just listed")
+      edit mark =
+        marks[rng.between(area.top, area.bottom - 1)][rng.between(area.left, area.right - 1)]
+      mark = not mark
+    }
+
+    expect is_trapped(puzzle, banned, places)
+      == is_plainly_trapped(puzzle, banned, samples.place_set(places))
+  }
+}
+
+test "evidence that leaves out a folding is refused" {
+  spare = Crease { edge: :right, line: 2 }
+  puzzle = Puzzle { ..bridge(), creases: [bridge_crease, spare] }
+  var places = Search(puzzle).places_without(spare)
+  _ = places.swap_remove(List<Crease>.filled(1, bridge_crease))
+  expect not is_trapped(puzzle, spare, places)
+}
