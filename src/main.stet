@@ -11,7 +11,6 @@ import ./drawing_reader { Mistake }
 import ./folding { Edge }
 import ./generator
 import ./maze { Maze }
-import ./pdf
 import ./printout
 import ./options { BadOption, Options }
 import ./sheet { Sheet }
@@ -48,12 +47,15 @@ fn print_drawing(heading: Str, design: Design) {
 fn save_pages(options: Options, maze: Maze, seed: u64) {
   folder: Path = if options.out is some(out) { out.path() } else { "." }
   title = "Folding maze {seed}"
-  steps = solution.solution_pages(maze, title, options.paper)
-  sides = printout.maze_pages(maze, title, options.paper)
-
   io.make_folders(folder)
-  io.save("{folder}/solution-{seed}.pdf", pdf.document(steps, is_two_sided: false))
-  io.save("{folder}/maze-{seed}.pdf", pdf.document(sides, is_two_sided: true))
+  io.save_with(
+    "{folder}/solution-{seed}.pdf",
+    add => solution.write_solution(maze, title, options.paper, add),
+  )
+  io.save_with(
+    "{folder}/maze-{seed}.pdf",
+    add => printout.write_maze(maze, title, options.paper, add),
+  )
   io.print_error("Saved maze-{seed}.pdf, to print on both sides, and solution-{seed}.pdf.")
 }
 

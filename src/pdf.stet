@@ -12,95 +12,239 @@ pub data Color { red: F64, green: F64, blue: F64 }
 pub data Pen { color: Color, width: F64, dash: F64? = none }
 pub data Font { size: F64, color: Color, is_bold: Bool = false }
 
-pub type Page { pub readonly paper: Paper, commands: Text }
+// Only the first `size` bytes are commands. The rest is room, so that a number can be written as a
+// whole word.
+pub type Page { pub readonly paper: Paper, bytes: List<u8> = [], size: Size = 0 }
+
+// A number as it's written, with a space after it, packed into the low bytes of a word.
+type Word { bytes: u64, size: Int where 0 <= it <= 8 }
+
+// Where a box starts along one axis, and how long it is. A grid's boxes share a few of these.
+pub type Span { start: Word, length: Word }
+
+// A color, ready to fill many boxes with.
+pub type Brush { red: Word, green: Word, blue: Word }
+
+// The most that one box takes, counting the unused bytes of its last word.
+const box_room = 72
 
 pub fn Point.moved(self, right: F64, down: F64) -> Point { Point { x: @x + right, y: @y + down } }
 
-pub fn Page.new(paper: Paper) -> Page { Page { paper, commands: "" } }
+pub fn Page.new(paper: Paper) -> Page { Page { paper } }
+
+pub fn Page.commands(self) -> [u8] { @bytes[..@size] }
+
+pub fn Brush.new(color: Color) -> Brush {
+  Brush { red: word_for(color.red), green: word_for(color.green), blue: word_for(color.blue) }
+}
+
+pub fn Span.empty() -> Span {
+  Span { start: Word { bytes: 0, size: 0 }, length: Word { bytes: 0, size: 0 } }
+}
+
+pub fn Page.across(self, left: F64, right: F64) -> Span {
+  Span { start: word_for(left), length: word_for(right - left) }
+}
+
+// PDF itself measures up from the bottom of the page.
+pub fn Page.down(self, top: F64, bottom: F64) -> Span {
+  Span { start: word_for(@paper.height - bottom), length: word_for(bottom - top) }
+}
 
 pub fn Page.fill_box(edit self, top_left: Point, bottom_right: Point, color: Color) {
-  corner = @position(Point { x: top_left.x, y: bottom_right.y })
-  size = numbers([bottom_right.x - top_left.x, bottom_right.y - top_left.y])
-  @commands.add("{color.levels()} rg {corner} {size} re f\n")
+  @fill_spans(Brush(color), @across(top_left.x, bottom_right.x), @down(top_left.y, bottom_right.y))
 }
+
+pub inline fn Page.fill_spans(edit self, brush: Brush, across: Span, down: Span) {
+  @make_room(box_room)
+  edit room = @bytes[@size..][..box_room]
+  var at: Size = 0
+  put(edit room, edit at, brush.red)
+  put(edit room, edit at, brush.green)
+  put(edit room, edit at, brush.blue)
+  put(edit room, edit at, set_fill)
+  put(edit room, edit at, across.start)
+  put(edit room, edit at, down.start)
+  put(edit room, edit at, across.length)
+  put(edit room, edit at, down.length)
+  put(edit room, edit at, fill_rectangle)
+  @size += at
+}
+
+const set_fill = packed("rg ")
+const fill_rectangle = packed("re f\n")
 
 // Draws a line through the points. Its ends and corners are round, unless it's dashed.
 pub fn Page.stroke(edit self, points: [Point], pen: Pen) {
   require points.size >= 2
 
-  style = if pen.dash is some(dash) { "0 J [{numbers([dash])}] 0 d" } else { "1 J [] 0 d" }
-  var path = ""
+  @add_color(pen.color)
+  @add("RG ")
+  @add_number(pen.width)
+  @add("w 1 j ")
+  if pen.dash is some(dash) { @add("0 J [{dash.to_fixed(2)}] 0 d ") } else { @add("1 J [] 0 d ") }
   for index, point in points {
-    path.add("{@position(point)} {if index == 0 { "m" } else { "l" }} ")
+    @add_point(point)
+    @add(if index == 0 { "m " } else { "l " })
   }
 
-  @commands.add("{pen.color.levels()} RG {numbers([pen.width])} w 1 j {style} {path}S\n")
+  @add("S\n")
 }
 
 // PDF has no circles, so this joins four curves, each of which is very nearly a quarter of one.
 pub fn Page.fill_disc(edit self, center: Point, radius: F64, color: Color) {
   handle = 0.5523
-  var path = "{@position(center.moved(radius, 0.0))} m "
+  @add_color(color)
+  @add("rg ")
+  @add_point(center.moved(radius, 0.0))
+  @add("m ")
   for (x, y) in [(radius, 0.0), (0.0, radius), (-radius, 0.0), (0.0, -radius)] {
-    curve = [
-      center.moved(x - handle * y, y + handle * x),
-      center.moved(handle * x - y, handle * y + x),
-      center.moved(-y, x),
-    ]
-    path.add("{curve.map(point => @position(point)).join(" ")} c ")
+    @add_point(center.moved(x - handle * y, y + handle * x))
+    @add_point(center.moved(handle * x - y, handle * y + x))
+    @add_point(center.moved(-y, x))
+    @add("c ")
   }
 
-  @commands.add("{color.levels()} rg {path}f\n")
+  @add("f\n")
 }
 
 // `at` is the left end of the text's baseline.
 pub fn Page.write(edit self, at: Point, font: Font, text: Str) {
   require text.is_ascii()
 
-  face = if font.is_bold { "/Bold" } else { "/Plain" }
-  escaped = text.replace("\\", "\\\\").replace("(", "\\(").replace(")", "\\)")
-  @commands.add(
-    "{font.color.levels()} rg BT {face} {numbers([font.size])} Tf {@position(at)} Td ({escaped}) Tj ET\n"
-  )
+  @add_color(font.color)
+  @add(if font.is_bold { "rg BT /Bold " } else { "rg BT /Plain " })
+  @add_number(font.size)
+  @add("Tf ")
+  @add_point(at)
+  @add("Td (")
+  for byte in text.bytes {
+    if byte is '\\' | '(' | ')' { @add("\\") }
+    @add([byte])
+  }
+
+  @add(") Tj ET\n")
 }
 
-// Returns the file. It asks the printer for its true size, and for both sides if `is_two_sided`.
-pub fn document(pages: [Page], is_two_sided: Bool) -> Text {
+// Passes the file to `add` in pieces, and has `draw` fill each page in turn, so that only one is in
+// memory. The file asks the printer for its true size, and for both sides if `is_two_sided`.
+pub fn write_document<E>(
+  paper: Paper,
+  page_count: Size,
+  is_two_sided: Bool,
+  add: fn([u8]) fails E,
+  draw: fn(edit Page, Size),
+) {
   duplex = if is_two_sided { " /Duplex /DuplexFlipLongEdge" } else { "" }
 
   // Objects are numbered from 1. After these four, each page has one, and another for its commands.
-  kids = List.filled_by(pages.size, index => "{5 + 2 * index} 0 R").join(" ")
-  var objects: List<Text> = [
-    "<< /Type /Catalog /Pages 2 0 R /ViewerPreferences << /PrintScaling /None{duplex} >> >>",
-    "<< /Type /Pages /Kids [{kids}] /Count {pages.size} >>",
-    "<< /Type /Font /Subtype /Type1 /BaseFont /Helvetica /Encoding /WinAnsiEncoding >>",
-    "<< /Type /Font /Subtype /Type1 /BaseFont /Helvetica-Bold /Encoding /WinAnsiEncoding >>",
-  ]
+  kids = List.filled_by(page_count, index => "{5 + 2 * index} 0 R").join(" ")
+  var outline = Outline { pending: "%PDF-1.7\n" }
+  outline.add_object(
+    "<< /Type /Catalog /Pages 2 0 R /ViewerPreferences << /PrintScaling /None{duplex} >> >>"
+  )
+  outline.add_object("<< /Type /Pages /Kids [{kids}] /Count {page_count} >>")
+  for font in ["Helvetica", "Helvetica-Bold"] {
+    outline.add_object(
+      "<< /Type /Font /Subtype /Type1 /BaseFont /{font} /Encoding /WinAnsiEncoding >>"
+    )
+  }
 
-  for page in pages {
-    objects.push("""
-      << /Type /Page /Parent 2 0 R /MediaBox [0 0 {numbers([page.paper.width, page.paper.height])}]
-      /Resources << /Font << /Plain 3 0 R /Bold 4 0 R >> >> /Contents {objects.size + 2} 0 R >>
+  var page = Page(paper)
+  for index in 0..page_count {
+    page.size = 0
+    draw(edit page, index)
+    outline.add_object("""
+      << /Type /Page /Parent 2 0 R /MediaBox [0 0 {paper.width.to_fixed(2)} {paper.height.to_fixed(2)}]
+      /Resources << /Font << /Plain 3 0 R /Bold 4 0 R >> >> /Contents {6 + 2 * index} 0 R >>
       """)
-    objects.push("<< /Length {page.commands.size} >>\nstream\n{page.commands}\nendstream")
+    outline.begin_object()
+    outline.pending.add("<< /Length {page.size} >>\nstream\n")
+    add(outline.pending)
+    add(page.commands())
+    outline.written += outline.pending.size + page.size
+    outline.pending = "\nendstream\nendobj\n"
   }
 
-  file_of(objects)
+  add(outline.ending())
 }
 
-fn file_of(objects: [Text]) -> Text {
-  var file = "%PDF-1.7\n", offsets = "xref\n0 {objects.size + 1}\n0000000000 65535 f \n"
-  for index, object in objects {
-    offsets.add("{file.size.zero_pad(10)} 00000 n \n")
-    file.add("{index + 1} 0 obj\n{object}\nendobj\n")
-  }
+// The part of a file that's around its pages' commands. `pending` comes after the `written` bytes.
+type Outline { pending: Text, written: Size = 0, offsets: List<Size> = [] }
 
-  "{file}{offsets}trailer\n<< /Size {objects.size + 1} /Root 1 0 R >>\nstartxref\n{file.size}\n%%EOF\n"
+fn Outline.begin_object(edit self) {
+  @offsets.push(@written + @pending.size)
+  @pending.add("{@offsets.size} 0 obj\n")
 }
 
-// PDF itself measures up from the bottom of the page.
-fn Page.position(self, point: Point) -> Text { numbers([point.x, @paper.height - point.y]) }
+fn Outline.add_object(edit self, object: Str) {
+  @begin_object()
+  @pending.add("{object}\nendobj\n")
+}
 
-fn Color.levels(self) -> Text { numbers([@red, @green, @blue]) }
+// Returns the rest of the file, with the index of its objects.
+fn Outline.ending(self) -> Text {
+  count = @offsets.size + 1
+  var text = "{@pending}xref\n0 {count}\n0000000000 65535 f \n"
+  for offset in @offsets { text.add("{offset.zero_pad(10)} 00000 n \n") }
+  text.add(
+    "trailer\n<< /Size {count} /Root 1 0 R >>\nstartxref\n{@written + @pending.size}\n%%EOF\n"
+  )
+  text
+}
 
-fn numbers(values: [F64]) -> Text { values.map(value => value.to_fixed(2)).join(" ") }
+fn Page.add_point(edit self, point: Point) {
+  @add_number(point.x)
+  @add_number(@paper.height - point.y)
+}
+
+fn Page.add_color(edit self, color: Color) {
+  for level in [color.red, color.green, color.blue] { @add_number(level) }
+}
+
+inline fn Page.add_number(edit self, value: F64) {
+  @make_room(8)
+  put(edit @bytes, edit @size, word_for(value))
+}
+
+inline fn Page.add(edit self, bytes: [u8]) {
+  @make_room(bytes.size)
+  @bytes[@size..][..bytes.size].copy_from(bytes)
+  @size += bytes.size
+}
+
+// Room is added a little at a time, since memory that's never touched costs nothing.
+inline fn Page.make_room(edit self, size: Size) {
+  if @bytes.size - @size < size { @bytes.grow_by(size + 4096, 0) }
+}
+
+inline fn put(edit room: [u8], edit at: Size, word: Word) {
+  room.store_le64(at, word.bytes)
+  at += word.size
+}
+
+// Writes a number as `to_fixed(2)` does. Nothing on a page comes near 1,000 points.
+fn word_for(value: F64) -> Word {
+  require -999.0 < value < 999.0
+
+  // Unless the value has few bits, the product was rounded, and can't decide what's nearly a tie.
+  scaled = value * 100.0 + 0.5
+  whole = scaled.to_int_clamped(0, 100_000)
+  is_sure = 1e-6 < scaled - F64(whole) < 1.0 - 1e-6 or (value * 8.0).floor() == value * 8.0
+  if not (value > 0.0 and is_sure) { return packed("{value.to_fixed(2)} ") }
+
+  hundredths = u64(whole)
+  digits = (hundredths / 10_000)
+    | ((hundredths / 1000 % 10) << 8)
+    | ((hundredths / 100 % 10) << 16)
+    | ((hundredths / 10 % 10) << 32)
+    | ((hundredths % 10) << 40)
+  zeros = Int(hundredths < 10_000) + Int(hundredths < 1000)
+  Word { bytes: (all_zeros.bytes | digits) >> (8 * zeros), size: all_zeros.size - zeros }
+}
+
+const all_zeros = packed("000.00 ")
+
+fn packed(text: Str) -> Word {
+  Word { bytes: text.bytes.load_le64_padded(), size: text.size }
+}

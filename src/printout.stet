@@ -3,6 +3,7 @@ import ./folding { Area, Crease }
 import ./maze { Maze }
 import ./pdf { Font, Page, Paper, Point }
 import ./picture { Frame, ink }
+import ./puzzle { Puzzle }
 import ./sheet { Grid }
 import ./view { View }
 
@@ -30,37 +31,44 @@ const instructions = """
   5. Stay on the paper. Dashed lines aren't walls. Never fold a flap back to show its underside.
   """
 
-pub fn maze_pages(maze: Maze, title: Str, paper: Paper) -> List<Page> {
-  puzzle = maze.puzzle
-  grid = puzzle.sheet.grid
-  frame = frame_on(paper, grid)
-
-  var front = titled_page(paper, title)
-  draw_side(edit front, frame, View.flat(puzzle.sheet), puzzle.creases, 0.0)
-  frame.draw_start(edit front, puzzle.start)
-  frame.draw_goal(edit front, puzzle.goal)
-  for index, line in instructions.lines() {
-    front.write(
-      Point { x: margin, y: instructions_top(paper) + line_height * F64(index) },
-      body_font,
-      line,
-    )
-  }
-
-  var back = titled_page(paper, "{title}: the back")
-  creases = puzzle.creases.map(crease => crease.turned_over(grid))
-  for crease in creases {
-    frame.fill(edit back, flap_of(grid, crease), picture.flap_tint)
-  }
-
-  draw_side(edit back, frame, View.turned_over(puzzle.sheet), creases, bleed)
-  [front, back]
+// Passes the PDF file to `add`, in pieces.
+pub fn write_maze<E>(maze: Maze, title: Str, paper: Paper, add: fn([u8]) fails E) {
+  pdf.write_document(paper, 2, is_two_sided: true, add, (edit page, index) => {
+    if index == 0 {
+      draw_front(edit page, maze.puzzle, title)
+    } else {
+      draw_back(edit page, maze.puzzle, title)
+    }
+  })
 }
 
-pub fn titled_page(paper: Paper, title: Str) -> Page {
-  var page = Page(paper)
+fn draw_front(edit page: Page, puzzle: Puzzle, title: Str) {
+  frame = frame_on(page.paper, puzzle.sheet.grid)
+  write_title(edit page, title)
+  draw_side(edit page, frame, View.flat(puzzle.sheet), puzzle.creases, 0.0)
+  frame.draw_start(edit page, puzzle.start)
+  frame.draw_goal(edit page, puzzle.goal)
+
+  top = instructions_top(page.paper)
+  for index, line in instructions.lines() {
+    page.write(Point { x: margin, y: top + line_height * F64(index) }, body_font, line)
+  }
+}
+
+fn draw_back(edit page: Page, puzzle: Puzzle, title: Str) {
+  grid = puzzle.sheet.grid
+  frame = frame_on(page.paper, grid)
+  write_title(edit page, "{title}: the back")
+  creases = puzzle.creases.map(crease => crease.turned_over(grid))
+  for crease in creases {
+    frame.fill(edit page, flap_of(grid, crease), picture.flap_tint)
+  }
+
+  draw_side(edit page, frame, View.turned_over(puzzle.sheet), creases, bleed)
+}
+
+pub fn write_title(edit page: Page, title: Str) {
   page.write(Point { x: margin, y: margin + 14.0 }, heading_font, title)
-  page
 }
 
 // The grid has to be centered across the page, or the back wouldn't be behind the front.

@@ -19,33 +19,33 @@ const trail_color = Color { red: 0.93, green: 0.2, blue: 0.55 }
 const table_color = Color { red: 0.94, green: 0.94, blue: 0.95 }
 const flap_edge = Pen { color: Color { red: 0.75, green: 0.6, blue: 0.25 }, width: 0.6 }
 
-pub fn solution_pages(maze: Maze, title: Str, paper: Paper) -> List<Page> {
+// Passes the PDF file to `add`, in pieces.
+pub fn write_solution<E>(maze: Maze, title: Str, paper: Paper, add: fn([u8]) fails E) {
   steps = walkthrough.steps_of(maze)
-  height = (paper.height - margin - content_top) / F64(steps_per_page)
-  var pages = List<Page>()
-  for index, step in steps {
-    slot = index % steps_per_page
-    if slot == 0 {
-      pages.push(printout.titled_page(paper, "{title}: the solution"))
+  page_count = steps.size.ceil_div(steps_per_page)
+  pdf.write_document(paper, page_count, is_two_sided: false, add, (edit page, number) => {
+    printout.write_title(edit page, "{title}: the solution")
+    first = number * steps_per_page
+    for index in first..min(first + steps_per_page, steps.size) {
+      add_step(edit page, maze.puzzle, steps, index)
     }
+  })
+}
 
-    edit page = pages[pages.size - 1]
+fn add_step(edit page: Page, puzzle: Puzzle, steps: [Step], index: Size) {
+  height = (page.paper.height - margin - content_top) / F64(steps_per_page)
+  top_left = Point { x: margin, y: content_top + height * F64(index % steps_per_page) }
+  frame = Frame.fit(puzzle.sheet.grid, top_left, picture_width, height - gap)
+  draw_step(edit page, frame, puzzle, steps[index])
 
-    top_left = Point { x: margin, y: content_top + height * F64(slot) }
-    frame = Frame.fit(maze.puzzle.sheet.grid, top_left, picture_width, height - gap)
-    draw_step(edit page, frame, maze.puzzle, step)
+  lines = directions(puzzle, steps[index], is_first: index == 0, is_last: index == steps.size - 1)
+  text_at = top_left.moved(picture_width + gap, 10.0)
 
-    lines = directions(maze.puzzle, step, is_first: index == 0, is_last: index == steps.size - 1)
-    text_at = top_left.moved(picture_width + gap, 10.0)
-
-    // allow(slow-guard): the heading is a few bytes long
-    page.write(text_at, step_font, "Step {index + 1} of {steps.size}")
-    for row, line in lines {
-      page.write(text_at.moved(0.0, line_height * F64(row + 1) + 2.0), body_font, line)
-    }
+  // allow(slow-guard): the heading is a few bytes long
+  page.write(text_at, step_font, "Step {index + 1} of {steps.size}")
+  for row, line in lines {
+    page.write(text_at.moved(0.0, line_height * F64(row + 1) + 2.0), body_font, line)
   }
-
-  pages
 }
 
 fn directions(puzzle: Puzzle, step: Step, is_first: Bool, is_last: Bool) -> List<Text> {
