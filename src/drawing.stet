@@ -9,48 +9,61 @@
 // `|` and `---` are walls, and dots are creases.
 import ./builder { Design }
 import ./folding { Crease }
-import ./sheet { Square }
+import ./sheet { Square, max_extent }
 import ./view { View }
 
+// Each square takes four characters, counting the wall or the corner before it.
+pub const pitch = 4
+
+// These are indexed by 1 for a wall, plus 2 for a crease.
+const level_pieces: [Str; 4] = ["   +", "---+", " . +", "---+"]
+const upright_pieces: [u8; 4] = [' ', '|', ':', '|']
+
 pub fn draw(design: Design) -> Text {
+  var text = List<u8>()
+  text.extend("FRONT\n")
+  draw_side(edit text, View.flat(design.drawn), design.creases, design.start, design.goal)
+  text.extend("\nBACK\n")
   back_creases = design.creases.map(crease => crease.turned_over(design.drawn.grid))
-  front = draw_side(View.flat(design.drawn), design.creases, design.start, design.goal)
-  back = draw_side(View.turned_over(design.drawn), back_creases, none, none)
-  "FRONT\n{front}\nBACK\n{back}"
+  draw_side(edit text, View.turned_over(design.drawn), back_creases, none, none)
+  text.into_text() else panic("a drawing is ASCII")
 }
 
-fn draw_side(view: View, creases: [Crease], start: Square?, goal: Square?) -> Text {
-  var text = ""
-  for y in 0..view.area.bottom {
-    text.add("{level_line(view, creases, y)}\n")
-    var row = ""
-    for x in 0..view.area.right {
-      square = Square { x, y }
-      row.add(upright_piece(view, creases, x, y))
-      row.add(if square == start { " S " } else if square == goal { " G " } else { "   " })
+fn draw_side(edit text: List<u8>, view: View, creases: [Crease], start: Square?, goal: Square?) {
+  var level_creases: u64 = 0, upright_creases: u64 = 0
+  for crease in creases {
+    edit lines = if crease.edge.has_upright_creases() { upright_creases } else { level_creases }
+    lines |= u64(1) << crease.line
+  }
+
+  width = view.area.right
+  for y in 0..=view.area.bottom {
+    var line = [u8(' '); pitch * max_extent + 1]
+    line[0] = '+'
+    level = view.level_walls(y)
+    for x in 0..width {
+      piece = level_pieces[bit_at(level, x) + 2 * bit_at(level_creases, y)]
+      line.store_le32(pitch * x + 1, piece.bytes.load_le32(0))
     }
 
-    row.add(upright_piece(view, creases, view.area.right, y))
-    text.add("{row.trim_end()}\n")
-  }
+    add_line(edit text, line[..=pitch * width])
+    if y == view.area.bottom { break }
 
-  text.add("{level_line(view, creases, view.area.bottom)}\n")
-  text
+    line.fill(' ')
+    upright = view.upright_walls(y)
+    for x in 0..=width {
+      line[pitch * x] = upright_pieces[bit_at(upright, x) + 2 * bit_at(upright_creases, x)]
+    }
+
+    if goal is some(square) and square.y == y { line[pitch * square.x + 2] = 'G' }
+    if start is some(square) and square.y == y { line[pitch * square.x + 2] = 'S' }
+    add_line(edit text, line[..=pitch * width].trim_end())
+  }
 }
 
-fn level_line(view: View, creases: [Crease], line: folding.Line) -> Text {
-  is_crease = creases.any(crease => not crease.edge.has_upright_creases() and crease.line == line)
-  var text = "+"
-  for x in 0..view.area.right {
-    text.add(
-      if view.has_level_wall(x, line) { "---+" } else if is_crease { " . +" } else { "   +" }
-    )
-  }
+inline fn bit_at(bits: u64, position: folding.Line) -> Int { Int((bits >> position) & 1) }
 
-  text
-}
-
-fn upright_piece(view: View, creases: [Crease], line: folding.Line, y: sheet.Coordinate) -> Str {
-  is_crease = creases.any(crease => crease.edge.has_upright_creases() and crease.line == line)
-  if view.has_upright_wall(line, y) { "|" } else if is_crease { ":" } else { " " }
+fn add_line(edit text: List<u8>, line: [u8]) {
+  text.extend(line)
+  text.push('\n')
 }

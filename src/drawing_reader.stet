@@ -1,9 +1,7 @@
 // Reads the walls that a user drew, in the form that the drawing module writes.
 import ./builder { Design }
+import ./drawing { pitch }
 import ./sheet { Coordinate, Direction, Face, Side, Square }
-
-// Each square takes this many characters, counting the wall or the corner before it.
-const pitch = 4
 
 pub table Problem  | message: Str {
   no_heading       | "expected FRONT or BACK. Was this drawn for a grid with more rows?"

@@ -42,17 +42,23 @@ pub fn Span.empty() -> Span {
   Span { start: Word { bytes: 0, size: 0 }, length: Word { bytes: 0, size: 0 } }
 }
 
-pub fn Page.across(self, left: F64, right: F64) -> Span {
+pub fn Page.across(self, edges: (F64, F64)) -> Span {
+  (left, right) = edges
   Span { start: word_for(left), length: word_for(right - left) }
 }
 
 // PDF itself measures up from the bottom of the page.
-pub fn Page.down(self, top: F64, bottom: F64) -> Span {
+pub fn Page.down(self, edges: (F64, F64)) -> Span {
+  (top, bottom) = edges
   Span { start: word_for(@paper.height - bottom), length: word_for(bottom - top) }
 }
 
 pub fn Page.fill_box(edit self, top_left: Point, bottom_right: Point, color: Color) {
-  @fill_spans(Brush(color), @across(top_left.x, bottom_right.x), @down(top_left.y, bottom_right.y))
+  @fill_spans(
+    Brush(color),
+    @across((top_left.x, bottom_right.x)),
+    @down((top_left.y, bottom_right.y)),
+  )
 }
 
 pub inline fn Page.fill_spans(edit self, brush: Brush, across: Span, down: Span) {
@@ -223,7 +229,7 @@ inline fn put(edit room: [u8], edit at: Size, word: Word) {
   at += word.size
 }
 
-// Writes a number as `to_fixed(2)` does. Nothing on a page comes near 1,000 points.
+// Writes a number as `to_fixed(2)` does. Nothing on a page comes to 999 points.
 fn word_for(value: F64) -> Word {
   require -999.0 < value < 999.0
 

@@ -1,7 +1,7 @@
 // Draws the parts of a maze on a page.
 import ./folding { Area, Crease }
-import ./pdf { Color, Font, Page, Pen, Point }
-import ./sheet { Grid, Square }
+import ./pdf { Brush, Color, Font, Page, Pen, Point, Span }
+import ./sheet { Grid, Square, max_extent }
 import ./view { View }
 
 pub const ink = Color { red: 0.1, green: 0.1, blue: 0.16 }
@@ -60,28 +60,51 @@ pub fn Frame.outline(self, edit page: Page, area: Area, pen: Pen) {
 // Walls that touch the paper's edge reach `bleed` points farther beyond it.
 pub fn Frame.draw_walls(self, edit page: Page, view: View, bleed: F64 = 0.0) {
   area = view.area
-  for y in area.top..=area.bottom {
-    for x in area.left..=area.right {
-      if x < area.right and view.has_level_wall(x, y) {
-        @draw_wall(edit page, Area { left: x, top: y, right: x + 1, bottom: y }, area, bleed)
-      }
 
-      if y < area.bottom and view.has_upright_wall(x, y) {
-        @draw_wall(edit page, Area { left: x, top: y, right: x, bottom: y + 1 }, area, bleed)
-      }
+  // Item 2x of these is for a level wall in column x, and item 2x + 1 for an upright one on line x.
+  var across = [Span.empty(); 2 * max_extent + 2], present = [0; 2 * max_extent + 2]
+  for x in area.left..=area.right {
+    across[2 * x] = page.across(@reach(@origin.x, x, x + 1, area.left, area.right, bleed))
+    across[2 * x + 1] = page.across(@reach(@origin.x, x, x, area.left, area.right, bleed))
+  }
+
+  brush = Brush(ink)
+  for y in area.top..=area.bottom {
+    down = [
+      page.down(@reach(@origin.y, y, y, area.top, area.bottom, bleed)),
+      page.down(@reach(@origin.y, y, y + 1, area.top, area.bottom, bleed)),
+    ]
+
+    // The walls are listed first, since a branch for each would often be mispredicted.
+    level = view.level_walls(y)
+    upright = if y < area.bottom { view.upright_walls(y) } else { 0 }
+    var count = 0
+    for x in area.left..=area.right {
+      present[count] = 2 * x
+      count += Int((level >> x) & 1)
+      present[count] = 2 * x + 1
+      count += Int((upright >> x) & 1)
     }
+
+    for wall in present[..count] { page.fill_spans(brush, across[wall], down[wall % 2]) }
   }
 }
 
-fn Frame.draw_wall(self, edit page: Page, wall: Area, paper: Area, bleed: F64) {
+// Returns where a wall's ink begins and ends along one axis. The wall runs from one grid line to
+// another, and the paper from `low` to `high`.
+fn Frame.reach(
+  self,
+  origin: F64,
+  from: Int,
+  to: Int,
+  low: Int,
+  high: Int,
+  bleed: F64,
+) -> (F64, F64) {
   half = wall_width * @pitch / 2.0
-  left = if wall.left == paper.left { half + bleed } else { half }
-  top = if wall.top == paper.top { half + bleed } else { half }
-  right = if wall.right == paper.right { half + bleed } else { half }
-  bottom = if wall.bottom == paper.bottom { half + bleed } else { half }
-
-  top_left = @corner(wall.left, wall.top).moved(-left, -top)
-  page.fill_box(top_left, @corner(wall.right, wall.bottom).moved(right, bottom), ink)
+  before = if from == low { half + bleed } else { half }
+  after = if to == high { half + bleed } else { half }
+  (origin + @pitch * F64(from) - before, origin + @pitch * F64(to) + after)
 }
 
 // Draws a crease as a dashed line across an area, with its letter on a corner between squares,

@@ -1,4 +1,5 @@
 // A whole folded sheet as it looks from above, worked out a row of 32 squares at a time.
+import masks
 import ./folding { Area, Crease, Line, Sight }
 import ./sheet { Coordinate, Direction, Row, Sheet, Square, Walls, all_walls, max_extent }
 
@@ -27,16 +28,22 @@ pub fn View.cell(self, square: Square) -> Cell { @cells[square.y][square.x] }
 
 pub inline fn View.row(self, y: Coordinate) -> [Cell; max_extent] { @cells[y] }
 
-// Says whether a wall shows on a level grid line, in one column. It may be on either layer.
-pub fn View.has_level_wall(self, x: Coordinate, line: Line) -> Bool {
-  (line > @area.top and @cells[line - 1][x] & Direction.down.bit != 0)
-    or (line < @area.bottom and @cells[line][x] & Direction.up.bit != 0)
+// Returns a bit for each column in which a wall shows on a level grid line. It may be on either
+// layer.
+pub simd fn View.level_walls(self, line: Line) -> u64 {
+  above = if line > @area.top { @walls_in_row(line - 1, :down) } else { 0 }
+  below = if line < @area.bottom { @walls_in_row(line, :up) } else { 0 }
+  above | below
 }
 
-// Says the same of an upright grid line, in one row.
-pub fn View.has_upright_wall(self, line: Line, y: Coordinate) -> Bool {
-  (line > @area.left and @cells[y][line - 1] & Direction.right.bit != 0)
-    or (line < @area.right and @cells[y][line] & Direction.left.bit != 0)
+// Returns a bit for each upright grid line on which a wall shows, in one row.
+pub simd fn View.upright_walls(self, y: Coordinate) -> u64 {
+  @walls_in_row(y, :left) | (@walls_in_row(y, :right) << 1)
+}
+
+inline fn View.walls_in_row(self, y: Coordinate, direction: Direction) -> u64 {
+  columns = (u64(1) << @area.right) - (u64(1) << @area.left)
+  u64(masks.bitmask_x32(x => @cells[y][x] & direction.bit != 0)) & columns
 }
 
 // Says that each square of this view is what the plain version shows after these folds.

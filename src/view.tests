@@ -27,3 +27,24 @@ test "every crease of the largest sheet matches the square-by-square version" {
   sheet = samples.random_sheet(largest_grid, 2, edit rng)
   for crease in samples.all_creases(sheet.grid) { expect_plain_view(sheet, [crease]) }
 }
+
+test "a grid line shows a wall if a square on either side of it does" (grid: Grid, seed: u32) {
+  var rng = random.new(seed)
+  sheet = samples.random_sheet(grid, 4, edit rng)
+  var view = View.flat(sheet)
+  for crease in samples.random_folds(grid, rng.below(3), edit rng) {
+    view = view.folded(sheet, crease)
+  }
+
+  var level = [u64(0); max_extent + 1], upright = [u64(0); max_extent]
+  for square in grid.squares().filter(each => view.area.has(each)) {
+    cell = view.cell(square)
+    if cell & Direction.up.bit != 0 { level[square.y] |= u64(1) << square.x }
+    if cell & Direction.down.bit != 0 { level[square.y + 1] |= u64(1) << square.x }
+    if cell & Direction.left.bit != 0 { upright[square.y] |= u64(1) << square.x }
+    if cell & Direction.right.bit != 0 { upright[square.y] |= u64(2) << square.x }
+  }
+
+  for line in view.area.top..=view.area.bottom { expect view.level_walls(line) == level[line] }
+  for y in view.area.top..view.area.bottom { expect view.upright_walls(y) == upright[y] }
+}
