@@ -48,7 +48,33 @@ pub type Site {
 type Crossing { folds: List<Crease>, layout: Layout }
 
 // A route so far, which has come to `spot`.
-type Route { canvas: Canvas, start: Spot, spot: Spot }
+pub type Route { pub readonly canvas: Canvas, start: Spot, spot: Spot }
+
+// What makes a route's random choices. That's the dice, or else a scout's guess at them.
+pub trait Luck {
+  // Returns a number from 0 to `count - 1`.
+  pick(edit self, count: Int) -> Int
+
+  // Grows a tree at least as far as a random end, and returns that, if it has any.
+  pick_end(edit self, edit tree: Tree, root: Spot, sprawl: Sprawl) -> Spot?
+}
+
+pub Dice is Luck {
+  fn pick(edit self, count: Int) -> Int { @below(count) }
+
+  fn pick_end(edit self, edit tree: Tree, root: Spot, sprawl: Sprawl) -> Spot? {
+    end_count = tree.grow(tree.plant([u16(root)]), stay_limit_for(sprawl), edit self)
+    if end_count == 0 { return none }
+    tree.end(@below(nearest(end_count, sprawl)))
+  }
+}
+
+pub fn stay_limit_for(sprawl: Sprawl) -> u64 { limit_for(winding * sprawl) }
+
+// Returns how many ends to choose among. A tree lists nearer squares first, for the most part.
+pub fn nearest(end_count: Int, sprawl: Sprawl) -> Int {
+  (F64(end_count) * sprawl).ceil().to_int() else panic("sprawl is from 0 to 1")
+}
 
 // Returns an edge that has a crease, but whose back is drawn as one long wall. `build` could never
 // carve a door there, and a full border is a natural thing to draw.
@@ -122,23 +148,23 @@ pub fn Site.build(self, sprawl: Sprawl, edit tree: Tree, edit dice: Dice) -> Puz
   }
 }
 
-fn Site.carve_route(self, sprawl: Sprawl, edit tree: Tree, edit dice: Dice) -> Route? {
+// Carves a route and its false doors, but no dead ends.
+pub fn Site.carve_route(self, sprawl: Sprawl, edit tree: Tree, edit luck: any Luck) -> Route? {
   grid = @flat.grid
-  start =
-    spot_of(@design.start else Square { x: dice.below(grid.width), y: dice.below(grid.height) })
+  start = spot_of(@design.start else Square { x: luck.pick(grid.width), y: luck.pick(grid.height) })
   var route = Route { canvas: Canvas(), start, spot: start }
   route.canvas.use(u16(start))
 
-  for index in @plan_crossings(edit dice) {
-    if not route.cross(@flat, @crossings[index], sprawl, edit tree, edit dice) { return none }
+  for index in @plan_crossings(edit luck) {
+    if not route.cross(@flat, @crossings[index], sprawl, edit tree, edit luck) { return none }
   }
 
-  if not route.carve_to(@flat, :front, @finishes, sprawl, edit tree, edit dice) { return none }
+  if not route.carve_to(@flat, :front, @finishes, sprawl, edit tree, edit luck) { return none }
 
   // False doors lead only to dead ends, so that the real ones don't stand out.
   for index, crease in @design.creases {
     for face in @doors[index] {
-      if not route.canvas.is_used(face) and dice.below(false_door_spacing) == 0 {
+      if not route.canvas.is_used(face) and luck.pick(false_door_spacing) == 0 {
         route.canvas.carve(grid, face, crease.edge.outward)
       }
     }
@@ -148,14 +174,14 @@ fn Site.carve_route(self, sprawl: Sprawl, edit tree: Tree, edit dice: Dice) -> R
 }
 
 // Puts the creases in the order that the route uses them. Two that cross may be folded together.
-fn Site.plan_crossings(self, edit dice: Dice) -> List<Size> {
+fn Site.plan_crossings(self, edit luck: any Luck) -> List<Size> {
   var creases: List<Crease> = copy @design.creases, plan = List<Size>()
-  shuffle(edit creases, edit dice)
+  shuffle(edit creases, edit luck)
   while creases.pop() is some(crease) {
     var folds: List<Crease> = [crease]
     if creases.last() is some(next)
         and flap_layer(next) != flap_layer(crease)
-        and dice.below(2) == 0 {
+        and luck.pick(2) == 0 {
       folds.push(next)
       _ = creases.pop()
     }
@@ -169,8 +195,8 @@ fn Site.plan_crossings(self, edit dice: Dice) -> List<Size> {
   plan
 }
 
-inline fn shuffle<T>(edit items: [T], edit dice: Dice) {
-  for index in reverse 1..items.size { items.swap(index, dice.below(index + 1)) }
+inline fn shuffle<T>(edit items: [T], edit luck: any Luck) {
+  for index in reverse 1..items.size { items.swap(index, luck.pick(index + 1)) }
 }
 
 fn Route.cross(
@@ -179,11 +205,11 @@ fn Route.cross(
   crossing: Crossing,
   sprawl: Sprawl,
   edit tree: Tree,
-  edit dice: Dice,
+  edit luck: any Luck,
 ) -> Bool {
   before = copy self
   for _ in 0..crossing_tries {
-    if @try_to_cross(flat, crossing, sprawl, edit tree, edit dice) { return true }
+    if @try_to_cross(flat, crossing, sprawl, edit tree, edit luck) { return true }
     self = before
   }
 
@@ -198,16 +224,16 @@ fn Route.try_to_cross(
   crossing: Crossing,
   sprawl: Sprawl,
   edit tree: Tree,
-  edit dice: Dice,
+  edit luck: any Luck,
 ) -> Bool {
   folded = crossing.layout
-  if not @carve_to(flat, :front, folded.plane, sprawl, edit tree, edit dice) { return false }
+  if not @carve_to(flat, :front, folded.plane, sprawl, edit tree, edit luck) { return false }
 
   var layers = crossing.folds.map(flap_layer)
-  shuffle(edit layers, edit dice)
+  shuffle(edit layers, edit luck)
   layers.push(:front)
   for layer in layers {
-    if not @carve_to(folded, layer, folded.plane, sprawl, edit tree, edit dice) { return false }
+    if not @carve_to(folded, layer, folded.plane, sprawl, edit tree, edit luck) { return false }
   }
 
   true
@@ -222,18 +248,25 @@ fn Route.carve_to(
   ends: Plane,
   sprawl: Sprawl,
   edit tree: Tree,
-  edit dice: Dice,
+  edit luck: any Luck,
 ) -> Bool {
   @canvas.offer(edit tree, laid, layer, ends)
-  end_count = tree.grow(tree.plant([u16(@spot)]), limit_for(winding * sprawl), edit dice)
-  if end_count == 0 { return false }
-
-  // The tree lists nearer squares first, for the most part.
-  nearest = (F64(end_count) * sprawl).ceil().to_int() else panic("sprawl is from 0 to 1")
-  @spot = tree.end(dice.below(nearest))
+  @spot = luck.pick_end(edit tree, @spot, sprawl) else return false
   @canvas.carve_path(tree, laid, @spot)
   true
 }
+
+// Tells a tree where dead ends may grow on one side.
+pub fn Site.offer_side(self, canvas: Canvas, side: Side, edit tree: Tree) {
+  canvas.offer_side(
+    edit tree,
+    @flat.grid,
+    side,
+    if side is :front { @flat.plane } else { @back.plane },
+  )
+}
+
+pub fn Site.grid(self) -> Grid { @flat.grid }
 
 // Grows dead ends until they fill one side, and returns its walls.
 simd fn Site.fill(self, canvas: Canvas, side: Side, edit tree: Tree, edit dice: Dice) -> Rows {
@@ -248,9 +281,9 @@ simd fn Site.fill(self, canvas: Canvas, side: Side, edit tree: Tree, edit dice: 
     }
   }
 
-  stay_limit = limit_for(winding)
+  stay_limit = stay_limit_for(1.0)
   shuffle(edit tips[..tip_count], edit dice)
-  canvas.offer_side(edit tree, grid, side, if side is :front { @flat.plane } else { @back.plane })
+  @offer_side(canvas, side, edit tree)
   _ = tree.grow(tree.plant(tips[..tip_count]), stay_limit, edit dice)
 
   // Drawn walls may shut off a part of the sheet, which gets passages of its own.

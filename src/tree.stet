@@ -111,6 +111,12 @@ pub inline fn Tree.set_row(edit self, y: sheet.Coordinate, entries: Lanes) {
   for x in 0..max_extent { @arrivals[first + x] = 0 }
 }
 
+pub inline fn Tree.row(self, y: sheet.Coordinate) -> Lanes {
+  var entries = [u8(0); max_extent]
+  for x in 0..max_extent { entries[x] = @entries[margin + y * max_extent + x] }
+  entries
+}
+
 // Lets a step in one more direction lead to a spot.
 pub inline fn Tree.allow(edit self, spot: Spot, bit: u8) { @entries[margin + spot] |= bit }
 
