@@ -3,6 +3,7 @@
 // Exits with 1 if it finds no maze, with 2 for a mistake in the options or the drawing, and with 3
 // if it can't save the pages.
 import cli
+import cores
 import io
 import system
 import ./builder { Design }
@@ -65,7 +66,7 @@ fn run(options: Options) {
 
   if design.sealed_edge() is some(edge) { fail NoDoor { edge } }
   seed = options.seed else u64(Random.below(new_seeds))
-  maze = generator.generate(design, seed) else fail NoMaze {}
+  maze = generator.generate(design, seed, cores: cores.count()) else fail NoMaze {}
   save_pages(options, maze, seed) catch error { fail NotSaved { error } }
 
   puzzle = maze.puzzle

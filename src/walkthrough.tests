@@ -1,5 +1,6 @@
 import ./builder { Design }
-import ./generator { Effort }
+import ./contest { Effort }
+import ./generator
 import ./samples { bridge, bridge_crease }
 import ./sheet { Grid, Sheet }
 

@@ -1,0 +1,71 @@
+// The tries at a design, taken in order, and the most puzzling candidate among them.
+import ./builder { Site, Sprawl }
+import ./dice { Dice }
+import ./puzzle { Puzzle }
+import ./search { Search }
+import ./tree { Tree }
+
+// How many candidates to try at most, and how many good ones to choose among.
+pub data Effort { tries: Size = 10_000, finalists: Size = 24 }
+
+// Forks count first, since length alone would favor one long corridor that fills the sheet.
+type Finalist { puzzle: Puzzle, forks: Int, length: Int }
+
+// What came of one try. Only `run_try` can make one.
+pub type Outcome { pub readonly number: Size, before: Dice, after: Dice, finalist: Box<Finalist>? }
+
+// `dice` is as the first `tries` tries leave it.
+pub type Contest {
+  effort: Effort,
+  pub readonly dice: Dice,
+  pub readonly tries: Size = 0,
+  finalists: Size = 0,
+  best: Box<Finalist>? = none,
+}
+
+pub fn Contest.new(seed: u64, effort: Effort) -> Contest { Contest { effort, dice: Dice(seed) } }
+
+pub fn Contest.is_over(self) -> Bool { @tries >= @effort.tries or @finalists >= @effort.finalists }
+
+pub fn Contest.winner(self) -> Puzzle? { @best?.puzzle }
+
+// Returns false, and changes nothing, unless this is the next try and it began with the right dice.
+pub fn Contest.add(edit self, take outcome: Outcome) -> Bool {
+  claim result == (outcome.number == old @tries and outcome.before == old @dice)
+  claim if result { @tries == old @tries + 1 and @dice == outcome.after } else { self == old self }
+
+  if outcome.number != @tries or outcome.before != @dice { return false }
+  @tries += 1
+  @dice = outcome.after
+  if outcome.finalist is some(finalist) {
+    @finalists += 1
+    if @best is not some(best) or (finalist.forks, finalist.length) > (best.forks, best.length) {
+      @best = finalist
+    }
+  }
+
+  true
+}
+
+pub fn run_try(site: Site, number: Size, before: Dice) -> Outcome {
+  var dice = before, tree = Tree()
+  finalist = if site.build(sprawl_after(number), edit tree, edit dice) is some(candidate) {
+    judge(candidate)
+  } else {
+    none
+  }
+
+  Outcome { number, before, after: dice, finalist }
+}
+
+// A sprawling route is more fun, but a crowded sheet only has room for a direct one. So the search
+// starts out ambitious, and settles for less as it goes on.
+pub fn sprawl_after(tries: Size) -> Sprawl { 0.1 + 0.9 / (1.0 + F64(tries) / 200.0) }
+
+// Returns none unless the puzzle has a solution and needs every crease.
+fn judge(take puzzle: Puzzle) -> Box<Finalist>? {
+  search = Search(puzzle)
+  if puzzle.creases.any(crease => search.is_solvable_without(crease)) { return none }
+  route = try search.shortest_route()
+  Box.of(Finalist { puzzle, forks: search.forks_along(route), length: route.size })
+}
