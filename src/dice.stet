@@ -38,12 +38,15 @@ pub inline fn Dice.draw(edit self) -> u64 {
 // numbers, and are drawn again.
 pub inline fn Dice.below(edit self, count: Int) -> Int {
   require count >= 1
+  claim 0 <= result < count
 
   range = u64(count)
   var drawn = @draw()
-  while drawn *% range < range and drawn *% range < (0 -% range) % range {
+
+  // The first test keeps the division out of a hot loop.
+  if drawn *% range < range {
     hint.cold_path()
-    drawn = @draw()
+    while drawn *% range < (0 -% range) % range { drawn = @draw() }
   }
 
   Int(drawn.mul_high(range))

@@ -11,6 +11,8 @@ pub const spot_count = max_extent * max_extent
 // A square's number in reading order, with 32 to a row whatever the grid's width.
 pub type Spot = Int where 0 <= it < spot_count
 
+type ShortSpot = u16 where it < spot_count
+
 // One byte for each spot of a row.
 pub type Lanes = [u8; max_extent]
 
@@ -29,12 +31,14 @@ pub type Tree {
   // The stride of the step that reached each spot, or 0. It has margins too.
   arrivals: [i8; spot_count + 2 * margin] = [0; spot_count + 2 * margin],
   // A step writes just past the end of these two before it knows whether it has anything to add.
-  tips: [u16; spot_count + 1] = [0; spot_count + 1],
-  ends: [u16; spot_count + 1] = [0; spot_count + 1],
+  tips: [ShortSpot; spot_count + 1] = [0; spot_count + 1],
+  ends: [ShortSpot; spot_count + 1] = [0; spot_count + 1],
 }
 
 // How far a tree has grown. It's apart from the tree so that it can stay in registers.
-pub type Growth { pub readonly tip_count: Int, pub readonly end_count: Int, order: Order = 0 }
+pub type Growth { pub readonly tip_count: Count, pub readonly end_count: Count, order: Order = 0 }
+
+type Count = Int where 0 <= it <= spot_count
 
 // One of the 24 orders of the four directions, times the size of a row of `order_table`.
 type Order = u16 where it <= 23 * row_size
@@ -138,7 +142,7 @@ pub inline fn Tree.step(edit self, edit growth: Growth, index: Int, shuffle: Shu
   growth.order = order_table.after[Int(growth.order) + shuffle]
   tip = @tips[index]
   newest = @tips[growth.tip_count - 1]
-  at = margin + Spot(tip)
+  at = margin + Int(tip)
   free = (@entries[at - max_extent] & Direction.up.bit)
     | (@entries[at + 1] & Direction.right.bit)
     | (@entries[at + max_extent] & Direction.down.bit)
@@ -146,15 +150,16 @@ pub inline fn Tree.step(edit self, edit growth: Growth, index: Int, shuffle: Shu
 
   // If nothing is free, `next` is the tip itself, whose entry is empty, and these change nothing.
   stride = order_table.stride[Int(growth.order) + free]
-  next = at + stride
-  @ends[growth.end_count] = u16(next - margin)
-  growth.end_count += @entries[next] / is_end
-  @entries[next] = 0
-  @arrivals[next] |= stride
-  @tips[growth.tip_count] = u16(next - margin)
+  next = Spot(Int(tip) + stride)
+  @ends[growth.end_count] = u16(next)
+  growth.end_count += @entries[margin + next] / is_end
+  @entries[margin + next] = 0
+  @arrivals[margin + next] |= stride
+  @tips[growth.tip_count] = u16(next)
 
+  // The count goes up by one if anything is free, and otherwise down by one.
   @tips[index] = if free != 0 { tip } else { newest }
-  growth.tip_count += 2 * Int(free != 0) - 1
+  growth.tip_count += 2 * ((Int(free) + 15) >> 4) - 1
 }
 
 // Grows the tree until it can't, and returns how many ends it has. It goes on from the newest tip
@@ -173,7 +178,11 @@ pub simd fn Tree.grow(edit self, planted: Growth, stay_limit: u64, edit dice: Di
     rolling.c = if stays { rolling.c } else { picking.c }
     rolling.d = if stays { rolling.d } else { picking.d }
 
-    @step(edit growth, index, shuffle_of(rolling.below(4), rolling.below(3), rolling.below(2)))
+    @step(
+      edit growth,
+      index,
+      shuffle_of(Int(rolling.draw() >> 62), rolling.below(3), Int(rolling.draw() >> 63)),
+    )
   }
 
   dice = rolling
