@@ -31,5 +31,8 @@ pub fn generate(design: Design, seed: u64, effort: Effort = Effort {}, cores: In
 fn is_hopeless(design: Design) -> Bool {
   (some(start), some(goal)) = (design.start, design.goal) else return false
   bare = Puzzle { sheet: design.drawn, creases: design.creases, start, goal }
-  Search(bare).shortest_route() is none
+
+  // One crease is nearly always enough to get there, and is far quicker to search.
+  Search(Puzzle { ..bare, creases: [design.creases[0]] }).shortest_route() is none
+    and Search(bare).shortest_route() is none
 }

@@ -4,6 +4,7 @@
 // if it can't save the pages.
 import cli
 import cores
+import file_changes
 import io
 import system
 import ./builder { Design }
@@ -44,16 +45,26 @@ fn print_drawing(heading: Str, design: Design) {
   Console.print("{heading}\n\n{drawing.draw(design).trim_end()}")
 }
 
+// Saves a file as `io.save_with` does, but doesn't hold on to several pages first.
+fn save_in_pieces(path: Path, fill: fn(fn([u8]) fails io.Error) fails io.Error) {
+  file_changes.save_by_writer(path, file => fill(piece => {
+    for chunk in piece.chunks(32 * 1024) {
+      file.add(chunk)
+      if chunk.size > 4096 { file.flush() }
+    }
+  }))
+}
+
 // The solution is saved first, so that a failure can't leave a new maze without one.
 fn save_pages(options: Options, maze: Maze, seed: u64) {
   folder: Path = if options.out is some(out) { out.path() } else { "." }
   title = "Folding maze {seed}"
   io.make_folders(folder)
-  io.save_with(
+  save_in_pieces(
     "{folder}/solution-{seed}.pdf",
     add => solution.write_solution(maze, title, options.paper, add),
   )
-  io.save_with(
+  save_in_pieces(
     "{folder}/maze-{seed}.pdf",
     add => printout.write_maze(maze, title, options.paper, add),
   )

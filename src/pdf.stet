@@ -28,6 +28,9 @@ pub type Brush { red: Word, green: Word, blue: Word }
 // The most that one box takes, counting the unused bytes of its last word.
 const box_room = 72
 
+// A page seldom outgrows this, and so seldom leaves a smaller copy of itself behind.
+const usual_page_room = 192 * 1024
+
 pub fn Point.moved(self, right: F64, down: F64) -> Point { Point { x: @x + right, y: @y + down } }
 
 pub fn Page.new(paper: Paper) -> Page { Page { paper } }
@@ -157,6 +160,7 @@ pub fn write_document<E>(
   }
 
   var page = Page(paper)
+  page.bytes.reserve(usual_page_room)
   for index in 0..page_count {
     page.size = 0
     draw(edit page, index)
