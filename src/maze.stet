@@ -7,11 +7,11 @@ import ./trap { is_trapped, needs }
 // A puzzle with a solution, in which every crease is needed. Only `verify` can make one.
 pub type Maze { pub readonly puzzle: Puzzle, pub readonly solution: List<Move> }
   claim @puzzle.wins(@solution)
-  tested claim every crease in @puzzle.creases { needs(@puzzle, crease) }
+  claim every crease in @puzzle.creases { needs(@puzzle, crease) }
 
 pub proof fn is_never_solved_flat(maze: Maze, moves: List<Move>) {
   require every move in moves { move is :walk(_) }
-  tested claim not maze.puzzle.wins(moves)
+  claim not maze.puzzle.wins(moves)
 }
 
 // Returns none if the puzzle has no solution, or has one that leaves out a crease.
