@@ -68,9 +68,7 @@ fn view_after(sheet: Sheet, folds: [Crease]) -> View? {
   claim if result is some(view) { view.shows(sheet, folds) and can_fold_all(sheet.grid, folds) }
 
   var view = View.flat(sheet)
-  for done, crease in folds {
-    invariant view.shows(sheet, folds[..done]) and can_fold_all(sheet.grid, folds[..done])
-
+  for crease in folds {
     if not view.area.can_fold(crease) { return none }
     view = view.folded(sheet, crease)
   }
@@ -144,19 +142,7 @@ simd fn is_within(marks: Marks, others: Marks, area: Area) -> Bool {
 
   var leaks: u8 = 0
   for y in area.top..area.bottom {
-    invariant if leaks == 0 {
-      every done in area.top..y {
-        every x in area.left..area.right { others[done][x] or not marks[done][x] }
-      }
-    }
-
-    spec before = leaks
     for x in 0..max_extent {
-      invariant if leaks == 0 {
-        before == 0
-          and every done in area.left..min(x, area.right) { others[y][done] or not marks[y][done] }
-      }
-
       is_inside = (u8(area.left) <= u8(x)) & (u8(x) < u8(area.right))
       leaks |= u8(Int(is_inside & marks[y][x] & (not others[y][x])))
     }
