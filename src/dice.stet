@@ -1,8 +1,6 @@
 // The numbers that make a maze from its seed. They're the ones that `random.new(seed)` gives, which
 // is xoshiro256**, but here the state is in the open, so that a hot loop can keep it in registers.
 
-import hint
-
 pub data Dice { a: u64, b: u64, c: u64, d: u64 }
 
 pub fn Dice.new(seed: u64) -> Dice {
@@ -45,7 +43,6 @@ pub inline fn Dice.below(edit self, count: Int) -> Int {
 
   // The first test keeps the division out of a hot loop.
   if drawn *% range < range {
-    hint.cold_path()
     while drawn *% range < (0 -% range) % range { drawn = @draw() }
   }
 

@@ -98,7 +98,12 @@ STACKS = [
     (odd, "64ae9326abaf53fa"),
 ]
 
+ONE_CORE = {**os.environ, "STET_CORES": "1"}
+
 for design, expected in STACKS:
-    digest, seconds, failures = run_stack([design(index) for index in range(20)], os.environ)
-    print(f"{design.__name__:6}{seconds:7.3f} s, {failures} without a maze", flush=True)
-    assert digest == expected, f"the mazes have changed: their digest is {digest}"
+    designs = [design(index) for index in range(20)]
+    digest, seconds, failures = run_stack(designs, os.environ)
+    assert digest == expected, f"the {design.__name__} mazes have changed, to {digest}"
+    digest, alone, _ = run_stack(designs, ONE_CORE)
+    assert digest == expected, f"the {design.__name__} mazes differ on one core"
+    print(f"{design.__name__:6}{seconds:7.3f} s, {alone:.3f} s on one core, {failures} without a maze")
