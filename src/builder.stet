@@ -140,8 +140,10 @@ pub fn Site.build(self, sprawl: Sprawl, edit tree: Tree, edit dice: Dice) -> Puz
   route = try @carve_route(sprawl, edit tree, edit dice)
   front = @fill(route.canvas, :front, edit tree, edit dice)
   back = @fill(route.canvas, :back, edit tree, edit dice)
+  sheet = Sheet.of_rows(@flat.grid, front, back)
+  if not sheet.has_walls_of(@design.drawn) { panic("a drawn wall was carved through") }
   Puzzle {
-    sheet: Sheet.of_rows(@flat.grid, front, back),
+    sheet,
     creases: @design.creases,
     start: square_at(route.start),
     goal: square_at(route.spot),

@@ -100,6 +100,17 @@ pub fn Sheet.has_wall(self, face: Face, direction: Direction) -> Bool {
   @walls(face) & direction.bit != 0
 }
 
+pub simd fn Sheet.has_walls_of(self, other: Sheet) -> Bool {
+  var missing: u8 = 0
+  for y in 0..max_extent {
+    for x in 0..max_extent {
+      missing |= (other.front[y][x] & ~@front[y][x]) | (other.back[y][x] & ~@back[y][x])
+    }
+  }
+
+  missing == 0
+}
+
 pub fn Sheet.add_wall(edit self, face: Face, direction: Direction) {
   @set_wall(face, direction, true)
 }

@@ -22,3 +22,9 @@ test "a wall can be removed from either of its squares" {
   sheet.remove_wall(face(:front, 1, 1), :up)
   expect sheet == Sheet.blank(grid)
 }
+
+test "a sheet that lacks one wall doesn't have all of another's" {
+  var sheet = Sheet.solid(grid)
+  sheet.remove_wall(face(each(Side.all), 2, 1), :right)
+  expect Sheet.solid(grid).has_walls_of(sheet) and not sheet.has_walls_of(Sheet.solid(grid))
+}
