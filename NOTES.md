@@ -15,6 +15,8 @@
 4. A folded view shows what I'd see on real paper, square by square, with its walls mirrored.
 5. The two printed sides line up, so that the paper in my hands is the maze that was checked.
 6. Every wall that I drew is in the maze, where I drew it.
+7. A maze's number makes the same maze from the same options, in every version and on any number of
+   cores.
 
 ## Other rules that a user would notice
 - A flap always folds toward the player, from the edge that its option names.
@@ -26,7 +28,9 @@
 - Of up to 24 good mazes, the one whose route has the most forks is offered.
 - The search gives up after 10,000 tries, so "found no maze" doesn't mean that none exists. It only
   looks for mazes in which every flap has a door, and refuses a drawing that leaves no room for one.
+  If the drawn walls alone keep S from G, it says "found no maze" without trying.
 - A gap in a drawing may become a wall: only walls, S and G are kept. The front always has a full
   border.
 - Making a maze with the same number in the same folder replaces both of its files. If the second
   save fails, the new solution is left beside the old maze, and the command exits with 3.
+- The files can't be saved in /dev, apart from /dev/shm.

@@ -38,8 +38,11 @@ Then make a maze around them:
     tmp/paper-maze 5x3 --left 2 --walls walls.txt
 
 It exits with 1 if it finds no maze, 2 for a mistake in the options or the drawing, and 3 if it
-can't save. Most mazes take under a second, even at 32x32. Crowded creases can take a few seconds,
-and giving up on a large maze can take half a minute.
+can't save. A 32x32 maze with four creases takes 10 to 40 ms on four cores, and about 4 MB. Crowded
+creases take longer, and giving up on a large maze can take a second or two. `STET_CORES=1` keeps it
+to one core, and a number makes the same maze on any number of them.
+
+To time a stack of mazes, run `PROGRAM=tmp/paper-maze test/stack.py`.
 
 ## How to play
 Fold a flap over whenever the square that you're on is neither lifted nor covered. Step on and off
@@ -47,9 +50,9 @@ it through the doors in its edge, unless there's a wall on the other side. One f
 another. Open the last one first, and never while you're on it.
 
 ## What's proved, and what's tested
-**Checked for every maze, by a check that's proved** (src/maze.stet): its route follows the rules
-from the start to the goal, and no way of playing, however long, wins without using every crease.
-So it can't be solved flat.
+**Checked for every maze, by a check that's proved** (src/maze.stet and src/trap.stet): its
+route follows the rules from the start to the goal, and no way of playing, however long, wins
+without using every crease. So it can't be solved flat.
 
 **Proved:**
 - Folding or opening a flap leaves your square showing and in its place. A step never crosses a
@@ -61,8 +64,11 @@ So it can't be solved flat.
 - The plain version agrees with a model of real paper, folded in piles, and a goal under a flap
   doesn't count as reached.
 - The search finds a shortest route, and the generator finds mazes.
-- Your drawing is read correctly, and its walls are kept. Carving through one is also ruled out by
-  a check at run time.
+- The fast builder, search and wall drawing give just what their plain versions in the tests give.
+  Several cores give the same maze as one, and 80 sample runs print and save the same bytes as
+  before the program was tuned (test/stack.py).
+- A drawing that's given up on at once, because its walls keep S from G, has no maze.
+- Your drawing is read correctly. That its walls are kept is also checked at run time.
 - The printed sides line up, and the written directions solve them. test/play_printed.py, which
   needs Python 3, plays mazes from the ink in the PDF files. The solution's pictures were only
   checked by eye.
