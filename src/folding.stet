@@ -210,3 +210,57 @@ pub spec fn top_layer(sheet: Sheet, folds: [Crease], square: Square) -> Sight {
     top_layer(sheet, earlier, square)
   }
 }
+
+// Each of these folds can be made on top of those before it.
+pub spec fn can_fold_all(grid: Grid, folds: [Crease]) -> Bool {
+  last = folds.last() else return true
+  earlier = folds[..folds.size - 1]
+  can_fold_all(grid, earlier) and area_left(grid, earlier).can_fold(last)
+}
+
+// A face of the back only shows once its square has been lifted off the table.
+pub proof fn flaps_were_lifted(sheet: Sheet, folds: [Crease], square: Square) {
+  require can_fold_all(sheet.grid, folds), area_left(sheet.grid, folds).has(square)
+  claim if top_layer(sheet, folds, square).face.side is :back {
+    not area_left(sheet.grid, folds).has(top_layer(sheet, folds, square).face.square)
+  } else {
+    top_layer(sheet, folds, square).face.square == square
+  }
+
+  if folds.size > 0 { flaps_were_lifted(sheet, folds[..folds.size - 1], square) }
+}
+
+// So a square that shows the same face before and after a fold is clear of its flap.
+pub proof fn same_face_is_clear(sheet: Sheet, folds: [Crease], square: Square) {
+  require folds.size > 0, can_fold_all(sheet.grid, folds)
+  require sight_at(sheet, folds, square) is some(now)
+    and sight_at(sheet, folds[..folds.size - 1], square) is some(before)
+    and now.face == before.face
+  claim area_left(sheet.grid, folds[..folds.size - 1]).clear_of(folds[folds.size - 1]).has(square)
+
+  flaps_were_lifted(sheet, folds[..folds.size - 1], square)
+}
+
+// The square is on the sheet, and none of these folds lifts it or lays a flap on it. That is, it
+// lies beyond each crease by at least the width of its flap.
+pub spec fn is_untouched(grid: Grid, folds: [Crease], square: Square) -> Bool {
+  last = folds.last() else return grid.has(square)
+  earlier = folds[..folds.size - 1]
+  area = area_left(grid, earlier)
+  is_untouched(grid, earlier, square) and match last.edge {
+    :left => square.x - last.line >= last.line - area.left
+    :right => last.line - square.x > area.right - last.line
+    :top => square.y - last.line >= last.line - area.top
+    :bottom => last.line - square.y > area.bottom - last.line
+  }
+}
+
+pub proof fn front_shows_if_untouched(sheet: Sheet, folds: [Crease], square: Square) {
+  require can_fold_all(sheet.grid, folds)
+  claim is_untouched(sheet.grid, folds, square)
+    == (sight_at(sheet, folds, square)?.face.side == :front)
+
+  if folds.size > 0 {
+    front_shows_if_untouched(sheet, folds[..folds.size - 1], square)
+  }
+}

@@ -1,5 +1,5 @@
 // The rules of the game, in terms of the plain version of folding.
-import ./folding { Crease, Sight, look, sight_at }
+import ./folding { Crease, Sight, can_fold_all, is_untouched, look, sight_at }
 import ./sheet { Direction, Face, Sheet, Square }
 
 pub const max_creases = 4
@@ -19,6 +19,15 @@ pub fn Puzzle.first_place(self) -> Place { Place { folds: [], square: @start } }
 
 // The goal counts even while the sheet is folded, unless a flap hides it.
 pub fn Puzzle.is_won(self, place: Place) -> Bool {
+  claim if can_fold_all(@sheet.grid, place.folds) {
+    result == (place.square == @goal and is_untouched(@sheet.grid, place.folds, @goal))
+  } by {
+    folding.front_shows_if_untouched(@sheet, place.folds, place.square)
+    if folding.area_left(@sheet.grid, place.folds).has(place.square) {
+      folding.flaps_were_lifted(@sheet, place.folds, place.square)
+    }
+  }
+
   look(@sheet, place.folds, place.square)?.face == Face { side: :front, square: @goal }
 }
 
@@ -30,6 +39,18 @@ pub fn Puzzle.after(self, place: Place, move: Move) -> Place? {
       and sight_at(@sheet, place.folds, place.square) is some(before)
       and sight_at(@sheet, next.folds, next.square) is some(now)
       and now.face == before.face
+  }
+
+  // A fold adds just that crease, which is one of the puzzle's and fits the paper as it lies.
+  claim if result is some(next) and move is :fold(crease) {
+    next.folds == place.folds + [crease]
+      and @creases.has(crease)
+      and folding.area_left(@sheet.grid, place.folds).can_fold(crease)
+  }
+
+  // An opening takes away just the last fold.
+  claim if result is some(next) and move is :unfold {
+    place.folds.size > 0 and next.folds == place.folds[..place.folds.size - 1]
   }
 
   // A step goes to the next square of paper, and neither square shows a wall between them.
@@ -124,4 +145,28 @@ pub spec fn Puzzle.place_after(self, moves: [Move]) -> Place? {
 
 pub spec fn Puzzle.wins(self, moves: [Move]) -> Bool {
   @place_after(moves) is some(place) and @is_won(place)
+}
+
+// However the game goes, only the puzzle's creases are folded, in a way that paper can be.
+pub proof fn folds_stay_possible(puzzle: Puzzle, moves: [Move]) {
+  claim if puzzle.place_after(moves) is some(place) {
+    can_fold_all(puzzle.sheet.grid, place.folds)
+      and every crease in place.folds { puzzle.creases.has(crease) }
+  }
+
+  if moves.size > 0 { folds_stay_possible(puzzle, moves[..moves.size - 1]) }
+}
+
+// So no unfair move is ever allowed: a flap never lifts or covers the player's square.
+pub proof fn only_fair_moves_are_allowed(puzzle: Puzzle, place: Place, move: Move) {
+  require can_fold_all(puzzle.sheet.grid, place.folds)
+  claim if puzzle.after(place, move) is not none { is_fair(puzzle, place, move) }
+
+  if puzzle.after(place, move) is some(next) {
+    match move {
+      :walk(_) => {}
+      :fold(_) => folding.same_face_is_clear(puzzle.sheet, next.folds, place.square)
+      :unfold => folding.same_face_is_clear(puzzle.sheet, place.folds, place.square)
+    }
+  }
 }

@@ -1,8 +1,8 @@
 // Checks the evidence that a puzzle needs a crease. That's a set of places which has the start and
 // not the goal, and which no other move leads out of.
-import ./folding { Area, Crease, area_left, sight_at, top_layer }
+import ./folding { Area, Crease, area_left, can_fold_all, sight_at }
 import ./puzzle { Move, Place, Puzzle }
-import ./sheet { Direction, Grid, Sheet, Square, max_extent }
+import ./sheet { Direction, Sheet, Square, max_extent }
 import ./view { Cell, View, on_flap }
 
 pub type Marks = [[Bool; max_extent]; max_extent]
@@ -169,12 +169,6 @@ spec fn covers(others: Marks, marks: Marks, area: Area) -> Bool {
   }
 }
 
-spec fn can_fold_all(grid: Grid, folds: [Crease]) -> Bool {
-  last = folds.last() else return true
-  earlier = folds[..folds.size - 1]
-  can_fold_all(grid, earlier) and area_left(grid, earlier).can_fold(last)
-}
-
 spec fn has(places: Places, place: Place) -> Bool {
   places.get(place.folds) is some(marks) and marks[place.square.y][place.square.x]
 }
@@ -219,29 +213,6 @@ spec fn keeps_steps(sheet: Sheet, folds: [Crease], marks: Marks) -> Bool {
   }
 }
 
-// A face of the back only shows once its square has been lifted off the table.
-proof fn flaps_were_lifted(sheet: Sheet, folds: [Crease], square: Square) {
-  require can_fold_all(sheet.grid, folds), area_left(sheet.grid, folds).has(square)
-  claim if top_layer(sheet, folds, square).face.side is :back {
-    not area_left(sheet.grid, folds).has(top_layer(sheet, folds, square).face.square)
-  } else {
-    top_layer(sheet, folds, square).face.square == square
-  }
-
-  if folds.size > 0 { flaps_were_lifted(sheet, folds[..folds.size - 1], square) }
-}
-
-// So a square that shows the same face before and after a fold is clear of its flap.
-proof fn same_face_is_clear(sheet: Sheet, folds: [Crease], square: Square) {
-  require folds.size > 0, can_fold_all(sheet.grid, folds)
-  require sight_at(sheet, folds, square) is some(now)
-    and sight_at(sheet, folds[..folds.size - 1], square) is some(before)
-    and now.face == before.face
-  claim area_left(sheet.grid, folds[..folds.size - 1]).clear_of(folds[folds.size - 1]).has(square)
-
-  flaps_were_lifted(sheet, folds[..folds.size - 1], square)
-}
-
 proof fn stays_in(puzzle: Puzzle, banned: Crease, places: Places, place: Place, move: Move) {
   require places.get(place.folds) is some(marks)
     and marks[place.square.y][place.square.x]
@@ -251,8 +222,8 @@ proof fn stays_in(puzzle: Puzzle, banned: Crease, places: Places, place: Place, 
   if puzzle.after(place, move) is some(next) {
     match move {
       :walk(_) => {}
-      :fold(_) => same_face_is_clear(puzzle.sheet, next.folds, place.square)
-      :unfold => same_face_is_clear(puzzle.sheet, place.folds, place.square)
+      :fold(_) => folding.same_face_is_clear(puzzle.sheet, next.folds, place.square)
+      :unfold => folding.same_face_is_clear(puzzle.sheet, place.folds, place.square)
     }
   }
 }
@@ -275,6 +246,6 @@ proof fn never_escapes(puzzle: Puzzle, banned: Crease, places: Places, moves: [M
   if not moves.has(:fold(banned))
       and puzzle.place_after(moves) is some(place)
       and area_left(puzzle.sheet.grid, place.folds).has(place.square) {
-    flaps_were_lifted(puzzle.sheet, place.folds, place.square)
+    folding.flaps_were_lifted(puzzle.sheet, place.folds, place.square)
   }
 }
