@@ -12,6 +12,8 @@ const min_squares_for_threads = 200
 // Returns none if no try gave a maze. The same design and seed always give the same answer, on any
 // number of cores.
 pub fn generate(design: Design, seed: u64, effort: Effort = Effort {}, cores: Int = 1) -> Maze? {
+  claim if result is some(found) { found.design == design }
+
   if is_hopeless(design) { return none }
 
   site = Site(design)
@@ -22,7 +24,7 @@ pub fn generate(design: Design, seed: u64, effort: Effort = Effort {}, cores: In
     while not contest.is_over() { _ = contest.add(run_try(site, contest.tries, contest.dice)) }
   }
 
-  maze.verify(try contest.winner())
+  maze.verify(try contest.winner(), design)
     else panic("the search accepted a puzzle that the check refuses")
 }
 

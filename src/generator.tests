@@ -4,7 +4,7 @@ import ./plain_builder
 import ./plain_search
 import ./puzzle { Move }
 import ./samples
-import ./sheet { Face, Grid, Sheet, Square }
+import ./sheet { Direction, Face, Grid, Sheet, Square }
 
 const quick = Effort { tries: 400, finalists: 2 }
 
@@ -104,4 +104,21 @@ test "it offers the maze that the plain version does" (seed: u32) {
   effort = Effort { tries: 12, finalists: rng.between(1, 5) }
   expect generate(design, seed, effort).map(found => (found.puzzle, found.solution))
     == plain_generate(design, seed, effort)
+}
+
+test "a maze keeps all of its design, and has a full border on the front" (seed: u32) {
+  var rng = random.new(seed)
+  design = samples.random_design(10, edit rng)
+  found = generate(design, seed, Effort { tries: 60, finalists: 1 }) else return
+  made = found.puzzle
+  expect samples.keeps_walls(made.sheet, design.drawn) and made.creases == design.creases
+  expect design.start is none or made.start == design.start
+  expect design.goal is none or made.goal == design.goal
+  for square in made.sheet.grid.squares() {
+    for direction in Direction.all {
+      face = Face { side: :front, square }
+      expect made.sheet.neighbor(face, direction) is not none
+        or made.sheet.has_wall(face, direction)
+    }
+  }
 }

@@ -31,6 +31,19 @@ const sketch_help = """
   # The back is shown turned over. Leave gaps in its edges, as they're the doors of the flaps.
   """
 
+// Both files show the maze that was made for the design that the user gave.
+claim before printout.write_maze(maze, _, _, _) {
+  last read_design(_) returned design and maze.design == design
+}
+
+claim before solution.write_solution(maze, _, _, _) {
+  last read_design(_) returned design and maze.design == design
+}
+
+claim before printout.write_maze(maze, _, _, _) {
+  last solution.write_solution(solved, _, _, _) returned _ and solved == maze
+}
+
 fn read_design(options: Options) -> Design {
   grid = options.grid()
   var design = Design { drawn: Sheet.blank(grid), creases: options.creases(grid) }

@@ -1,22 +1,41 @@
 // The check that every maze has to pass before it's offered. The fast search only proposes a route
 // and some evidence, and both are checked here.
+import ./builder { Design }
 import ./puzzle { Move, Puzzle }
 import ./search { Search }
 import ./trap { is_trapped, needs }
 
-// A puzzle with a solution, in which every crease is needed. Only `verify` can make one.
-pub type Maze { pub readonly puzzle: Puzzle, pub readonly solution: List<Move> }
+// A puzzle that keeps the user's design and has a solution, in which every crease is needed. Only
+// `verify` can make one.
+pub type Maze {
+  pub readonly design: Design,
+  pub readonly puzzle: Puzzle,
+  pub readonly solution: List<Move>,
+}
+  claim keeps(@puzzle, @design)
   claim @puzzle.wins(@solution)
   claim every crease in @puzzle.creases { needs(@puzzle, crease) }
+
+// The puzzle has the design's grid and creases, every wall that was drawn, and any drawn S and G.
+pub spec fn keeps(puzzle: Puzzle, design: Design) -> Bool {
+  puzzle.sheet.grid == design.drawn.grid
+    and puzzle.creases == design.creases
+    and puzzle.sheet.keeps_walls_of(design.drawn)
+    and (design.start is not some(start) or puzzle.start == start)
+    and (design.goal is not some(goal) or puzzle.goal == goal)
+}
 
 pub proof fn is_never_solved_flat(maze: Maze, moves: List<Move>) {
   require every move in moves { move is :walk(_) }
   claim not maze.puzzle.wins(moves)
 }
 
-// Returns none if the puzzle has no solution, or has one that leaves out a crease.
-pub fn verify(puzzle: Puzzle) -> Maze? {
-  claim if result is some(maze) { maze.puzzle == puzzle }
+// Returns none if the puzzle strays from the design, has no solution, or has one that leaves out a
+// crease.
+pub fn verify(puzzle: Puzzle, design: Design) -> Maze? {
+  claim if result is some(maze) { maze.puzzle == puzzle and maze.design == design }
+
+  if not follows(puzzle, design) { return none }
 
   search = Search(puzzle)
   solution = try search.shortest_route()
@@ -26,5 +45,13 @@ pub fn verify(puzzle: Puzzle) -> Maze? {
     if not is_trapped(puzzle, crease, search.places_without(crease)) { return none }
   }
 
-  Maze { puzzle, solution }
+  Maze { design, puzzle, solution }
+}
+
+fn follows(puzzle: Puzzle, design: Design) -> Bool {
+  puzzle.sheet.grid == design.drawn.grid
+    and puzzle.creases == design.creases
+    and puzzle.sheet.has_walls_of(design.drawn)
+    and puzzle.start == (design.start else puzzle.start)
+    and puzzle.goal == (design.goal else puzzle.goal)
 }

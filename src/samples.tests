@@ -71,6 +71,11 @@ pub fn random_design(max_extent: Int, edit rng: random.Rng) -> Design {
   }
 }
 
+// Returns the design in which all of a puzzle is drawn.
+pub fn design_of(puzzle: Puzzle) -> Design {
+  Design { drawn: puzzle.sheet, creases: puzzle.creases, start: puzzle.start, goal: puzzle.goal }
+}
+
 // A crease at each edge of the largest grid.
 pub const largest_creases: List<Crease> = [
   Crease { edge: :left, line: 9 },

@@ -100,15 +100,50 @@ pub fn Sheet.has_wall(self, face: Face, direction: Direction) -> Bool {
   @walls(face) & direction.bit != 0
 }
 
+pub spec fn Sheet.keeps_walls_of(self, other: Sheet) -> Bool {
+  every face: Face {
+    every direction: Direction {
+      if other.has_wall(face, direction) { @has_wall(face, direction) }
+    }
+  }
+}
+
 pub simd fn Sheet.has_walls_of(self, other: Sheet) -> Bool {
+  claim if result { @keeps_walls_of(other) }
+
   var missing: u8 = 0
   for y in 0..max_extent {
+    invariant if missing == 0 {
+      every done in 0..y {
+        every x in 0..max_extent { @lacked_walls(other, x, done) == 0 }
+      }
+    }
+
+    spec before = missing
     for x in 0..max_extent {
-      missing |= (other.front[y][x] & ~@front[y][x]) | (other.back[y][x] & ~@back[y][x])
+      invariant if missing == 0 {
+        before == 0 and every done in 0..x { @lacked_walls(other, done, y) == 0 }
+      }
+
+      missing |= @lacked_walls(other, x, y)
     }
   }
 
   missing == 0
+}
+
+inline fn Sheet.lacked_walls(self, other: Sheet, x: Coordinate, y: Coordinate) -> u8 {
+  claim if result == 0 {
+    every side: Side {
+      every direction: Direction {
+        if other.has_wall(Face { side, square: Square { x, y } }, direction) {
+          @has_wall(Face { side, square: Square { x, y } }, direction)
+        }
+      }
+    }
+  }
+
+  (other.front[y][x] & ~@front[y][x]) | (other.back[y][x] & ~@back[y][x])
 }
 
 pub fn Sheet.add_wall(edit self, face: Face, direction: Direction) {

@@ -19,7 +19,8 @@ fn moves_of(step: Step) -> List<Move> {
 }
 
 test "the bridge takes one step" {
-  [step] = steps_of(maze.verify(bridge()) else panic("no maze")) else panic("not one step")
+  found = maze.verify(bridge(), samples.design_of(bridge())) else panic("no maze")
+  [step] = steps_of(found) else panic("not one step")
   expect step.changes == [Change.fold(bridge_crease)] and step.folds == [bridge_crease]
   expect step.runs.map(run => (run.direction, run.length)) == [(:left, 1), (:down, 1), (:right, 1)]
 }
