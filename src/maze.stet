@@ -13,6 +13,7 @@ pub type Maze {
   pub readonly solution: List<Move>,
 }
   claim keeps(@puzzle, @design)
+  claim @puzzle.sheet.is_consistent()
   claim @puzzle.wins(@solution)
   claim every crease in @puzzle.creases { needs(@puzzle, crease) }
 
@@ -30,12 +31,12 @@ pub proof fn is_never_solved_flat(maze: Maze, moves: List<Move>) {
   claim not maze.puzzle.wins(moves)
 }
 
-// Returns none if the puzzle strays from the design, has no solution, or has one that leaves out a
-// crease.
+// Returns none if the puzzle strays from the design, has half of a wall, has no solution, or has
+// one that leaves out a crease.
 pub fn verify(puzzle: Puzzle, design: Design) -> Maze? {
   claim if result is some(maze) { maze.puzzle == puzzle and maze.design == design }
 
-  if not follows(puzzle, design) { return none }
+  if not follows(puzzle, design) or not puzzle.sheet.has_whole_walls() { return none }
 
   search = Search(puzzle)
   solution = try search.shortest_route()

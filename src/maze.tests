@@ -1,7 +1,7 @@
 import random
 import ./folding { Crease }
 import ./samples { bridge, bridge_crease, bridge_solution }
-import ./sheet { Face, Grid, Sheet, Side, Square }
+import ./sheet { Direction, Face, Grid, Sheet, Side, Square }
 
 fn verified(puzzle: Puzzle) -> Maze? { verify(puzzle, samples.design_of(puzzle)) }
 
@@ -55,4 +55,13 @@ test "a puzzle with another start, goal, grid or crease than its design's is ref
   )
 
   expect verify(bridge(), design) is none
+}
+
+test "a wall that only one of its squares has is refused, even where it changes no route" {
+  whole = bridge()
+  var front = copy whole.sheet.front, back = copy whole.sheet.back
+  edit rows = if each(Side.all) is :front { front } else { back }
+  (x, direction) = each((0, Direction.right), (1, Direction.left))
+  rows[1][x] |= direction.bit
+  expect verified(Puzzle { ..whole, sheet: Sheet.of_rows(whole.sheet.grid, front, back) }) is none
 }

@@ -146,6 +146,48 @@ inline fn Sheet.lacked_walls(self, other: Sheet, x: Coordinate, y: Coordinate) -
   (other.front[y][x] & ~@front[y][x]) | (other.back[y][x] & ~@back[y][x])
 }
 
+// Each wall between two squares is recorded in both. A wall that only one had would be printed, but
+// wouldn't stop a player once a flap covered that square.
+pub spec fn Sheet.is_consistent(self) -> Bool {
+  every face: Face {
+    every direction: Direction {
+      if @grid.has(face.square) and @neighbor(face, direction) is some(next) {
+        @has_wall(face, direction) == @has_wall(next, direction.opposite())
+      }
+    }
+  }
+}
+
+pub fn Sheet.has_whole_walls(self) -> Bool {
+  claim if result { @is_consistent() }
+
+  rows_agree(@grid, @front) and rows_agree(@grid, @back)
+}
+
+fn rows_agree(grid: Grid, rows: Rows) -> Bool {
+  claim result == every y in 0..grid.height {
+    every x in 0..grid.width { agrees_onward(grid, rows, x, y) }
+  }
+
+  for y in 0..grid.height {
+    for x in 0..grid.width {
+      if not agrees_onward(grid, rows, x, y) { return false }
+    }
+  }
+
+  true
+}
+
+// Says whether a square agrees with the next one across, and with the next one down.
+inline fn agrees_onward(grid: Grid, rows: Rows, x: Coordinate, y: Coordinate) -> Bool {
+  (x + 1 >= grid.width or agrees(rows[y][x], :right, rows[y][x + 1]))
+    and (y + 1 >= grid.height or agrees(rows[y][x], :down, rows[y + 1][x]))
+}
+
+inline fn agrees(here: Walls, direction: Direction, there: Walls) -> Bool {
+  (here & direction.bit != 0) == (there & direction.opposite().bit != 0)
+}
+
 pub fn Sheet.add_wall(edit self, face: Face, direction: Direction) {
   @set_wall(face, direction, true)
 }

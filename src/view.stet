@@ -1,7 +1,8 @@
 // A whole folded sheet as it looks from above, worked out a row of 32 squares at a time.
 import masks
 import ./folding { Area, Crease, Line, Sight }
-import ./sheet { Coordinate, Direction, Row, Sheet, Square, Walls, all_walls, max_extent }
+import ./puzzle { Place, Puzzle }
+import ./sheet { Coordinate, Direction, Face, Row, Sheet, Square, Walls, all_walls, max_extent }
 
 // What shows at one position: its walls in the low four bits, and the flags below.
 pub type Cell = u8
@@ -31,6 +32,9 @@ pub inline fn View.row(self, y: Coordinate) -> [Cell; max_extent] { @cells[y] }
 // Returns a bit for each column in which a wall shows on a level grid line. It may be on either
 // layer.
 pub simd fn View.level_walls(self, line: Line) -> u64 {
+  require @area.top <= line <= @area.bottom
+  claim every x in 0..=max_extent { has_bit(result, x) == @has_level_wall(x, line) }
+
   above = if line > @area.top { @walls_in_row(line - 1, :down) } else { 0 }
   below = if line < @area.bottom { @walls_in_row(line, :up) } else { 0 }
   above | below
@@ -38,12 +42,70 @@ pub simd fn View.level_walls(self, line: Line) -> u64 {
 
 // Returns a bit for each upright grid line on which a wall shows, in one row.
 pub simd fn View.upright_walls(self, y: Coordinate) -> u64 {
+  require @area.top <= y < @area.bottom
+  claim every line in 0..=max_extent { has_bit(result, line) == @has_upright_wall(line, y) }
+
   @walls_in_row(y, :left) | (@walls_in_row(y, :right) << 1)
 }
 
 inline fn View.walls_in_row(self, y: Coordinate, direction: Direction) -> u64 {
+  claim every x in 0..64 {
+    has_bit(result, x) == (@area.left <= x < @area.right and @cells[y][x] & direction.bit != 0)
+  }
+
   columns = (u64(1) << @area.right) - (u64(1) << @area.left)
   u64(masks.bitmask_x32(x => @cells[y][x] & direction.bit != 0)) & columns
+}
+
+// A picture has a wall on a grid line if a square of paper on either side of it shows one.
+pub spec fn View.has_level_wall(self, x: Int, line: Int) -> Bool {
+  @has_wall(x, line - 1, :down) or @has_wall(x, line, :up)
+}
+
+pub spec fn View.has_upright_wall(self, line: Int, y: Int) -> Bool {
+  @has_wall(line - 1, y, :right) or @has_wall(line, y, :left)
+}
+
+spec fn View.has_wall(self, x: Int, y: Int, direction: Direction) -> Bool {
+  @area.left <= x < @area.right
+    and @area.top <= y < @area.bottom
+    and @cells[y][x] & direction.bit != 0
+}
+
+// Says whether a picture has a wall on that side of a square.
+pub spec fn View.has_wall_beside(self, square: Square, direction: Direction) -> Bool {
+  match direction {
+    :up => @has_level_wall(square.x, square.y)
+    :right => @has_upright_wall(square.x + 1, square.y)
+    :down => @has_level_wall(square.x, square.y + 1)
+    :left => @has_upright_wall(square.x, square.y)
+  }
+}
+
+// The picture of the front has just the sheet's walls.
+pub proof fn front_is_true(sheet: Sheet, square: Square, direction: Direction) {
+  require sheet.is_consistent(), sheet.grid.has(square)
+  claim View.flat(sheet).has_wall_beside(square, direction)
+    == sheet.has_wall(Face { side: :front, square }, direction)
+}
+
+// So does the picture of the back, with each one behind its place on the front.
+pub proof fn back_is_true(sheet: Sheet, square: Square, direction: Direction) {
+  require sheet.is_consistent(), sheet.grid.has(square)
+  claim View.turned_over(sheet).has_wall_beside(
+    Square { x: sheet.grid.width - 1 - square.x, y: square.y },
+    if direction is :left | :right { direction.opposite() } else { direction },
+  ) == sheet.has_wall(Face { side: :back, square }, direction)
+}
+
+// In a picture of the folded sheet, there's a wall between two squares just if the rules stop a
+// step there.
+pub proof fn walls_stop_steps(view: View, puzzle: Puzzle, place: Place, direction: Direction) {
+  require view.shows(puzzle.sheet, place.folds), view.area.has(place.square)
+  claim if puzzle.sheet.grid.neighbor(place.square, direction) is some(next)
+      and view.area.has(next) {
+    view.has_wall_beside(place.square, direction) == (puzzle.after(place, :walk(direction)) is none)
+  }
 }
 
 // Says that each square of this view is what the plain version shows after these folds.
