@@ -1,5 +1,5 @@
 // Draws the parts of a maze on a page.
-import ./folding { Area, Crease }
+import ./folding { Area, Crease, Line }
 import ./pdf { Brush, Color, Font, Page, Pen, Point, Span }
 import ./sheet { Grid, Square, max_extent }
 import ./view { View }
@@ -20,6 +20,10 @@ pub table Label | letter: Str | color: Color {
 
 // A wall's thickness, in squares. It's thick enough to show when a flap's edge hides half of it.
 const wall_width = 0.16
+
+// Along one level grid line, wall 2x is the level one in column x, and wall 2x + 1 is the upright
+// one that hangs from corner x.
+const wall_count = 2 * max_extent + 2
 
 // Where a grid is on a page. `pitch` is the size of a square.
 pub data Frame { grid: Grid, origin: Point, pitch: F64 }
@@ -61,8 +65,8 @@ pub fn Frame.outline(self, edit page: Page, area: Area, pen: Pen) {
 pub fn Frame.draw_walls(self, edit page: Page, view: View, bleed: F64 = 0.0) {
   area = view.area
 
-  // Item 2x of these is for a level wall in column x, and item 2x + 1 for an upright one on line x.
-  var across = [Span.empty(); 2 * max_extent + 2], present = [0; 2 * max_extent + 2]
+  // These are indexed by a wall's number.
+  var across = [Span.empty(); wall_count], present = [0; wall_count]
   for x in area.left..=area.right {
     across[2 * x] = page.across(@reach(@origin.x, x, x + 1, area.left, area.right, bleed))
     across[2 * x + 1] = page.across(@reach(@origin.x, x, x, area.left, area.right, bleed))
@@ -75,19 +79,50 @@ pub fn Frame.draw_walls(self, edit page: Page, view: View, bleed: F64 = 0.0) {
       page.down(@reach(@origin.y, y, y + 1, area.top, area.bottom, bleed)),
     ]
 
-    // The walls are listed first, since a branch for each would often be mispredicted.
-    level = view.level_walls(y)
-    upright = if y < area.bottom { view.upright_walls(y) } else { 0 }
-    var count = 0
-    for x in area.left..=area.right {
-      present[count] = 2 * x
-      count += Int((level >> x) & 1)
-      present[count] = 2 * x + 1
-      count += Int((upright >> x) & 1)
-    }
-
+    count = list_walls(view, y, edit present)
     for wall in present[..count] { page.fill_spans(brush, across[wall], down[wall % 2]) }
   }
+}
+
+// Puts the numbers of the walls that begin on a level grid line at the start of `present`, and
+// returns how many there are. A branch for each wall would often be mispredicted.
+inline fn list_walls(view: View, y: Line, edit present: [Int; wall_count]) -> Int {
+  require view.area.top <= y <= view.area.bottom
+  claim 0 <= result <= wall_count
+  claim every wall: Int { present[..result].has(wall) == is_present(view, y, wall) }
+
+  area = view.area
+  level = view.level_walls(y)
+  upright = if y < area.bottom { view.upright_walls(y) } else { 0 }
+  var count = 0
+  for x in area.left..area.right + 1 {
+    invariant 0 <= count <= max(2 * (x - area.left), 0)
+    invariant every wall: Int {
+      present[..count].has(wall) == (wall < 2 * x and is_present(view, y, wall))
+    }
+
+    prove has_bit(level, x) == is_present(view, y, 2 * x)
+    prove has_bit(upright, x) == is_present(view, y, 2 * x + 1)
+    spec before = present[..count]
+    present[count] = 2 * x
+    count += Int((level >> x) & 1)
+    prove present[..count] == if has_bit(level, x) { before + [2 * x] } else { before }
+    spec between = present[..count]
+    present[count] = 2 * x + 1
+    count += Int((upright >> x) & 1)
+    prove present[..count] == if has_bit(upright, x) { between + [2 * x + 1] } else { between }
+  }
+
+  count
+}
+
+spec fn is_present(view: View, y: Line, wall: Int) -> Bool {
+  wall >= 0
+    and if wall % 2 == 0 {
+      view.has_level_wall(wall / 2, y)
+    } else {
+      view.has_upright_wall(wall / 2, y)
+    }
 }
 
 // Returns where a wall's ink begins and ends along one axis. The wall runs from one grid line to
