@@ -63,25 +63,75 @@ pub fn Frame.outline(self, edit page: Page, area: Area, pen: Pen) {
 
 // Walls that touch the paper's edge reach `bleed` points farther beyond it.
 pub fn Frame.draw_walls(self, edit page: Page, view: View, bleed: F64 = 0.0) {
+  // Each box that's drawn is that of one of the view's walls.
+  claim before Page.fill_spans(_, _, wide, tall) {
+    any y in view.area.top..=view.area.bottom {
+      any wall in 0..wall_count {
+        is_present(view, y, wall)
+          and wide == @span_across(old page, view.area, wall, bleed)
+          and tall == @span_down(old page, view.area, y, wall % 2, bleed)
+      }
+    }
+  }
+
+  // And no wall is left out.
+  claim every y in view.area.top..=view.area.bottom { @has_drawn_line(old page, view, y, bleed) }
+
   area = view.area
 
   // These are indexed by a wall's number.
   var across = [Span.empty(); wall_count], present = [0; wall_count]
-  for x in area.left..=area.right {
-    across[2 * x] = page.across(@reach(@origin.x, x, x + 1, area.left, area.right, bleed))
-    across[2 * x + 1] = page.across(@reach(@origin.x, x, x, area.left, area.right, bleed))
+  for wall in 2 * area.left..2 * area.right + 2 {
+    invariant every done in 2 * area.left..wall {
+      across[done] == @span_across(old page, area, done, bleed)
+    }
+
+    across[wall] = @span_across(page, area, wall, bleed)
   }
 
   brush = Brush(ink)
-  for y in area.top..=area.bottom {
-    down = [
-      page.down(@reach(@origin.y, y, y, area.top, area.bottom, bleed)),
-      page.down(@reach(@origin.y, y, y + 1, area.top, area.bottom, bleed)),
-    ]
+  for y in area.top..area.bottom + 1 {
+    invariant page.paper == old page.paper
+    invariant every done in area.top..y { @has_drawn_line(old page, view, done, bleed) }
 
+    down = [@span_down(page, area, y, 0, bleed), @span_down(page, area, y, 1, bleed)]
     count = list_walls(view, y, edit present)
-    for wall in present[..count] { page.fill_spans(brush, across[wall], down[wall % 2]) }
+    for at, wall in present[..count] {
+      invariant every done in area.top..y { @has_drawn_line(old page, view, done, bleed) }
+      invariant every done in present[..at] { is_drawn(across[done], down[done % 2]) }
+
+      page.fill_spans(brush, across[wall], down[wall % 2])
+    }
+
+    prove every wall in 0..wall_count {
+      if is_present(view, y, wall) { is_drawn(across[wall], down[wall % 2]) }
+    }
+
+    prove @has_drawn_line(old page, view, y, bleed)
   }
+}
+
+spec fn Frame.has_drawn_line(self, page: Page, view: View, y: Line, bleed: F64) -> Bool {
+  every wall in 0..wall_count {
+    if is_present(view, y, wall) {
+      is_drawn(
+        @span_across(page, view.area, wall, bleed),
+        @span_down(page, view.area, y, wall % 2, bleed),
+      )
+    }
+  }
+}
+
+spec fn is_drawn(across: Span, down: Span) -> Bool {
+  Page.fill_spans(_, _, across, down) returned _
+}
+
+fn Frame.span_across(self, page: Page, area: Area, wall: Int, bleed: F64) -> Span {
+  page.across(@reach(@origin.x, wall / 2, wall / 2 + 1 - wall % 2, area.left, area.right, bleed))
+}
+
+fn Frame.span_down(self, page: Page, area: Area, y: Int, length: Int, bleed: F64) -> Span {
+  page.down(@reach(@origin.y, y, y + length, area.top, area.bottom, bleed))
 }
 
 // Puts the numbers of the walls that begin on a level grid line at the start of `present`, and
