@@ -50,7 +50,7 @@ it through the doors in its edge, unless there's a wall on the other side. One f
 another. Open the last one first, and never while you're on it.
 
 ## What's proved, and what's tested
-**Checked for every maze, by a check that's proved** (src/maze.stet and src/trap.stet): its
+**Checked for every maze, by a check that's proved** (src/maze.stet and src/evidence.stet): its
 route follows the rules from the start to the goal, and no way of playing, however long, wins
 without using every crease. So it can't be solved flat.
 

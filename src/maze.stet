@@ -3,7 +3,7 @@
 import ./builder { Design }
 import ./puzzle { Move, Puzzle }
 import ./search { Search }
-import ./trap { is_trapped, needs }
+import ./evidence { is_trapped, needs }
 
 // A puzzle that keeps the user's design and has a solution, in which every crease is needed. Only
 // `verify` can make one.
@@ -43,7 +43,7 @@ pub fn verify(puzzle: Puzzle, design: Design) -> Maze? {
   if not puzzle.is_solved_by(solution) { return none }
 
   for crease in puzzle.creases {
-    if not is_trapped(puzzle, crease, search.places_without(crease)) { return none }
+    if not is_trapped(puzzle, crease, search.terrain_without(crease)) { return none }
   }
 
   Maze { design, puzzle, solution }

@@ -4,7 +4,7 @@ import ./builder { Design }
 import ./folding { Area, Crease, Edge }
 import ./puzzle { Move, Place, Puzzle }
 import ./sheet { Direction, Face, Grid, Sheet, Side, Square }
-import ./trap { Places }
+import ./evidence { Terrain }
 
 // Returns a sheet on which about one wall in `one_in` is present.
 pub fn random_sheet(grid: Grid, one_in: Int, edit rng: random.Rng) -> Sheet {
@@ -91,12 +91,13 @@ pub fn keeps_walls(sheet: Sheet, drawn: Sheet) -> Bool {
   }))
 }
 
-pub fn place_set(places: Places) -> Set<Place> {
+// Returns the places that have a height of 0.
+pub fn place_set(terrain: Terrain) -> Set<Place> {
   var set = Set<Place>()
-  for folds, marks in places {
-    for y, row in marks {
-      for x, is_marked in row {
-        if is_marked { set.add(Place { folds, square: Square { x, y } }) }
+  for folds, heights in terrain {
+    for y, row in heights {
+      for x, height in row {
+        if height == 0 { set.add(Place { folds, square: Square { x, y } }) }
       }
     }
   }

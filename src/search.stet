@@ -6,7 +6,7 @@
 import ./folding { Area, Crease }
 import ./puzzle { Move, Puzzle }
 import ./sheet { Coordinate, Direction, Sheet, Square, all_walls, max_extent }
-import ./trap { Places }
+import ./evidence { Height, Terrain }
 import ./tree { Lanes, Spot, border, spot_count, spot_of, stride_of }
 import ./view { View, no_paper, on_flap }
 
@@ -212,23 +212,25 @@ pub fn Search.is_solvable_without(self, crease: Crease) -> Bool {
   @explore(crease).won_at is not none
 }
 
-// Returns the places that can be reached without this crease, or only some if the goal is among
-// them.
-pub simd fn Search.places_without(self, crease: Crease) -> Places {
+// Gives a height of 0 to the places that can be reached without this crease, or only to some if the
+// goal is among them. The rest have 1.
+pub simd fn Search.terrain_without(self, crease: Crease) -> Terrain {
   way_back = @explore(crease).way_back
-  var places = Places()
+  var terrain = Terrain()
   for number, folding in @foldings {
     if folding.folds.has(crease) { continue }
     reached = way_back[number * folding_size..][..spot_count]
-    var marks = [[false; max_extent]; max_extent]
+    var heights = [[Height(0); max_extent]; max_extent]
     for y in 0..max_extent {
-      for x in 0..max_extent { marks[y][x] = reached[y * max_extent + x] != 0 }
+      for x in 0..max_extent {
+        heights[y][x] = Height(Int(reached[y * max_extent + x] == 0))
+      }
     }
 
-    places[folding.folds] = marks
+    terrain[folding.folds] = heights
   }
 
-  places
+  terrain
 }
 
 // Visits places a whole distance at a time, until it comes to the goal. Neither of its inner loops

@@ -59,7 +59,7 @@ test "without a crease, it reaches what the rules allow" (seed: u32) {
   is_solvable = fewest_moves(puzzle, found) is not none
   expect search.is_solvable_without(puzzle.creases[0]) == is_solvable
   if not is_solvable {
-    expect samples.place_set(search.places_without(puzzle.creases[0])) == Set.of(found.keys())
+    expect samples.place_set(search.terrain_without(puzzle.creases[0])) == Set.of(found.keys())
   }
 }
 

@@ -16,38 +16,38 @@ fn is_plainly_trapped(puzzle: Puzzle, banned: Crease, places: Set<Place>) -> Boo
 }
 
 test "evidence that leaves out a place is refused" {
-  var places = Search(bridge()).places_without(bridge_crease)
-  expect is_trapped(bridge(), bridge_crease, places)
-  edit marks = places.get(List<Crease>()) else panic("the flat sheet is missing")
-  marks[0][each(0..3)] = false
-  expect not is_trapped(bridge(), bridge_crease, places)
+  var terrain = Search(bridge()).terrain_without(bridge_crease)
+  expect is_trapped(bridge(), bridge_crease, terrain)
+  edit heights = terrain.get(List<Crease>()) else panic("the flat sheet is missing")
+  heights[0][each(0..3)] = 1
+  expect not is_trapped(bridge(), bridge_crease, terrain)
 }
 
 test "evidence is judged as the plain rules judge it, even with a place changed" (seed: u32) {
   var rng = random.new(seed)
   puzzle = samples.random_puzzle(edit rng)
   banned = puzzle.creases[0]
-  found = Search(puzzle).places_without(banned)
+  found = Search(puzzle).terrain_without(banned)
   for changes in 0..6 {
-    var places = copy found
+    var terrain = copy found
     if changes > 0 {
-      folds = rng.choice(places.keys()) else panic("the flat sheet is missing")
+      folds = rng.choice(terrain.keys()) else panic("the flat sheet is missing")
       area = folding.area_after(puzzle.sheet.grid, folds)
-      edit marks = places.get(folds) else panic("it was just listed")
-      edit mark =
-        marks[rng.between(area.top, area.bottom - 1)][rng.between(area.left, area.right - 1)]
-      mark = not mark
+      edit heights = terrain.get(folds) else panic("it was just listed")
+      edit height =
+        heights[rng.between(area.top, area.bottom - 1)][rng.between(area.left, area.right - 1)]
+      height = 1 - height
     }
 
-    expect is_trapped(puzzle, banned, places)
-      == is_plainly_trapped(puzzle, banned, samples.place_set(places))
+    expect is_trapped(puzzle, banned, terrain)
+      == is_plainly_trapped(puzzle, banned, samples.place_set(terrain))
   }
 }
 
 test "evidence that leaves out a folding is refused" {
   spare = Crease { edge: :right, line: 2 }
   puzzle = Puzzle { ..bridge(), creases: [bridge_crease, spare] }
-  var places = Search(puzzle).places_without(spare)
-  _ = places.swap_remove(List<Crease>.filled(1, bridge_crease))
-  expect not is_trapped(puzzle, spare, places)
+  var terrain = Search(puzzle).terrain_without(spare)
+  _ = terrain.swap_remove(List<Crease>.filled(1, bridge_crease))
+  expect not is_trapped(puzzle, spare, terrain)
 }
