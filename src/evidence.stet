@@ -25,11 +25,24 @@ pub spec fn needs(puzzle: Puzzle, crease: Crease) -> Bool {
   }
 }
 
+pub spec fn takes_at_least(puzzle: Puzzle, move_count: Int) -> Bool {
+  every moves: List<Move> {
+    if puzzle.wins(moves) { moves.size >= move_count }
+  }
+}
+
 // Says whether a player who never folds `banned` is sure to stay at height 0, and not win there.
 pub fn is_trapped(puzzle: Puzzle, banned: Crease, terrain: Terrain) -> Bool {
   claim if result { needs(puzzle, banned) }
 
   is_within(puzzle, Limits { banned, rise: 0, summit: 1 }, terrain)
+}
+
+// Says whether the goal is at least this high, on a terrain where each move climbs by 1 at most.
+pub fn is_far(puzzle: Puzzle, move_count: Height, terrain: Terrain) -> Bool {
+  claim if result { takes_at_least(puzzle, move_count) }
+
+  is_within(puzzle, Limits { banned: none, rise: 1, summit: move_count }, terrain)
 }
 
 fn is_within(puzzle: Puzzle, limits: Limits, terrain: Terrain) -> Bool {

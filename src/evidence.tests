@@ -51,3 +51,24 @@ test "evidence that leaves out a folding is refused" {
   _ = terrain.swap_remove(List<Crease>.filled(1, bridge_crease))
   expect not is_trapped(puzzle, spare, terrain)
 }
+
+test "a goal is as far as its shortest route, and no evidence makes it farther" (seed: u32) {
+  var rng = random.new(seed)
+  puzzle = samples.random_puzzle(edit rng)
+  search = Search(puzzle)
+  fewest = Height(search.shortest_route()?.size else return)
+  expect is_far(puzzle, fewest, search.distances(fewest))
+  expect not is_far(puzzle, fewest + 1, search.distances(fewest + 1))
+
+  // This hides the last move, by making it climb 2.
+  var stretched = search.distances(fewest)
+  for _, edit heights in stretched {
+    for edit row in heights {
+      for edit height in row {
+        if height == fewest { height += 1 }
+      }
+    }
+  }
+
+  expect not is_far(puzzle, fewest + 1, stretched)
+}

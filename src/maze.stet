@@ -3,10 +3,10 @@
 import ./builder { Design }
 import ./puzzle { Move, Puzzle }
 import ./search { Search }
-import ./evidence { is_trapped, needs }
+import ./evidence { Height, is_far, is_trapped, needs, takes_at_least }
 
-// A puzzle that keeps the user's design and has a solution, in which every crease is needed. Only
-// `verify` can make one.
+// A puzzle that keeps the user's design and has a shortest solution, in which every crease is
+// needed. Only `verify` can make one.
 pub type Maze {
   pub readonly design: Design,
   pub readonly puzzle: Puzzle,
@@ -15,6 +15,7 @@ pub type Maze {
   claim keeps(@puzzle, @design)
   claim @puzzle.sheet.is_consistent()
   claim @puzzle.wins(@solution)
+  claim takes_at_least(@puzzle, @solution.size)
   claim every crease in @puzzle.creases { needs(@puzzle, crease) }
 
 // The puzzle has the design's grid and creases, every wall that was drawn, and any drawn S and G.
@@ -41,6 +42,10 @@ pub fn verify(puzzle: Puzzle, design: Design) -> Maze? {
   search = Search(puzzle)
   solution = try search.shortest_route()
   if not puzzle.is_solved_by(solution) { return none }
+
+  // A route comes to no place twice, and the largest sheet has under 61,000 of them.
+  move_count = Height(solution.size)
+  if not is_far(puzzle, move_count, search.distances(move_count)) { return none }
 
   for crease in puzzle.creases {
     if not is_trapped(puzzle, crease, search.terrain_without(crease)) { return none }

@@ -233,9 +233,31 @@ pub simd fn Search.terrain_without(self, crease: Crease) -> Terrain {
   terrain
 }
 
-// Visits places a whole distance at a time, until it comes to the goal. Neither of its inner loops
-// has a branch that's hard to predict.
-simd fn Search.explore(self, banned: Crease?) -> Explored {
+// Gives each place the fewest moves that lead to it, or `limit` if that's less. The limit mustn't
+// be beyond the goal, since the search stops there.
+pub fn Search.distances(self, limit: Height) -> Terrain {
+  var terrain = Terrain(), distance: Height = 0
+  for folding in @foldings { terrain[folding.folds] = [[limit; max_extent]; max_extent] }
+  _ = @explore_with(none, visits => {
+    if distance == limit { return }
+    for visit in visits {
+      square = tree.square_at(place_of(visit) % folding_size)
+      terrain.value_at(visit >> 25)[square.y][square.x] = distance
+    }
+
+    distance += 1
+  })
+
+  terrain
+}
+
+fn Search.explore(self, banned: Crease?) -> Explored {
+  @explore_with(banned, _ => {})
+}
+
+// Visits places a whole distance at a time, until it comes to the goal, and shows each distance's
+// visits to `watch`. Neither of its inner loops has a branch that's hard to predict.
+simd fn Search.explore_with(self, banned: Crease?, watch: fn([Visit])) -> Explored {
   var way_back = List.filled(@moves.size, u8(0))
   for number, folding in @foldings {
     if banned is some(crease) and folding.folds.last() == crease {
@@ -247,6 +269,7 @@ simd fn Search.explore(self, banned: Crease?) -> Explored {
   var nearest: List<Visit> = [u32(@start << 8)], next = List<Visit>(), count = 1
   way_back[@start] = at_start
   while count > 0 {
+    watch(nearest[..count])
     if next.size < count * max_moves { next.grow_to(2 * count * max_moves, 0) }
     var next_count = 0
     for visit in nearest[..count] {

@@ -63,6 +63,19 @@ test "without a crease, it reaches what the rules allow" (seed: u32) {
   }
 }
 
+test "its distances are the fewest moves by the rules" (seed: u32) {
+  var rng = random.new(seed)
+  puzzle = samples.random_puzzle(edit rng)
+  found = distances(puzzle, puzzle.creases)
+  limit = fewest_moves(puzzle, found) else 1000
+  for folds, heights in Search(puzzle).distances(Height(limit)) {
+    for square in puzzle.sheet.grid.squares() {
+      expect heights[square.y][square.x]
+        == min(found.get(Place { folds, square }) else limit, limit)
+    }
+  }
+}
+
 fn expect_plain_answers(puzzle: Puzzle) {
   search = Search(puzzle)
   plain = plain_search.Search(puzzle)
