@@ -31,11 +31,22 @@ pub spec fn takes_at_least(puzzle: Puzzle, move_count: Int) -> Bool {
   }
 }
 
+pub spec fn is_never_won(puzzle: Puzzle) -> Bool {
+  every moves: List<Move> { not puzzle.wins(moves) }
+}
+
 // Says whether a player who never folds `banned` is sure to stay at height 0, and not win there.
 pub fn is_trapped(puzzle: Puzzle, banned: Crease, terrain: Terrain) -> Bool {
   claim if result { needs(puzzle, banned) }
 
   is_within(puzzle, Limits { banned, rise: 0, summit: 1 }, terrain)
+}
+
+// Says the same of a player who may fold every crease.
+pub fn is_shut_in(puzzle: Puzzle, terrain: Terrain) -> Bool {
+  claim if result { is_never_won(puzzle) }
+
+  is_within(puzzle, Limits { banned: none, rise: 0, summit: 1 }, terrain)
 }
 
 // Says whether the goal is at least this high, on a terrain where each move climbs by 1 at most.

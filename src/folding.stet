@@ -264,3 +264,32 @@ pub proof fn front_shows_if_untouched(sheet: Sheet, folds: [Crease], square: Squ
     front_shows_if_untouched(sheet, folds[..folds.size - 1], square)
   }
 }
+
+// Walls make no difference to which face shows, and a wall that's added to a face hides no other.
+pub proof fn more_walls_show(bare: Sheet, walled: Sheet, folds: [Crease], square: Square) {
+  require walled.grid == bare.grid, walled.keeps_walls_of(bare)
+  claim top_layer(walled, folds, square).face == top_layer(bare, folds, square).face
+  claim every direction: Direction {
+    if top_layer(bare, folds, square).walls & direction.bit != 0 {
+      top_layer(walled, folds, square).walls & direction.bit != 0
+    }
+  }
+
+  if folds.last() is some(last) {
+    earlier = folds[..folds.size - 1]
+    more_walls_show(bare, walled, earlier, square)
+    if area_left(bare.grid, earlier).across(last, square) is some(lifted) {
+      prove every direction: Direction {
+        if bare.has_wall(Face { side: :back, square: lifted }, last.mirror(direction)) {
+          walled.has_wall(Face { side: :back, square: lifted }, last.mirror(direction))
+        }
+      }
+    }
+  } else {
+    prove every direction: Direction {
+      if bare.has_wall(Face { side: :front, square }, direction) {
+        walled.has_wall(Face { side: :front, square }, direction)
+      }
+    }
+  }
+}

@@ -1,8 +1,9 @@
 // Tries candidates until enough of them need every crease, and offers the most puzzling of those.
 import ./builder { Design, Site }
 import ./contest { Contest, Effort, run_try }
+import ./evidence { is_never_won }
 import ./maze { Maze }
-import ./puzzle { Puzzle }
+import ./puzzle { Move, Puzzle }
 import ./relay
 import ./search { Search }
 
@@ -28,13 +29,32 @@ pub fn generate(design: Design, seed: u64, effort: Effort = Effort {}, cores: In
     else panic("the search accepted a puzzle that the check refuses")
 }
 
-// A candidate has all of the drawn walls and more. So if those alone keep S from G, as when one of
-// them is shut in a corner, every try would fail.
+// A maze has all of the drawn walls and more. So if those alone keep S from G, as when one of them
+// is shut in a corner, every try would fail.
 fn is_hopeless(design: Design) -> Bool {
+  claim if result {
+    every walled: Puzzle {
+      if maze.keeps(walled, design) { is_never_won(walled) }
+    }
+  }
+
   (some(start), some(goal)) = (design.start, design.goal) else return false
   bare = Puzzle { sheet: design.drawn, creases: design.creases, start, goal }
 
   // One crease is nearly always enough to get there, and is far quicker to search.
-  Search(Puzzle { ..bare, creases: [design.creases[0]] }).shortest_route() is none
-    and Search(bare).shortest_route() is none
+  if Search(Puzzle { ..bare, creases: [design.creases[0]] }).shortest_route() is not none {
+    return false
+  }
+
+  if not evidence.is_shut_in(bare, Search(bare).terrain_without(none)) { return false }
+
+  prove every walled: Puzzle {
+    every moves: List<Move> {
+      if maze.keeps(walled, design) { not walled.wins(moves) }
+    }
+  } by {
+    puzzle.walls_never_help(bare, walled, moves)
+  }
+
+  true
 }

@@ -2,7 +2,6 @@ import random
 import ./folding { Crease, Edge }
 import ./plain_builder
 import ./plain_search
-import ./puzzle { Move }
 import ./samples
 import ./sheet { Direction, Face, Grid, Sheet, Square }
 
@@ -71,13 +70,8 @@ test "a goal that's walled in is hopeless, unless a flap leads to it" {
 test "no try succeeds at a design that's called hopeless" (seed: u32) {
   var rng = random.new(seed)
   puzzle = samples.random_puzzle(edit rng)
-  design = Design {
-    drawn: puzzle.sheet,
-    creases: puzzle.creases,
-    start: puzzle.start,
-    goal: puzzle.goal,
-  }
-
+  design = samples.design_of(puzzle)
+  expect is_hopeless(design) == (plain_search.Search(puzzle).shortest_route() is none)
   if is_hopeless(design) {
     for _ in 0..20 { expect plain_builder.build(design, 0.5, edit rng) is none }
   }

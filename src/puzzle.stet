@@ -170,3 +170,32 @@ pub proof fn only_fair_moves_are_allowed(puzzle: Puzzle, place: Place, move: Mov
     }
   }
 }
+
+// Any moves that can be made among more walls can be made among fewer, and end the same way.
+pub proof fn walls_never_help(bare: Puzzle, walled: Puzzle, moves: [Move]) {
+  require walled.sheet.grid == bare.sheet.grid, walled.sheet.keeps_walls_of(bare.sheet)
+  require walled.creases == bare.creases, walled.start == bare.start, walled.goal == bare.goal
+  claim if walled.place_after(moves) is some(place) { bare.place_after(moves) == place }
+  claim if walled.wins(moves) { bare.wins(moves) }
+
+  if moves.last() is some(last) {
+    earlier = moves[..moves.size - 1]
+    walls_never_help(bare, walled, earlier)
+    if walled.place_after(earlier) is some(place) { walls_allow_no_move(bare, walled, place, last) }
+  }
+
+  if walled.place_after(moves) is some(place) {
+    folding.more_walls_show(bare.sheet, walled.sheet, place.folds, place.square)
+  }
+}
+
+proof fn walls_allow_no_move(bare: Puzzle, walled: Puzzle, place: Place, move: Move) {
+  require walled.sheet.grid == bare.sheet.grid, walled.sheet.keeps_walls_of(bare.sheet)
+  require walled.creases == bare.creases
+  claim if walled.after(place, move) is some(next) { bare.after(place, move) == next }
+
+  folding.more_walls_show(bare.sheet, walled.sheet, place.folds, place.square)
+  if walled.after(place, move) is some(next) {
+    folding.more_walls_show(bare.sheet, walled.sheet, next.folds, next.square)
+  }
+}

@@ -212,13 +212,13 @@ pub fn Search.is_solvable_without(self, crease: Crease) -> Bool {
   @explore(crease).won_at is not none
 }
 
-// Gives a height of 0 to the places that can be reached without this crease, or only to some if the
-// goal is among them. The rest have 1.
-pub simd fn Search.terrain_without(self, crease: Crease) -> Terrain {
-  way_back = @explore(crease).way_back
+// Gives a height of 0 to the places that can be reached without the banned crease, or only to some
+// if the goal is among them. The rest have 1.
+pub simd fn Search.terrain_without(self, banned: Crease?) -> Terrain {
+  way_back = @explore(banned).way_back
   var terrain = Terrain()
   for number, folding in @foldings {
-    if folding.folds.has(crease) { continue }
+    if banned is some(crease) and folding.folds.has(crease) { continue }
     reached = way_back[number * folding_size..][..spot_count]
     var heights = [[Height(0); max_extent]; max_extent]
     for y in 0..max_extent {
