@@ -31,8 +31,23 @@ pub fn Contest.winner(self) -> Puzzle? { @best?.puzzle }
 
 // Returns false, and changes nothing, unless this is the next try and it began with the right dice.
 pub fn Contest.add(edit self, take outcome: Outcome) -> Bool {
+  proved require not @is_over()
   claim result == (outcome.number == old @tries and outcome.before == old @dice)
   claim if result { @tries == old @tries + 1 and @dice == outcome.after } else { self == old self }
+  claim @effort == old @effort
+
+  // A finalist takes the lead only by beating the best so far, so the earliest wins a tie.
+  claim if result and outcome.finalist is some(finalist) {
+    @finalists == old @finalists + 1
+      and @best
+        == if old @best is some(best) and not beats(finalist, best) {
+          old @best
+        } else {
+          outcome.finalist
+        }
+  } else {
+    @finalists == old @finalists and @best == old @best
+  }
 
   if outcome.number != @tries or outcome.before != @dice { return false }
   @tries += 1
@@ -47,7 +62,13 @@ pub fn Contest.add(edit self, take outcome: Outcome) -> Bool {
   true
 }
 
+spec fn beats(one: Finalist, other: Finalist) -> Bool {
+  one.forks > other.forks or (one.forks == other.forks and one.length > other.length)
+}
+
 pub fn run_try(site: Site, number: Size, before: Dice) -> Outcome {
+  claim result.number == number and result.before == before
+
   var dice = before, tree = Tree()
   finalist = if site.build(sprawl_after(number), edit tree, edit dice) is some(candidate) {
     judge(candidate)

@@ -15,6 +15,10 @@ const min_squares_for_threads = 200
 pub fn generate(design: Design, seed: u64, effort: Effort = Effort {}, cores: Int = 1) -> Maze? {
   claim if result is some(found) { found.design == design }
 
+  // The winner comes from a whole contest, which began with this seed.
+  claim before Contest.new(first_seed, limits) { first_seed == seed and limits == effort }
+  claim before Contest.winner(contest) { contest.is_over() }
+
   if is_hopeless(design) { return none }
 
   site = Site(design)

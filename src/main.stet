@@ -8,6 +8,7 @@ import file_changes
 import io
 import system
 import ./builder { Design }
+import ./contest { Contest }
 import ./drawing
 import ./drawing_reader { Mistake }
 import ./folding { Edge }
@@ -43,6 +44,9 @@ claim before solution.write_solution(maze, _, _, _) {
 claim before printout.write_maze(maze, _, _, _) {
   last solution.write_solution(solved, _, _, _) returned _ and solved == maze
 }
+
+// A maze's dice all come from its seed. The scout can't start a contest of its own.
+claim before Contest.new(_, _) { not Contest.new called }
 
 fn read_design(options: Options) -> Design {
   grid = options.grid()

@@ -39,6 +39,7 @@ type Report = scouted(lap: Int, scout: Box<Scout>, next: Try) | tried(lap: Int, 
 // Returns the contest once it's over.
 pub fn run(site: Site, take contest: Contest, cores: Int) -> Contest {
   require cores >= 1
+  claim result.is_over()
 
   finished = parallel.work_through(
     Relay(contest),
@@ -48,6 +49,8 @@ pub fn run(site: Site, take contest: Contest, cores: Int) -> Contest {
     finish: (relay, report) => relay.add(report),
   )
 
+  // A contest that stopped early would quietly give another maze than one core does.
+  if not finished.contest.is_over() { panic("the relay ran out of jobs") }
   finished.contest
 }
 
