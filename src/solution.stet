@@ -80,9 +80,14 @@ fn letter_of(puzzle: Puzzle, crease: Crease) -> Text {
 
 // The gray behind the paper shows where it lay when it was flat.
 fn draw_step(edit page: Page, frame: Frame, puzzle: Puzzle, step: Step) {
+  claim before Frame.draw_walls(_, _, shown, _) { shown.shows(puzzle.sheet, step.folds) }
+  claim Frame.draw_walls called and draw_trail(_, frame, step.path) called
+
   var view = View.flat(puzzle.sheet), flaps = List<Area>()
   frame.fill(edit page, view.area, table_color)
-  for crease in step.folds {
+  for at, crease in step.folds {
+    invariant view.shows(puzzle.sheet, step.folds[..at])
+
     flaps.push(view.area.covered_by(crease))
     view = view.folded(puzzle.sheet, crease)
   }
