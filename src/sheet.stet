@@ -189,6 +189,16 @@ inline fn agrees(here: Walls, direction: Direction, there: Walls) -> Bool {
 }
 
 pub fn Sheet.add_wall(edit self, face: Face, direction: Direction) {
+  claim @grid == old @grid
+  claim every other: Face {
+    every way: Direction {
+      @has_wall(other, way)
+        == ((old self).has_wall(other, way)
+          or (other == face and way == direction)
+          or (@neighbor(face, direction) == other and way == direction.opposite()))
+    }
+  }
+
   @set_wall(face, direction, true)
 }
 
@@ -205,5 +215,9 @@ fn Sheet.set_wall(edit self, face: Face, direction: Direction, is_present: Bool)
 }
 
 fn set_bit(edit walls: Walls, direction: Direction, is_present: Bool) {
+  claim every way: Direction {
+    (walls & way.bit != 0) == if way == direction { is_present } else { old walls & way.bit != 0 }
+  }
+
   walls = if is_present { walls | direction.bit } else { walls & ~direction.bit }
 }
