@@ -2,15 +2,20 @@
 """Plays mazes as a person would, from nothing but the ink in the built program's two PDF files.
 
 It puts the back page behind the front, folds the paper in piles, and follows the solution's words.
-Then it tries every way of playing that leaves out a crease.
+It holds each of the solution's pictures against the folded paper. Then it tries every way of
+playing that leaves out a crease.
 """
 import functools
+import math
 import os
 import re
 import subprocess
 
 STEPS = {"up": (0, -1), "right": (1, 0), "down": (0, 1), "left": (-1, 0)}
 NUMBER = r"([\d.]+)"
+
+INK, TABLE, WHITE, FLAP = "0.10 0.10 0.16", "0.94 0.94 0.95", "1.00 1.00 1.00", "1.00 0.94 0.72"
+TRAIL = "0.93 0.20 0.55"
 
 
 def pages_of(name):
@@ -25,7 +30,18 @@ def found(pattern, page):
 
 
 def dark_boxes(page):
-    return found(rf"0\.10 0\.10 0\.16 rg {NUMBER} {NUMBER} {NUMBER} {NUMBER} re f", page)
+    return found(rf"{INK} rg {NUMBER} {NUMBER} {NUMBER} {NUMBER} re f", page)
+
+
+def boxes_of(page):
+    boxes = re.findall(rf"^(\S+ \S+ \S+) rg {NUMBER} {NUMBER} {NUMBER} {NUMBER} re f", page, re.M)
+    return [(color, *map(float, box)) for color, *box in boxes]
+
+
+def color_at(boxes, x, y):
+    """A later box paints over an earlier one, and bare paper is white."""
+    covering = (color for color, a, b, w, h in boxes[::-1] if a <= x <= a + w and b <= y <= b + h)
+    return next(covering, WHITE)
 
 
 class Paper:
@@ -116,21 +132,115 @@ class Paper:
         return (new_folds, at) if self.showing(new_folds, at) == self.showing(folds, at) else None
 
 
+class Picture:
+    """One step's picture. It's measured in squares, from the gray box where the flat sheet lay."""
+
+    def __init__(self, commands, paper):
+        self.commands = commands
+        self.boxes = boxes_of(commands)
+        _, self.left, self.bottom, width, height = self.boxes[0]
+        self.top, self.pitch = self.bottom + height, width / paper.columns
+        assert abs(height / paper.rows - self.pitch) < 0.01, "a picture is stretched"
+
+    def color_at(self, column, row):
+        x, y = self.left + self.pitch * column, self.top - self.pitch * row
+        return color_at(self.boxes, x, y)
+
+    def on_grid(self, x, y):
+        return round((x - self.left) / self.pitch, 1), round((self.top - y) / self.pitch, 1)
+
+    def points(self, command):
+        return [self.on_grid(*point) for point in found(rf"{NUMBER} {NUMBER} [ml] ", command)]
+
+    def squares_with(self, letter):
+        marks = found(rf"{NUMBER} {NUMBER} Td \({letter}\)", self.commands)
+        return [tuple(map(int, self.on_grid(*mark))) for mark in marks]
+
+
+def check_sheet(picture, paper, folds):
+    for column, row in paper.piles(()):
+        scrap = paper.showing(folds, (column, row))
+        color = TABLE if not scrap else WHITE if scrap[1] == (1, 1) else FLAP
+        assert picture.color_at(column + 0.5, row + 0.5) == color, "the wrong side is shown"
+
+        for x, y in STEPS.values():
+            beyond = paper.showing(folds, (column + x, row + y))
+            sides = (scrap, (x, y)), (beyond, (-x, -y))
+            is_wall = any(each and paper.has_wall(each, step) for each, step in sides)
+            is_inked = picture.color_at(column + 0.5 + 0.46 * x, row + 0.5 + 0.46 * y) == INK
+            assert is_inked == is_wall, "a picture's wall isn't the paper's"
+
+    for letter, square in ("S", paper.start), ("G", paper.goal):
+        is_showing = paper.showing(folds, square) == (square, (1, 1))
+        assert picture.squares_with(letter) == [square] * is_showing, f"{letter} is misplaced"
+
+
+def check_creases(picture, paper, folds):
+    """A crease is drawn right across the paper, unless a wider flap has lifted it."""
+    squares = paper.piles(folds)
+    low = [min(square[axis] for square in squares) for axis in (0, 1)]
+    high = [max(square[axis] for square in squares) + 1 for axis in (0, 1)]
+    expected = []
+    for letter, (axis, line) in paper.creases.items():
+        marks = found(rf"{NUMBER} {NUMBER} Td \({letter}\)", picture.commands)
+        is_shown = low[axis] <= line <= high[axis]
+        lines = [round(picture.on_grid(*mark)[axis]) for mark in marks]
+        assert lines == [line] * is_shown, "a letter is astray"
+        if is_shown:
+            expected.append([(line, y) if axis == 0 else (x, line) for x, y in (low, high)])
+
+    dashed = re.findall(r"\[[\d.]+\] 0 d .*", picture.commands)
+    assert [picture.points(line) for line in dashed] == expected, "a crease is misplaced"
+
+
+def check_trail(picture, path):
+    centers = [(column + 0.5, row + 0.5) for column, row in path]
+    line, arrow = map(picture.points, re.findall(rf"{TRAIL} RG .*", picture.commands))
+    assert line == centers, "the trail isn't the route"
+
+    [dot] = re.findall(rf"{TRAIL} rg .*", picture.commands)
+    ends = found(rf"{NUMBER} {NUMBER} c ", dot)
+    middle = (sum(each) / 4 for each in zip(*ends))
+    assert picture.on_grid(*middle) == centers[0], "the dot is astray"
+
+    behind = [(one + other) / 2 for one, other in zip(arrow[0], arrow[2])]
+    assert arrow[1] == centers[-1], "the arrow is astray"
+    assert math.dist(behind, centers[-2]) < 0.9, "the arrow points the wrong way"
+
+
+def steps_of(name, paper):
+    """Yields each step's picture, with the words beside it."""
+    for page in pages_of(name)[1]:
+        floor = math.inf
+        for commands in re.split(f"(?={TABLE} rg)", page)[1:]:
+            picture = Picture(commands, paper)
+            assert 0 < picture.bottom and picture.top < floor, "a picture is cut off or covered"
+            floor = picture.bottom
+            yield picture, " ".join(re.findall(r"\((.*)\) Tj", commands))
+
+
 def follow_solution(paper, name):
-    words = " ".join(re.findall(r"\((.*)\) Tj", "".join(pages_of(name)[1])))
     folds, at = (), paper.start
     pattern = r"(Fold|Open) the (\w+) flap(?: over)?, along (\w)|(up|right|down|left) (\d+)"
-    for verb, flap, letter, direction, count in re.findall(pattern, words):
-        if verb:
-            assert flap == paper.flap_name(letter), "the wrong flap is named"
-            assert verb == "Fold" or folds[-1] == letter, "a flap is opened out of turn"
-            place = paper.refold(folds, at, folds + (letter,) if verb == "Fold" else folds[:-1])
-            assert place, "a fold hides the player's square"
-            folds, at = place
-        for _ in range(int(count or 0)):
-            place = paper.walk(folds, at, STEPS[direction])
-            assert place, "the solution goes through a wall"
-            folds, at = place
+    for picture, words in steps_of(name, paper):
+        path = [at]
+        for verb, flap, letter, direction, count in re.findall(pattern, words):
+            if verb:
+                assert path == [at], "a step folds the paper after it has begun to trace"
+                assert flap == paper.flap_name(letter), "the wrong flap is named"
+                assert verb == "Fold" or folds[-1] == letter, "a flap is opened out of turn"
+                place = paper.refold(folds, at, folds + (letter,) if verb == "Fold" else folds[:-1])
+                assert place, "a fold hides the player's square"
+                folds, at = place
+            for _ in range(int(count or 0)):
+                place = paper.walk(folds, at, STEPS[direction])
+                assert place, "the solution goes through a wall"
+                folds, at = place
+                path.append(at)
+
+        check_sheet(picture, paper, folds)
+        check_creases(picture, paper, folds)
+        check_trail(picture, path)
     assert paper.is_won(folds, at), "the solution doesn't end at the goal"
 
 
