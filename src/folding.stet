@@ -34,6 +34,9 @@ pub fn Edge.span(self, grid: Grid) -> Extent {
 // Returns the crease that's `depth` squares in from an edge, if its flap would leave some of the
 // front showing. With a deeper one, there would be nowhere to stand.
 pub fn Crease.at_depth(grid: Grid, edge: Edge, depth: Int) -> Crease? {
+  claim (result is not none) == (0 < 2 * depth < edge.span(grid))
+  claim if result is some(crease) { crease.edge == edge and Area.of_grid(grid).can_fold(crease) }
+
   span = edge.span(grid)
   if depth < 1 or depth >= span - depth { return none }
   Crease { edge, line: if edge is :left | :top { depth } else { span - depth } }

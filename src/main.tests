@@ -81,6 +81,26 @@ test "a maze that can't be saved isn't shown" with scenarios {
   })
 }
 
+test "the same number replaces both files" with scenarios {
+  with_tool(() => {
+    for name in ["maze-7.pdf", "solution-7.pdf"] { write_file(name, "old") }
+    expect run_command("5x4 --left 1 --seed 7").exit_code == 0
+    for name in ["maze-7.pdf", "solution-7.pdf"] {
+      expect read_file(name)?.starts_with("%PDF") == true
+    }
+  })
+}
+
+test "a failed save never leaves a new maze without its solution" with scenarios {
+  (blocked, other, is_other_saved) = each(("solution", "maze", false), ("maze", "solution", true))
+  with_tool(() => {
+    write_file("{blocked}-7.pdf/in-the-way", "")
+    run = run_command("5x4 --left 1 --seed 7")
+    expect run.exit_code == 3 and run.stdout == ""
+    expect (read_file("{other}-7.pdf") is not none) == is_other_saved
+  })
+}
+
 test "a flap that's drawn with no room for a door is refused" with scenarios {
   with_tool(() => {
     corners = "+   +   +   +"

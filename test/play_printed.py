@@ -49,6 +49,7 @@ class Paper:
         self.page_width, (front, back) = pages_of(name)
         self.columns, self.rows = columns, rows
         self.ink = {False: dark_boxes(front), True: dark_boxes(back)}
+        self.back_boxes = boxes_of(back)
 
         # The cut follows the middle of the front's border.
         boxes = self.ink[False]
@@ -261,13 +262,55 @@ def is_solvable(paper, letters):
     return False
 
 
-def play(options, seed):
+def check_printed_creases(paper, options):
+    """They're where the options say, lettered in order, with the flaps' backs tinted."""
+    edges = ["left", "right", "top", "bottom"]
+    asked = re.findall(rf"--({'|'.join(edges)}) (\d+)", options)
+    expected = []
+    for edge, depth in sorted((edges.index(name), int(depth)) for name, depth in asked):
+        span = (paper.columns, paper.rows)[edge // 2]
+        expected.append((edge // 2, span - depth if edge % 2 else depth))
+    assert list(paper.creases.values()) == expected, "the creases aren't those that were asked for"
+
+    for column, row in paper.piles(()):
+        is_lifted = any((column, row) not in paper.piles((letter,)) for letter in paper.creases)
+        x = paper.page_width - paper.left - paper.pitch * (column + 0.5)
+        color = color_at(paper.back_boxes, x, paper.top - paper.pitch * (row + 0.5))
+        assert color == (FLAP if is_lifted else WHITE), "the wrong part of the back is tinted"
+
+
+def check_drawing(paper, drawing):
+    """Each side of the printout, seen from that side, has all that was drawn on it."""
+    for heading, *lines in map(str.splitlines, drawing.split("\n\n")):
+        for y, line in enumerate(lines):
+            for x, symbol in enumerate(line):
+                column, row = min(x // 4, paper.columns - 1), min(y // 2, paper.rows - 1)
+                scrap = (column, row), (1, 1)
+                if heading == "BACK":
+                    scrap = (paper.columns - 1 - column, row), (-1, 1)
+
+                if symbol in "SG":
+                    assert (column, row) == (paper.start if symbol == "S" else paper.goal)
+                elif symbol == "-":
+                    assert paper.has_wall(scrap, STEPS["down" if y > 2 * row else "up"])
+                elif symbol == "|":
+                    assert paper.has_wall(scrap, STEPS["right" if x > 4 * column else "left"])
+
+
+def play(options, seed, drawing=None):
     print(options, seed, flush=True)
     command = [os.environ["PROGRAM"], *options.split(), "--seed", str(seed)]
+    if drawing:
+        with open("walls.txt", "w") as file:
+            file.write(drawing)
+        command += ["--walls", "walls.txt"]
+
     subprocess.run(command, check=True, capture_output=True)
     paper = Paper(f"maze-{seed}.pdf", *map(int, options.split()[0].split("x")))
     letters = set(paper.creases)
-    assert len(letters) == len(re.findall("--(left|right|top|bottom)", options))
+    check_printed_creases(paper, options)
+    if drawing:
+        check_drawing(paper, drawing)
 
     follow_solution(paper, f"solution-{seed}.pdf")
     assert is_solvable(paper, letters)
@@ -276,12 +319,41 @@ def play(options, seed):
         assert not is_solvable(paper, letters - {letter}), f"it can be solved without {letter}"
 
 
+DRAWING = """\
+FRONT
++   +   +   +   +   +   +   +
+  S |
++   +   +---+   +   +   +   +
+                |       |
++---+   +   +   +   +---+   +
+            |
++   +   +   +---+   +   +   +
+        |             G
++   +   +   +   +   +   +---+
+                    |
++   +   +   +   +   +   +   +
+
+BACK
++---+   +   +   +   +   +---+
+|                       |
++   +---+   +   +   +   +   +
+            |               |
++   +   +   +   +   +---+   +
+    |
++   +   +   +   +---+   +   +
+                            |
++   +   +   +   +   +   +---+
+                    |
++   +   +---+   +   +   +   +
+"""
+
 for seed in range(5):
+    play("7x5 --bottom 1 --left 2", seed, DRAWING)
     play("3x2 --left 1", seed)
     play("7x9 --bottom 4 --paper letter", seed)
     play("10x12 --left 3 --top 3", seed)
     play("11x6 --left 4 --right 3", seed)
-    play("12x9 --right 2 --right 3 --right 5", seed)
+    play("12x9 --right 3 --right 5 --right 2", seed)
     play("8x8 --left 2 --right 2 --top 2 --bottom 2", seed)
 
 play("2x32 --top 5 --bottom 6", 1)
