@@ -43,6 +43,9 @@ pub fn write_maze<E>(maze: Maze, title: Str, paper: Paper, add: fn([u8]) fails E
 }
 
 fn draw_front(edit page: Page, puzzle: Puzzle, title: Str) {
+  claim Frame.draw_walls called
+  claim before Frame.draw_walls(_, _, view, _) { view == View.flat(puzzle.sheet) }
+
   frame = frame_on(page.paper, puzzle.sheet.grid)
   write_title(edit page, title)
   draw_side(edit page, frame, View.flat(puzzle.sheet), puzzle.creases, 0.0)
@@ -56,6 +59,9 @@ fn draw_front(edit page: Page, puzzle: Puzzle, title: Str) {
 }
 
 fn draw_back(edit page: Page, puzzle: Puzzle, title: Str) {
+  claim Frame.draw_walls called
+  claim before Frame.draw_walls(_, _, view, _) { view == View.turned_over(puzzle.sheet) }
+
   grid = puzzle.sheet.grid
   frame = frame_on(page.paper, grid)
   write_title(edit page, "{title}: the back")
