@@ -35,7 +35,6 @@ pub fn read_into(edit design: Design, text: Str) {
   height = design.drawn.grid.height
   var at = 0
   while at < lines.size {
-    invariant 0 <= at <= lines.size and is_same_sheet(design, old design)
     invariant every stroke: Stroke {
       if fits(stroke, design.drawn.grid) {
         (has(design, stroke) or text_draws(lines, at, height, stroke))
@@ -71,12 +70,6 @@ fn read_side(edit design: Design, side: Side, lines: [Str], first: Size) {
 
   for row in 0..2 * design.drawn.grid.height + 1 {
     invariant row == 0 or first + row <= lines.size
-    invariant is_same_sheet(design, old design) and every stroke: Stroke {
-      if fits(stroke, design.drawn.grid) {
-        has(design, stroke)
-          == (has(old design, stroke) or side_draws(lines, first, row, side, stroke))
-      }
-    }
 
     line = lines.get(first + row)
       else fail Mistake { line_number: first + row, problem: :too_few_rows }
@@ -105,8 +98,6 @@ fn read_level_walls(edit design: Design, side: Side, y: Int, line: Str) {
   grid = design.drawn.grid
   if line.size != pitch * grid.width + 1 { fail Problem.bad_corners }
   for at, symbol in line.bytes {
-    invariant adds_line(old design, design, side, 2 * y, line.bytes[..at])
-
     if (at % pitch == 0) != (symbol == '+') { fail Problem.bad_corners }
     match symbol {
       '-' if y < grid.height => add_wall(edit design, side, at / pitch, y, :up)
@@ -123,8 +114,6 @@ fn read_squares(edit design: Design, side: Side, y: Coordinate, line: Str) {
 
   width = design.drawn.grid.width
   for at, symbol in line.bytes {
-    invariant adds_line(old design, design, side, 2 * y + 1, line.bytes[..at])
-
     if at > pitch * width { fail Problem.too_wide }
     x = at / pitch
     if at % pitch != 0 {

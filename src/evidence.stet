@@ -314,10 +314,4 @@ proof fn climbs_slowly(puzzle: Puzzle, limits: Limits, terrain: Terrain, moves: 
       rises_a_little(puzzle, limits, terrain, place, last, limits.rise * earlier.size)
     }
   }
-
-  if avoids(moves, limits.banned)
-      and puzzle.place_after(moves) is some(place)
-      and area_left(puzzle.sheet.grid, place.folds).has(place.square) {
-    folding.flaps_were_lifted(puzzle.sheet, place.folds, place.square)
-  }
 }

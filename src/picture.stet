@@ -91,13 +91,11 @@ pub fn Frame.draw_walls(self, edit page: Page, view: View, bleed: F64 = 0.0) {
 
   brush = Brush(ink)
   for y in area.top..area.bottom + 1 {
-    invariant page.paper == old page.paper
     invariant every done in area.top..y { @has_drawn_line(old page, view, done, bleed) }
 
     down = [@span_down(page, area, y, 0, bleed), @span_down(page, area, y, 1, bleed)]
     count = list_walls(view, y, edit present)
     for at, wall in present[..count] {
-      invariant every done in area.top..y { @has_drawn_line(old page, view, done, bleed) }
       invariant every done in present[..at] { is_drawn(across[done], down[done % 2]) }
 
       page.fill_spans(brush, across[wall], down[wall % 2])
@@ -106,8 +104,6 @@ pub fn Frame.draw_walls(self, edit page: Page, view: View, bleed: F64 = 0.0) {
     prove every wall in 0..wall_count {
       if is_present(view, y, wall) { is_drawn(across[wall], down[wall % 2]) }
     }
-
-    prove @has_drawn_line(old page, view, y, bleed)
   }
 }
 
@@ -146,21 +142,14 @@ inline fn list_walls(view: View, y: Line, edit present: [Int; wall_count]) -> In
   upright = if y < area.bottom { view.upright_walls(y) } else { 0 }
   var count = 0
   for x in area.left..area.right + 1 {
-    invariant 0 <= count <= max(2 * (x - area.left), 0)
     invariant every wall: Int {
       present[..count].has(wall) == (wall < 2 * x and is_present(view, y, wall))
     }
 
-    prove has_bit(level, x) == is_present(view, y, 2 * x)
-    prove has_bit(upright, x) == is_present(view, y, 2 * x + 1)
-    spec before = present[..count]
     present[count] = 2 * x
     count += Int((level >> x) & 1)
-    prove present[..count] == if has_bit(level, x) { before + [2 * x] } else { before }
-    spec between = present[..count]
     present[count] = 2 * x + 1
     count += Int((upright >> x) & 1)
-    prove present[..count] == if has_bit(upright, x) { between + [2 * x + 1] } else { between }
   }
 
   count

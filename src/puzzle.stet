@@ -23,9 +23,6 @@ pub fn Puzzle.is_won(self, place: Place) -> Bool {
     result == (place.square == @goal and is_untouched(@sheet.grid, place.folds, @goal))
   } by {
     folding.front_shows_if_untouched(@sheet, place.folds, place.square)
-    if folding.area_left(@sheet.grid, place.folds).has(place.square) {
-      folding.flaps_were_lifted(@sheet, place.folds, place.square)
-    }
   }
 
   look(@sheet, place.folds, place.square)?.face == Face { side: :front, square: @goal }

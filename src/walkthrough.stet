@@ -28,12 +28,9 @@ pub fn steps_of(maze: Maze) -> List<Step> {
   var place = maze.puzzle.first_place(), steps = List<Step>(), step = step_from(place)
   for at, move in maze.solution {
     invariant maze.puzzle.place_after(maze.solution[..at]) == place
-    invariant are_true(maze.puzzle, steps)
     invariant is_true(maze.puzzle, end_of(maze.puzzle, steps), step) and step.end() == place
 
     if step.ends_before(move) { steps.push(replace(edit step, step_from(place))) }
-    prove are_true(maze.puzzle, steps)
-    prove is_true(maze.puzzle, end_of(maze.puzzle, steps), step) and step.end() == place
     spec earlier = step
     place = maze.puzzle.after(place, move) else panic("a maze's solution has been checked")
     step.add(move, place.square)
@@ -60,12 +57,6 @@ fn Step.add(edit self, move: Move, reached: Square) {
       if @runs.last()?.direction != direction { @runs.push(Run { direction, length: 0 }) }
       @runs[@runs.size - 1].length += 1
       @path.push(reached)
-      prove @runs[..@runs.size - 1]
-        == if (old @runs).last()?.direction == direction {
-          (old @runs)[..@runs.size - 1]
-        } else {
-          old @runs
-        }
     }
     :fold(crease) => {
       @folds.push(crease)
