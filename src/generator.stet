@@ -19,6 +19,11 @@ pub fn generate(design: Design, seed: u64, effort: Effort = Effort {}, cores: In
   claim before Contest.new(first_seed, limits) { first_seed == seed and limits == effort }
   claim before Contest.winner(contest) { contest.is_over() }
 
+  // It gives up only if the design is hopeless, or if that contest had no finalist.
+  claim if result is none {
+    is_hopeless(design) returned true or Contest.winner(_) returned none
+  }
+
   if is_hopeless(design) { return none }
 
   site = Site(design)

@@ -1,9 +1,9 @@
 // The check that every maze has to pass before it's offered. The fast search only proposes a route
 // and some evidence, and both are checked here.
 import ./builder { Design }
+import ./evidence { Height, is_far, is_trapped, needs, takes_at_least }
 import ./puzzle { Move, Puzzle }
 import ./search { Search }
-import ./evidence { Height, is_far, is_trapped, needs, takes_at_least }
 
 // A puzzle that keeps the user's design and has a shortest solution, in which every crease is
 // needed. Only `verify` can make one.

@@ -3,10 +3,10 @@
 // Each place has a byte with a bit for each of its moves: the four steps, and then opening the last
 // fold and making each next one. They're tried in that order, which decides between routes that are
 // equally short.
+import ./evidence { Height, Terrain }
 import ./folding { Area, Crease }
 import ./puzzle { Move, Puzzle }
 import ./sheet { Coordinate, Direction, Sheet, Square, all_walls, max_extent }
-import ./evidence { Height, Terrain }
 import ./tree { Lanes, Spot, border, spot_count, spot_of, stride_of }
 import ./view { View, no_paper, on_flap }
 
