@@ -9,12 +9,13 @@
 - **May one fold go on top of another?** Here it may, and the last fold is opened first.
 
 ## Rules that must always hold
-1. The solution that comes with a maze takes me from the start to the goal, and never through a wall.
+1. The solution that comes with a maze takes me from the start to the goal, and never through a
+   wall. Each of its pictures shows the paper as I hold it then, and the path that I trace.
 2. I can't solve a maze while it lies flat, or while I leave any one of its creases unused.
 3. I'm never asked to make or open a fold that hides or moves the square that I'm on.
 4. A folded view shows what I'd see on real paper, square by square, with its walls mirrored.
 5. The two printed sides line up, so that the paper in my hands is the maze that was checked.
-6. Every wall that I drew is in the maze, where I drew it.
+6. Every wall that I drew is in the maze, where I drew it, and so are my S and G.
 7. A maze's number makes the same maze from the same options, in every version and on any number of
    cores.
 

@@ -50,25 +50,55 @@ it through the doors in its edge, unless there's a wall on the other side. One f
 another. Open the last one first, and never while you're on it.
 
 ## What's proved, and what's tested
-**Checked for every maze, by a check that's proved** (src/maze.stet and src/evidence.stet): its
-route follows the rules from the start to the goal, and no way of playing, however long, wins
-without using every crease. So it can't be solved flat.
+**Checked for every maze, by a check that's proved** (src/maze.stet and src/evidence.stet). The
+builder and the search only propose a maze. If one failed this check, the program would stop and
+save nothing.
+- Its route follows the rules from the start to the goal, and no solution has fewer moves.
+- No way of playing, however long, wins without using every crease. So it can't be solved flat.
+- It has the grid and the creases of your design, every wall that you drew, and your S and G.
+- A wall between two squares belongs to both, so the wall that's printed is the one that was
+  checked.
 
 **Proved:**
-- Folding or opening a flap leaves your square showing and in its place. A step never crosses a
-  wall or leaves the paper, and no fair move is refused (src/puzzle.stet).
-- Each view that the vector code folds (src/view.stet) equals the plain square-by-square version
-  (src/folding.stet), mirrored walls included, for any sheet and any sequence of folds.
+- **The rules** (src/puzzle.stet). A move is allowed just when it's fair. A step never crosses a
+  wall or leaves the paper. A fold adds one of the maze's own creases, an opening takes away the
+  last, and both leave your square showing and in its place. You win just when you're on the goal's
+  square and no flap has lifted or covered it.
+- **Folding** (src/view.stet). Each view that the vector code folds equals the plain
+  square-by-square version (src/folding.stet), mirrored walls included, for any sheet and any
+  sequence of folds.
+- **Reading a drawing** (src/drawing_reader.stet). If a drawing is accepted, the design gains just
+  its walls, S and G, each in its place, with the back turned over. Which drawings are accepted, and
+  how the text is split into lines and headings, is only tested.
+- **Giving up at once** (src/generator.stet). That only happens to a drawing that can't be solved,
+  whatever walls are added.
+- **The walls in the pictures** (src/view.stet and src/picture.stet). A picture gets a box for each
+  wall of its view, and for no other wall. The front's view has just the front's walls, and the
+  back's has each behind its place on the front. A folded view has a wall between two squares just
+  where a step is stopped. Where those boxes land on the page is only tested.
+- **The solution's steps** (src/walkthrough.stet and src/solution.stet). Each step's folds and runs
+  are allowed from where the last one ended, its path is the one that they trace, and the last ends
+  at the goal. Its picture's walls come from the sheet as it's folded then. Putting the steps into
+  words and ink is only tested.
+- **The two files** (src/main.stet) are written from the same maze, made for the design that was
+  read.
+- **The scout** (src/contest.stet). Whatever it guesses, a try only counts if it's the next one and
+  began with the random numbers that the last one left. The first of the best tries wins. That the
+  cores ran the search to its end is checked at run time.
+
+The proofs are about calls that return, so they don't rule out a panic.
 
 **Only tested:**
-- The plain version agrees with a model of real paper, folded in piles, and a goal under a flap
-  doesn't count as reached.
-- The search finds a shortest route, and the generator finds mazes.
-- The fast builder, search and wall drawing give just what their plain versions in the tests give.
-  Several cores give the same maze as one, and 80 sample runs print and save the same bytes as
+- The plain version of folding agrees with a model of real paper, folded in piles.
+- The generator finds mazes, with a full border on the front, and the check accepts them.
+- The fast builder and search give just what their plain versions in the tests give, down to the
+  choice among equally short routes and the count of forks. The scout's guesses are mostly right,
+  which only matters for speed.
+- Several cores give the same maze as one, and 80 sample runs print and save the same bytes as
   before the program was tuned (test/stack.py).
-- A drawing that's given up on at once, because its walls keep S from G, has no maze.
-- Your drawing is read correctly. That its walls are kept is also checked at run time.
-- The printed sides line up, and the written directions solve them. test/play_printed.py, which
-  needs Python 3, plays mazes from the ink in the PDF files. The solution's pictures were only
-  checked by eye.
+- The options give the grid and the creases that they name, and the terminal shows the maze. The
+  file that `--walls` names is the one that's read.
+- The ink. test/play_printed.py, which needs Python 3, puts a PDF's back behind its front, folds it,
+  and follows the written directions. It holds each of the solution's pictures against that paper:
+  the side that shows, the walls, the creases, S, G and the trail. It also finds a drawing's walls
+  in the printout. Nothing tests how a PDF viewer or a printer renders the files.
