@@ -29,6 +29,10 @@ def found(pattern, page):
     return [tuple(map(float, match)) for match in re.findall(pattern, page)]
 
 
+def words_of(page):
+    return " ".join(re.findall(r"\((.*)\) Tj", page))
+
+
 def dark_boxes(page):
     return found(rf"{INK} rg {NUMBER} {NUMBER} {NUMBER} {NUMBER} re f", page)
 
@@ -61,6 +65,7 @@ class Paper:
         self.start, self.goal = (tuple(map(int, self.mark(front, each))) for each in "SG")
         self.creases = self.read_creases(front, False)
         assert self.creases == self.read_creases(back, True), "the creases don't line up"
+        self.rules = words_of(front)
 
     def on_grid(self, x, y, is_back):
         x = self.page_width - x if is_back else x
@@ -131,6 +136,14 @@ class Paper:
 
     def refold(self, folds, at, new_folds):
         return (new_folds, at) if self.showing(new_folds, at) == self.showing(folds, at) else None
+
+    @functools.cache
+    def openings(self, folds):
+        """Paper lets any flap open that has no other on it, so only a printed rule can stop that."""
+        if re.search("Even if they don't.* open the last", self.rules):
+            return [folds[:-1]]
+        rests = {flap: tuple(each for each in folds if each != flap) for flap in folds}
+        return [rest for flap, rest in rests.items() if self.piles((*rest, flap)) == self.piles(folds)]
 
 
 class Picture:
@@ -217,7 +230,7 @@ def steps_of(name, paper):
             picture = Picture(commands, paper)
             assert 0 < picture.bottom and picture.top < floor, "a picture is cut off or covered"
             floor = picture.bottom
-            yield picture, " ".join(re.findall(r"\((.*)\) Tj", commands))
+            yield picture, words_of(commands)
 
 
 def follow_solution(paper, name):
@@ -245,7 +258,7 @@ def follow_solution(paper, name):
     assert paper.is_won(folds, at), "the solution doesn't end at the goal"
 
 
-def is_solvable(paper, letters):
+def is_solvable(paper, letters, by_printed_rules=False):
     pending = [((), paper.start)]
     seen = set(pending)
     while pending:
@@ -255,6 +268,8 @@ def is_solvable(paper, letters):
         places = [paper.walk(folds, at, step) for step in STEPS.values()]
         places += [paper.refold(folds, at, folds + (each,)) for each in letters - set(folds)]
         places.append(paper.refold(folds, at, folds[:-1]))
+        if by_printed_rules:
+            places += [paper.refold(folds, at, rest) for rest in paper.openings(folds)]
         for place in places:
             if place and place not in seen:
                 seen.add(place)
@@ -359,3 +374,6 @@ for seed in range(5):
 play("2x32 --top 5 --bottom 6", 1)
 play("32x32 --left 8 --right 5 --top 9 --bottom 7 --paper letter", 1)
 play("32x32 --left 15 --right 15 --top 15 --bottom 15", 1)
+
+play("8x8 --left 2 --right 2 --top 2 --bottom 2", 0)
+assert not is_solvable(Paper("maze-0.pdf", 8, 8), set("ABC"), True), "it can be solved without D"
