@@ -3,8 +3,9 @@
 
 It puts the back page behind the front, folds the paper in piles, and follows the solution's words.
 It holds each of the solution's pictures against the folded paper. Then it tries every way of
-playing that leaves out a crease.
+playing that the paper and its printed rules allow, for one that's shorter or leaves out a crease.
 """
+import collections
 import functools
 import math
 import os
@@ -234,11 +235,13 @@ def steps_of(name, paper):
 
 
 def follow_solution(paper, name):
-    folds, at = (), paper.start
+    """Returns how many moves it took."""
+    folds, at, moves = (), paper.start, 0
     pattern = r"(Fold|Open) the (\w+) flap(?: over)?, along (\w)|(up|right|down|left) (\d+)"
     for picture, words in steps_of(name, paper):
         path = [at]
         for verb, flap, letter, direction, count in re.findall(pattern, words):
+            moves += 1 if verb else int(count)
             if verb:
                 assert path == [at], "a step folds the paper after it has begun to trace"
                 assert flap == paper.flap_name(letter), "the wrong flap is named"
@@ -256,25 +259,25 @@ def follow_solution(paper, name):
         check_creases(picture, paper, folds)
         check_trail(picture, path)
     assert paper.is_won(folds, at), "the solution doesn't end at the goal"
+    return moves
 
 
-def is_solvable(paper, letters, by_printed_rules=False):
-    pending = [((), paper.start)]
-    seen = set(pending)
+def fewest_moves(paper, letters):
+    """Returns None if there's no way to win with just these creases."""
+    pending = collections.deque([((), paper.start)])
+    distances = {pending[0]: 0}
     while pending:
-        folds, at = pending.pop()
+        folds, at = pending.popleft()
         if paper.is_won(folds, at):
-            return True
+            return distances[folds, at]
         places = [paper.walk(folds, at, step) for step in STEPS.values()]
         places += [paper.refold(folds, at, folds + (each,)) for each in letters - set(folds)]
-        places.append(paper.refold(folds, at, folds[:-1]))
-        if by_printed_rules:
-            places += [paper.refold(folds, at, rest) for rest in paper.openings(folds)]
+        places += [paper.refold(folds, at, rest) for rest in paper.openings(folds)]
         for place in places:
-            if place and place not in seen:
-                seen.add(place)
+            if place and place not in distances:
+                distances[place] = distances[folds, at] + 1
                 pending.append(place)
-    return False
+    return None
 
 
 def check_printed_creases(paper, options):
@@ -327,11 +330,11 @@ def play(options, seed, drawing=None):
     if drawing:
         check_drawing(paper, drawing)
 
-    follow_solution(paper, f"solution-{seed}.pdf")
-    assert is_solvable(paper, letters)
-    assert not is_solvable(paper, set()), "it can be solved flat"
+    moves = follow_solution(paper, f"solution-{seed}.pdf")
+    assert fewest_moves(paper, letters) == moves, "there's a shorter solution"
+    assert fewest_moves(paper, set()) is None, "it can be solved flat"
     for letter in letters:
-        assert not is_solvable(paper, letters - {letter}), f"it can be solved without {letter}"
+        assert fewest_moves(paper, letters - {letter}) is None, f"it can be solved without {letter}"
 
 
 DRAWING = """\
@@ -370,10 +373,9 @@ for seed in range(5):
     play("11x6 --left 4 --right 3", seed)
     play("12x9 --right 3 --right 5 --right 2", seed)
     play("8x8 --left 2 --right 2 --top 2 --bottom 2", seed)
+    play("4x4 --left 1 --right 1 --top 1", seed)
+    play("15x8 --right 1 --top 1 --bottom 2 --bottom 3", seed)
 
 play("2x32 --top 5 --bottom 6", 1)
 play("32x32 --left 8 --right 5 --top 9 --bottom 7 --paper letter", 1)
 play("32x32 --left 15 --right 15 --top 15 --bottom 15", 1)
-
-play("8x8 --left 2 --right 2 --top 2 --bottom 2", 0)
-assert not is_solvable(Paper("maze-0.pdf", 8, 8), set("ABC"), True), "it can be solved without D"
