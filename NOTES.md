@@ -6,7 +6,10 @@
   a child can trace and fold. A maze has 1 to 4 creases, which is enough for a flap at every edge.
 - **What does "the route really needs its folds" ask?** It's read in the strongest way: leave out
   any one crease, and the maze can't be solved.
-- **May one fold go on top of another?** Here it may, and the last fold is opened first.
+- **May one fold go on top of another, and in what order are they opened?** Here it may, and the
+  last fold is opened first, even where two flaps lie side by side. Paper would let either of those
+  open, and a few mazes could then be solved without one of their creases. Allowing that would
+  change the maze that some numbers make.
 
 ## Rules that must always hold
 1. The solution that comes with a maze takes me from the start to the goal, and never through a

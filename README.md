@@ -46,8 +46,8 @@ To time a stack of mazes, run `PROGRAM=tmp/paper-maze test/stack.py`.
 
 ## How to play
 Fold a flap over whenever the square that you're on is neither lifted nor covered. Step on and off
-it through the doors in its edge, unless there's a wall on the other side. One flap may go over
-another. Open the last one first, and never while you're on it.
+it through the doors in its edge, unless there's a wall on the other side. Flaps may overlap.
+Even if they don't, open the last one that you folded first, and never while you're on it.
 
 ## What's proved, and what's tested
 **Checked for every maze, by a check that's proved** (src/maze.stet and src/evidence.stet). The
@@ -94,8 +94,8 @@ The proofs are about calls that return, so they don't rule out a panic.
 - The fast builder and search give just what their plain versions in the tests give, down to the
   choice among equally short routes and the count of forks. The scout's guesses are mostly right,
   which only matters for speed.
-- Several cores give the same maze as one, and 80 sample runs print and save the same bytes as
-  before the program was tuned (test/stack.py).
+- Several cores give the same maze as one, and 80 sample runs print and save just the bytes
+  that test/stack.py has digests of.
 - The options give the grid and the creases that they name, and the terminal shows the maze. The
   file that `--walls` names is the one that's read.
 - The ink. test/play_printed.py, which needs Python 3, puts a PDF's back behind its front, folds it,

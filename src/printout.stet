@@ -27,7 +27,7 @@ const instructions = """
   1. Trace a way from S to G. You can't do it while the paper is flat: you'll need every crease!
   2. You may fold a flap over whenever the square you're on stays in sight, and stays where it is.
   3. Walk on and off a flap through the doors in its edge, if there's no wall on the other side.
-  4. You may fold one flap over another. Open the last one first, but never while you're on it.
+  4. Flaps may overlap. Even if they don't, open the last one you folded first, but never while you're on it.
   5. Stay on the paper. Dashed lines aren't walls. Never fold a flap back to show its underside.
   """
 
