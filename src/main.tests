@@ -110,3 +110,53 @@ test "a flap that's drawn with no room for a door is refused" with scenarios {
     expect run_command("3x2 --left 1 --walls walls.txt --seed 1").exit_code == 0
   })
 }
+
+// The route steps off the flap just where it hides G, and then opens it.
+const goal_under_flap = """
+  FRONT
+  +---+---+
+  |   |   |
+  +   +   +
+  |   | G |
+  + . +---+
+  | S     |
+  +---+---+
+
+  BACK
+  +---+---+
+  |   |
+  +   +   +
+
+  + . + . +
+
+  +   +   +
+
+  """
+
+// The left edge has no door. But once the narrow flap is folded, its crease is the wide one's edge.
+const door_on_crease = """
+  FRONT
+  +---+---+---+---+---+
+  |   |   :     G |   |
+  +---+---+---+---+---+
+  |   | S :           |
+  +---+---+---+---+---+
+
+  BACK
+  +---+   +   +   +   +
+      |       :   :   |
+  +   +   +   +   +   +
+              :   :   |
+  +---+   +   +   +   +
+
+  """
+
+test "a maze that's drawn in full is offered" with scenarios {
+  (arguments, walls) =
+    each(("2x3 --bottom 1", goal_under_flap), ("5x2 --left 1 --left 2", door_on_crease))
+  with_tool(() => {
+    write_file("walls.txt", walls)
+    run = run_command("{arguments} --walls walls.txt --seed 1")
+    expect run.exit_code == 0 and run.stdout == "# Maze 1\n\n{walls}"
+  })
+}
