@@ -108,11 +108,29 @@ test "a maze keeps all of its design, and has a full border on the front" (seed:
   expect samples.keeps_walls(made.sheet, design.drawn) and made.creases == design.creases
   expect design.start is none or made.start == design.start
   expect design.goal is none or made.goal == design.goal
-  for square in made.sheet.grid.squares() {
-    for direction in Direction.all {
-      face = Face { side: :front, square }
-      expect made.sheet.neighbor(face, direction) is not none
-        or made.sheet.has_wall(face, direction)
-    }
+  expect has_full_border(made.sheet)
+}
+
+fn has_full_border(sheet: Sheet) -> Bool {
+  sheet.grid.squares().all(square => Direction.all.all(direction => {
+    face = Face { side: :front, square }
+    sheet.neighbor(face, direction) is not none or sheet.has_wall(face, direction)
+  }))
+}
+
+// Its walls fall by chance, so its route needn't be of a kind that the builder carves.
+fn random_maze(edit rng: random.Rng) -> Puzzle {
+  loop {
+    puzzle = samples.random_puzzle(edit rng)
+    search = Search(puzzle)
+    if search.shortest_route() is none { continue }
+    if not puzzle.creases.any(crease => search.is_solvable_without(crease)) { return puzzle }
   }
+}
+
+test "a drawing that's a maze already is never refused, however few the tries" (seed: u32) {
+  var rng = random.new(seed)
+  design = samples.design_of(random_maze(edit rng))
+  found = generate(design, seed, Effort { tries: rng.below(20) })
+  expect found is some(made) and has_full_border(made.puzzle.sheet)
 }
