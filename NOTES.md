@@ -31,7 +31,8 @@
 - The solution has the fewest moves, where a step, a fold and an opening each count as one.
 - Of up to 24 good mazes, the one whose route has the most forks is offered.
 - The search gives up after 10,000 tries, so "found no maze" doesn't mean that none exists. It only
-  looks for mazes in which every flap has a door, and refuses a drawing that leaves no room for one.
+  carves mazes in which every flap has a door. If it carves none, a drawing that has S and G and is
+  a maze already is offered as it is. Any other drawing that leaves no room for a door is refused.
   If the drawn walls alone keep S from G, it says "found no maze" without trying.
 - A gap in a drawing may become a wall: only walls, S and G are kept. The front always has a full
   border.

@@ -37,6 +37,8 @@ Then make a maze around them:
 
     tmp/paper-maze 5x3 --left 2 --walls walls.txt
 
+A drawing that has S and G, and is a maze already, is never refused. It may still gain walls.
+
 It exits with 1 if it finds no maze, 2 for a mistake in the options or the drawing, and 3 if it
 can't save. A 32x32 maze with four creases takes 10 to 40 ms on four cores, and about 4 MB. Crowded
 creases take longer, and giving up on a large maze can take a second or two. `STET_CORES=1` keeps it
@@ -90,7 +92,8 @@ The proofs are about calls that return, so they don't rule out a panic.
 
 **Only tested:**
 - The plain version of folding agrees with a model of real paper, folded in piles.
-- The generator finds mazes, with a full border on the front, and the check accepts them.
+- The generator finds mazes, with a full border on the front, and the check accepts them. It finds
+  one for every drawing that's a maze already.
 - The fast builder and search give just what their plain versions in the tests give, down to the
   choice among equally short routes and the count of forks. The scout's guesses are mostly right,
   which only matters for speed.

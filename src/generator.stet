@@ -10,8 +10,8 @@ import ./search { Search }
 // A smaller grid is done before threads would pay for themselves.
 const min_squares_for_threads = 200
 
-// Returns none if no try gave a maze. The same design and seed always give the same answer, on any
-// number of cores.
+// Returns none if no try gave a maze, and the drawing isn't one either. The same design and seed
+// always give the same answer, on any number of cores.
 pub fn generate(design: Design, seed: u64, effort: Effort = Effort {}, cores: Int = 1) -> Maze? {
   claim if result is some(found) { found.design == design }
 
@@ -19,12 +19,16 @@ pub fn generate(design: Design, seed: u64, effort: Effort = Effort {}, cores: In
   claim before Contest.new(first_seed, limits) { first_seed == seed and limits == effort }
   claim before Contest.winner(contest) { contest.is_over() }
 
-  // It gives up only if the design is hopeless, or if that contest had no finalist.
+  // It gives up only if the design is hopeless, or if neither the builder nor the drawing has a
+  // maze.
   claim if result is none {
-    is_hopeless(design) returned true or Contest.winner(_) returned none
+    is_hopeless(design) returned true
+      or (as_drawn(design) returned none
+        and (Design.sealed_edge(design) returned some(_) or Contest.winner(_) returned none))
   }
 
   if is_hopeless(design) { return none }
+  if design.sealed_edge() is not none { return as_drawn(design) }
 
   site = Site(design)
   var contest = Contest(seed, effort)
@@ -34,8 +38,19 @@ pub fn generate(design: Design, seed: u64, effort: Effort = Effort {}, cores: In
     while not contest.is_over() { _ = contest.add(run_try(site, contest.tries, contest.dice)) }
   }
 
-  maze.verify(try contest.winner(), design)
-    else panic("the search accepted a puzzle that the check refuses")
+  winner = contest.winner() else return as_drawn(design)
+  maze.verify(winner, design) else panic("the search accepted a puzzle that the check refuses")
+}
+
+// A drawing may be a maze already, with a kind of route that the builder never carves. It only
+// gains the front's border, which stops no step.
+fn as_drawn(design: Design) -> Maze? {
+  claim if result is some(found) { found.design == design }
+
+  (some(start), some(goal)) = (design.start, design.goal) else return none
+  var sheet = design.drawn
+  sheet.add_front_border()
+  maze.verify(Puzzle { sheet, creases: design.creases, start, goal }, design)
 }
 
 // A maze has all of the drawn walls and more. So if those alone keep S from G, as when one of them

@@ -92,9 +92,12 @@ fn run(options: Options) {
   design = read_design(options)
   if options.sketch { return print_drawing(sketch_help, design) }
 
-  if design.sealed_edge() is some(edge) { fail NoDoor { edge } }
   seed = options.seed else u64(Random.below(new_seeds))
-  maze = generator.generate(design, seed, cores: cores.count()) else fail NoMaze {}
+  maze = generator.generate(design, seed, cores: cores.count()) else {
+    if design.sealed_edge() is some(edge) { fail NoDoor { edge } }
+    fail NoMaze {}
+  }
+
   save_pages(options, maze, seed) catch error { fail NotSaved { error } }
 
   puzzle = maze.puzzle

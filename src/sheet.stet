@@ -202,6 +202,15 @@ pub fn Sheet.add_wall(edit self, face: Face, direction: Direction) {
   @set_wall(face, direction, true)
 }
 
+pub fn Sheet.add_front_border(edit self) {
+  for square in @grid.squares() {
+    for direction in Direction.all {
+      face = Face { side: :front, square }
+      if @neighbor(face, direction) is none { @add_wall(face, direction) }
+    }
+  }
+}
+
 pub fn Sheet.remove_wall(edit self, face: Face, direction: Direction) {
   @set_wall(face, direction, false)
 }
