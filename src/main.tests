@@ -91,6 +91,16 @@ test "the same number replaces both files" with scenarios {
   })
 }
 
+test "a new maze doesn't replace one that happens to have its number" with scenarios {
+  with_tool(() => {
+    expect run_command("5x4 --left 1 --seed 7").exit_code == 0
+    earlier = read_file("maze-7.pdf")
+    Random.below.answer_next(7)
+    expect run_command("6x5 --top 2").exit_code == 0
+    expect read_file("maze-7.pdf") == earlier
+  })
+}
+
 test "a failed save never leaves a new maze without its solution" with scenarios {
   (blocked, other, is_other_saved) = each(("solution", "maze", false), ("maze", "solution", true))
   with_tool(() => {
