@@ -101,6 +101,22 @@ test "a new maze doesn't replace one that happens to have its number" with scena
   })
 }
 
+test "a new maze changes no file, whichever are there and whatever is drawn" with scenarios {
+  (present, drawn) = (each(0..16), each(0..2))
+  names = ["maze-0.pdf", "solution-0.pdf", "maze-1.pdf", "solution-1.pdf"]
+  var paths = List<Text>()
+  for bit, name in names {
+    if present & (1 << bit) != 0 { paths.push("mazes/{name}") }
+  }
+
+  with_tool(() => {
+    for path in paths { write_file(path, "old") }
+    Random.below.answer_next(drawn)
+    expect run_command("3x2 --left 1 -o mazes").exit_code == 0
+    for path in paths { expect read_file(path) == "old" }
+  })
+}
+
 test "a failed save never leaves a new maze without its solution" with scenarios {
   (blocked, other, is_other_saved) = each(("solution", "maze", false), ("maze", "solution", true))
   with_tool(() => {
