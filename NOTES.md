@@ -36,6 +36,7 @@
   If the drawn walls alone keep S from G, it says "found no maze" without trying.
 - A gap in a drawing may become a wall: only walls, S and G are kept. The front always has a full
   border.
-- Making a maze with the same number in the same folder replaces both of its files. If the second
+- A new maze gets a number that no maze or solution in its folder has.
+- Giving `--seed` a number that's in the folder already replaces both of its files. If the second
   save fails, the new solution is left beside the old maze, and the command exits with 3.
 - The files can't be saved in /dev, apart from /dev/shm.

@@ -14,6 +14,7 @@ import ./drawing_reader { Mistake }
 import ./folding { Edge }
 import ./generator
 import ./maze { Maze }
+import ./pdf { Paper }
 import ./printout
 import ./options { BadOption, Options }
 import ./sheet { Sheet }
@@ -62,6 +63,17 @@ fn print_drawing(heading: Str, design: Design) {
   Console.print("{heading}\n\n{drawing.draw(design).trim_end()}")
 }
 
+fn maze_path(folder: Path, seed: u64) -> Path { "{folder}/maze-{seed}.pdf" }
+
+fn solution_path(folder: Path, seed: u64) -> Path { "{folder}/solution-{seed}.pdf" }
+
+// Returns a random number that no maze or solution in the folder has.
+fn unused_seed(folder: Path) -> u64 {
+  var seed = u64(Random.below(new_seeds))
+  while io.exists(maze_path(folder, seed)) or io.exists(solution_path(folder, seed)) { seed += 1 }
+  seed
+}
+
 // Saves a file as `io.save_with` does, but doesn't hold on to several pages first.
 fn save_in_pieces(path: Path, fill: fn(fn([u8]) fails io.Error) fails io.Error) {
   file_changes.save_by_writer(path, file => fill(piece => {
@@ -73,18 +85,14 @@ fn save_in_pieces(path: Path, fill: fn(fn([u8]) fails io.Error) fails io.Error) 
 }
 
 // The solution is saved first, so that a failure can't leave a new maze without one.
-fn save_pages(options: Options, maze: Maze, seed: u64) {
-  folder: Path = if options.out is some(out) { out.path() } else { "." }
+fn save_pages(folder: Path, paper: Paper, maze: Maze, seed: u64) {
   title = "Folding maze {seed}"
   io.make_folders(folder)
   save_in_pieces(
-    "{folder}/solution-{seed}.pdf",
-    add => solution.write_solution(maze, title, options.paper, add),
+    solution_path(folder, seed),
+    add => solution.write_solution(maze, title, paper, add),
   )
-  save_in_pieces(
-    "{folder}/maze-{seed}.pdf",
-    add => printout.write_maze(maze, title, options.paper, add),
-  )
+  save_in_pieces(maze_path(folder, seed), add => printout.write_maze(maze, title, paper, add))
   io.print_error("Saved maze-{seed}.pdf, to print on both sides, and solution-{seed}.pdf.")
 }
 
@@ -92,13 +100,14 @@ fn run(options: Options) {
   design = read_design(options)
   if options.sketch { return print_drawing(sketch_help, design) }
 
-  seed = options.seed else u64(Random.below(new_seeds))
+  folder: Path = if options.out is some(out) { out.path() } else { "." }
+  seed = (options.seed else unused_seed(folder)) catch error { fail NotSaved { error } }
   maze = generator.generate(design, seed, cores: cores.count()) else {
     if design.sealed_edge() is some(edge) { fail NoDoor { edge } }
     fail NoMaze {}
   }
 
-  save_pages(options, maze, seed) catch error { fail NotSaved { error } }
+  save_pages(folder, options.paper, maze, seed) catch error { fail NotSaved { error } }
 
   puzzle = maze.puzzle
   print_drawing("# Maze {seed}", Design {
