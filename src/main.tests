@@ -1,5 +1,5 @@
 // These tests run the real main on a simulated machine.
-import server/scenarios { CommandResult, read_file, run_command, write_file }
+import server/scenarios { CommandResult, main_host, read_file, run_command, write_file }
 
 fn with_tool(scene: fn()) { scenarios.run(main, autostart: false, scene) }
 
@@ -124,6 +124,19 @@ test "a failed save never leaves a new maze without its solution" with scenarios
     run = run_command("5x4 --left 1 --seed 7")
     expect run.exit_code == 3 and run.stdout == ""
     expect (read_file("{other}-7.pdf") is not none) == is_other_saved
+  })
+}
+
+fn saved_pair() -> (Text?, Text?) { (read_file("maze-7.pdf"), read_file("solution-7.pdf")) }
+
+test "a maze that can't be replaced keeps its solution" with scenarios {
+  with_tool(() => {
+    expect run_command("3x2 --left 1 --seed 7").exit_code == 0
+    earlier = saved_pair()
+    main_host().edit_disk(disk => disk.denied.push("maze-7.pdf"))
+    expect run_command("2x3 --top 1 --seed 7").exit_code == 3
+    main_host().edit_disk(disk => disk.denied.clear())
+    expect saved_pair() == earlier
   })
 }
 
