@@ -140,6 +140,31 @@ test "a maze that can't be replaced keeps its solution" with scenarios {
   })
 }
 
+test "whatever cuts a save short, any maze that's left is beside its own solution" with scenarios {
+  with_tool(() => {
+    expect run_command("2x3 --top 1 --seed 7").exit_code == 0
+    later = saved_pair()
+    expect run_command("3x2 --left 1 --seed 7").exit_code == 0
+    earlier = saved_pair()
+
+    run = simulate(() => run_command("2x3 --top 1 --seed 7"))
+    left = saved_pair()
+    expect left == later or (run.exit_code != 0 and (left == earlier or left.0 == ""))
+  })
+}
+
+test "a full disk replaces both files or neither" with scenarios {
+  free_bytes = 1000 * each(0..16)
+  with_tool(() => {
+    for name in ["maze-7.pdf", "solution-7.pdf"] { write_file(name, "old") }
+    main_host().edit_disk(disk => { disk.free_bytes = free_bytes })
+    is_saved = run_command("3x2 --left 1 --seed 7").exit_code == 0
+    for name in ["maze-7.pdf", "solution-7.pdf"] {
+      expect read_file(name)?.ends_with(if is_saved { "%%EOF\n" } else { "old" }) == true
+    }
+  })
+}
+
 test "a flap that's drawn with no room for a door is refused" with scenarios {
   with_tool(() => {
     corners = "+   +   +   +"
