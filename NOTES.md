@@ -37,6 +37,7 @@
 - A gap in a drawing may become a wall: only walls, S and G are kept. The front always has a full
   border.
 - A new maze gets a number that no maze or solution in its folder has.
-- Giving `--seed` a number that's in the folder already replaces both of its files. If the second
-  save fails, the new solution is left beside the old maze, and the command exits with 3.
+- Giving `--seed` a number that's in the folder already replaces both of its files. If either can't
+  be written, both stay as they were, and the command exits with 3. A kill or a disk fault at the
+  last moment can leave the maze's file empty, but never a maze beside another's solution.
 - The files can't be saved in /dev, apart from /dev/shm.

@@ -4,7 +4,7 @@
 // if it can't save the pages.
 import cli
 import cores
-import file_changes
+import file_changes { Writer, save_by_writer }
 import io
 import system
 import ./builder { Design }
@@ -42,8 +42,8 @@ claim before solution.write_solution(maze, _, _, _) {
   last read_design(_) returned design and maze.design == design
 }
 
-claim before printout.write_maze(maze, _, _, _) {
-  last solution.write_solution(solved, _, _, _) returned _ and solved == maze
+claim before solution.write_solution(maze, _, _, _) {
+  last printout.write_maze(printed, _, _, _) returned _ and printed == maze
 }
 
 // A maze's dice all come from its seed. The scout can't start a contest of its own.
@@ -74,25 +74,33 @@ fn unused_seed(folder: Path) -> u64 {
   seed
 }
 
-// Saves a file as `io.save_with` does, but doesn't hold on to several pages first.
-fn save_in_pieces(path: Path, fill: fn(fn([u8]) fails io.Error) fails io.Error) {
-  file_changes.save_by_writer(path, file => fill(piece => {
+// A writer would otherwise hold on to several pages. All of them are written when this returns.
+fn write_in_pieces(edit file: Writer, fill: fn(fn([u8]) fails io.Error) fails io.Error) {
+  fill(piece => {
     for chunk in piece.chunks(32 * 1024) {
       file.add(chunk)
       if chunk.size > 4096 { file.flush() }
     }
-  }))
+  })
+
+  file.flush()
 }
 
-// The solution is saved first, so that a failure can't leave a new maze without one.
+// A maze is never left without its own solution. Both files are written before either takes its
+// name. Then any earlier maze is emptied, the solution takes its place, and the maze comes last.
 fn save_pages(folder: Path, paper: Paper, maze: Maze, seed: u64) {
   title = "Folding maze {seed}"
   io.make_folders(folder)
-  save_in_pieces(
-    solution_path(folder, seed),
-    add => solution.write_solution(maze, title, paper, add),
-  )
-  save_in_pieces(maze_path(folder, seed), add => printout.write_maze(maze, title, paper, add))
+  save_by_writer(maze_path(folder, seed), maze_file => {
+    write_in_pieces(edit maze_file, add => printout.write_maze(maze, title, paper, add))
+    save_by_writer(solution_path(folder, seed), solution_file => {
+      write_in_pieces(edit solution_file, add => solution.write_solution(maze, title, paper, add))
+
+      // Removing it wouldn't do, as it may be a link to where the new one is going.
+      if io.exists(maze_path(folder, seed)) { io.save(maze_path(folder, seed), "") }
+    })
+  })
+
   io.print_error("Saved maze-{seed}.pdf, to print on both sides, and solution-{seed}.pdf.")
 }
 

@@ -118,12 +118,12 @@ test "a new maze changes no file, whichever are there and whatever is drawn" wit
 }
 
 test "a failed save never leaves a new maze without its solution" with scenarios {
-  (blocked, other, is_other_saved) = each(("solution", "maze", false), ("maze", "solution", true))
+  (blocked, other) = each(("solution", "maze"), ("maze", "solution"))
   with_tool(() => {
     write_file("{blocked}-7.pdf/in-the-way", "")
     run = run_command("5x4 --left 1 --seed 7")
     expect run.exit_code == 3 and run.stdout == ""
-    expect (read_file("{other}-7.pdf") is not none) == is_other_saved
+    expect read_file("{other}-7.pdf") is none
   })
 }
 
