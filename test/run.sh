@@ -29,3 +29,9 @@ expect_text err 'choose 1 to 4 creases'
 
 expect_exit 0 --help
 expect_text out usage
+
+mkdir here elsewhere
+cd here
+ln -s ../elsewhere linked
+expect_exit 0 3x2 --left 1 --seed 1 --out linked
+expect_text ../elsewhere/maze-1.pdf %PDF
