@@ -30,8 +30,16 @@ expect_text err 'choose 1 to 4 creases'
 expect_exit 0 --help
 expect_text out usage
 
+# A path that the user names works, however it leads out of the working folder.
 mkdir here elsewhere
+"$PROGRAM" 3x2 --left 1 --sketch > elsewhere/walls.txt
 cd here
 ln -s ../elsewhere linked
-expect_exit 0 3x2 --left 1 --seed 1 --out linked
-expect_text ../elsewhere/maze-1.pdf %PDF
+ln -s ../elsewhere/walls.txt walls.txt
+for folder in ../elsewhere "$PWD/../elsewhere" linked linked/new "$PWD/linked"; do
+  for walls in ../elsewhere/walls.txt linked/walls.txt walls.txt; do
+    expect_exit 0 3x2 --left 1 --seed 1 --walls "$walls"
+    expect_exit 0 3x2 --left 1 --seed 1 --walls "$walls" --out "$folder"
+    rm maze-1.pdf solution-1.pdf "$folder/maze-1.pdf" "$folder/solution-1.pdf"
+  done
+done
