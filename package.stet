@@ -1,6 +1,7 @@
 stet 55 sha384:26ddffcae810c9e652173bd82c143449b901fbec22662ef3d37be99e9c436ea6b13803723d2f2c6d0cbd96cded67af8a
 
 // All that this program may access. If its code needs more, stet check says what to add.
+// Don't list the working folder itself, or no link that the user names could lead out of it.
 limits src/main.stet
   may read $--walls
-  may edit $--out, .
+  may edit $--out, maze-*.pdf, solution-*.pdf
