@@ -39,5 +39,5 @@
 - A new maze gets a number that no maze or solution in its folder has.
 - Giving `--seed` a number that's in the folder already replaces both of its files. If either can't
   be written, both stay as they were, and the command exits with 3. A kill or a disk fault at the
-  last moment can leave the maze's file empty, but never a maze beside another's solution.
+  last moment can leave a solution with no maze, but never a maze beside another's solution.
 - The files can't be saved in /dev, apart from /dev/shm.

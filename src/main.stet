@@ -87,7 +87,7 @@ fn write_in_pieces(edit file: Writer, fill: fn(fn([u8]) fails io.Error) fails io
 }
 
 // A maze is never left without its own solution. Both files are written before either takes its
-// name. Then any earlier maze is emptied, the solution takes its place, and the maze comes last.
+// name. Then any earlier maze is removed, the solution takes its place, and the maze comes last.
 fn save_pages(folder: Path, paper: Paper, maze: Maze, seed: u64) {
   title = "Folding maze {seed}"
   io.make_folders(folder)
@@ -95,9 +95,7 @@ fn save_pages(folder: Path, paper: Paper, maze: Maze, seed: u64) {
     write_in_pieces(edit maze_file, add => printout.write_maze(maze, title, paper, add))
     save_by_writer(solution_path(folder, seed), solution_file => {
       write_in_pieces(edit solution_file, add => solution.write_solution(maze, title, paper, add))
-
-      // Removing it wouldn't do, as it may be a link to where the new one is going.
-      if io.exists(maze_path(folder, seed)) { io.save(maze_path(folder, seed), "") }
+      if io.exists(maze_path(folder, seed)) { io.remove(maze_path(folder, seed)) }
     })
   })
 

@@ -81,6 +81,14 @@ test "a maze that can't be saved isn't shown" with scenarios {
   })
 }
 
+test "nothing is saved among the devices, apart from /dev/shm" with scenarios {
+  (folder, exit_code) = each(("/dev", 3), ("/dev/shm", 0))
+  with_tool(() => {
+    expect run_command("3x2 --left 1 --seed 7 -o {folder}").exit_code == exit_code
+    expect (read_file("{folder}/maze-7.pdf") is not none) == (exit_code == 0)
+  })
+}
+
 test "the same number replaces both files" with scenarios {
   with_tool(() => {
     for name in ["maze-7.pdf", "solution-7.pdf"] { write_file(name, "old") }
@@ -149,7 +157,7 @@ test "whatever cuts a save short, any maze that's left is beside its own solutio
 
     run = simulate(() => run_command("2x3 --top 1 --seed 7"))
     left = saved_pair()
-    expect left == later or (run.exit_code != 0 and (left == earlier or left.0 == ""))
+    expect left == later or (run.exit_code != 0 and (left == earlier or left.0 is none))
   })
 }
 
