@@ -68,6 +68,7 @@ spec fn beats(one: Finalist, other: Finalist) -> Bool {
 
 pub fn run_try(site: Site, number: Size, before: Dice) -> Outcome {
   claim result.number == number and result.before == before
+  claim every Site.build(_, _, _, left) returned _ { result.after == left }
 
   var dice = before, tree = Tree()
   finalist = if site.build(sprawl_after(number), edit tree, edit dice) is some(candidate) {

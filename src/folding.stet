@@ -36,6 +36,7 @@ pub fn Edge.span(self, grid: Grid) -> Extent {
 pub fn Crease.at_depth(grid: Grid, edge: Edge, depth: Int) -> Crease? {
   claim (result is not none) == (0 < 2 * depth < edge.span(grid))
   claim if result is some(crease) { crease.edge == edge and Area.of_grid(grid).can_fold(crease) }
+  claim if result is some(crease) { min(crease.line, edge.span(grid) - crease.line) == depth }
 
   span = edge.span(grid)
   if depth < 1 or depth >= span - depth { return none }

@@ -50,6 +50,11 @@ claim before solution.write_solution(maze, _, _, _) {
 claim before Contest.new(_, _) { not Contest.new called }
 
 fn read_design(options: Options) -> Design {
+  // Nothing that was read from the drawing is changed afterward.
+  claim if succeeds {
+    every drawing_reader.read_into(drawn, _) returned _ { result == drawn }
+  }
+
   grid = options.grid()
   var design = Design { drawn: Sheet.blank(grid), creases: options.creases(grid) }
   if options.walls is some(file) {

@@ -33,6 +33,8 @@ pub fn write_solution<E>(maze: Maze, title: Str, paper: Paper, add: fn([u8]) fai
 }
 
 fn add_step(edit page: Page, puzzle: Puzzle, steps: [Step], index: Size) {
+  claim before draw_step(_, _, pictured, step) { pictured == puzzle and steps.get(index) == step }
+
   height = (page.paper.height - margin - content_top) / F64(steps_per_page)
   top_left = Point { x: margin, y: content_top + height * F64(index % steps_per_page) }
   frame = Frame.fit(puzzle.sheet.grid, top_left, picture_width, height - gap)
