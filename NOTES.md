@@ -10,6 +10,12 @@
   last fold is opened first, even where two flaps lie side by side. Paper would let either of those
   open, and a few mazes could then be solved without one of their creases. Allowing that would
   change the maze that some numbers make.
+- **How hard should it look for a maze?** The builder only carves some kinds of route, so it can say
+  "found no maze" of an unfinished drawing that a few more walls would make into one. A slower
+  search after it could find more, without changing any number's maze.
+- **Should runs take turns at a folder?** They don't. Two that save the same number there at the
+  same moment, from different options, can leave one's maze beside the other's solution. Taking
+  turns needs a lock file among the mazes, or limits that keep `--out` from being a link.
 
 ## Rules that must always hold
 1. The solution that comes with a maze takes me from the start to the goal, and never through a
@@ -29,6 +35,8 @@
 - Reaching the goal wins even while the sheet is folded. The start and the goal are on the front.
 - Creases are lettered A to D in the order left, right, top, bottom, and narrowest first.
 - The solution has the fewest moves, where a step, a fold and an opening each count as one.
+- The solution's pictures show each crease where it lies on the flat sheet, even under a flap. One
+  that a wider flap has lifted is left out.
 - Of up to 24 good mazes, the one whose route has the most forks is offered.
 - The search gives up after 10,000 tries, so "found no maze" doesn't mean that none exists. It only
   carves mazes in which every flap has a door. If it carves none, a drawing that has S and G and is
@@ -40,4 +48,6 @@
 - Giving `--seed` a number that's in the folder already replaces both of its files. If either can't
   be written, both stay as they were, and the command exits with 3. A kill or a disk fault at the
   last moment can leave a solution with no maze, but never a maze beside another's solution.
+- `--walls` and `--out` may be links, but a link inside the `--out` folder can't lead out of it. A
+  PDF file that's a link isn't replaced.
 - The files can't be saved in /dev, apart from /dev/shm.

@@ -40,7 +40,10 @@ Then make a maze around them:
 A drawing that has S and G, and is a maze already, is never refused. It may still gain walls.
 
 It exits with 1 if it finds no maze, 2 for a mistake in the options or the drawing, and 3 if it
-can't save. A 32x32 maze with four creases takes 10 to 40 ms on four cores, and about 4 MB. Crowded
+can't save. If it can't print, it exits with 101, or with 141 for a closed pipe, and any maze has
+been saved by then.
+
+A 32x32 maze with four creases takes 10 to 40 ms on four cores, and about 4 MB. Crowded
 creases take longer, and giving up on a large maze can take a second or two. `STET_CORES=1` keeps it
 to one core, and a number makes the same maze on any number of them.
 
@@ -73,11 +76,13 @@ save nothing.
   its walls, S and G, each in its place, with the back turned over. Which drawings are accepted, and
   how the text is split into lines and headings, is only tested.
 - **Giving up at once** (src/generator.stet). That only happens to a drawing that can't be solved,
-  whatever walls are added.
+  whatever walls are added, or that leaves a flap no room for a door. More walls might have made a
+  maze of the second kind. Nothing is proved about a design for which all the tries fail.
 - **The walls in the pictures** (src/view.stet and src/picture.stet). A picture gets a box for each
   wall of its view, and for no other wall. The front's view has just the front's walls, and the
   back's has each behind its place on the front. A folded view has a wall between two squares just
-  where a step is stopped. Where those boxes land on the page is only tested.
+  where a step is stopped. Where those boxes land, and that each side and each step gets its place
+  on a page, is only tested.
 - **The solution's steps** (src/walkthrough.stet and src/solution.stet). Each step's folds and runs
   are allowed from where the last one ended, its path is the one that they trace, and the last ends
   at the goal. Its picture's walls come from the sheet as it's folded then. Putting the steps into
@@ -85,8 +90,9 @@ save nothing.
 - **The two files** (src/main.stet) are written from the same maze, made for the design that was
   read.
 - **The scout** (src/contest.stet). Whatever it guesses, a try only counts if it's the next one and
-  began with the random numbers that the last one left. The first of the best tries wins. That the
-  cores ran the search to its end is checked at run time.
+  began with the random numbers that the last one left. The first of the best tries keeps the lead.
+  That the cores ran the search to its end is checked at run time. That the first try's numbers
+  come from the seed, and that the leader is the maze that's offered, is only tested.
 
 The proofs are about calls that return, so they don't rule out a panic.
 
@@ -101,7 +107,10 @@ The proofs are about calls that return, so they don't rule out a panic.
   that test/stack.py has digests of.
 - The options give the grid and the creases that they name, and the terminal shows the maze. The
   file that `--walls` names is the one that's read.
+- Saving. A new maze replaces no file, and a kill, a power cut or a disk fault leaves no maze beside
+  another's solution.
 - The ink. test/play_printed.py, which needs Python 3, puts a PDF's back behind its front, folds it,
   and follows the written directions. It holds each of the solution's pictures against that paper:
   the side that shows, the walls, the creases, S, G and the trail. It also finds a drawing's walls
-  in the printout. Nothing tests how a PDF viewer or a printer renders the files.
+  in the printout, and looks for a shortcut that the printed rules allow. Nothing tests how a PDF
+  viewer or a printer renders the files.
