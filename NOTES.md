@@ -1,21 +1,9 @@
 # Notes
 
 ## Open questions about the spec
-- **How large may a grid be, and how many is "a few" creases?** The spec doesn't say. A side has 2
-  to 32 squares, since 32 squares across a page are under 6 mm each, which is about the least that
-  a child can trace and fold. A maze has 1 to 4 creases, which is enough for a flap at every edge.
-- **What does "the route really needs its folds" ask?** It's read in the strongest way: leave out
-  any one crease, and the maze can't be solved.
-- **May one fold go on top of another, and in what order are they opened?** Here it may, and the
-  last fold is opened first, even where two flaps lie side by side. Paper would let either of those
-  open, and a few mazes could then be solved without one of their creases. Allowing that would
-  change the maze that some numbers make.
-- **How hard should it look for a maze?** The builder only carves some kinds of route, so it can say
-  "found no maze" of an unfinished drawing that a few more walls would make into one. A slower
-  search after it could find more, without changing any number's maze.
-- **Should runs take turns at a folder?** They don't. Two that save the same number there at the
-  same moment, from different options, can leave one's maze beside the other's solution. Taking
-  turns needs a lock file among the mazes, or limits that keep `--out` from being a link.
+- **What if a drawing leaves a flap no room for a door, is a maze anyway, and doesn't fit `--folds`
+  or `--moves`?** Such a drawing isn't refused without those options, so here it exits with 1 and
+  names them. It's "no room for a door", with 2, just where a run without them would say so.
 
 ## Rules that must always hold
 1. The solution that comes with a maze takes me from the start to the goal, and never through a
@@ -27,8 +15,14 @@
 6. Every wall that I drew is in the maze, where I drew it, and so are my S and G.
 7. A maze's number makes the same maze from the same options, in every version and on any number of
    cores.
+8. I can't win a maze that was made with `--folds N` in fewer than N folds, however I play, and its
+   printed solution makes exactly N.
+9. A maze that was made with `--moves LOW-HIGH` has no solution with fewer than LOW moves, and its
+   printed one has at most HIGH.
 
 ## Other rules that a user would notice
+- A side has 2 to 32 squares, and a maze has 1 to 4 creases.
+- One fold may go on top of another. The last is opened first, even where two flaps lie side by side.
 - A flap always folds toward the player, from the edge that its option names.
 - A fold has to leave some of the paper under it showing. A crease that was lifted along with a
   wider flap from the same edge can't be folded until that flap is opened.
@@ -42,12 +36,22 @@
   carves mazes in which every flap has a door. If it carves none, a drawing that has S and G and is
   a maze already is offered as it is. Any other drawing that leaves no room for a door is refused.
   If the drawn walls alone keep S from G, it says "found no maze" without trying.
+- With `--folds` or `--moves`, the maze that the number makes without them is offered if it fits.
+  If not, a second search looks for another, and last a drawing that's a maze already is offered as
+  it is, if that fits. A near miss is never offered. A run without them gets no second search.
+- The second search stops after a fixed amount of work, and not by the clock. With the first, that
+  takes ten seconds at most. So here too, finding none doesn't mean that none exists.
+- With `--folds`, the printed solution is one of the shortest that makes just that many folds. An
+  equally short one may make more.
+- The values of `--folds` and `--moves` are written in digits alone, with no sign or space.
 - A gap in a drawing may become a wall: only walls, S and G are kept. The front always has a full
   border.
 - A new maze gets a number that no maze or solution in its folder has.
 - Giving `--seed` a number that's in the folder already replaces both of its files. If either can't
   be written, both stay as they were, and the command exits with 3. A kill or a disk fault at the
   last moment can leave a solution with no maze, but never a maze beside another's solution.
+- Runs don't lock the folder. Two that save the same number there at the same moment, from different
+  options, can leave one's maze beside the other's solution.
 - `--walls` and `--out` may be links, but a link inside the `--out` folder can't lead out of it. A
   PDF file that's a link isn't replaced.
 - The files can't be saved in /dev, apart from /dev/shm.
