@@ -17,6 +17,7 @@ import ./maze { Maze }
 import ./pdf { Paper }
 import ./printout
 import ./options { BadOption, Options }
+import ./puzzle { count_folds }
 import ./sheet { Sheet }
 import ./solution
 
@@ -119,6 +120,8 @@ fn run(options: Options) {
   }
 
   save_pages(folder, options.paper, maze, seed) catch error { fail NotSaved { error } }
+  folds = count_folds(maze.solution).with_noun("fold")
+  io.print_error("The solution has {maze.solution.size} moves, with {folds}.")
 
   puzzle = maze.puzzle
   print_drawing("# Maze {seed}", Design {

@@ -17,6 +17,20 @@ test "a maze's number makes it again" with scenarios {
   })
 }
 
+test "a run that saves a maze says how long its solution is" with scenarios {
+  (arguments, seed, summary) = each(
+    ("5x5 --left 2", 0, "19 moves, with 1 fold"),
+    ("6x6 --left 2 --top 2", 1, "47 moves, with 2 folds"),
+  )
+
+  with_tool(() => {
+    expect run_command("{arguments} --seed {seed}").stderr.lines() == [
+      "Saved maze-{seed}.pdf, to print on both sides, and solution-{seed}.pdf.",
+      "The solution has {summary}.",
+    ]
+  })
+}
+
 test "a bad size is refused" with scenarios {
   size = each("10", "1x5", "5x33", "5x", "axb", "5x5x5", "99999999999999999999x5")
   with_tool(() => {

@@ -15,6 +15,15 @@ pub type Move = walk(Direction) | fold(Crease) | unfold
 // How the sheet is folded, from the first fold to the last, and where the player's finger is.
 pub data Place { folds: List<Crease>, square: Square }
 
+// Each fold counts, even of a flap that was folded before. Openings don't.
+pub fn count_folds(moves: [Move]) -> Size {
+  claim result == folds_in(moves)
+
+  moves.count(move => move is :fold(_))
+}
+
+pub spec fn folds_in(moves: [Move]) -> Int { moves.count(move => move is :fold(_)) }
+
 pub fn Puzzle.first_place(self) -> Place { Place { folds: [], square: @start } }
 
 // The goal counts even while the sheet is folded, unless a flap hides it.

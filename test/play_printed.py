@@ -235,13 +235,14 @@ def steps_of(name, paper):
 
 
 def follow_solution(paper, name):
-    """Returns how many moves it took."""
-    folds, at, moves = (), paper.start, 0
+    """Returns how many moves it took, and how many of those were folds."""
+    folds, at, moves, fold_count = (), paper.start, 0, 0
     pattern = r"(Fold|Open) the (\w+) flap(?: over)?, along (\w)|(up|right|down|left) (\d+)"
     for picture, words in steps_of(name, paper):
         path = [at]
         for verb, flap, letter, direction, count in re.findall(pattern, words):
             moves += 1 if verb else int(count)
+            fold_count += verb == "Fold"
             if verb:
                 assert path == [at], "a step folds the paper after it has begun to trace"
                 assert flap == paper.flap_name(letter), "the wrong flap is named"
@@ -259,7 +260,7 @@ def follow_solution(paper, name):
         check_creases(picture, paper, folds)
         check_trail(picture, path)
     assert paper.is_won(folds, at), "the solution doesn't end at the goal"
-    return moves
+    return moves, fold_count
 
 
 def fewest_moves(paper, letters):
@@ -323,14 +324,16 @@ def play(options, seed, drawing=None):
             file.write(drawing)
         command += ["--walls", "walls.txt"]
 
-    subprocess.run(command, check=True, capture_output=True)
+    run = subprocess.run(command, check=True, capture_output=True, text=True)
     paper = Paper(f"maze-{seed}.pdf", *map(int, options.split()[0].split("x")))
     letters = set(paper.creases)
     check_printed_creases(paper, options)
     if drawing:
         check_drawing(paper, drawing)
 
-    moves = follow_solution(paper, f"solution-{seed}.pdf")
+    moves, fold_count = follow_solution(paper, f"solution-{seed}.pdf")
+    folds = "1 fold" if fold_count == 1 else f"{fold_count} folds"
+    assert run.stderr.splitlines()[1:] == [f"The solution has {moves} moves, with {folds}."]
     assert fewest_moves(paper, letters) == moves, "there's a shorter solution"
     assert fewest_moves(paper, set()) is None, "it can be solved flat"
     for letter in letters:

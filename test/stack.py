@@ -9,12 +9,16 @@ import hashlib
 import os
 import pathlib
 import random
+import re
 import subprocess
 import tempfile
 import time
 
 PROGRAM = os.path.abspath(os.environ["PROGRAM"])
 EDGES = ["left", "right", "top", "bottom"]
+
+# The digests are older than this line, so they leave it out. play_printed.py checks its numbers.
+SUMMARY = re.compile(rb"The solution has \d+ moves, with \d+ folds?\.\n\Z")
 
 # Only `random` itself is sure to give the same numbers in every version of Python.
 fraction = random.Random(1).random
@@ -86,7 +90,9 @@ def run_stack(designs, environment):
             seconds += time.perf_counter() - start
 
             failures += run.returncode == 1
-            digest.update(bytes([run.returncode]) + run.stdout + run.stderr)
+            messages, summaries = SUMMARY.subn(b"", run.stderr)
+            assert summaries == (run.returncode == 0), "just a saved maze has a summary"
+            digest.update(bytes([run.returncode]) + run.stdout + messages)
             for file in sorted(folder.glob("*.pdf")):
                 digest.update(file.name.encode() + file.read_bytes())
     return digest.hexdigest()[:16], seconds, failures
