@@ -118,19 +118,9 @@ fn has_full_border(sheet: Sheet) -> Bool {
   }))
 }
 
-// Its walls fall by chance, so its route needn't be of a kind that the builder carves.
-fn random_maze(edit rng: random.Rng) -> Puzzle {
-  loop {
-    puzzle = samples.random_puzzle(edit rng)
-    search = Search(puzzle)
-    if search.shortest_route() is none { continue }
-    if not puzzle.creases.any(crease => search.is_solvable_without(crease)) { return puzzle }
-  }
-}
-
 test "a drawing that's a maze already is never refused, however few the tries" (seed: u32) {
   var rng = random.new(seed)
-  design = samples.design_of(random_maze(edit rng))
+  design = samples.design_of(samples.random_maze(edit rng))
   found = generate(design, seed, Effort { tries: rng.below(20) })
   expect found is some(made) and has_full_border(made.puzzle.sheet)
 }

@@ -3,6 +3,7 @@ import random
 import ./builder { Design }
 import ./folding { Area, Crease, Edge }
 import ./puzzle { Move, Place, Puzzle }
+import ./search { Search }
 import ./sheet { Direction, Face, Grid, Sheet, Side, Square }
 import ./evidence { Terrain }
 
@@ -56,6 +57,17 @@ pub fn random_puzzle(edit rng: random.Rng) -> Puzzle {
     creases: rng.sample(choices, rng.between(1, min(choices.size, puzzle.max_creases))),
     start: ends[0],
     goal: ends[1],
+  }
+}
+
+// Returns a puzzle that has a solution and needs every crease. Its walls fall by chance, so its
+// route needn't be of a kind that the builder carves.
+pub fn random_maze(edit rng: random.Rng) -> Puzzle {
+  loop {
+    puzzle = random_puzzle(edit rng)
+    search = Search(puzzle)
+    if search.shortest_route() is none { continue }
+    if not puzzle.creases.any(crease => search.is_solvable_without(crease)) { return puzzle }
   }
 }
 

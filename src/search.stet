@@ -251,6 +251,72 @@ pub fn Search.distances(self, limit: Height) -> Terrain {
   terrain
 }
 
+// Gives each place the fewest folds that lead to it, or `limit` if that's less.
+pub fn Search.fold_terrain(self, limit: u8) -> Terrain {
+  counts = @fold_counts(limit)
+  var terrain = Terrain()
+  for number, folding in @foldings {
+    var heights = [[Height(0); max_extent]; max_extent]
+    for spot in 0..spot_count {
+      heights[spot / max_extent][spot % max_extent] = counts[number * folding_size + spot]
+    }
+
+    terrain[folding.folds] = heights
+  }
+
+  terrain
+}
+
+// Returns the shortest of the solutions that make this many folds, or none unless that's the fewest
+// that win. A solution with more folds may be shorter.
+pub fn Search.route_with_folds(self, fold_count: u8) -> List<Move>? {
+  counts = @fold_counts(fold_count + 1)
+  var frugal = copy self
+  for edit folding in frugal.foldings {
+    if folding.winning_place == no_place { continue }
+    if counts[folding.winning_place] < fold_count { return none }
+    if counts[folding.winning_place] > fold_count { folding.winning_place = no_place }
+  }
+
+  // Such a solution comes to each of its places with the fewest folds. So it makes no fold that
+  // leaves the count as it was, and no opening that lowers it.
+  for place, count in counts {
+    if count > fold_count { continue }
+    for move in unfold..@foldings[place / folding_size].move_count {
+      if @allows(place, move) and counts[@after(place, move)] != count + fold_cost(place, move) {
+        frugal.moves[place] &= ~(u8(1) << move)
+      }
+    }
+  }
+
+  frugal.shortest_route()
+}
+
+// Floods all that a number of folds leads to, before it makes one more.
+fn Search.fold_counts(self, limit: u8) -> List<u8> {
+  var counts = List.filled(@moves.size, limit), folded: List<Int> = [@start]
+  for count in 0..limit {
+    var pending = replace(edit folded, [])
+    while pending.pop() is some(place) {
+      if counts[place] < limit { continue }
+      counts[place] = count
+      for move in bit_positions[@moves[place]][..@moves[place].count_ones()] {
+        edit queue = if fold_cost(place, move) == 0 { pending } else { folded }
+        queue.push(@after(place, move))
+      }
+    }
+  }
+
+  counts
+}
+
+fn Search.allows(self, place: Int, move: Int) -> Bool { @moves[place] & (u8(1) << move) != 0 }
+
+// Returns 1 for a fold, and 0 for any other move. The flat sheet has no opening among its moves.
+fn fold_cost(place: Int, move: Int) -> u8 {
+  if move > unfold or (move == unfold and place < folding_size) { 1 } else { 0 }
+}
+
 fn Search.explore(self, banned: Crease?) -> Explored {
   @explore_with(banned, _ => {})
 }

@@ -1,8 +1,9 @@
 import random
 import ./builder
 import ./plain_builder
+import ./plain_play
 import ./plain_search
-import ./puzzle { Place }
+import ./puzzle { Place, count_folds }
 import ./sheet { Face }
 import ./samples { bridge, bridge_crease, bridge_solution }
 
@@ -73,6 +74,37 @@ test "its distances are the fewest moves by the rules" (seed: u32) {
       expect heights[square.y][square.x]
         == min(found.get(Place { folds, square }) else limit, limit)
     }
+  }
+}
+
+test "its counts of folds are the fewest by the rules" (seed: u32) {
+  var rng = random.new(seed)
+  puzzle = samples.random_puzzle(edit rng)
+  limit = rng.between(1, 4)
+  found = plain_play.distances(puzzle, limit)
+  for folds, heights in Search(puzzle).fold_terrain(u8(limit)) {
+    for square in puzzle.sheet.grid.squares() {
+      height = Int(heights[square.y][square.x])
+      for count in 0..height { expect not found.has((Place { folds, square }, count)) }
+      expect height == limit or found.has((Place { folds, square }, height))
+    }
+  }
+}
+
+test "it finds the shortest route with the fewest folds, and none with another number" (seed: u32) {
+  var rng = random.new(seed)
+  puzzle = if rng.chance(0.5) {
+    samples.random_maze(edit rng)
+  } else {
+    samples.random_puzzle(edit rng)
+  }
+
+  best = plain_play.wins(puzzle, 4).min()
+  for folds in 0..=4 {
+    route = Search(puzzle).route_with_folds(u8(folds))
+    expect route.map(moves => (Int(count_folds(moves)), Int(moves.size)))
+      == if best?.0 == folds { best } else { none }
+    if route is some(moves) { expect puzzle.is_solved_by(moves) }
   }
 }
 

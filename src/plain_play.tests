@@ -1,0 +1,31 @@
+// How hard a puzzle is, by the rules alone. It tries every move from every place, and tells apart
+// the visits to a place that have made different numbers of folds.
+import ./puzzle { Move, Place, Puzzle }
+import ./sheet { Direction }
+
+// Returns the fewest moves to each place with each number of folds, up to `max_folds`.
+pub fn distances(puzzle: Puzzle, max_folds: Int) -> Map<(Place, Int), Int> {
+  moves = Direction.all.map(direction => Move.walk(direction))
+    + puzzle.creases.map(crease => Move.fold(crease))
+    + [Move.unfold]
+  var found = Map.of_pairs([((puzzle.first_place(), 0), 0)])
+  var pending = Deque<(Place, Int, Int)>()
+  pending.push_back((puzzle.first_place(), 0, 0))
+  while pending.pop_front() is some((place, folds, distance)) {
+    for move in moves {
+      next = puzzle.after(place, move) else continue
+      next_folds = folds + Int(move is :fold(_))
+      if next_folds > max_folds or found.has((next, next_folds)) { continue }
+      found[(next, next_folds)] = distance + 1
+      pending.push_back((next, next_folds, distance + 1))
+    }
+  }
+
+  found
+}
+
+// Lists the folds and the moves of the shortest wins with each number of folds, up to `max_folds`.
+pub fn wins(puzzle: Puzzle, max_folds: Int) -> List<(Int, Int)> {
+  distances(puzzle, max_folds)
+    .filter_map((visit, moves) => if puzzle.is_won(visit.0) { (visit.1, moves) } else { none })
+}
