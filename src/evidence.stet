@@ -1,8 +1,8 @@
 // Checks the evidence that a puzzle can't be won in some way. The evidence gives each place a
 // height. If the start is at 0, no move climbs far, and the goal is high, then a win takes many
-// moves. If no move climbs at all, there's no win.
+// moves. If only folds climb, it takes many folds, and if no move climbs at all, there's no win.
 import ./folding { Area, Crease, area_left, can_fold_all, sight_at }
-import ./puzzle { Move, Place, Puzzle }
+import ./puzzle { Move, Place, Puzzle, folds_in }
 import ./sheet { Direction, Sheet, Square, max_extent }
 import ./view { Cell, View, on_flap }
 
@@ -15,8 +15,9 @@ pub type Terrain = Map<List<Crease>, Heights>
 
 type Rise = Height where it <= 1
 
-// No move but folding `banned` climbs more than `rise`, and no place below `summit` wins.
-data Limits { banned: Crease?, rise: Rise, summit: Height }
+// No step or opening climbs more than `rise`, no fold but that of `banned` climbs more than
+// `fold_rise`, and no place below `summit` wins.
+data Limits { banned: Crease?, rise: Rise, fold_rise: Rise, summit: Height }
 
 // No way of playing, however long, wins without folding this crease.
 pub spec fn needs(puzzle: Puzzle, crease: Crease) -> Bool {
@@ -31,6 +32,13 @@ pub spec fn takes_at_least(puzzle: Puzzle, move_count: Int) -> Bool {
   }
 }
 
+// No way of playing, however long, wins with fewer folds.
+pub spec fn takes_folds(puzzle: Puzzle, fold_count: Int) -> Bool {
+  every moves: List<Move> {
+    if puzzle.wins(moves) { folds_in(moves) >= fold_count }
+  }
+}
+
 pub spec fn is_never_won(puzzle: Puzzle) -> Bool {
   every moves: List<Move> { not puzzle.wins(moves) }
 }
@@ -39,28 +47,35 @@ pub spec fn is_never_won(puzzle: Puzzle) -> Bool {
 pub fn is_trapped(puzzle: Puzzle, banned: Crease, terrain: Terrain) -> Bool {
   claim if result { needs(puzzle, banned) }
 
-  is_within(puzzle, Limits { banned, rise: 0, summit: 1 }, terrain)
+  is_within(puzzle, Limits { banned, rise: 0, fold_rise: 0, summit: 1 }, terrain)
 }
 
 // Says the same of a player who may fold every crease.
 pub fn is_shut_in(puzzle: Puzzle, terrain: Terrain) -> Bool {
   claim if result { is_never_won(puzzle) }
 
-  is_within(puzzle, Limits { banned: none, rise: 0, summit: 1 }, terrain)
+  is_within(puzzle, Limits { banned: none, rise: 0, fold_rise: 0, summit: 1 }, terrain)
 }
 
 // Says whether the goal is at least this high, on a terrain where each move climbs by 1 at most.
 pub fn is_far(puzzle: Puzzle, move_count: Height, terrain: Terrain) -> Bool {
   claim if result { takes_at_least(puzzle, move_count) }
 
-  is_within(puzzle, Limits { banned: none, rise: 1, summit: move_count }, terrain)
+  is_within(puzzle, Limits { banned: none, rise: 1, fold_rise: 1, summit: move_count }, terrain)
+}
+
+// Says whether the goal is at least this high, on a terrain where only a fold climbs, by 1 at most.
+pub fn is_many_folds_away(puzzle: Puzzle, fold_count: Height, terrain: Terrain) -> Bool {
+  claim if result { takes_folds(puzzle, fold_count) }
+
+  is_within(puzzle, Limits { banned: none, rise: 0, fold_rise: 1, summit: fold_count }, terrain)
 }
 
 fn is_within(puzzle: Puzzle, limits: Limits, terrain: Terrain) -> Bool {
   claim if result {
     every moves: List<Move> {
       if puzzle.wins(moves) and avoids(moves, limits.banned) {
-        limits.rise * moves.size >= limits.summit
+        climb(limits, moves) >= limits.summit
       }
     }
   }
@@ -72,9 +87,7 @@ fn is_within(puzzle: Puzzle, limits: Limits, terrain: Terrain) -> Bool {
   }
 
   prove every moves: List<Move> {
-    if puzzle.wins(moves) and avoids(moves, limits.banned) {
-      limits.rise * moves.size >= limits.summit
-    }
+    if puzzle.wins(moves) and avoids(moves, limits.banned) { climb(limits, moves) >= limits.summit }
   } by {
     climbs_slowly(puzzle, limits, terrain, moves)
   }
@@ -99,7 +112,9 @@ fn is_folding_within(
   for crease in puzzle.creases {
     if crease == limits.banned or not view.area.can_fold(crease) { continue }
     folded = terrain.get(copy folds + [crease]) else return false
-    if not is_gentle_over(view.area.clear_of(crease), heights, folded, limits.rise) { return false }
+    if not is_gentle_over(view.area.clear_of(crease), heights, folded, limits.fold_rise) {
+      return false
+    }
   }
 
   last = folds.last() else return true
@@ -209,6 +224,15 @@ spec fn avoids(moves: [Move], banned: Crease?) -> Bool {
   banned is not some(crease) or not moves.has(:fold(crease))
 }
 
+spec fn rise_of(limits: Limits, move: Move) -> Int {
+  if move is :fold(_) { limits.fold_rise } else { limits.rise }
+}
+
+// The most that these moves can climb.
+spec fn climb(limits: Limits, moves: [Move]) -> Int {
+  limits.rise * (moves.size - folds_in(moves)) + limits.fold_rise * folds_in(moves)
+}
+
 spec fn is_gentle_across(view: View, heights: Heights, rise: Rise, x: Int, y: Int) -> Bool {
   -rise <= heights[y][x] - heights[y][x + 1] <= rise
     or view.cell(Square { x, y }) & Direction.right.bit != 0
@@ -248,7 +272,7 @@ spec fn keeps_limits(
     and (every crease in puzzle.creases {
       if crease != limits.banned and area.can_fold(crease) {
         terrain.get(folds + [crease]) is some(folded)
-          and rises_gently(area.clear_of(crease), heights, folded, limits.rise)
+          and rises_gently(area.clear_of(crease), heights, folded, limits.fold_rise)
       }
     })
     and (folds.last() is not some(last)
@@ -287,7 +311,7 @@ proof fn rises_a_little(
     and heights[place.square.y][place.square.x] <= height
     and keeps_limits(puzzle, limits, terrain, place.folds, heights)
   claim if avoids([move], limits.banned) and puzzle.after(place, move) is some(next) {
-    is_no_higher(terrain, next, height + limits.rise)
+    is_no_higher(terrain, next, height + rise_of(limits, move))
   }
 
   if puzzle.after(place, move) is some(next) {
@@ -303,15 +327,15 @@ proof fn climbs_slowly(puzzle: Puzzle, limits: Limits, terrain: Terrain, moves: 
   require is_no_higher(terrain, puzzle.first_place(), 0)
   require every folds, heights in terrain { keeps_limits(puzzle, limits, terrain, folds, heights) }
   claim if avoids(moves, limits.banned) and puzzle.place_after(moves) is some(place) {
-    is_no_higher(terrain, place, limits.rise * moves.size)
-      and (limits.rise * moves.size >= limits.summit or not puzzle.is_won(place))
+    is_no_higher(terrain, place, climb(limits, moves))
+      and (climb(limits, moves) >= limits.summit or not puzzle.is_won(place))
   }
 
   if moves.last() is some(last) {
     earlier = moves[..moves.size - 1]
     climbs_slowly(puzzle, limits, terrain, earlier)
     if avoids(earlier, limits.banned) and puzzle.place_after(earlier) is some(place) {
-      rises_a_little(puzzle, limits, terrain, place, last, limits.rise * earlier.size)
+      rises_a_little(puzzle, limits, terrain, place, last, climb(limits, earlier))
     }
   }
 }

@@ -1,4 +1,5 @@
 import random
+import ./plain_play
 import ./puzzle { Place }
 import ./samples { bridge, bridge_crease }
 import ./search { Search }
@@ -61,14 +62,34 @@ test "a goal is as far as its shortest route, and no evidence makes it farther" 
   expect not is_far(puzzle, fewest + 1, search.distances(fewest + 1))
 
   // This hides the last move, by making it climb 2.
-  var stretched = search.distances(fewest)
-  for _, edit heights in stretched {
+  expect not is_far(puzzle, fewest + 1, with_summit_raised(search.distances(fewest), fewest))
+}
+
+fn with_summit_raised(take terrain: Terrain, summit: Height) -> Terrain {
+  for _, edit heights in terrain {
     for edit row in heights {
       for edit height in row {
-        if height == fewest { height += 1 }
+        if height == summit { height += 1 }
       }
     }
   }
 
-  expect not is_far(puzzle, fewest + 1, stretched)
+  terrain
+}
+
+test "a goal is as many folds away as it takes, and no evidence makes it more" (seed: u32) {
+  var rng = random.new(seed)
+  puzzle = samples.random_maze(edit rng)
+  search = Search(puzzle)
+  (folds, _) = plain_play.wins(puzzle, 6).min() else panic("so small a maze takes few folds")
+  fewest = Height(folds)
+  expect is_many_folds_away(puzzle, fewest, search.fold_terrain(u8(fewest)))
+  expect not is_many_folds_away(puzzle, fewest + 1, search.fold_terrain(u8(fewest + 1)))
+
+  // This hides the last fold, by making it climb 2.
+  expect not is_many_folds_away(
+    puzzle,
+    fewest + 1,
+    with_summit_raised(search.fold_terrain(u8(fewest)), fewest),
+  )
 }
