@@ -9,6 +9,7 @@
 import masks
 import ./canvas { Canvas }
 import ./dice { Dice, limit_for }
+import ./difficulty { Difficulty, any_difficulty }
 import ./folding { Area, Crease, Edge }
 import ./layout { FaceId, Layer, Layout, Plane, flap_layer, layer_unit }
 import ./puzzle { Creases, Puzzle }
@@ -16,7 +17,13 @@ import ./sheet { Face, Grid, Rows, Sheet, Side, Square, max_extent }
 import ./tree { Spot, Tree, spot_count, spot_of, square_at }
 
 // What the user chose. `drawn` has the walls that must be in the puzzle.
-pub data Design { drawn: Sheet, creases: Creases, start: Square? = none, goal: Square? = none }
+pub data Design {
+  drawn: Sheet,
+  creases: Creases,
+  start: Square? = none,
+  goal: Square? = none,
+  difficulty: Difficulty = any_difficulty,
+}
 
 // A dead end keeps growing from its tip this often, and otherwise branches somewhere else.
 const winding = 0.85

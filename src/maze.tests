@@ -1,5 +1,7 @@
 import random
+import ./difficulty { Difficulty, MoveRange }
 import ./folding { Crease }
+import ./plain_play
 import ./samples { bridge, bridge_crease, bridge_solution }
 import ./sheet { Direction, Face, Grid, Sheet, Side, Square }
 
@@ -64,4 +66,43 @@ test "a wall that only one of its squares has is refused, even where it changes 
   (x, direction) = each((0, Direction.right), (1, Direction.left))
   rows[1][x] |= direction.bit
   expect verified(Puzzle { ..whole, sheet: Sheet.of_rows(whole.sheet.grid, front, back) }) is none
+}
+
+fn verified_as(puzzle: Puzzle, difficulty: Difficulty) -> Maze? {
+  verify(puzzle, Design { ..samples.design_of(puzzle), difficulty })
+}
+
+test "a range of moves includes both of its ends" {
+  (low, high, fits) =
+    each((4, 4, true), (1, 4, true), (4, 9999, true), (1, 3, false), (5, 9, false))
+  expect (verified_as(bridge(), Difficulty { moves: MoveRange { low, high } }) is not none) == fits
+}
+
+test "a maze fits just the folds that the plain rules say it takes" (seed: u32) {
+  var rng = random.new(seed)
+  puzzle = samples.random_maze(edit rng)
+  wins = plain_play.wins(puzzle, 6)
+  (fewest_folds, moves) = wins.min() else panic("so small a maze takes few folds")
+  for folds in 1..=6 {
+    found = verified_as(puzzle, Difficulty { folds })
+    expect (found is not none) == (folds == fewest_folds and wins.all(win => win.1 >= moves))
+    if found is some(maze) {
+      expect count_folds(maze.solution) == folds and maze.solution.size == moves
+    }
+  }
+}
+
+test "of two equally short solutions, the one with the folds that were asked for is kept" {
+  tied = samples.two_ways(5)
+  usual = verified(tied)?.solution else panic("it's a maze")
+  frugal = verified_as(tied, Difficulty { folds: 1 })?.solution else panic("it takes one fold")
+  expect (usual.size, count_folds(usual)) == (13, 2)
+  expect (frugal.size, count_folds(frugal)) == (13, 1)
+  expect verified_as(tied, Difficulty { folds: 2 }) is none
+}
+
+test "a maze fits no number of folds if its shortest solution makes more than it has to" {
+  wide = samples.two_ways(6)
+  expect plain_play.wins(wide, 2) == [(1, 15), (2, 13)]
+  expect verified_as(wide, Difficulty { folds: each(1, 2) }) is none
 }

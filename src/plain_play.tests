@@ -24,8 +24,11 @@ pub fn distances(puzzle: Puzzle, max_folds: Int) -> Map<(Place, Int), Int> {
   found
 }
 
-// Lists the folds and the moves of the shortest wins with each number of folds, up to `max_folds`.
+// Lists the folds and the moves of the shortest win with each number of folds, up to `max_folds`.
 pub fn wins(puzzle: Puzzle, max_folds: Int) -> List<(Int, Int)> {
-  distances(puzzle, max_folds)
+  var found = distances(puzzle, max_folds)
     .filter_map((visit, moves) => if puzzle.is_won(visit.0) { (visit.1, moves) } else { none })
+    .sorted()
+  found.dedup_by(win => win.0)
+  found
 }

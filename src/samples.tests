@@ -147,3 +147,48 @@ pub const bridge_solution: List<Move> = [
   :walk(:down),
   :walk(:right),
 ]
+
+// The route goes up over the flap twice. In between, it either passes under the flap, which takes
+// another fold and 13 moves in all, or goes around by the last column.
+//
+//   +---+---+---+---+---+
+//   |   |     G |   |   |
+//   +---+---+---+---+---+
+//   |   |               |
+//   +---+   +---+---+   +
+//   |   |       |   |   |
+//   +---+---+   +---+   +
+//   |   |               |
+//   +---+---+---+---+---+
+//   |   |     S |   |   |
+//   +---+---+---+---+---+
+pub fn two_ways(width: sheet.Extent) -> Puzzle {
+  var sheet = Sheet.solid(Grid { width, height: 5 })
+  for y in [0, 1, 3, 4] {
+    sheet.remove_wall(Face { side: :back, square: Square { x: 0, y } }, :left)
+  }
+
+  for y in [1, 4] {
+    sheet.remove_wall(Face { side: :back, square: Square { x: 0, y } }, :up)
+  }
+
+  for y in 0..5 { sheet.remove_wall(front_face(2, y), :left) }
+  for (x, y) in [(1, 2), (2, 3), (width - 1, 2), (width - 1, 3)] {
+    sheet.remove_wall(front_face(x, y), :up)
+  }
+
+  for x in 3..width {
+    for y in [1, 3] { sheet.remove_wall(front_face(x, y), :left) }
+  }
+
+  Puzzle {
+    sheet,
+    creases: [bridge_crease],
+    start: Square { x: 2, y: 4 },
+    goal: Square { x: 2, y: 0 },
+  }
+}
+
+fn front_face(x: sheet.Coordinate, y: sheet.Coordinate) -> Face {
+  Face { side: :front, square: Square { x, y } }
+}
