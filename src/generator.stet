@@ -1,7 +1,9 @@
 // Tries candidates until enough of them need every crease, and offers the most puzzling of those.
 import ./builder { Design, Site }
 import ./contest { Contest, Effort, run_try }
+import ./difficulty { any_difficulty }
 import ./evidence { is_never_won }
+import ./folding { Edge }
 import ./maze { Maze }
 import ./puzzle { Move, Puzzle }
 import ./relay
@@ -10,9 +12,32 @@ import ./search { Search }
 // A smaller grid is done before threads would pay for themselves.
 const min_squares_for_threads = 200
 
-// Returns none if no try gave a maze, and the drawing isn't one either. The same design and seed
+// Returns none if it found no maze that's as hard as the design asks. The same design and seed
 // always give the same answer, on any number of cores.
 pub fn generate(design: Design, seed: u64, effort: Effort = Effort {}, cores: Int = 1) -> Maze? {
+  claim if result is some(found) { found.design == design }
+
+  ordinary = ordinary_maze(without_difficulty(design), seed, effort, cores)
+  if design.difficulty == any_difficulty { return ordinary }
+  if ordinary is some(usual) and maze.verify(usual.puzzle, design) is some(fitting) {
+    return fitting
+  }
+
+  as_drawn(design)
+}
+
+// Returns the edge of a flap that has no room for a door, if that's why the design has no maze of
+// any difficulty.
+pub fn doorless_edge(design: Design) -> Edge? {
+  edge = try design.sealed_edge()
+  if as_drawn(without_difficulty(design)) is none { edge } else { none }
+}
+
+fn without_difficulty(design: Design) -> Design { Design { ..design, difficulty: any_difficulty } }
+
+// Returns none if no try gave a maze, and the drawing isn't one either.
+fn ordinary_maze(design: Design, seed: u64, effort: Effort, cores: Int) -> Maze? {
+  proved require design.difficulty == any_difficulty
   claim if result is some(found) { found.design == design }
 
   // The winner comes from a whole contest, which began with this seed.

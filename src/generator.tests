@@ -1,6 +1,8 @@
 import random
-import ./folding { Crease, Edge }
+import ./difficulty { Difficulty, MoveRange }
+import ./folding { Crease }
 import ./plain_builder
+import ./plain_play
 import ./plain_search
 import ./samples
 import ./sheet { Direction, Face, Grid, Sheet, Square }
@@ -123,4 +125,31 @@ test "a drawing that's a maze already is never refused, however few the tries" (
   design = samples.design_of(samples.random_maze(edit rng))
   found = generate(design, seed, Effort { tries: rng.below(20) })
   expect found is some(made) and has_full_border(made.puzzle.sheet)
+}
+
+// Returns all that can be asked of a maze. That leaves out the folds if its shortest solution makes
+// more than it has to.
+fn difficulty_of(puzzle: Puzzle) -> Difficulty {
+  wins = plain_play.wins(puzzle, 6)
+  (folds, moves) = wins.min() else panic("so small a maze takes few folds")
+  fewest = wins.map(win => win.1).min() else moves
+  Difficulty {
+    folds: if moves == fewest { folds } else { none },
+    moves: MoveRange { low: fewest, high: fewest },
+  }
+}
+
+test "the ordinary maze is offered if it fits" (seed: u32) {
+  var rng = random.new(seed), design = samples.random_design(6, edit rng)
+  effort = Effort { tries: 20, finalists: 2 }
+  usual = generate(design, seed, effort) else return
+  design.difficulty = difficulty_of(usual.puzzle)
+  expect generate(design, seed, effort)?.puzzle == usual.puzzle
+}
+
+test "a drawing that's a maze already, and fits, is never refused" (seed: u32) {
+  var rng = random.new(seed)
+  drawn = samples.random_maze(edit rng)
+  design = Design { ..samples.design_of(drawn), difficulty: difficulty_of(drawn) }
+  expect generate(design, seed, Effort { tries: rng.below(20) }) is not none
 }

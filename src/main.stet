@@ -9,6 +9,7 @@ import io
 import system
 import ./builder { Design }
 import ./contest { Contest }
+import ./difficulty { Difficulty }
 import ./drawing
 import ./drawing_reader { Mistake }
 import ./folding { Edge }
@@ -24,7 +25,7 @@ import ./solution
 // A new maze's number is short enough to copy from the page.
 const new_seeds = 1_000_000
 
-type NoMaze {}
+type NoMaze { difficulty: Difficulty }
 type NoDoor { edge: Edge }
 type NotSaved { error: io.Error }
 
@@ -56,8 +57,14 @@ fn read_design(options: Options) -> Design {
     every drawing_reader.read_into(drawn, _) returned _ { result == drawn }
   }
 
+  // The design asks for the folds and the moves that were read from the options.
+  claim if succeeds {
+    last Options.difficulty(options, _) returned asked and result.difficulty == asked
+  }
+
   grid = options.grid()
-  var design = Design { drawn: Sheet.blank(grid), creases: options.creases(grid) }
+  creases = options.creases(grid)
+  var design = Design { drawn: Sheet.blank(grid), creases, difficulty: options.difficulty(creases) }
   if options.walls is some(file) {
     drawing_reader.read_into(edit design, io.read_text(file.path()))
   }
@@ -115,8 +122,8 @@ fn run(options: Options) {
   folder: Path = if options.out is some(out) { out.path() } else { "." }
   seed = (options.seed else unused_seed(folder)) catch error { fail NotSaved { error } }
   maze = generator.generate(design, seed, cores: cores.count()) else {
-    if design.sealed_edge() is some(edge) { fail NoDoor { edge } }
-    fail NoMaze {}
+    if generator.doorless_edge(design) is some(edge) { fail NoDoor { edge } }
+    fail NoMaze { difficulty: design.difficulty }
   }
 
   save_pages(folder, options.paper, maze, seed) catch error { fail NotSaved { error } }
@@ -132,6 +139,17 @@ fn run(options: Options) {
   })
 }
 
+fn no_maze_message(asked: Difficulty) -> Text {
+  var given = List<Text>()
+  if asked.folds is some(count) { given.push("--folds {count}") }
+  if asked.moves is some(range) { given.push("--moves {range.low}-{range.high}") }
+  if given.is_empty() {
+    "found no maze that needs every crease. Try a larger grid, or fewer creases or walls"
+  } else {
+    "found no maze that fits {given.join(" and ")}. Try other numbers, a larger grid or fewer walls"
+  }
+}
+
 fn report(exit_code: u8, message: Str) -> u8 {
   io.report(exit_code, "paper-maze: {system.unquoted_line(message)}")
 }
@@ -140,10 +158,7 @@ fn main() -> u8 {
   options = cli.read<Options>("paper-maze") catch e { return cli.report(e) }
   run(options) catch failure {
     return match failure {
-      NoMaze(_) => report(
-        1,
-        "found no maze that needs every crease. Try a larger grid, or fewer creases or walls",
-      )
+      NoMaze(missing) => report(1, no_maze_message(missing.difficulty))
       NoDoor(flap) => report(
         2,
         "the {flap.edge.name} flap has no room for a door: leave a gap in the back's border",

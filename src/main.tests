@@ -246,3 +246,176 @@ test "a maze that's drawn in full is offered" with scenarios {
     expect run.exit_code == 0 and run.stdout == "# Maze 1\n\n{walls}"
   })
 }
+
+test "a bad number of folds is refused, even for a sketch" with scenarios {
+  value = each("1", "0", "13", "-2", "+2", "2.0", "2-3", "two", "", "99999999999999999999")
+  sketch = each("", " --sketch")
+  with_tool(() => {
+    expect run_command("8x8 --left 2 --top 2 --folds={value}{sketch}")
+      == refusal("--folds has to be a whole number from 2, which is one for each crease, to 12")
+  })
+}
+
+test "a bad range of moves is refused, even for a sketch" with scenarios {
+  value = each("30-20", "30", "0-5", "5-10000", "-5", "5-", "-5-9", "1-2-3", "+1-9", "a-b", "")
+  sketch = each("", " --sketch")
+  with_tool(() => {
+    expect run_command("8x8 --left 3 --moves={value}{sketch}") == refusal(
+      "--moves has to be like 30-45, with each number from 1 to 9999, and the lower one first"
+    )
+  })
+}
+
+test "a sketch ignores any difficulty that's allowed" with scenarios {
+  asked = each("--folds 2", "--folds 12", "--moves 1-1", "--moves 1-9999", "--moves 9999-9999")
+  with_tool(() => {
+    sketch = "8x8 --left 2 --top 2 --sketch"
+    expect run_command("{sketch} {asked}") == run_command(sketch)
+  })
+}
+
+const maze_0 = """
+  # Maze 0
+
+  FRONT
+  +---+---+---+---+---+
+  |       :   | G |   |
+  +---+---+   +   +   +
+  |   |   :           |
+  +   +   +   +---+---+
+  |   |   |   |       |
+  +   +   +---+---+   +
+  |   |   |           |
+  +   +   +   +---+---+
+  |       :   |     S |
+  +---+---+---+---+---+
+
+  BACK
+  +---+---+---+---+---+
+  |       |   :       |
+  +---+   +   +---+   +
+  |       |   :   |   |
+  +   +---+---+   +---+
+  |   |   |   :
+  +   +   +   +   +---+
+  |       |   |       |
+  +   +   +   +   +---+
+  |   |       |
+  +---+---+---+---+---+
+
+  """
+
+const maze_133 = """
+  # Maze 133
+
+  FRONT
+  +---+---+---+---+---+---+
+  |   | S :       |   |   |
+  +   +---+   +   +   +   +
+  |       :   |           |
+  + . +---+ . +---+---+ . +
+  |   |   :           |   |
+  +---+   +---+---+---+   +
+  |       |       |   |   |
+  +   +---+   +   +   +---+
+  |       :   |   |       |
+  +   +---+---+   +---+   +
+  |       :   |       | G |
+  +---+---+---+---+---+---+
+
+  BACK
+  +---+   +---+---+---+---+
+  |   |   |       |       |
+  +   +   +---+   +   +   +
+  |           |   :   |   |
+  + . + . +---+---+ . +---+
+  |   |   |       |
+  +   +---+---+   +---+   +
+  |       |   |   :       |
+  +   +---+   +   +   +---+
+  |   |       |   |       |
+  +   +   +   +---+   +---+
+  |   |   |       :
+  +---+---+---+---+---+---+
+
+  """
+
+test "a number's usual maze is offered if it fits" with scenarios {
+  (arguments, shown, summary) = each(
+    ("5x5 --left 2 --seed 0", maze_0, "19 moves"),
+    ("5x5 --left 2 --seed 0 --folds 1 --moves 19-19", maze_0, "19 moves"),
+    ("6x6 --left 2 --top 2 --seed 133 --folds 2", maze_133, "2 folds"),
+  )
+
+  with_tool(() => {
+    run = run_command(arguments)
+    expect run.exit_code == 0 and run.stdout == shown and run.stderr.contains(summary)
+  })
+}
+
+const folded_twice = """
+  FRONT
+  +---+---+---+---+---+
+  |   |   |           |
+  +---+---+   +---+---+
+  |   |   |   |     G |
+  +---+---+   +---+---+
+  |   |   |           |
+  +---+---+---+---+---+
+  |   |   |   | S     |
+  +---+---+---+---+---+
+
+  BACK
+  +---+---+---+---+---+
+  |   |   |   |
+  +---+---+---+   +---+
+  |   |   |   |
+  +---+---+---+---+---+
+  |   |   |   |   |
+  +---+---+---+---+   +
+  |   |   |   |   |
+  +---+---+---+---+---+
+
+  """
+
+test "a maze that's drawn in full is offered if it fits" with scenarios {
+  with_tool(() => {
+    write_file("walls.txt", folded_twice)
+    run = run_command("5x4 --left 2 --walls walls.txt --seed 0 --folds 2")
+    expect run.exit_code == 0 and run.stdout == "# Maze 0\n\n{folded_twice}"
+    expect run.stderr.ends_with("The solution has 18 moves, with 2 folds.\n")
+  })
+}
+
+fn none_found(asked: Str) -> CommandResult {
+  CommandResult {
+    exit_code: 1,
+    stderr: "paper-maze: found no maze that fits {asked}. Try other numbers, a larger grid or fewer walls\n",
+  }
+}
+
+test "a near miss isn't offered" with scenarios {
+  (asked, named) = each(
+    ("--folds 1", "--folds 1"),
+    ("--moves 1-17", "--moves 1-17"),
+    ("--moves 19-30 --folds 2", "--folds 2 and --moves 19-30"),
+  )
+
+  with_tool(() => {
+    write_file("walls.txt", folded_twice)
+    expect run_command("5x4 --left 2 --walls walls.txt --seed 0 {asked}") == none_found(named)
+    expect read_file("maze-0.pdf") is none and read_file("solution-0.pdf") is none
+  })
+}
+
+test "a flap with no room for a door is refused just where it is with no difficulty"
+    with scenarios {
+  with_tool(() => {
+    write_file("walls.txt", door_on_crease)
+    expect run_command("5x2 --left 1 --left 2 --walls walls.txt --folds 2").exit_code == 0
+    expect run_command("5x2 --left 1 --left 2 --walls walls.txt --folds 3")
+      == none_found("--folds 3")
+    expect run_command("5x2 --left 1 --walls walls.txt --folds 3")
+      == refusal("the left flap has no room for a door: leave a gap in the back's border")
+  })
+}

@@ -1,5 +1,6 @@
 // The command line.
 import cli
+import ./difficulty { Difficulty, FoldCount, MoveCount, MoveRange, max_folds, max_moves }
 import ./folding { Crease, Edge }
 import ./pdf { Paper }
 import ./puzzle { Creases, max_creases }
@@ -12,6 +13,8 @@ pub data Options {
   right: List<Int>,    // add a crease N squares from the right edge
   top: List<Int>,      // add a crease N squares from the top edge
   bottom: List<Int>,   // add a crease N squares from the bottom edge
+  folds: Text?,        // make a maze that takes N folds, from the number of creases to 12
+  moves: Text?,        // make a maze whose shortest solution has LOW to HIGH moves
   walls: cli.File?,    // keep the walls, and any S and G, that are drawn in this file
   sketch: Bool,        // only print the grid, to save and draw walls on
   out: cli.File?,      // the folder for the PDF files, if not the current one
@@ -25,6 +28,8 @@ pub Options is cli.Cli {
   right as "--right N",
   top as "--top N",
   bottom as "--bottom N",
+  folds as "--folds N",
+  moves as "--moves LOW-HIGH",
   walls as "--walls FILE",
   out as "-o --out FOLDER",
   paper as "--paper",
@@ -76,4 +81,37 @@ fn misfit(grid: Grid, edge: Edge, depth: Int) -> Text {
   unit = if edge.has_upright_creases() { "columns" } else { "rows" }
   "--{edge.name} {depth} doesn't fit: a flap needs at least one of the {edge.span(grid)} {unit}, "
     + "and fewer than half, so that there's somewhere to stand"
+}
+
+pub fn Options.difficulty(self, creases: Creases) -> Difficulty {
+  claim if succeeds {
+    (result.folds is none) == (@folds is none) and (result.moves is none) == (@moves is none)
+  }
+
+  var asked = Difficulty {}
+  if @folds is some(text) {
+    asked.folds = parse_folds(text, creases) else fail BadOption {
+      message: "--folds has to be a whole number from {creases.size}, which is one for each crease, to {max_folds}",
+    }
+  }
+
+  if @moves is some(text) {
+    asked.moves = parse_moves(text) else fail BadOption {
+      message: "--moves has to be like 30-45, with each number from 1 to {max_moves}, and the lower one first",
+    }
+  }
+
+  asked
+}
+
+fn parse_folds(text: Str, creases: Creases) -> FoldCount? {
+  count = try text.parse_digits(10)
+  if count < creases.size { none } else { FoldCount.of(count) }
+}
+
+fn parse_moves(text: Str) -> MoveRange? {
+  (first, some(second)) = text.cut('-') else return none
+  low = try MoveCount.of(try first.parse_digits(10))
+  high = try MoveCount.of(try second.parse_digits(10))
+  if low <= high { MoveRange { low, high } } else { none }
 }
