@@ -419,3 +419,25 @@ test "a flap with no room for a door is refused just where it is with no difficu
       == refusal("the left flap has no room for a door: leave a gap in the back's border")
   })
 }
+
+test "the front page gives the number of folds, just if it was asked for" with scenarios {
+  (arguments, line) = each(
+    ("5x5 --left 2 --seed 0 --folds 1", "This maze takes 1 fold. It can't be done in fewer."),
+    (
+      "6x6 --left 2 --top 2 --seed 0 --folds 2",
+      "This maze takes 2 folds. It can't be done in fewer.",
+    ),
+    ("5x5 --left 2 --seed 0 --moves 19-19", ""),
+  )
+
+  with_tool(() => {
+    expect run_command(arguments).exit_code == 0
+    file = read_file("maze-0.pdf") else panic("it wasn't saved")
+    (front, _) = file.cut_text("endstream")
+    expect if line == "" {
+      not file.contains("This maze takes")
+    } else {
+      front.contains("({line})")
+    }
+  })
+}

@@ -36,6 +36,7 @@ pub fn write_maze<E>(maze: Maze, title: Str, paper: Paper, add: fn([u8]) fails E
   pdf.write_document(paper, 2, is_two_sided: true, add, (edit page, index) => {
     if index == 0 {
       draw_front(edit page, maze.puzzle, title)
+      if maze.design.difficulty.folds is some(count) { write_challenge(edit page, count) }
     } else {
       draw_back(edit page, maze.puzzle, title)
     }
@@ -56,6 +57,15 @@ fn draw_front(edit page: Page, puzzle: Puzzle, title: Str) {
   for index, line in instructions.lines() {
     page.write(Point { x: margin, y: top + line_height * F64(index) }, body_font, line)
   }
+}
+
+// This goes in the gap between the grid and the instructions, so it moves neither.
+fn write_challenge(edit page: Page, fold_count: Int) {
+  page.write(
+    Point { x: margin, y: instructions_top(page.paper) - line_height },
+    Font { ..body_font, is_bold: true },
+    "This maze takes {fold_count.with_noun("fold")}. It can't be done in fewer.",
+  )
 }
 
 fn draw_back(edit page: Page, puzzle: Puzzle, title: Str) {

@@ -3,10 +3,12 @@
 
 It puts the back page behind the front, folds the paper in piles, and follows the solution's words.
 It holds each of the solution's pictures against the folded paper. Then it tries every way of
-playing that the paper and its printed rules allow, for one that's shorter or leaves out a crease.
+playing that the paper and its printed rules allow, for one that's shorter or leaves out a crease,
+or has fewer folds than the maze was made with.
 """
 import collections
 import functools
+import itertools
 import math
 import os
 import re
@@ -281,6 +283,26 @@ def fewest_moves(paper, letters):
     return None
 
 
+def fewest_folds(paper):
+    """Goes everywhere that it can before it makes another fold."""
+    seen, pending = set(), [((), paper.start)]
+    for count in itertools.count():
+        assert pending, "there's no way to win"
+        folded = []
+        while pending:
+            place = pending.pop()
+            if not place or place in seen:
+                continue
+            seen.add(place)
+            folds, at = place
+            if paper.is_won(folds, at):
+                return count
+            pending += [paper.walk(folds, at, step) for step in STEPS.values()]
+            pending += [paper.refold(folds, at, rest) for rest in paper.openings(folds)]
+            folded += [paper.refold(folds, at, folds + (each,)) for each in paper.creases if each not in folds]
+        pending = folded
+
+
 def check_printed_creases(paper, options):
     """They're where the options say, lettered in order, with the flaps' backs tinted."""
     edges = ["left", "right", "top", "bottom"]
@@ -296,6 +318,15 @@ def check_printed_creases(paper, options):
         x = paper.page_width - paper.left - paper.pitch * (column + 0.5)
         color = color_at(paper.back_boxes, x, paper.top - paper.pitch * (row + 0.5))
         assert color == (FLAP if is_lifted else WHITE), "the wrong part of the back is tinted"
+
+
+def check_challenge(name, text):
+    """The front has this line just once, below all of the grid's ink and above the rules."""
+    front = pages_of(name)[1][0]
+    [(size, y)] = found(rf"{NUMBER} Tf [\d.]+ {NUMBER} Td \({re.escape(text)}\)", front)
+    [(rules_size, rules_y)] = found(rf"{NUMBER} Tf [\d.]+ {NUMBER} Td \(Print on both", front)
+    assert y + size < min(bottom for _, bottom, _, _ in dark_boxes(front)), "it's on the grid"
+    assert y - size / 4 > rules_y + rules_size, "it's on the rules"
 
 
 def check_drawing(paper, drawing):
@@ -338,6 +369,14 @@ def play(options, seed, drawing=None):
     assert fewest_moves(paper, set()) is None, "it can be solved flat"
     for letter in letters:
         assert fewest_moves(paper, letters - {letter}) is None, f"it can be solved without {letter}"
+
+    if asked := re.search(r"--folds (\d+)", options):
+        assert fold_count == int(asked[1]) == fewest_folds(paper), "it takes another number of folds"
+        check_challenge(f"maze-{seed}.pdf", f"This maze takes {folds}. It can't be done in fewer.")
+    else:
+        assert "This maze takes" not in paper.rules
+    if asked := re.search(r"--moves (\d+)-(\d+)", options):
+        assert int(asked[1]) <= moves <= int(asked[2]), "it's too short or too long"
 
 
 DRAWING = """\
@@ -382,3 +421,8 @@ for seed in range(5):
 play("2x32 --top 5 --bottom 6", 1)
 play("32x32 --left 8 --right 5 --top 9 --bottom 7 --paper letter", 1)
 play("32x32 --left 15 --right 15 --top 15 --bottom 15", 1)
+
+# The grid comes nearest to the line about folds when it's tall and its squares are large.
+play("5x9 --left 2 --folds 1", 0)
+play("5x9 --left 2 --folds 1 --paper letter", 0)
+play("10x12 --left 3 --top 3 --folds 2 --moves 55-127", 0)
