@@ -34,6 +34,9 @@ const crossing_tries = 8
 // About one in this many squares along a flap's edge gets a false door.
 const false_door_spacing = 4
 
+// A plane has this where a part of the route may not end.
+const no_end = u8(Int(Layer.nowhere)) * layer_unit
+
 // The higher this is, the farther the route wanders, and the less room each part leaves for the
 // next.
 pub type Sprawl = F64 where 0.0 < it <= 1.0
@@ -127,7 +130,7 @@ pub fn Site.new(design: Design) -> Site {
   flat = Layout(drawn, [])
   var finishes = flat.plane
   if design.goal is some(goal) {
-    finishes.fill(u8(Int(Layer.nowhere)) * layer_unit)
+    finishes.fill(no_end)
     finishes[spot_of(goal)] = flat.plane[spot_of(goal)]
   }
 
@@ -144,10 +147,22 @@ pub fn Site.new(design: Design) -> Site {
 // Returns none if the route ran into a corner. Another try may succeed. The tree is only scratch
 // space, which may be used again for the same site.
 pub fn Site.build(self, sprawl: Sprawl, edit tree: Tree, edit dice: Dice) -> Puzzle? {
-  route = try @carve_route(sprawl, edit tree, edit dice)
+  @fill_around(try @carve_route(sprawl, edit tree, edit dice), edit tree, edit dice)
+}
+
+// Grows dead ends from a route until they fill both sides.
+pub fn Site.fill_around(self, route: Route, edit tree: Tree, edit dice: Dice) -> Puzzle {
   front = @fill(route.canvas, :front, edit tree, edit dice)
   back = @fill(route.canvas, :back, edit tree, edit dice)
-  sheet = Sheet.of_rows(@flat.grid, front, back)
+  @puzzle_of(route, Sheet.of_rows(@flat.grid, front, back))
+}
+
+// Returns the puzzle that has no passage but the route.
+pub fn Site.bare_puzzle(self, route: Route) -> Puzzle {
+  @puzzle_of(route, route.canvas.sheet(@flat.grid))
+}
+
+fn Site.puzzle_of(self, route: Route, sheet: Sheet) -> Puzzle {
   if not sheet.has_walls_of(@design.drawn) { panic("a drawn wall was carved through") }
   Puzzle {
     sheet,
@@ -159,32 +174,55 @@ pub fn Site.build(self, sprawl: Sprawl, edit tree: Tree, edit dice: Dice) -> Puz
 
 // Carves a route and its false doors, but no dead ends.
 pub fn Site.carve_route(self, sprawl: Sprawl, edit tree: Tree, edit luck: any Luck) -> Route? {
+  var route = try @carve_bare_route(@design.creases.size, sprawl, edit tree, edit luck)
+  @add_false_doors(edit route, edit luck)
+  route
+}
+
+// Carves just a route, which folds every crease, and some again if that's too few folds.
+pub fn Site.carve_bare_route(
+  self,
+  fold_count: Int,
+  sprawl: Sprawl,
+  edit tree: Tree,
+  edit luck: any Luck,
+) -> Route? {
   grid = @flat.grid
   start = spot_of(@design.start else Square { x: luck.pick(grid.width), y: luck.pick(grid.height) })
   var route = Route { canvas: Canvas(), start, spot: start }
   route.canvas.use(u16(start))
 
-  for index in @plan_crossings(edit luck) {
-    if not route.cross(@flat, @crossings[index], sprawl, edit tree, edit luck) { return none }
+  plan = @plan_crossings(fold_count, edit luck)
+  for at, index in plan {
+    crossing = @crossings[index]
+    refolded = crossing.folds.filter(
+      crease => plan[at + 1..].any(later => @crossings[later].folds.has(crease))
+    )
+    if not route.cross(@flat, crossing, refolded, sprawl, edit tree, edit luck) { return none }
   }
 
   if not route.carve_to(@flat, :front, @finishes, sprawl, edit tree, edit luck) { return none }
-
-  // False doors lead only to dead ends, so that the real ones don't stand out.
-  for index, crease in @design.creases {
-    for face in @doors[index] {
-      if not route.canvas.is_used(face) and luck.pick(false_door_spacing) == 0 {
-        route.canvas.carve(grid, face, crease.edge.outward)
-      }
-    }
-  }
-
   route
 }
 
+// False doors lead only to dead ends, so that the real ones don't stand out.
+pub fn Site.add_false_doors(self, edit route: Route, edit luck: any Luck) {
+  for index, crease in @design.creases {
+    for face in @doors[index] {
+      if not route.canvas.is_used(face) and luck.pick(false_door_spacing) == 0 {
+        route.canvas.carve(@flat.grid, face, crease.edge.outward)
+      }
+    }
+  }
+}
+
 // Puts the creases in the order that the route uses them. Two that cross may be folded together.
-fn Site.plan_crossings(self, edit luck: any Luck) -> List<Size> {
+fn Site.plan_crossings(self, fold_count: Int, edit luck: any Luck) -> List<Size> {
   var creases: List<Crease> = copy @design.creases, plan = List<Size>()
+  while creases.size < fold_count {
+    creases.push(@design.creases[luck.pick(@design.creases.size)])
+  }
+
   shuffle(edit creases, edit luck)
   while creases.pop() is some(crease) {
     var folds: List<Crease> = [crease]
@@ -208,17 +246,24 @@ inline fn shuffle<T>(edit items: [T], edit luck: any Luck) {
   for index in reverse 1..items.size { items.swap(index, luck.pick(index + 1)) }
 }
 
+// After the crossing, the route passes under each flap that it will fold again. A player could
+// otherwise leave that one folded.
 fn Route.cross(
   edit self,
   flat: Layout,
   crossing: Crossing,
+  refolded: [Crease],
   sprawl: Sprawl,
   edit tree: Tree,
   edit luck: any Luck,
 ) -> Bool {
   before = copy self
   for _ in 0..crossing_tries {
-    if @try_to_cross(flat, crossing, sprawl, edit tree, edit luck) { return true }
+    if @try_to_cross(flat, crossing, sprawl, edit tree, edit luck)
+        and refolded.all(crease => @pass_under(flat, crease, sprawl, edit tree, edit luck)) {
+      return true
+    }
+
     self = before
   }
 
@@ -246,6 +291,31 @@ fn Route.try_to_cross(
   }
 
   true
+}
+
+// Carves the route on to a square that the crease's flap would lift or cover.
+fn Route.pass_under(
+  edit self,
+  flat: Layout,
+  crease: Crease,
+  sprawl: Sprawl,
+  edit tree: Tree,
+  edit luck: any Luck,
+) -> Bool {
+  clear = Area.of_grid(flat.grid).clear_of(crease)
+
+  // The gap by which the route left the flap leads under it too, which saves room along its edge.
+  if flat.grid.neighbor(square_at(@spot), crease.edge.outward) is some(under)
+      and not clear.has(under)
+      and @canvas.is_only_open(u16(spot_of(under)), crease.edge.outward.opposite()) {
+    @spot = spot_of(under)
+    return true
+  }
+
+  var ends = flat.plane
+  for y in clear.top..clear.bottom { ends[y * max_extent..][clear.left..clear.right].fill(no_end) }
+
+  @carve_to(flat, :front, ends, sprawl, edit tree, edit luck)
 }
 
 // Carves the route on to a random spot at which `ends` has this layer. Returns false if it can't

@@ -1,7 +1,7 @@
 // A sheet that's being carved, with a byte for each face. It starts with every wall.
 import masks
 import ./layout { FaceId, Layer, Layout, Plane, layer_unit, no_face, row_of }
-import ./sheet { Coordinate, Direction, Grid, Rows, Side, all_walls, max_extent }
+import ./sheet { Coordinate, Direction, Grid, Rows, Sheet, Side, all_walls, max_extent }
 import ./tree { Lanes, Spot, Tree, is_end, spot_count, stride_of }
 
 // A face has this flag beside its walls once it's part of a passage.
@@ -24,6 +24,17 @@ pub fn Canvas.new() -> Canvas { Canvas {} }
 pub inline fn Canvas.is_used(self, face: FaceId) -> Bool { @faces[face] & used != 0 }
 
 pub inline fn Canvas.use(edit self, face: FaceId) { @faces[face] |= used }
+
+// Says whether a face has a gap in this direction, and in no other.
+pub fn Canvas.is_only_open(self, face: FaceId, direction: Direction) -> Bool {
+  ~@faces[face] & all_walls == direction.bit
+}
+
+// Returns the walls that haven't been carved.
+pub fn Canvas.sheet(self, grid: Grid) -> Sheet {
+  no_steps = Tree()
+  Sheet.of_rows(grid, @walls_left(no_steps, grid, :front), @walls_left(no_steps, grid, :back))
+}
 
 // Removes a wall from both of its faces, and uses them.
 pub fn Canvas.carve(edit self, grid: Grid, face: FaceId, direction: Direction) {

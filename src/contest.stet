@@ -1,15 +1,17 @@
 // The tries at a design, taken in order, and the most puzzling candidate among them.
 import ./builder { Site, Sprawl }
 import ./dice { Dice }
+import ./difficulty { Difficulty, any_difficulty }
 import ./puzzle { Puzzle }
 import ./search { Search }
 import ./tree { Tree }
 
-// How many candidates to try at most, and how many good ones to choose among.
-pub data Effort { tries: Size = 10_000, finalists: Size = 24 }
+// How many candidates to try at most, and how many good ones to choose among. The tailor's tries
+// differ too much to be counted, so it has an amount of work instead.
+pub data Effort { tries: Size = 10_000, finalists: Size = 24, work: Size = 1_500_000_000 }
 
 // Forks count first, since length alone would favor one long corridor that fills the sheet.
-type Finalist { puzzle: Puzzle, forks: Int, length: Int }
+pub data Finalist { puzzle: Puzzle, forks: Int, length: Int }
 
 // What came of one try. Only `run_try` can make one.
 pub type Outcome { pub readonly number: Size, before: Dice, after: Dice, finalist: Box<Finalist>? }
@@ -72,7 +74,7 @@ pub fn run_try(site: Site, number: Size, before: Dice) -> Outcome {
 
   var dice = before, tree = Tree()
   finalist = if site.build(sprawl_after(number), edit tree, edit dice) is some(candidate) {
-    judge(candidate)
+    judge(candidate, any_difficulty)
   } else {
     none
   }
@@ -84,10 +86,10 @@ pub fn run_try(site: Site, number: Size, before: Dice) -> Outcome {
 // starts out ambitious, and settles for less as it goes on.
 pub fn sprawl_after(tries: Size) -> Sprawl { 0.1 + 0.9 / (1.0 + F64(tries) / 200.0) }
 
-// Returns none unless the puzzle has a solution and needs every crease.
-fn judge(take puzzle: Puzzle) -> Box<Finalist>? {
+// Returns none unless the puzzle has a solution that fits, and needs every crease.
+pub fn judge(take puzzle: Puzzle, difficulty: Difficulty) -> Box<Finalist>? {
   search = Search(puzzle)
   if puzzle.creases.any(crease => search.is_solvable_without(crease)) { return none }
-  route = try search.shortest_route()
+  route = try difficulty.solution(search)
   Box.of(Finalist { puzzle, forks: search.forks_along(route), length: route.size })
 }

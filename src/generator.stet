@@ -1,4 +1,5 @@
 // Tries candidates until enough of them need every crease, and offers the most puzzling of those.
+// If that isn't as hard as the design asks, it has the tailor look for another.
 import ./builder { Design, Site }
 import ./contest { Contest, Effort, run_try }
 import ./difficulty { any_difficulty }
@@ -8,6 +9,7 @@ import ./maze { Maze }
 import ./puzzle { Move, Puzzle }
 import ./relay
 import ./search { Search }
+import ./tailor
 
 // A smaller grid is done before threads would pay for themselves.
 const min_squares_for_threads = 200
@@ -23,7 +25,11 @@ pub fn generate(design: Design, seed: u64, effort: Effort = Effort {}, cores: In
     return fitting
   }
 
-  as_drawn(design)
+  if is_hopeless(design) { return none }
+  if design.sealed_edge() is not none { return as_drawn(design) }
+
+  tailored = tailor.find(design, seed, effort) else return as_drawn(design)
+  maze.verify(tailored, design) else panic("the tailor accepted a puzzle that the check refuses")
 }
 
 // Returns the edge of a flap that has no room for a door, if that's why the design has no maze of

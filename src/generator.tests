@@ -141,7 +141,7 @@ fn difficulty_of(puzzle: Puzzle) -> Difficulty {
 
 test "the ordinary maze is offered if it fits" (seed: u32) {
   var rng = random.new(seed), design = samples.random_design(6, edit rng)
-  effort = Effort { tries: 20, finalists: 2 }
+  effort = Effort { tries: 20, finalists: 2, work: 100_000 }
   usual = generate(design, seed, effort) else return
   design.difficulty = difficulty_of(usual.puzzle)
   expect generate(design, seed, effort)?.puzzle == usual.puzzle
@@ -151,5 +151,41 @@ test "a drawing that's a maze already, and fits, is never refused" (seed: u32) {
   var rng = random.new(seed)
   drawn = samples.random_maze(edit rng)
   design = Design { ..samples.design_of(drawn), difficulty: difficulty_of(drawn) }
-  expect generate(design, seed, Effort { tries: rng.below(20) }) is not none
+  effort = Effort { tries: rng.below(20), work: rng.below(100_000) }
+  expect generate(design, seed, effort) is not none
+}
+
+test "it finds a maze that folds a flap again" {
+  (design, folds) = each(
+    (design_of(5, 4, [(:left, 2)]), 2),
+    (design_of(8, 8, [(:bottom, 3)]), 3),
+    (design_of(8, 8, [(:right, 2), (:top, 2)]), 4),
+    (design_of(9, 8, [(:left, 1), (:left, 3)]), 3),
+  )
+
+  found = generate(Design { ..design, difficulty: Difficulty { folds } }, 1, quick)
+    else panic("it found none")
+  expect difficulty_of(found.puzzle).folds == folds
+}
+
+test "whatever it offers fits by the plain rules, and keeps its design" (seed: u32) {
+  var rng = random.new(seed), design = samples.random_design(7, edit rng)
+  low = rng.between(1, 30)
+  range = MoveRange { low, high: low + rng.below(30) }
+  folds = design.creases.size + rng.below(2)
+  design.difficulty = match rng.below(3) {
+    0 => Difficulty { folds }
+    1 => Difficulty { moves: range }
+    else => Difficulty { folds, moves: range }
+  }
+
+  found = generate(design, seed, Effort { tries: 5, finalists: 1, work: 500_000 }) else return
+  made = found.puzzle
+  actual = difficulty_of(made)
+  expect design.difficulty.folds is none or actual.folds == folds
+  expect actual.moves?.low == found.solution.size
+  expect design.difficulty.moves is none or range.low <= found.solution.size <= range.high
+  expect samples.keeps_walls(made.sheet, design.drawn) and has_full_border(made.sheet)
+  expect design.start is none or made.start == design.start
+  expect design.goal is none or made.goal == design.goal
 }

@@ -72,7 +72,7 @@ pub fn Search.new(puzzle: Puzzle) -> Search {
   search
 }
 
-fn most_foldings(crease_count: Int) -> Size {
+pub fn most_foldings(crease_count: Int) -> Size {
   if crease_count == 0 { 1 } else { 1 + crease_count * most_foldings(crease_count - 1) }
 }
 

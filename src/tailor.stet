@@ -1,0 +1,90 @@
+// The second search, which makes a maze to the difficulty that a design asks for.
+//
+// It carves a route with the right number of folds, and only fills the sheet around one that fits
+// by itself, since more passages can only make a maze easier.
+//
+// A maze's number has to make the same maze on any machine, so this counts its work and never reads
+// the clock. A change to its draws or its costs would change the mazes that numbers make.
+import ./builder { Design, Luck, Route, Site, Sprawl }
+import ./contest { Effort, Finalist, judge }
+import ./dice { Dice }
+import ./puzzle { Puzzle }
+import ./search { most_foldings }
+import ./tree { Spot, Tree }
+
+// Dead ends may line up a shortcut by chance, so a route that fits is filled up to this many times.
+const fill_tries = 8
+
+// Once there's a maze to offer, only this fraction of the work goes to finding a better one.
+const choosing_share = 10
+
+// The dice, and the work that's been done with them, in units of about a nanosecond.
+type Meter { dice: Dice, tree_cost: Int, search_cost: Int, work: Int = 0 }
+
+Meter is Luck {
+  fn pick(edit self, count: Int) -> Int { @dice.below(count) }
+
+  fn pick_end(edit self, edit tree: Tree, root: Spot, sprawl: Sprawl) -> Spot? {
+    @work += @tree_cost
+    @dice.pick_end(edit tree, root, sprawl)
+  }
+}
+
+fn Meter.new(design: Design, seed: u64) -> Meter {
+  squares = design.drawn.grid.width * design.drawn.grid.height
+  Meter {
+    dice: Dice(seed),
+    tree_cost: 300 + 6 * squares,
+    search_cost: (most_foldings(design.creases.size) + 2) * (1500 + 2 * squares),
+  }
+}
+
+// Returns the most puzzling of the mazes that it finds to fit, if there are any.
+pub fn find(design: Design, seed: u64, effort: Effort) -> Puzzle? {
+  site = Site(design)
+  var meter = Meter(design, seed), tree = Tree(), finalists = List<Box<Finalist>>()
+  while finalists.size < effort.finalists
+      and meter.work
+        < if finalists.is_empty() { effort.work } else { effort.work / choosing_share } {
+    route = fitting_route(site, design, edit tree, edit meter) else continue
+    if fitting_fill(site, design, route, edit tree, edit meter) is some(found) {
+      finalists.push(found)
+    }
+  }
+
+  finalists.max_by(finalist => (finalist.forks, finalist.length))?.puzzle
+}
+
+fn fitting_route(site: Site, design: Design, edit tree: Tree, edit meter: Meter) -> Route? {
+  fold_count = design.difficulty.folds else design.creases.size
+  sprawl = any_sprawl(edit meter.dice)
+  route = try site.carve_bare_route(fold_count, sprawl, edit tree, edit meter)
+  meter.work += meter.search_cost
+  _ = try judge(site.bare_puzzle(route), design.difficulty)
+  route
+}
+
+// There's no telling what will fit, so every scale is as likely, from a route that wanders over the
+// whole sheet to one that always takes the nearest way.
+fn any_sprawl(edit dice: Dice) -> Sprawl {
+  scale = 1 << dice.below(13)
+  1.0 / F64(1 + dice.below(scale))
+}
+
+fn fitting_fill(
+  site: Site,
+  design: Design,
+  route: Route,
+  edit tree: Tree,
+  edit meter: Meter,
+) -> Box<Finalist>? {
+  for _ in 0..fill_tries {
+    var with_doors = copy route
+    site.add_false_doors(edit with_doors, edit meter)
+    meter.work += 4 * meter.tree_cost + 2 * meter.search_cost
+    puzzle = site.fill_around(with_doors, edit tree, edit meter.dice)
+    if judge(puzzle, design.difficulty) is some(found) { return found }
+  }
+
+  none
+}
