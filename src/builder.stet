@@ -58,7 +58,7 @@ pub type Site {
 type Crossing { folds: List<Crease>, layout: Layout }
 
 // A route so far, which has come to `spot`.
-pub type Route { pub readonly canvas: Canvas, start: Spot, spot: Spot }
+pub type Route { pub canvas: Canvas, start: Spot, spot: Spot }
 
 // What makes a route's random choices. That's the dice, or else a scout's guess at them.
 pub trait Luck {

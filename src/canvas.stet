@@ -43,6 +43,12 @@ pub fn Canvas.carve(edit self, grid: Grid, face: FaceId, direction: Direction) {
   if next != no_face { @open(next, direction.opposite().bit) }
 }
 
+// Puts back the wall between a face and the one beyond it. Both stay used.
+pub fn Canvas.close(edit self, face: FaceId, direction: Direction, beyond: FaceId) {
+  @faces[face] |= direction.bit
+  @faces[beyond] |= direction.opposite().bit
+}
+
 inline fn Canvas.open(edit self, face: FaceId, bit: u8) {
   @faces[face] = (@faces[face] & ~bit) | used
 }

@@ -2,8 +2,8 @@
 // They're worked out once for a design, so that a try never has to fold anything.
 import masks
 import ./folding { Area, Crease }
-import ./sheet { Coordinate, Direction, Grid, Sheet, all_walls, max_extent }
-import ./tree { Lanes, Spot, border, spot_count, stride_of }
+import ./sheet { Coordinate, Direction, Face, Grid, Sheet, all_walls, max_extent }
+import ./tree { Lanes, Spot, border, spot_count, spot_of, stride_of }
 import ./view { View, no_paper }
 
 // `mirrored` has the bits of a spot's number that the layer's fold reverses.
@@ -48,6 +48,8 @@ pub type Layout {
   pub readonly row_sum: Int?,
   offsets: [Int; 4],
 }
+
+pub fn face_id(face: Face) -> FaceId { u16(Int(face.side) * spot_count + spot_of(face.square)) }
 
 pub fn flap_layer(crease: Crease) -> Layer {
   if crease.edge.has_upright_creases() { :side_flap } else { :end_flap }

@@ -1,15 +1,16 @@
 // The second search, which makes a maze to the difficulty that a design asks for.
 //
-// It carves a route with the right number of folds, and only fills the sheet around one that fits
-// by itself, since more passages can only make a maze easier.
+// It carves a route with the right number of folds, and adds detours if that's too short. It only
+// fills the sheet around a route that fits by itself, since more passages can only make it easier.
 //
 // A maze's number has to make the same maze on any machine, so this counts its work and never reads
 // the clock. A change to its draws or its costs would change the mazes that numbers make.
 import ./builder { Design, Luck, Route, Site, Sprawl }
 import ./contest { Effort, Finalist, judge }
+import ./detour { add_detours }
 import ./dice { Dice }
 import ./puzzle { Puzzle }
-import ./search { most_foldings }
+import ./search { Search, most_foldings }
 import ./tree { Spot, Tree }
 
 // Dead ends may line up a shortcut by chance, so a route that fits is filled up to this many times.
@@ -19,7 +20,7 @@ const fill_tries = 8
 const choosing_share = 10
 
 // The dice, and the work that's been done with them, in units of about a nanosecond.
-type Meter { dice: Dice, tree_cost: Int, search_cost: Int, work: Int = 0 }
+type Meter { dice: Dice, tree_cost: Int, search_cost: Int, detour_cost: Int, work: Int = 0 }
 
 Meter is Luck {
   fn pick(edit self, count: Int) -> Int { @dice.below(count) }
@@ -36,6 +37,7 @@ fn Meter.new(design: Design, seed: u64) -> Meter {
     dice: Dice(seed),
     tree_cost: 300 + 6 * squares,
     search_cost: (most_foldings(design.creases.size) + 2) * (1500 + 2 * squares),
+    detour_cost: 400 * squares,
   }
 }
 
@@ -58,7 +60,30 @@ pub fn find(design: Design, seed: u64, effort: Effort) -> Puzzle? {
 fn fitting_route(site: Site, design: Design, edit tree: Tree, edit meter: Meter) -> Route? {
   fold_count = design.difficulty.folds else design.creases.size
   sprawl = any_sprawl(edit meter.dice)
-  route = try site.carve_bare_route(fold_count, sprawl, edit tree, edit meter)
+  var route = try site.carve_bare_route(fold_count, sprawl, edit tree, edit meter)
+  if design.difficulty.moves is some(range) {
+    meter.work += meter.search_cost
+    bare = site.bare_puzzle(route)
+    solution = try Search(bare).shortest_route()
+
+    // A detour adds two moves.
+    detours = max(range.low - solution.size, 0).ceil_div(2)
+    if solution.size + 2 * detours > range.high { return none }
+    if detours > 0 {
+      meter.work += meter.detour_cost
+      if not add_detours(
+        edit route.canvas,
+        detours,
+        bare,
+        solution,
+        design.drawn,
+        edit meter.dice,
+      ) {
+        return none
+      }
+    }
+  }
+
   meter.work += meter.search_cost
   _ = try judge(site.bare_puzzle(route), design.difficulty)
   route

@@ -40,3 +40,10 @@ test "it gives up on what can't be made" {
   asked = each(Difficulty { folds: 12 }, Difficulty { moves: MoveRange { low: 1, high: 3 } })
   expect find(design_for(asked), 1, quick) is none
 }
+
+test "it makes a route of an exact length, even one that covers most of the sheet" {
+  (folds, moves) = each((1, 4), (1, 41), (1, 70), (3, 40), (3, 65))
+  asked = Difficulty { folds, moves: MoveRange { low: moves, high: moves } }
+  made = find(design_for(asked), 1, quick) else panic("it found none")
+  expect Search(made).shortest_route()?.size == moves
+}
