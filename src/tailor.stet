@@ -16,8 +16,11 @@ import ./tree { Spot, Tree }
 // Dead ends may line up a shortcut by chance, so a route that fits is filled up to this many times.
 const fill_tries = 8
 
-// Once there's a maze to offer, only this fraction of the work goes to finding a better one.
-const choosing_share = 10
+// After this fraction of the work, it settles for the first maze that fits.
+const early_share = 10
+
+// If the folds are left open, a late try may make up to this many more than one for each crease.
+const max_spare_folds = 3
 
 // The dice, and the work that's been done with them, in units of about a nanosecond.
 type Meter { dice: Dice, tree_cost: Int, search_cost: Int, detour_cost: Int, work: Int = 0 }
@@ -45,10 +48,14 @@ fn Meter.new(design: Design, seed: u64) -> Meter {
 pub fn find(design: Design, seed: u64, effort: Effort) -> Puzzle? {
   site = Site(design)
   var meter = Meter(design, seed), tree = Tree(), finalists = List<Box<Finalist>>()
-  while finalists.size < effort.finalists
-      and meter.work
-        < if finalists.is_empty() { effort.work } else { effort.work / choosing_share } {
-    route = fitting_route(site, design, edit tree, edit meter) else continue
+  while finalists.size < effort.finalists and meter.work < effort.work {
+    is_late = meter.work >= effort.work / early_share
+    if is_late and not finalists.is_empty() { break }
+
+    // Drawn walls may only leave routes that fold a flap again, even if no folds were asked for.
+    fold_count = design.difficulty.folds
+      else (design.creases.size + if is_late { meter.pick(max_spare_folds + 1) } else { 0 })
+    route = fitting_route(site, design, fold_count, edit tree, edit meter) else continue
     if fitting_fill(site, design, route, edit tree, edit meter) is some(found) {
       finalists.push(found)
     }
@@ -57,8 +64,13 @@ pub fn find(design: Design, seed: u64, effort: Effort) -> Puzzle? {
   finalists.max_by(finalist => (finalist.forks, finalist.length))?.puzzle
 }
 
-fn fitting_route(site: Site, design: Design, edit tree: Tree, edit meter: Meter) -> Route? {
-  fold_count = design.difficulty.folds else design.creases.size
+fn fitting_route(
+  site: Site,
+  design: Design,
+  fold_count: Int,
+  edit tree: Tree,
+  edit meter: Meter,
+) -> Route? {
   sprawl = any_sprawl(edit meter.dice)
   var route = try site.carve_bare_route(fold_count, sprawl, edit tree, edit meter)
   if design.difficulty.moves is some(range) {

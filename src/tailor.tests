@@ -1,5 +1,6 @@
 import ./difficulty { Difficulty, MoveRange }
 import ./folding { Crease }
+import ./samples
 import ./sheet { Face, Grid, Sheet, Side, Square, all_walls }
 
 const quick = Effort { finalists: 2, work: 10_000_000 }
@@ -46,4 +47,14 @@ test "it makes a route of an exact length, even one that covers most of the shee
   asked = Difficulty { folds, moves: MoveRange { low: moves, high: moves } }
   made = find(design_for(asked), 1, quick) else panic("it found none")
   expect Search(made).shortest_route()?.size == moves
+}
+
+test "if only moves are asked for, it folds a flap again where the drawn walls need that" {
+  drawn = find(design_for(three_folds), 1, quick) else panic("it found none")
+  design = Design {
+    ..samples.design_of(drawn),
+    difficulty: Difficulty { moves: MoveRange { low: 1, high: 99 } },
+  }
+
+  expect find(design, 2, quick) == drawn
 }
