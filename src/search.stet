@@ -279,11 +279,13 @@ pub fn Search.route_with_folds(self, fold_count: u8) -> List<Move>? {
   }
 
   // Such a solution comes to each of its places with the fewest folds. So it makes no fold that
-  // leaves the count as it was, and no opening that lowers it.
+  // leaves the count as it was or takes it too high, and no opening that lowers it.
   for place, count in counts {
     if count > fold_count { continue }
     for move in unfold..@foldings[place / folding_size].move_count {
-      if @allows(place, move) and counts[@after(place, move)] != count + fold_cost(place, move) {
+      if not @allows(place, move) { continue }
+      made = count + fold_cost(place, move)
+      if made > fold_count or made != counts[@after(place, move)] {
         frugal.moves[place] &= ~(u8(1) << move)
       }
     }

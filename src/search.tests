@@ -108,6 +108,20 @@ test "it finds the shortest route with the fewest folds, and none with another n
   }
 }
 
+test "a route can't make a spare fold, and then open it on a square that takes fewer" {
+  // Now the way around starts after passing under the flap, and leads straight to G.
+  var puzzle = samples.two_ways(6)
+  puzzle.sheet.add_wall(Face { side: :front, square: Square { x: 2, y: 3 } }, :right)
+  puzzle.sheet.remove_wall(Face { side: :front, square: Square { x: 5, y: 1 } }, :up)
+  for x in 3..6 {
+    puzzle.sheet.remove_wall(Face { side: :front, square: Square { x, y: 0 } }, :left)
+  }
+
+  route = Search(puzzle).route_with_folds(1) else panic("one fold wins")
+  expect plain_play.wins(puzzle, 2) == [(1, 16), (2, 13)]
+  expect (count_folds(route), route.size) == (1, 16)
+}
+
 fn expect_plain_answers(puzzle: Puzzle) {
   search = Search(puzzle)
   plain = plain_search.Search(puzzle)
