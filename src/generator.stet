@@ -19,6 +19,30 @@ const min_squares_for_threads = 200
 pub fn generate(design: Design, seed: u64, effort: Effort = Effort {}, cores: Int = 1) -> Maze? {
   claim if result is some(found) { found.design == design }
 
+  // It offers the seed's ordinary maze, unless a difficulty was asked for and that maze fails the
+  // check. Without a difficulty, there's no second search.
+  claim before ordinary_maze(plain, first_seed, limits, _) {
+    plain == without_difficulty(design) and first_seed == seed and limits == effort
+  }
+
+  claim last ordinary_maze(_, _, _, _) returned made
+    and if design.difficulty == any_difficulty {
+      result == made
+    } else {
+      made is not some(usual)
+        or result?.puzzle == usual.puzzle
+        or maze.verify(usual.puzzle, design) returned none
+    }
+
+  claim before tailor.find(asked, next_seed, _) {
+    asked == design and next_seed == seed and design.difficulty != any_difficulty
+  }
+
+  // It gives up only if the design is hopeless, or if the drawing as it is won't do either.
+  claim if result is none {
+    is_hopeless(design) returned true or as_drawn(design) returned none
+  }
+
   ordinary = ordinary_maze(without_difficulty(design), seed, effort, cores)
   if design.difficulty == any_difficulty { return ordinary }
   if ordinary is some(usual) and maze.verify(usual.puzzle, design) is some(fitting) {
