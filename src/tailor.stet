@@ -9,6 +9,7 @@ import ./builder { Design, Luck, Route, Site, Sprawl }
 import ./contest { Effort, Finalist, judge }
 import ./detour { add_detours }
 import ./dice { Dice }
+import ./difficulty { MoveRange }
 import ./puzzle { Puzzle }
 import ./search { Search, most_foldings }
 import ./tree { Spot, Tree }
@@ -73,32 +74,35 @@ fn fitting_route(
 ) -> Route? {
   sprawl = any_sprawl(edit meter.dice)
   var route = try site.carve_bare_route(fold_count, sprawl, edit tree, edit meter)
-  if design.difficulty.moves is some(range) {
-    meter.work += meter.search_cost
-    bare = site.bare_puzzle(route)
-    solution = try Search(bare).shortest_route()
-
-    // A detour adds two moves.
-    detours = max(range.low - solution.size, 0).ceil_div(2)
-    if solution.size + 2 * detours > range.high { return none }
-    if detours > 0 {
-      meter.work += meter.detour_cost
-      if not add_detours(
-        edit route.canvas,
-        detours,
-        bare,
-        solution,
-        design.drawn,
-        edit meter.dice,
-      ) {
-        return none
-      }
-    }
+  if design.difficulty.moves is some(range)
+      and not stretch(edit route, site, design, range, edit meter) {
+    return none
   }
 
   meter.work += meter.search_cost
   _ = try judge(site.bare_puzzle(route), design.difficulty)
   route
+}
+
+// Adds just enough detours to bring a route into the range. Returns false if that can't be done.
+fn stretch(
+  edit route: Route,
+  site: Site,
+  design: Design,
+  range: MoveRange,
+  edit meter: Meter,
+) -> Bool {
+  meter.work += meter.search_cost
+  bare = site.bare_puzzle(route)
+  solution = Search(bare).shortest_route() else return false
+
+  // A detour adds two moves.
+  count = max(range.low - solution.size, 0).ceil_div(2)
+  if solution.size + 2 * count > range.high { return false }
+  if count == 0 { return true }
+
+  meter.work += meter.detour_cost
+  add_detours(edit route.canvas, count, bare, solution, design.drawn, edit meter.dice)
 }
 
 // There's no telling what will fit, so every scale is as likely, from a route that wanders over the
