@@ -417,6 +417,13 @@ for seed in range(5):
     play("8x8 --left 2 --right 2 --top 2 --bottom 2", seed)
     play("4x4 --left 1 --right 1 --top 1", seed)
     play("15x8 --right 1 --top 1 --bottom 2 --bottom 3", seed)
+    play("7x5 --bottom 1 --left 2 --folds 3", seed, DRAWING)
+    play("7x5 --bottom 1 --left 2 --moves 36-36", seed, DRAWING)
+    play("8x8 --left 3 --folds 3", seed)
+    play("8x8 --left 3 --folds 2 --moves 30-45", seed)
+    play("10x12 --left 3 --top 3 --folds 5", seed)
+    play("10x12 --left 3 --top 3 --moves 20-30", seed)
+    play("12x9 --right 3 --right 5 --right 2 --folds 4 --moves 100-110", seed)
 
 play("2x32 --top 5 --bottom 6", 1)
 play("32x32 --left 8 --right 5 --top 9 --bottom 7 --paper letter", 1)
@@ -426,3 +433,5 @@ play("32x32 --left 15 --right 15 --top 15 --bottom 15", 1)
 play("5x9 --left 2 --folds 1", 0)
 play("5x9 --left 2 --folds 1 --paper letter", 0)
 play("10x12 --left 3 --top 3 --folds 2 --moves 55-127", 0)
+play("16x20 --left 4 --right 3 --top 5 --folds 8", 0)
+play("32x32 --left 8 --right 5 --top 9 --bottom 7 --folds 12 --moves 1000-1000", 0)

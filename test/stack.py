@@ -75,6 +75,17 @@ def odd(index):
     return options, drawing(columns, rows, 0.15, marks) if index % 3 else None
 
 
+def hard(index):
+    """Asks for folds, moves or both, with or without a drawing."""
+    columns, rows = between(8, 13 + index), between(8, 13 + index)
+    edges = EDGES[index % 4 :]
+    low = between(30, columns * rows)
+    folds, moves = f" --folds {len(edges) + between(0, 3)}", f" --moves {low}-{low + index}"
+    options = f"{columns}x{rows}" + creases(edges, 2, 3) + [folds, moves, folds + moves][index % 3]
+    marks = {(0, 0): "S", (columns - 1, rows - 1): "G"}
+    return options, drawing(columns, rows, 0.05, marks) if index % 5 < 2 else None
+
+
 def run_stack(designs, environment):
     digest, seconds, failures = hashlib.sha256(), 0, 0
     for seed, (options, walls) in enumerate(designs):
@@ -103,6 +114,7 @@ STACKS = [
     (large, "8948bb49e505f2ee"),
     (drawn, "5a7a27f3db4854e5"),
     (odd, "5968a081f6a22ac9"),
+    (hard, "826bf5cbc770f71c"),
 ]
 
 ONE_CORE = {**os.environ, "STET_CORES": "1"}
