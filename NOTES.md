@@ -41,6 +41,8 @@
   it is, if that fits. A near miss is never offered. A run without them gets no second search.
 - The second search stops after a fixed amount of work, and not by the clock. With the first, that
   takes ten seconds at most. So here too, finding none doesn't mean that none exists.
+- Of up to 24 mazes that the second search finds, the one with the most forks is offered. With
+  `--moves` alone, it folds each crease once, and only tries up to three more folds if that fails.
 - With `--folds`, the printed solution is one of the shortest that makes just that many folds. An
   equally short one may make more.
 - The values of `--folds` and `--moves` are written in digits alone, with no sign or space.

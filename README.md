@@ -17,6 +17,25 @@ Leave out `--seed` for a new maze. A grid can be up to 32x32, with one to four c
 `--left`, `--right`, `--top` and `--bottom`, each less than halfway in. `--paper letter` replaces
 A4, and `--out FOLDER` says where to save.
 
+## Choosing how hard it is
+Each run ends by saying what it made, as in "The solution has 42 moves, with 3 folds." To ask for
+something else, use either of these options, or both:
+
+    tmp/paper-maze 8x8 --left 3 --folds 2 --moves 30-45
+
+- `--folds N` makes a maze that can't be won with fewer than N folds, and whose printed solution has
+  just N. Folding a flap again counts, and opening doesn't. N runs from the number of creases to 12,
+  and the front page gives it.
+- `--moves LOW-HIGH` makes one whose shortest solution has LOW to HIGH moves, from 1 to 9999. A
+  step, a fold and an opening each count as one.
+
+If the number's usual maze fits, you get that. Otherwise it looks for another, which mostly takes
+well under a second. If it finds none, it exits with 1 and saves nothing, after about three seconds
+at most. Each fold uses two squares along its flap's edge, so many folds need a large grid.
+
+Both work with drawn walls, though a large drawing that's nearly full may get "found no maze" when
+one exists. `--sketch` checks their values, and otherwise ignores them.
+
 ## Drawing your own walls
 
     tmp/paper-maze 5x3 --left 2 --sketch > walls.txt
@@ -37,7 +56,8 @@ Then make a maze around them:
 
     tmp/paper-maze 5x3 --left 2 --walls walls.txt
 
-A drawing that has S and G, and is a maze already, is never refused. It may still gain walls.
+A drawing that has S and G, and is a maze already, is never refused if it fits any `--folds` and
+`--moves` that you gave. It may still gain walls.
 
 It exits with 1 if it finds no maze, 2 for a mistake in the options or the drawing, and 3 if it
 can't save. If it can't print, it exits with 101, or with 141 for a closed pipe, and any maze has
@@ -56,10 +76,13 @@ Even if they don't, open the last one that you folded first, and never while you
 
 ## What's proved, and what's tested
 **Checked for every maze, by a check that's proved** (src/maze.stet and src/evidence.stet). The
-builder and the search only propose a maze. If one failed this check, the program would stop and
-save nothing.
+builder and the searches only propose a maze. If one failed this check, the program would stop and
+save nothing, unless it was just being tried for a fit to `--folds` or `--moves`.
 - Its route follows the rules from the start to the goal, and no solution has fewer moves.
 - No way of playing, however long, wins without using every crease. So it can't be solved flat.
+- With `--folds N`, no way of playing, however long, wins with fewer than N folds, and its route
+  makes exactly N.
+- With `--moves`, no solution has fewer than LOW moves, and its route has at most HIGH.
 - It has the grid and the creases of your design, every wall that you drew, and your S and G.
 - A wall between two squares belongs to both, so the wall that's printed is the one that was
   checked.
@@ -78,6 +101,9 @@ save nothing.
 - **Giving up at once** (src/generator.stet). That only happens to a drawing that can't be solved,
   whatever walls are added, or that leaves a flap no room for a door. More walls might have made a
   maze of the second kind. Nothing is proved about a design for which all the tries fail.
+- **The usual maze comes first** (src/generator.stet). With `--folds` or `--moves`, the maze that the
+  number makes without them is offered unless the check refuses it. Without them, there's no second
+  search. That the check accepts every maze that fits is only tested.
 - **The walls in the pictures** (src/view.stet and src/picture.stet). A picture gets a box for each
   wall of its view, and for no other wall. The front's view has just the front's walls, and the
   back's has each behind its place on the front. A folded view has a wall between two squares just
@@ -99,14 +125,20 @@ The proofs are about calls that return, so they don't rule out a panic.
 **Only tested:**
 - The plain version of folding agrees with a model of real paper, folded in piles.
 - The generator finds mazes, with a full border on the front, and the check accepts them. It finds
-  one for every drawing that's a maze already.
+  one for every drawing that's a maze already, and fits.
+- The second search. test/difficulty.py asks it for six kinds of maze with 20 numbers each, and
+  checks that they're found in two seconds, differ, and are full of passages. It also checks that
+  giving up at 32x32 takes under ten seconds. The fewest folds are compared with a plain search by
+  the rules.
 - The fast builder and search give just what their plain versions in the tests give, down to the
   choice among equally short routes and the count of forks. The scout's guesses are mostly right,
   which only matters for speed.
-- Several cores give the same maze as one, and 80 sample runs print and save just the bytes
+- Several cores give the same maze as one, and 100 sample runs print and save just the bytes
   that test/stack.py has digests of.
-- The options give the grid and the creases that they name, and the terminal shows the maze. The
-  file that `--walls` names is the one that's read.
+- The options give the grid, the creases, the folds and the moves that they name, and the terminal
+  shows the maze. The file that `--walls` names is the one that's read.
+- The numbers in "The solution has…" and in the front page's line about folds, and that this line
+  is clear of the grid and the rules.
 - Saving. A new maze replaces no file, and a kill, a power cut or a disk fault leaves no maze beside
   another's solution.
 - The ink. test/play_printed.py, which needs Python 3, puts a PDF's back behind its front, folds it,
