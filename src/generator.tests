@@ -130,7 +130,7 @@ test "a drawing that's a maze already is never refused, however few the tries" (
 // Returns all that can be asked of a maze. That leaves out the folds if its shortest solution makes
 // more than it has to.
 fn difficulty_of(puzzle: Puzzle) -> Difficulty {
-  wins = plain_play.wins(puzzle, 6)
+  wins = plain_play.wins(puzzle, 7)
   (folds, moves) = wins.min() else panic("so small a maze takes few folds")
   fewest = wins.map(win => win.1).min() else moves
   Difficulty {
