@@ -86,21 +86,38 @@ fn plain_generate(design: Design, seed: u64, effort: Effort) -> (Puzzle, List<Mo
     if finalists.size == effort.finalists { break }
     candidate =
       plain_builder.build(design, 0.1 + 0.9 / (1.0 + F64(tries) / 200.0), edit rng) else continue
-    search = plain_search.Search(candidate)
-    if candidate.creases.any(crease => search.is_solvable_without(crease)) { continue }
-    if search.shortest_route() is some(route) { finalists.push((candidate, route)) }
+    if plain_solution(candidate) is some(route) { finalists.push((candidate, route)) }
   }
 
+  if finalists.is_empty() { return plain_as_drawn(design) }
   try finalists.max_by(((puzzle, route)) => (plain_search.forks(puzzle, route), route.size))
 }
 
-test "it offers the maze that the plain version does" (seed: u32) {
+// Returns none unless the puzzle has a solution and needs every crease.
+fn plain_solution(puzzle: Puzzle) -> List<Move>? {
+  search = plain_search.Search(puzzle)
+  if puzzle.creases.any(crease => search.is_solvable_without(crease)) { return none }
+  search.shortest_route()
+}
+
+fn plain_as_drawn(design: Design) -> (Puzzle, List<Move>)? {
+  var sheet = design.drawn
+  sheet.add_front_border()
+  drawn = Puzzle { sheet, creases: design.creases, start: try design.start, goal: try design.goal }
+  (drawn, try plain_solution(drawn))
+}
+
+fn expect_plain_maze(seed: u32) {
   var rng = random.new(seed)
   design = samples.random_design(7, edit rng)
   effort = Effort { tries: 12, finalists: rng.between(1, 5) }
   expect generate(design, seed, effort).map(found => (found.puzzle, found.solution))
     == plain_generate(design, seed, effort)
 }
+
+test "it offers the maze that the plain version does" (seed: u32) { expect_plain_maze(seed) }
+
+test "both versions offer a drawing that's a maze, if no try gave one" { expect_plain_maze(49157) }
 
 test "a maze keeps all of its design, and has a full border on the front" (seed: u32) {
   var rng = random.new(seed)
