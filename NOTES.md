@@ -1,9 +1,7 @@
 # Notes
 
 ## Open questions about the spec
-- **What if a drawing leaves a flap no room for a door, is a maze anyway, and doesn't fit `--folds`
-  or `--moves`?** Such a drawing isn't refused without those options, so here it exits with 1 and
-  names them. It's "no room for a door", with 2, just where a run without them would say so.
+None.
 
 ## Rules that must always hold
 1. The solution that comes with a maze takes me from the start to the goal, and never through a
@@ -11,7 +9,8 @@
 2. I can't solve a maze while it lies flat, or while I leave any one of its creases unused.
 3. I'm never asked to make or open a fold that hides or moves the square that I'm on.
 4. A folded view shows what I'd see on real paper, square by square, with its walls mirrored.
-5. The two printed sides line up, so that the paper in my hands is the maze that was checked.
+5. The two printed sides line up, so that the paper in my hands is the maze that was checked. With
+   `--one-sided`, that holds once I've folded the piece in half, for the doors on that fold too.
 6. Every wall that I drew is in the maze, where I drew it, and so are my S and G.
 7. A maze's number makes the same maze from the same options, in every version and on any number of
    cores.
@@ -19,6 +18,8 @@
    printed solution makes exactly N.
 9. A maze that was made with `--moves LOW-HIGH` has no solution with fewer than LOW moves, and its
    printed one has at most HIGH.
+10. `--one-sided` changes only the maze's PDF and the message that says what was saved. The terminal
+    shows the same maze, and the solution's PDF has the same bytes.
 
 ## Other rules that a user would notice
 - A side has 2 to 32 squares, and a maze has 1 to 4 creases.
@@ -45,9 +46,19 @@
   `--moves` alone, it folds each crease once, and only tries up to three more folds if that fails.
 - With `--folds`, the printed solution is one of the shortest that makes just that many folds. An
   equally short one may make more.
+- A drawing that leaves a flap no room for a door, is a maze anyway, and doesn't fit `--folds` or
+  `--moves` exits with 1 and names them. It's "no room for a door", with 2, just where a run without
+  them would say so.
 - The values of `--folds` and `--moves` are written in digits alone, with no sign or space.
 - A gap in a drawing may become a wall: only walls, S and G are kept. The front always has a full
   border.
+- With `--one-sided`, the two halves together fit in the space that a two-sided grid may take, with
+  squares as large as that allows, up to the same 64 points. The two ways to join them are compared
+  after that limit, so a grid that reaches it both ways has its back on the right.
+- A back that's below the front is printed upside down from the one in the terminal, so that it
+  lands behind the front. Its letters are upright on the page.
+- On a one-sided page, each half's walls stop at the line where they're joined, and the back's border
+  is no thicker than the front's. A pale hairline shows where to cut wherever the back has no border.
 - A new maze gets a number that no maze or solution in its folder has.
 - Giving `--seed` a number that's in the folder already replaces both of its files. If either can't
   be written, both stay as they were, and the command exits with 3. A kill or a disk fault at the
