@@ -52,6 +52,15 @@ pub fn Crease.turned_over(self, grid: Grid) -> Crease {
   }
 }
 
+// Returns where the crease is on the back of the sheet, once that's tipped over, top to bottom.
+pub fn Crease.tipped_over(self, grid: Grid) -> Crease {
+  match @edge {
+    :top => Crease { edge: :bottom, line: grid.height - @line }
+    :bottom => Crease { edge: :top, line: grid.height - @line }
+    :left | :right => self
+  }
+}
+
 pub fn Area.of_grid(grid: Grid) -> Area {
   Area { left: 0, top: 0, right: grid.width, bottom: grid.height }
 }

@@ -89,3 +89,11 @@ test "a crease that's been lifted with a wider flap can't be folded" {
   expect not area.can_fold(Crease { edge: :left, line: each(2, 3) })
   expect area.can_fold(Crease { edge: :left, line: 4 })
 }
+
+test "tipping the sheet over swaps the top's creases with the bottom's, and leaves the others" {
+  grid = Grid { width: 9, height: 7 }
+  (edge, tipped) = each((Edge.top, Edge.bottom), (:bottom, :top), (:left, :left), (:right, :right))
+  depth = each(1..=3)
+  expect Crease.at_depth(grid, edge, depth)?.tipped_over(grid)
+    == Crease.at_depth(grid, tipped, depth)
+}

@@ -98,6 +98,15 @@ pub proof fn back_is_true(sheet: Sheet, square: Square, direction: Direction) {
   ) == sheet.has_wall(Face { side: :back, square }, direction)
 }
 
+// And so does the picture of the back that's tipped over, top to bottom.
+pub proof fn tipped_back_is_true(sheet: Sheet, square: Square, direction: Direction) {
+  require sheet.is_consistent(), sheet.grid.has(square)
+  claim View.tipped_over(sheet).has_wall_beside(
+    Square { x: square.x, y: sheet.grid.height - 1 - square.y },
+    if direction is :up | :down { direction.opposite() } else { direction },
+  ) == sheet.has_wall(Face { side: :back, square }, direction)
+}
+
 // In a picture of the folded sheet, there's a wall between two squares just if the rules stop a
 // step there.
 pub proof fn walls_stop_steps(view: View, puzzle: Puzzle, place: Place, direction: Direction) {
@@ -147,6 +156,26 @@ pub simd fn View.turned_over(sheet: Sheet) -> View {
   var cells = [empty_row; max_extent]
   for y in 0..area.bottom {
     row = look_up(left_for_right, reversed(sheet.back[y], sheet.grid.width))
+    cells[y] = blend(is_paper, row, empty_row)
+  }
+
+  View { area, cells }
+}
+
+// Returns the back as it looks when the sheet is tipped over, top to bottom.
+pub simd fn View.tipped_over(sheet: Sheet) -> View {
+  claim result.area == Area.of_grid(sheet.grid)
+  claim every y in 0..sheet.grid.height {
+    every x in 0..sheet.grid.width {
+      result.cells[y][x] == up_for_down[sheet.back[sheet.grid.height - 1 - y][x]]
+    }
+  }
+
+  area = Area.of_grid(sheet.grid)
+  is_paper = columns_of(area)
+  var cells = [empty_row; max_extent]
+  for y in 0..area.bottom {
+    row = look_up(up_for_down, sheet.back[sheet.grid.height - 1 - y])
     cells[y] = blend(is_paper, row, empty_row)
   }
 

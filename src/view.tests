@@ -28,6 +28,19 @@ test "every crease of the largest sheet matches the square-by-square version" {
   for crease in samples.all_creases(sheet.grid) { expect_plain_view(sheet, [crease]) }
 }
 
+test "a back that's tipped over is one that's turned over, upside down" (grid: Grid, seed: u32) {
+  var rng = random.new(seed)
+  sheet = samples.random_sheet(grid, 2, edit rng)
+  (tipped, turned) = (View.tipped_over(sheet), View.turned_over(sheet))
+  for square in grid.squares() {
+    opposite = Square { x: grid.width - 1 - square.x, y: grid.height - 1 - square.y }
+    for direction in Direction.all {
+      expect (tipped.cell(square) & direction.bit != 0)
+        == (turned.cell(opposite) & direction.opposite().bit != 0)
+    }
+  }
+}
+
 test "a grid line shows a wall if a square on either side of it does" (grid: Grid, seed: u32) {
   var rng = random.new(seed)
   sheet = samples.random_sheet(grid, 4, edit rng)
