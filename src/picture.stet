@@ -1,5 +1,5 @@
 // Draws the parts of a maze on a page.
-import ./folding { Area, Crease, Line }
+import ./folding { Area, Crease, Edge, Line }
 import ./pdf { Brush, Color, Font, Page, Pen, Point, Span }
 import ./sheet { Grid, Square, max_extent }
 import ./view { View }
@@ -27,6 +27,13 @@ const wall_count = 2 * max_extent + 2
 
 // Where a grid is on a page. `pitch` is the size of a square.
 pub data Frame { grid: Grid, origin: Point, pitch: F64 }
+
+// The walls that touch each edge of the paper reach this many points farther beyond it than usual.
+pub data Bleed { left: F64 = 0.0, top: F64 = 0.0, right: F64 = 0.0, bottom: F64 = 0.0 }
+
+pub fn Bleed.all_round(points: F64) -> Bleed {
+  Bleed { left: points, top: points, right: points, bottom: points }
+}
 
 // Returns the largest frame that fits in a box, centered across it and starting at its top.
 pub fn Frame.fit(grid: Grid, top_left: Point, width: F64, height: F64) -> Frame {
@@ -61,8 +68,20 @@ pub fn Frame.outline(self, edit page: Page, area: Area, pen: Pen) {
   )
 }
 
-// Walls that touch the paper's edge reach `bleed` points farther beyond it.
-pub fn Frame.draw_walls(self, edit page: Page, view: View, bleed: F64 = 0.0) {
+// A wall is centered on its grid line. Returns the bleed that takes off what's beyond one edge.
+pub fn Frame.trimmed_at(self, edge: Edge) -> Bleed {
+  trim = -@half_wall()
+  match edge {
+    :left => Bleed { left: trim }
+    :right => Bleed { right: trim }
+    :top => Bleed { top: trim }
+    :bottom => Bleed { bottom: trim }
+  }
+}
+
+fn Frame.half_wall(self) -> F64 { wall_width * @pitch / 2.0 }
+
+pub fn Frame.draw_walls(self, edit page: Page, view: View, bleed: Bleed = Bleed {}) {
   // Each box that's drawn is that of one of the view's walls.
   claim before Page.fill_spans(_, _, wide, tall) {
     any y in view.area.top..=view.area.bottom {
@@ -107,7 +126,7 @@ pub fn Frame.draw_walls(self, edit page: Page, view: View, bleed: F64 = 0.0) {
   }
 }
 
-spec fn Frame.has_drawn_line(self, page: Page, view: View, y: Line, bleed: F64) -> Bool {
+spec fn Frame.has_drawn_line(self, page: Page, view: View, y: Line, bleed: Bleed) -> Bool {
   every wall in 0..wall_count {
     if is_present(view, y, wall) {
       is_drawn(
@@ -122,12 +141,13 @@ spec fn is_drawn(across: Span, down: Span) -> Bool {
   Page.fill_spans(_, _, across, down) returned _
 }
 
-fn Frame.span_across(self, page: Page, area: Area, wall: Int, bleed: F64) -> Span {
-  page.across(@reach(@origin.x, wall / 2, wall / 2 + 1 - wall % 2, area.left, area.right, bleed))
+fn Frame.span_across(self, page: Page, area: Area, wall: Int, bleed: Bleed) -> Span {
+  (from, to) = (wall / 2, wall / 2 + 1 - wall % 2)
+  page.across(@reach(@origin.x, from, to, area.left, area.right, (bleed.left, bleed.right)))
 }
 
-fn Frame.span_down(self, page: Page, area: Area, y: Int, length: Int, bleed: F64) -> Span {
-  page.down(@reach(@origin.y, y, y + length, area.top, area.bottom, bleed))
+fn Frame.span_down(self, page: Page, area: Area, y: Int, length: Int, bleed: Bleed) -> Span {
+  page.down(@reach(@origin.y, y, y + length, area.top, area.bottom, (bleed.top, bleed.bottom)))
 }
 
 // Puts the numbers of the walls that begin on a level grid line at the start of `present`, and
@@ -165,7 +185,7 @@ spec fn is_present(view: View, y: Line, wall: Int) -> Bool {
 }
 
 // Returns where a wall's ink begins and ends along one axis. The wall runs from one grid line to
-// another, and the paper from `low` to `high`.
+// another, and the paper from `low` to `high`, with a bleed at each.
 fn Frame.reach(
   self,
   origin: F64,
@@ -173,11 +193,11 @@ fn Frame.reach(
   to: Int,
   low: Int,
   high: Int,
-  bleed: F64,
+  bleeds: (F64, F64),
 ) -> (F64, F64) {
-  half = wall_width * @pitch / 2.0
-  before = if from == low { half + bleed } else { half }
-  after = if to == high { half + bleed } else { half }
+  half = @half_wall()
+  before = if from == low { half + bleeds.0 } else { half }
+  after = if to == high { half + bleeds.1 } else { half }
   (origin + @pitch * F64(from) - before, origin + @pitch * F64(to) + after)
 }
 

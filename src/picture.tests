@@ -1,9 +1,10 @@
 import random
 import ./pdf { Paper }
 import ./samples
+import ./sheet { Sheet }
 
 // The plain version, which works out each wall's box by itself.
-fn Frame.draw_walls_plainly(self, edit page: Page, view: View, bleed: F64) {
+fn Frame.draw_walls_plainly(self, edit page: Page, view: View, bleed: Bleed) {
   area = view.area
   for y in area.top..=area.bottom {
     for x in area.left..=area.right {
@@ -18,12 +19,12 @@ fn Frame.draw_walls_plainly(self, edit page: Page, view: View, bleed: F64) {
   }
 }
 
-fn Frame.draw_wall(self, edit page: Page, wall: Area, paper: Area, bleed: F64) {
+fn Frame.draw_wall(self, edit page: Page, wall: Area, paper: Area, bleed: Bleed) {
   half = wall_width * @pitch / 2.0
-  left = if wall.left == paper.left { half + bleed } else { half }
-  top = if wall.top == paper.top { half + bleed } else { half }
-  right = if wall.right == paper.right { half + bleed } else { half }
-  bottom = if wall.bottom == paper.bottom { half + bleed } else { half }
+  left = if wall.left == paper.left { half + bleed.left } else { half }
+  top = if wall.top == paper.top { half + bleed.top } else { half }
+  right = if wall.right == paper.right { half + bleed.right } else { half }
+  bottom = if wall.bottom == paper.bottom { half + bleed.bottom } else { half }
 
   top_left = @corner(wall.left, wall.top).moved(-left, -top)
   page.fill_box(top_left, @corner(wall.right, wall.bottom).moved(right, bottom), ink)
@@ -38,8 +39,24 @@ test "walls are drawn as the plain version draws them" (grid: Grid, paper: Paper
   }
 
   frame = Frame.fit(grid, Point { x: 44.0, y: 88.0 }, 250.0, 215.0)
-  bleed = 8.0 * F64(rng.below(2))
+  bleeds = [Bleed {}, Bleed.all_round(8.0)] + Edge.all.map(edge => frame.trimmed_at(edge))
+  bleed = bleeds[rng.below(bleeds.size)]
   frame.draw_walls(edit page, view, bleed)
   frame.draw_walls_plainly(edit plain, view, bleed)
   expect page.commands() == plain.commands()
+}
+
+test "trimmed walls stop at that edge, and still reach past the opposite one" {
+  grid = Grid { width: 3, height: 2 }
+  frame = Frame { grid, origin: Point { x: 100.0, y: 100.0 }, pitch: 50.0 }
+  (edge, kept, trimmed) = each(
+    (Edge.left, "246.00 638.00 8.00 58.00", "100.00 638.00 4.00 58.00"),
+    (:right, "96.00 638.00 8.00 58.00", "246.00 638.00 4.00 58.00"),
+    (:top, "96.00 588.00 58.00 8.00", "96.00 688.00 58.00 4.00"),
+    (:bottom, "96.00 688.00 58.00 8.00", "96.00 592.00 58.00 4.00"),
+  )
+
+  var page = Page(:letter)
+  frame.draw_walls(edit page, View.flat(Sheet.solid(grid)), frame.trimmed_at(edge))
+  expect page.commands().contains("rg {kept} re") and page.commands().contains("rg {trimmed} re")
 }

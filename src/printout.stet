@@ -2,7 +2,7 @@
 import ./folding { Area, Crease }
 import ./maze { Maze }
 import ./pdf { Font, Page, Paper, Point }
-import ./picture { Frame, ink }
+import ./picture { Bleed, Frame, ink }
 import ./puzzle { Puzzle }
 import ./sheet { Grid }
 import ./view { View }
@@ -18,7 +18,7 @@ const max_pitch = 64.0
 
 // Printers don't line up the two sides exactly. So the walls at the back's edge reach this far past
 // the cut, and still show where the doors are.
-const bleed = 8.0
+const back_bleed = Bleed.all_round(8.0)
 
 const instructions = """
   Print on both sides, flipping on the long edge. Cut along the middle of the border on this side.
@@ -49,7 +49,7 @@ fn draw_front(edit page: Page, puzzle: Puzzle, title: Str) {
 
   frame = frame_on(page.paper, puzzle.sheet.grid)
   write_title(edit page, title)
-  draw_side(edit page, frame, View.flat(puzzle.sheet), puzzle.creases, 0.0)
+  draw_side(edit page, frame, View.flat(puzzle.sheet), puzzle.creases, Bleed {})
   frame.draw_start(edit page, puzzle.start)
   frame.draw_goal(edit page, puzzle.goal)
 
@@ -80,7 +80,7 @@ fn draw_back(edit page: Page, puzzle: Puzzle, title: Str) {
     frame.fill(edit page, flap_of(grid, crease), picture.flap_tint)
   }
 
-  draw_side(edit page, frame, View.turned_over(puzzle.sheet), creases, bleed)
+  draw_side(edit page, frame, View.turned_over(puzzle.sheet), creases, back_bleed)
 }
 
 pub fn write_title(edit page: Page, title: Str) {
@@ -97,8 +97,8 @@ fn instructions_top(paper: Paper) -> F64 {
   paper.height - margin - line_height * F64(instructions.lines().size - 1)
 }
 
-fn draw_side(edit page: Page, frame: Frame, view: View, creases: [Crease], edge_bleed: F64) {
-  frame.draw_walls(edit page, view, edge_bleed)
+fn draw_side(edit page: Page, frame: Frame, view: View, creases: [Crease], bleed: Bleed) {
+  frame.draw_walls(edit page, view, bleed)
   for index in 0..creases.size { frame.draw_crease(edit page, view.area, creases, index) }
 }
 
