@@ -1,5 +1,5 @@
 // The maze itself, as two pages to print on the two sides of one sheet.
-import ./folding { Area, Crease }
+import ./folding { Area, Crease, Edge }
 import ./maze { Maze }
 import ./pdf { Font, Page, Paper, Point }
 import ./picture { Bleed, Frame, ink }
@@ -30,6 +30,14 @@ const instructions = """
   4. Flaps may overlap. Even if they don't, open the last one you folded first, but never while you're on it.
   5. Stay on the paper. Dashed lines aren't walls. Never fold a flap back to show its underside.
   """
+
+// Where a one-sided page has the back, with the edge of each half that's joined to the other.
+table Join | front_edge: Edge | back_edge: Edge {
+  right    | :right           | :left
+  below    | :bottom          | :top
+}
+
+data Halves { front: Frame, back: Frame, join: Join }
 
 // Passes the PDF file to `add`, in pieces.
 pub fn write_maze<E>(maze: Maze, title: Str, paper: Paper, add: fn([u8]) fails E) {
@@ -89,8 +97,32 @@ pub fn write_title(edit page: Page, title: Str) {
 
 // The grid has to be centered across the page, or the back wouldn't be behind the front.
 fn frame_on(paper: Paper, grid: Grid) -> Frame {
-  height = min(instructions_top(paper) - 32.0 - content_top, max_pitch * F64(grid.height))
-  Frame.fit(grid, Point { x: margin, y: content_top }, paper.width - 2.0 * margin, height)
+  (width, height) = grid_room(paper)
+  top_left = Point { x: margin, y: content_top }
+  Frame.fit(grid, top_left, width, min(height, max_pitch * F64(grid.height)))
+}
+
+// Joins the halves in the way that gives larger squares, and centers them across the page.
+fn halves_on(paper: Paper, grid: Grid) -> Halves {
+  (width, height) = grid_room(paper)
+  (columns, rows) = (F64(grid.width), F64(grid.height))
+  right_pitch = min(min(width / (2.0 * columns), height / rows), max_pitch)
+  below_pitch = min(min(width / columns, height / (2.0 * rows)), max_pitch)
+  (join, pitch, all_columns) = if below_pitch > right_pitch {
+    (Join.below, below_pitch, columns)
+  } else {
+    (Join.right, right_pitch, 2.0 * columns)
+  }
+
+  origin = Point { x: (paper.width - pitch * all_columns) / 2.0, y: content_top }
+  front = Frame { grid, origin, pitch }
+  joint = if join is :below { front.corner(0, grid.height) } else { front.corner(grid.width, 0) }
+  Halves { front, back: Frame { ..front, origin: joint }, join }
+}
+
+// Returns the width and the height of the space that the squares may take.
+fn grid_room(paper: Paper) -> (F64, F64) {
+  (paper.width - 2.0 * margin, instructions_top(paper) - 32.0 - content_top)
 }
 
 fn instructions_top(paper: Paper) -> F64 {
