@@ -36,7 +36,7 @@ const sketch_help = """
   """
 
 // Both files show the maze that was made for the design that the user gave.
-claim before printout.write_maze(maze, _, _, _) {
+claim before printout.write_maze(maze, _, _, _, _) {
   last read_design(_) returned design and maze.design == design
 }
 
@@ -45,7 +45,7 @@ claim before solution.write_solution(maze, _, _, _) {
 }
 
 claim before solution.write_solution(maze, _, _, _) {
-  last printout.write_maze(printed, _, _, _) returned _ and printed == maze
+  last printout.write_maze(printed, _, _, _, _) returned _ and printed == maze
 }
 
 // A maze's dice all come from its seed. The scout can't start a contest of its own.
@@ -101,18 +101,22 @@ fn write_in_pieces(edit file: Writer, fill: fn(fn([u8]) fails io.Error) fails io
 
 // A maze is never left without its own solution. Both files are written before either takes its
 // name. Then any earlier maze is removed, the solution takes its place, and the maze comes last.
-fn save_pages(folder: Path, paper: Paper, maze: Maze, seed: u64) {
+fn save_pages(folder: Path, paper: Paper, is_one_sided: Bool, maze: Maze, seed: u64) {
   title = "Folding maze {seed}"
   io.make_folders(folder)
   save_by_writer(maze_path(folder, seed), maze_file => {
-    write_in_pieces(edit maze_file, add => printout.write_maze(maze, title, paper, add))
+    write_in_pieces(
+      edit maze_file,
+      add => printout.write_maze(maze, title, paper, is_one_sided, add),
+    )
     save_by_writer(solution_path(folder, seed), solution_file => {
       write_in_pieces(edit solution_file, add => solution.write_solution(maze, title, paper, add))
       if io.exists(maze_path(folder, seed)) { io.remove(maze_path(folder, seed)) }
     })
   })
 
-  io.print_error("Saved maze-{seed}.pdf, to print on both sides, and solution-{seed}.pdf.")
+  sides = if is_one_sided { "one side" } else { "both sides" }
+  io.print_error("Saved maze-{seed}.pdf, to print on {sides}, and solution-{seed}.pdf.")
 }
 
 fn run(options: Options) {
@@ -126,7 +130,10 @@ fn run(options: Options) {
     fail NoMaze { difficulty: design.difficulty }
   }
 
-  save_pages(folder, options.paper, maze, seed) catch error { fail NotSaved { error } }
+  save_pages(folder, options.paper, options.one_sided, maze, seed) catch error {
+    fail NotSaved { error }
+  }
+
   folds = count_folds(maze.solution).with_noun("fold")
   io.print_error("The solution has {maze.solution.size} moves, with {folds}.")
 

@@ -441,3 +441,59 @@ test "the front page gives the number of folds, just if it was asked for" with s
     }
   })
 }
+
+test "a one-sided maze is one page, with another first line to its rules" with scenarios {
+  with_tool(() => {
+    arguments = "6x9 --left 2 --top 2 --folds 3 --seed 7 --paper letter"
+    expect run_command(arguments).exit_code == 0
+    usual = read_file("maze-7.pdf") else panic("it wasn't saved")
+    expect run_command("{arguments} --one-sided").exit_code == 0
+    file = read_file("maze-7.pdf") else panic("it wasn't saved")
+    expect file.contains("/Count 1 ") and file.contains("[0 0 612.00 792.00]")
+    expect usual.contains("/Duplex") and not file.contains("/Duplex")
+
+    var expected = sentences_of(usual)
+    expect expected.pop() == "Folding maze 7: the back"
+    expected[1] = "Cut out both halves as one piece, along the middle of the border. Fold in half, ink outside, and glue."
+    expect sentences_of(file) == expected
+  })
+}
+
+// Returns the text of a PDF, apart from single letters and blank lines.
+fn sentences_of(file: Str) -> List<Text> {
+  file.lines()
+    .filter_map(line => line.cut_text(" Td (").1)
+    .map(rest => "{rest.trim_suffix(") Tj ET")}")
+    .filter(text => text.size > 1)
+}
+
+test "--one-sided changes only the maze's PDF and one message" with scenarios {
+  arguments = each("5x7 --left 2", "9x4 --top 1 --moves 20-30 --paper letter")
+  with_tool(() => {
+    usual = run_command("{arguments} --seed 7")
+    (maze_file, solution_file) = saved_pair()
+    run = run_command("{arguments} --seed 7 --one-sided")
+    expect run.exit_code == 0 and run.stdout == usual.stdout
+    expect run.stderr.lines()
+      == ["Saved maze-7.pdf, to print on one side, and solution-7.pdf.", usual.stderr.lines()[1]]
+    expect saved_pair().0 != maze_file and saved_pair().1 == solution_file
+  })
+}
+
+test "--one-sided changes neither a sketch nor the refusal of an option" with scenarios {
+  (arguments, exit_code, named) =
+    each(("3x4 --left 1 --sketch", 0, ""), ("4x7 --left 2", 2, "--left"))
+
+  with_tool(() => {
+    run = run_command("{arguments} --one-sided")
+    expect run.exit_code == exit_code and run.stderr.contains(named)
+    expect run == run_command(arguments)
+  })
+}
+
+test "--one-sided is in the help, and takes no value" with scenarios {
+  with_tool(() => {
+    expect run_command("--help").stdout.contains("--one-sided  ")
+    expect run_command("5x7 --left 2 --one-sided=yes").exit_code == 2
+  })
+}

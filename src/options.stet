@@ -19,6 +19,7 @@ pub data Options {
   sketch: Bool,        // only print the grid, to save and draw walls on
   out: cli.File?,      // the folder for the PDF files, if not the current one
   paper: Paper = :a4,  // the size of the paper
+  one_sided: Bool,     // put the front and the back on one page, to cut out, fold in half and glue
   seed: u64?,          // make the maze that has this number, and not a new one
 }
 

@@ -1,7 +1,8 @@
-// The maze itself, as two pages to print on the two sides of one sheet.
+// The maze itself, as two pages to print on the two sides of one sheet, or as one page that has the
+// front and the back as two halves, to fold and glue.
 import ./folding { Area, Crease, Edge }
 import ./maze { Maze }
-import ./pdf { Font, Page, Paper, Point }
+import ./pdf { Color, Font, Page, Paper, Pen, Point }
 import ./picture { Bleed, Frame, ink }
 import ./puzzle { Puzzle }
 import ./sheet { Grid }
@@ -20,6 +21,9 @@ const max_pitch = 64.0
 // the cut, and still show where the doors are.
 const back_bleed = Bleed.all_round(8.0)
 
+// The back's border has gaps, and a drawing's may be nearly all gap. This is too faint for a wall.
+const cutting_guide = Pen { color: Color { red: 0.75, green: 0.75, blue: 0.75 }, width: 0.5 }
+
 const instructions = """
   Print on both sides, flipping on the long edge. Cut along the middle of the border on this side.
   Crease each dashed line, folding the narrow flap toward you, and open it again.
@@ -31,6 +35,8 @@ const instructions = """
   5. Stay on the paper. Dashed lines aren't walls. Never fold a flap back to show its underside.
   """
 
+const one_sided_first_line = "Cut out both halves as one piece, along the middle of the border. Fold in half, ink outside, and glue."
+
 // Where a one-sided page has the back, with the edge of each half that's joined to the other.
 table Join | front_edge: Edge | back_edge: Edge {
   right    | :right           | :left
@@ -40,29 +46,101 @@ table Join | front_edge: Edge | back_edge: Edge {
 data Halves { front: Frame, back: Frame, join: Join }
 
 // Passes the PDF file to `add`, in pieces.
-pub fn write_maze<E>(maze: Maze, title: Str, paper: Paper, add: fn([u8]) fails E) {
-  pdf.write_document(paper, 2, is_two_sided: true, add, (edit page, index) => {
+pub fn write_maze<E>(
+  maze: Maze,
+  title: Str,
+  paper: Paper,
+  is_one_sided: Bool,
+  add: fn([u8]) fails E,
+) {
+  page_count = if is_one_sided { 1 } else { 2 }
+  pdf.write_document(paper, page_count, is_two_sided: not is_one_sided, add, (edit page, index) => {
     if index == 0 {
-      draw_front(edit page, maze.puzzle, title)
+      write_title(edit page, title)
+      if is_one_sided {
+        draw_halves(edit page, maze.puzzle)
+      } else {
+        draw_front(edit page, frame_on(paper, maze.puzzle.sheet.grid), maze.puzzle, Bleed {})
+      }
+
+      write_instructions(edit page, is_one_sided)
       if maze.design.difficulty.folds is some(count) { write_challenge(edit page, count) }
     } else {
-      draw_back(edit page, maze.puzzle, title)
+      draw_back_page(edit page, maze.puzzle, title)
     }
   })
 }
 
-fn draw_front(edit page: Page, puzzle: Puzzle, title: Str) {
+fn draw_back_page(edit page: Page, puzzle: Puzzle, title: Str) {
+  claim Frame.draw_walls called
+  claim before Frame.draw_walls(_, _, view, _) { view == View.turned_over(puzzle.sheet) }
+
+  write_title(edit page, "{title}: the back")
+  draw_back(
+    edit page,
+    frame_on(page.paper, puzzle.sheet.grid),
+    puzzle,
+    is_tipped: false,
+    back_bleed,
+  )
+}
+
+// Each half's walls stop where they're joined. The front's border would otherwise wrap around the
+// fold, and close the doors in that edge of the back.
+fn draw_halves(edit page: Page, puzzle: Puzzle) {
+  // Each half gets its own side's walls, and the back's are mirrored across the joint.
+  claim last halves_on(_, puzzle.sheet.grid) returned halves
+    and Frame.draw_walls(halves.front, _, View.flat(puzzle.sheet), _) called
+    and Frame.draw_walls(
+      halves.back,
+      _,
+      if halves.join is :below {
+        View.tipped_over(puzzle.sheet)
+      } else {
+        View.turned_over(puzzle.sheet)
+      },
+      _,
+    ) called
+  claim Frame.draw_walls.calls.size == 2
+
+  Halves { front, back, join } = halves_on(page.paper, puzzle.sheet.grid)
+  back.outline(edit page, Area.of_grid(back.grid), cutting_guide)
+  draw_front(edit page, front, puzzle, front.trimmed_at(join.front_edge))
+  draw_back(edit page, back, puzzle, is_tipped: join is :below, back.trimmed_at(join.back_edge))
+}
+
+fn draw_front(edit page: Page, frame: Frame, puzzle: Puzzle, bleed: Bleed) {
   claim Frame.draw_walls called
   claim before Frame.draw_walls(_, _, view, _) { view == View.flat(puzzle.sheet) }
 
-  frame = frame_on(page.paper, puzzle.sheet.grid)
-  write_title(edit page, title)
-  draw_side(edit page, frame, View.flat(puzzle.sheet), puzzle.creases, Bleed {})
+  draw_side(edit page, frame, View.flat(puzzle.sheet), puzzle.creases, bleed)
   frame.draw_start(edit page, puzzle.start)
   frame.draw_goal(edit page, puzzle.goal)
+}
+
+// The back is turned like a page, unless it's tipped over, top to bottom.
+fn draw_back(edit page: Page, frame: Frame, puzzle: Puzzle, is_tipped: Bool, bleed: Bleed) {
+  grid = puzzle.sheet.grid
+  creases = puzzle.creases.map(crease => if is_tipped {
+    crease.tipped_over(grid)
+  } else {
+    crease.turned_over(grid)
+  })
+
+  for crease in creases {
+    frame.fill(edit page, flap_of(grid, crease), picture.flap_tint)
+  }
+
+  view = if is_tipped { View.tipped_over(puzzle.sheet) } else { View.turned_over(puzzle.sheet) }
+  draw_side(edit page, frame, view, creases, bleed)
+}
+
+fn write_instructions(edit page: Page, is_one_sided: Bool) {
+  var lines = instructions.lines()
+  if is_one_sided { lines[0] = one_sided_first_line }
 
   top = instructions_top(page.paper)
-  for index, line in instructions.lines() {
+  for index, line in lines {
     page.write(Point { x: margin, y: top + line_height * F64(index) }, body_font, line)
   }
 }
@@ -74,21 +152,6 @@ fn write_challenge(edit page: Page, fold_count: Int) {
     Font { ..body_font, is_bold: true },
     "This maze takes {fold_count.with_noun("fold")}. It can't be done in fewer.",
   )
-}
-
-fn draw_back(edit page: Page, puzzle: Puzzle, title: Str) {
-  claim Frame.draw_walls called
-  claim before Frame.draw_walls(_, _, view, _) { view == View.turned_over(puzzle.sheet) }
-
-  grid = puzzle.sheet.grid
-  frame = frame_on(page.paper, grid)
-  write_title(edit page, "{title}: the back")
-  creases = puzzle.creases.map(crease => crease.turned_over(grid))
-  for crease in creases {
-    frame.fill(edit page, flap_of(grid, crease), picture.flap_tint)
-  }
-
-  draw_side(edit page, frame, View.turned_over(puzzle.sheet), creases, back_bleed)
 }
 
 pub fn write_title(edit page: Page, title: Str) {

@@ -24,6 +24,11 @@ expect_text out BACK
 expect_exit 1 3x3 --left 1 --right 1 --top 1 --bottom 1 --seed 1
 expect_text err 'found no maze'
 
+expect_exit 1 5x7 --left 2 --moves 1-3 --seed 0 --one-sided
+expect_text err --moves
+test ! -s out
+test ! -e maze-0.pdf
+
 expect_exit 2 10x10
 expect_text err 'choose 1 to 4 creases'
 
