@@ -497,3 +497,193 @@ test "--one-sided is in the help, and takes no value" with scenarios {
     expect run_command("5x7 --left 2 --one-sided=yes").exit_code == 2
   })
 }
+
+const tall_maze_0 = """
+  # Maze 0
+
+  FRONT
+  +---+---+---+---+---+
+  |   |   |   |       |
+  +   +   +   +---+   +
+  |       :       |   |
+  +   +---+---+   +   +
+  |   |   :   |   | G |
+  +   +   +---+   +---+
+  |   |   |   |       |
+  +   +   +   +---+   +
+  |   |   :   |       |
+  +   +   +---+---+   +
+  |   |   :   |       |
+  +   +   +---+   +---+
+  | S     |           |
+  +---+---+---+---+---+
+
+  BACK
+  +---+---+---+---+---+
+  |   |       |   |
+  +   +---+   +   +   +
+  |       |   |       |
+  +   +---+   +   +---+
+  |       |   |       |
+  +---+   +   +   +---+
+  |       |   :   |
+  +   +---+---+   +---+
+  |           :       |
+  +   +---+---+   +---+
+  |           |       |
+  +   +---+   +---+   +
+  |       |   :   |
+  +---+---+---+---+---+
+
+  """
+
+const tall_maze_1 = """
+  # Maze 1
+
+  FRONT
+  +---+---+---+---+---+---+
+  |   |   :   |           |
+  +   +---+   +---+---+   +
+  |       |   |       |   |
+  + . + . + . + . + . + . +
+  |   |   :   |   |   |   |
+  +   +   +---+   +---+   +
+  |   |   |   |   | S |   |
+  +   +   +   +   +   +   +
+  |   |   | G |   |   |   |
+  +   +   +---+   +   +   +
+  |   |   :   |   |   |   |
+  +---+   +---+   +   +---+
+  |       |       |   |   |
+  +---+   +   +---+   +   +
+  |       |   |           |
+  +   +---+   +---+---+   +
+  |       :           |   |
+  +---+---+---+---+---+---+
+
+  BACK
+  +   +---+---+   +---+---+
+  |           |   :   |
+  +   +   +   +   +---+   +
+  |   |   |       :   |
+  + . + . +---+---+---+---+
+  |   |       |   |       |
+  +---+---+   +   +   +---+
+  |               |   |
+  +---+---+   +   +   +---+
+  |       |   |   :       |
+  +---+   +---+---+---+---+
+  |       |   |   :       |
+  +   +   +   +   +---+   +
+  |   |   |       |   |   |
+  +   +---+   +---+   +   +
+  |           |   :   |
+  +   +---+---+   +---+   +
+  |           |   :
+  +---+---+---+---+---+---+
+
+  """
+
+const walled_goal = """
+  FRONT
+  +   +   +   +   +   +
+              |     G
+  +   +   +   +   +   +
+              |
+  +   +   +   +---+   +
+
+  +   +   +   +   +   +
+
+  +   +   +   +   +   +
+
+  +   +   +   +   +   +
+
+  +   +   +   +   +   +
+                    S
+  +   +   +   +   +   +
+
+  """
+
+const tall_maze_3 = """
+  # Maze 3
+
+  FRONT
+  +---+---+---+---+---+
+  |       :   |     G |
+  +---+   +---+---+---+
+  |       :   |       |
+  +   +---+   +---+   +
+  |   |   :           |
+  +---+---+   +   +   +
+  |       :   |   |   |
+  +   +---+   +---+   +
+  |   |   :   |       |
+  +   +---+---+---+---+
+  |       :           |
+  +---+---+---+   +   +
+  |       :       | S |
+  +---+---+---+---+---+
+
+  BACK
+  +---+---+---+---+---+
+  |       |   :
+  +   +   +---+   +---+
+  |   |   |   |   |
+  +   +---+   +   +---+
+  |           :   |   |
+  +   +---+---+   +   +
+  |           |   |   |
+  +   +   +   +   +   +
+  |   |   |   |   |
+  +   +   +---+   +   +
+  |   |       |   |   |
+  +   +---+   +   +   +
+  |       |   |       |
+  +---+---+---+---+---+
+
+  """
+
+const small_sketch = """
+  # Type over the spaces to draw walls: | below a corner, and --- between two. Dots are creases.
+  # You may put an S and a G on the front, for the start and the goal.
+  # The back is shown turned over. Leave gaps in its edges, as they're the doors of the flaps.
+
+  FRONT
+  +   +   +   +
+      :
+  +   +   +   +
+      :
+  +   +   +   +
+      :
+  +   +   +   +
+      :
+  +   +   +   +
+
+  BACK
+  +   +   +   +
+          :
+  +   +   +   +
+          :
+  +   +   +   +
+          :
+  +   +   +   +
+          :
+  +   +   +   +
+
+  """
+
+test "the terminal shows these, with or without --one-sided" with scenarios {
+  (arguments, shown, message) = each(
+    ("5x7 --left 2 --seed 0 --one-sided", tall_maze_0, "one side"),
+    ("5x7 --left 2 --seed 0", tall_maze_0, "both sides"),
+    ("6x9 --left 2 --top 2 --folds 3 --seed 1 --paper letter --one-sided", tall_maze_1, "3 folds"),
+    ("--one-sided 5x7 --left 2 --walls walls.txt --seed 3", tall_maze_3, "one side"),
+    ("3x4 --left 1 --sketch --one-sided", small_sketch, ""),
+  )
+
+  with_tool(() => {
+    write_file("walls.txt", walled_goal)
+    run = run_command(arguments)
+    expect run.exit_code == 0 and run.stdout == shown and run.stderr.contains(message)
+  })
+}
