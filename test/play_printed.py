@@ -5,6 +5,8 @@ It puts the back page behind the front, folds the paper in piles, and follows th
 It holds each of the solution's pictures against the folded paper. Then it tries every way of
 playing that the paper and its printed rules allow, for one that's shorter or leaves out a crease,
 or has fewer folds than the maze was made with.
+
+It folds a one-sided page in half, and compares that with the same maze printed on two sides.
 """
 import collections
 import functools
@@ -18,7 +20,7 @@ STEPS = {"up": (0, -1), "right": (1, 0), "down": (0, 1), "left": (-1, 0)}
 NUMBER = r"([\d.]+)"
 
 INK, TABLE, WHITE, FLAP = "0.10 0.10 0.16", "0.94 0.94 0.95", "1.00 1.00 1.00", "1.00 0.94 0.72"
-TRAIL = "0.93 0.20 0.55"
+TRAIL, GUIDE = "0.93 0.20 0.55", "0.75 0.75 0.75"
 
 
 def pages_of(name):
@@ -53,25 +55,55 @@ def color_at(boxes, x, y):
 
 class Paper:
     def __init__(self, name, columns, rows):
-        self.page_width, (front, back) = pages_of(name)
+        page_width, pages = pages_of(name)
         self.columns, self.rows = columns, rows
-        self.ink = {False: dark_boxes(front), True: dark_boxes(back)}
-        self.back_boxes = boxes_of(back)
+        self.ink = {False: dark_boxes(pages[0]), True: dark_boxes(pages[-1])}
+        self.back_boxes = boxes_of(pages[-1])
 
         # The cut follows the middle of the front's border.
         boxes = self.ink[False]
-        half = min(min(w, h) for _, _, w, h in boxes) / 2
+        half = max(min(w, h) for _, _, w, h in boxes) / 2
         self.left = min(x for x, _, _, _ in boxes) + half
         self.top = max(y + h for _, y, _, h in boxes) - half
-        self.pitch = (max(x + w for x, _, w, _ in boxes) - half - self.left) / columns
+        if len(pages) == 1:
+            front, back = self.fold_in_half(pages[0])
+        else:
+            front, back = pages
+            self.hinge = 0, page_width / 2
+            self.pitch = (max(x + w for x, _, w, _ in boxes) - half - self.left) / columns
 
         self.start, self.goal = (tuple(map(int, self.mark(front, each))) for each in "SG")
         self.creases = self.read_creases(front, False)
         assert self.creases == self.read_creases(back, True), "the creases don't line up"
-        self.rules = words_of(front)
+        self.rules = words_of(pages[0])
+
+    def fold_in_half(self, page):
+        """Cuts along the hairline where the back has no border. Returns each half's commands."""
+        [guide] = re.findall(rf"{GUIDE} RG .*", page)
+        (left, top), _, (right, bottom), _, _ = found(rf"{NUMBER} {NUMBER} [ml] ", guide)
+        self.pitch = (right - left) / self.columns
+        assert abs((top - bottom) / self.rows - self.pitch) < 0.01, "the back is stretched"
+
+        is_below = abs(left - self.left) < 1
+        self.hinge = (1, (self.top + bottom) / 2) if is_below else (0, (self.left + right) / 2)
+        corners = *self.on_grid(right, bottom, True), *self.on_grid(left, top, True)
+        expected = (self.columns, 0, 0, self.rows) if is_below else (0, self.rows, self.columns, 0)
+        assert math.dist(corners, expected) < 0.01, "the back doesn't land on the front"
+
+        axis, fold = self.hinge
+        for _, *box in self.back_boxes:
+            assert not box[axis] + 0.03 < fold < box[axis] + box[axis + 2] - 0.03, "ink is on the fold"
+
+        # The back begins with the tint of its flaps.
+        return re.split(f"(?={FLAP} rg)", page, maxsplit=1)
+
+    def behind(self, x, y):
+        """Returns the point of the printout that ends up behind this one."""
+        axis, line = self.hinge
+        return (2 * line - x, y) if axis == 0 else (x, 2 * line - y)
 
     def on_grid(self, x, y, is_back):
-        x = self.page_width - x if is_back else x
+        x, y = self.behind(x, y) if is_back else (x, y)
         return (x - self.left) / self.pitch, (self.top - y) / self.pitch
 
     def mark(self, page, letter, is_back=False):
@@ -102,7 +134,7 @@ class Paper:
         is_back = x_sign != y_sign
         x = self.left + self.pitch * (column + 0.5 + 0.46 * step[0] * x_sign)
         y = self.top - self.pitch * (row + 0.5 + 0.46 * step[1] * y_sign)
-        x = self.page_width - x if is_back else x
+        x, y = self.behind(x, y) if is_back else (x, y)
         return any(a <= x <= a + w and b <= y <= b + h for a, b, w, h in self.ink[is_back])
 
     @functools.cache
@@ -315,8 +347,8 @@ def check_printed_creases(paper, options):
 
     for column, row in paper.piles(()):
         is_lifted = any((column, row) not in paper.piles((letter,)) for letter in paper.creases)
-        x = paper.page_width - paper.left - paper.pitch * (column + 0.5)
-        color = color_at(paper.back_boxes, x, paper.top - paper.pitch * (row + 0.5))
+        center = paper.left + paper.pitch * (column + 0.5), paper.top - paper.pitch * (row + 0.5)
+        color = color_at(paper.back_boxes, *paper.behind(*center))
         assert color == (FLAP if is_lifted else WHITE), "the wrong part of the back is tinted"
 
 
@@ -324,7 +356,7 @@ def check_challenge(name, text):
     """The front has this line just once, below all of the grid's ink and above the rules."""
     front = pages_of(name)[1][0]
     [(size, y)] = found(rf"{NUMBER} Tf [\d.]+ {NUMBER} Td \({re.escape(text)}\)", front)
-    [(rules_size, rules_y)] = found(rf"{NUMBER} Tf [\d.]+ {NUMBER} Td \(Print on both", front)
+    [(rules_size, rules_y)] = found(rf"{NUMBER} Tf [\d.]+ {NUMBER} Td \((?:Print on|Cut out) both", front)
     assert y + size < min(bottom for _, bottom, _, _ in dark_boxes(front)), "it's on the grid"
     assert y - size / 4 > rules_y + rules_size, "it's on the rules"
 
@@ -347,7 +379,7 @@ def check_drawing(paper, drawing):
                     assert paper.has_wall(scrap, STEPS["right" if x > 4 * column else "left"])
 
 
-def play(options, seed, drawing=None):
+def print_maze(options, seed, drawing):
     print(options, seed, flush=True)
     command = [os.environ["PROGRAM"], *options.split(), "--seed", str(seed)]
     if drawing:
@@ -357,11 +389,15 @@ def play(options, seed, drawing=None):
 
     run = subprocess.run(command, check=True, capture_output=True, text=True)
     paper = Paper(f"maze-{seed}.pdf", *map(int, options.split()[0].split("x")))
-    letters = set(paper.creases)
     check_printed_creases(paper, options)
     if drawing:
         check_drawing(paper, drawing)
+    return run, paper
 
+
+def play(options, seed, drawing=None):
+    run, paper = print_maze(options, seed, drawing)
+    letters = set(paper.creases)
     moves, fold_count = follow_solution(paper, f"solution-{seed}.pdf")
     folds = "1 fold" if fold_count == 1 else f"{fold_count} folds"
     assert run.stderr.splitlines()[1:] == [f"The solution has {moves} moves, with {folds}."]
@@ -377,6 +413,19 @@ def play(options, seed, drawing=None):
         assert "This maze takes" not in paper.rules
     if asked := re.search(r"--moves (\d+)-(\d+)", options):
         assert int(asked[1]) <= moves <= int(asked[2]), "it's too short or too long"
+
+
+def fold_and_glue(options, seed, drawing=None):
+    _, usual = print_maze(options, seed, drawing)
+    _, glued = print_maze(f"{options} --one-sided", seed, drawing)
+    assert (glued.start, glued.goal, glued.creases) == (usual.start, usual.goal, usual.creases)
+    for square, signs, step in itertools.product(usual.piles(()), [(1, 1), (-1, 1)], STEPS.values()):
+        scrap = square, signs
+        assert glued.has_wall(scrap, step) == usual.has_wall(scrap, step), "it's another maze"
+
+    follow_solution(glued, f"solution-{seed}.pdf")
+    if challenge := re.search("This maze takes .* fewer.", usual.rules):
+        check_challenge(f"maze-{seed}.pdf", challenge[0])
 
 
 DRAWING = """\
@@ -407,6 +456,23 @@ BACK
 +   +   +---+   +   +   +   +
 """
 
+# This is offered as it's drawn, with hardly any border on the back.
+OPEN_BACK = """\
+FRONT
++---+---+---+---+---+
+|   |         G |   |
++---+---+---+---+---+
+|   | S             |
++---+---+---+---+---+
+
+BACK
++---+   +   +   +   +
+    |               |
++   +   +   +   +   +
+                    |
++---+   +   +   +   +
+"""
+
 for seed in range(5):
     play("7x5 --bottom 1 --left 2", seed, DRAWING)
     play("3x2 --left 1", seed)
@@ -435,3 +501,21 @@ play("5x9 --left 2 --folds 1 --paper letter", 0)
 play("10x12 --left 3 --top 3 --folds 2 --moves 55-127", 0)
 play("16x20 --left 4 --right 3 --top 5 --folds 8", 0)
 play("32x32 --left 8 --right 5 --top 9 --bottom 7 --folds 12 --moves 1000-1000", 0)
+
+# A tall grid's back is on the right, and a wide one's is below. A flap on that edge has its doors on
+# the fold, and with three squares across, a crease's letter is there too.
+for seed in range(3):
+    fold_and_glue("3x2 --left 1", seed)
+    fold_and_glue("5x7 --right 2", seed)
+    fold_and_glue("7x5 --bottom 1 --left 2", seed, DRAWING)
+    fold_and_glue("10x12 --left 3 --top 3", seed)
+    fold_and_glue("12x9 --top 2 --top 4 --right 3", seed)
+    fold_and_glue("8x8 --left 2 --right 2 --top 2 --bottom 3 --folds 5", seed)
+    fold_and_glue("6x9 --right 2 --bottom 2 --folds 3 --paper letter", seed)
+    fold_and_glue("3x9 --left 1 --right 1 --top 3", seed)
+    fold_and_glue("9x3 --top 1 --bottom 1 --left 3", seed)
+
+fold_and_glue("5x2 --left 1 --left 2", 1, OPEN_BACK)
+fold_and_glue("2x32 --top 5 --bottom 6", 1)
+fold_and_glue("32x2 --left 5 --right 6", 1)
+fold_and_glue("32x32 --left 8 --right 5 --top 9 --bottom 7 --paper letter", 1)
