@@ -3,7 +3,7 @@
 
 A maze's number has to make the same maze in every version, on any number of cores. So all that the
 runs print and save is compared with a digest. If a page's words change, see that nothing else
-did before you renew those.
+did before you renew those. With --one-sided, only the maze's PDF and one message may differ.
 """
 import hashlib
 import os
@@ -86,19 +86,25 @@ def hard(index):
     return options, drawing(columns, rows, 0.05, marks) if index % 5 < 2 else None
 
 
+def make_maze(folder, arguments, walls, seed, environment):
+    """Returns the run, and how many seconds it took."""
+    command = [PROGRAM, *arguments, "--seed", str(seed)]
+    if walls:
+        (folder / "walls.txt").write_text(walls)
+        command += ["--walls", "walls.txt"]
+
+    start = time.perf_counter()
+    run = subprocess.run(command, cwd=folder, env=environment, capture_output=True)
+    return run, time.perf_counter() - start
+
+
 def run_stack(designs, environment):
     digest, seconds, failures = hashlib.sha256(), 0, 0
     for seed, (options, walls) in enumerate(designs):
         with tempfile.TemporaryDirectory(dir=".") as name:
             folder = pathlib.Path(name)
-            command = [PROGRAM, *options.split(), "--seed", str(seed)]
-            if walls:
-                (folder / "walls.txt").write_text(walls)
-                command += ["--walls", "walls.txt"]
-
-            start = time.perf_counter()
-            run = subprocess.run(command, cwd=folder, env=environment, capture_output=True)
-            seconds += time.perf_counter() - start
+            run, duration = make_maze(folder, options.split(), walls, seed, environment)
+            seconds += duration
 
             failures += run.returncode == 1
             messages, summaries = SUMMARY.subn(b"", run.stderr)
@@ -107,6 +113,18 @@ def run_stack(designs, environment):
             for file in sorted(folder.glob("*.pdf")):
                 digest.update(file.name.encode() + file.read_bytes())
     return digest.hexdigest()[:16], seconds, failures
+
+
+def compare_one_sided(seed, options, walls):
+    results = []
+    for flag, sides in ([], b"on both sides,"), (["--one-sided"], b"on one side,"):
+        with tempfile.TemporaryDirectory(dir=".") as name:
+            folder = pathlib.Path(name)
+            run, _ = make_maze(folder, [*options.split(), *flag], walls, seed, os.environ)
+            assert (sides in run.stderr) == (run.returncode == 0)
+            solutions = [file.read_bytes() for file in folder.glob("solution-*.pdf")]
+            results.append((run.returncode, run.stdout, run.stderr.replace(sides, b""), solutions))
+    assert results[0] == results[1], f"--one-sided changes more of {options} --seed {seed}"
 
 
 STACKS = [
@@ -125,4 +143,6 @@ for design, expected in STACKS:
     assert digest == expected, f"the {design.__name__} mazes have changed, to {digest}"
     digest, alone, _ = run_stack(designs, ONE_CORE)
     assert digest == expected, f"the {design.__name__} mazes differ on one core"
+    for seed, (options, walls) in enumerate(designs[:6]):
+        compare_one_sided(seed, options, walls)
     print(f"{design.__name__:6}{seconds:7.3f} s, {alone:.3f} s on one core, {failures} without a maze")
