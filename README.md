@@ -17,6 +17,20 @@ Leave out `--seed` for a new maze. A grid can be up to 32x32, with one to four c
 `--left`, `--right`, `--top` and `--bottom`, each less than halfway in. `--paper letter` replaces
 A4, and `--out FOLDER` says where to save.
 
+## Printing on one side
+If your printer can't print on both sides, add `--one-sided`:
+
+    tmp/paper-maze 10x12 --left 3 --top 3 --seed 5 --one-sided
+
+The maze's PDF is then a single page, with the front and the back joined along an edge. Cut them out
+as one piece, fold it in half with the ink outside, and glue it. Then crease it and play as usual.
+Fold exactly where the halves meet, since the back may have doors on that edge. They only look open
+once the front's border is folded away.
+
+The back is to the right of the front, or below it if that gives larger squares. On A4, they're about
+9 mm for 10x12, and 3 mm for 32x32. The maze and its solution are the same as without the option.
+It works with all of the others, and `--sketch` ignores it.
+
 ## Choosing how hard it is
 Each run ends by saying what it made, as in "The solution has 42 moves, with 3 folds." To ask for
 something else, use either of these options, or both:
@@ -106,9 +120,12 @@ save nothing, unless it was just being tried for a fit to `--folds` or `--moves`
   search. That the check accepts every maze that fits is only tested.
 - **The walls in the pictures** (src/view.stet and src/picture.stet). A picture gets a box for each
   wall of its view, and for no other wall. The front's view has just the front's walls, and the
-  back's has each behind its place on the front. A folded view has a wall between two squares just
-  where a step is stopped. Where those boxes land, and that each side and each step gets its place
-  on a page, is only tested.
+  back's has each behind its place on the front, whether it's turned like a page or tipped top to
+  bottom. A folded view has a wall between two squares just where a step is stopped. Where those
+  boxes land, and that each side and each step gets its place on a page, is only tested.
+- **A one-sided page's halves** (src/printout.stet). One gets the front's view and the other the
+  back's, which is tipped just if the layout says that it's below. Where the layout puts them, and
+  that their walls stop at the fold, is only tested.
 - **The solution's steps** (src/walkthrough.stet and src/solution.stet). Each step's folds and runs
   are allowed from where the last one ended, its path is the one that they trace, and the last ends
   at the goal. Its picture's walls come from the sheet as it's folded then. Putting the steps into
@@ -139,10 +156,13 @@ The proofs are about calls that return, so they don't rule out a panic.
   shows the maze. The file that `--walls` names is the one that's read.
 - The numbers in "The solution has…" and in the front page's line about folds, and that this line
   is clear of the grid and the rules.
+- With `--one-sided`, the join and the size of the squares, for every grid on both papers. Also the
+  page's words, and that nothing but the maze's PDF and one message changes.
 - Saving. A new maze replaces no file, and a kill, a power cut or a disk fault leaves no maze beside
   another's solution.
 - The ink. test/play_printed.py, which needs Python 3, puts a PDF's back behind its front, folds it,
   and follows the written directions. It holds each of the solution's pictures against that paper:
   the side that shows, the walls, the creases, S, G and the trail. It also finds a drawing's walls
-  in the printout, and looks for a shortcut that the printed rules allow. Nothing tests how a PDF
+  in the printout, and looks for a shortcut that the printed rules allow. It folds a one-sided page
+  in half, and finds the walls, creases, tints, S and G of the two-sided one. Nothing tests how a PDF
   viewer or a printer renders the files.
