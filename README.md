@@ -89,75 +89,71 @@ it through the doors in its edge, unless there's a wall on the other side. Flaps
 Even if they don't, open the last one that you folded first, and never while you're on it.
 
 ## What's proved, and what's tested
-**Checked for every maze, by a check that's proved** (src/maze.stet and src/evidence.stet). The
-builder and the searches only propose a maze. If one failed this check, the program would stop and
-save nothing, unless it was just being tried for a fit to `--folds` or `--moves`.
-- Its route follows the rules from the start to the goal, and no solution has fewer moves.
+Here, playing means keeping to the rules on the maze's page. The proofs don't rule out a crash.
+
+**Checked for every maze, by a check that's proved** (src/maze.stet and src/evidence.stet). A maze
+that fails this check is never saved.
+- It has a route from S to G that follows the rules, and no solution has fewer moves.
 - No way of playing, however long, wins without using every crease. So it can't be solved flat.
-- With `--folds N`, no way of playing, however long, wins with fewer than N folds, and its route
-  makes exactly N.
-- With `--moves`, no solution has fewer than LOW moves, and its route has at most HIGH.
-- It has the grid and the creases of your design, every wall that you drew, and your S and G.
-- A wall between two squares belongs to both, so the wall that's printed is the one that was
-  checked.
+- With `--folds N`, no way of playing wins with fewer than N folds, and the route makes exactly N.
+- With `--moves`, no solution has fewer than LOW moves, and the route has at most HIGH.
+- It has your grid and creases, and every wall, S and G that was read from your drawing.
+- A wall between two squares is there from both of them, so none is one-way.
 
 **Proved:**
-- **The rules** (src/puzzle.stet). A move is allowed just when it's fair. A step never crosses a
-  wall or leaves the paper. A fold adds one of the maze's own creases, an opening takes away the
-  last, and both leave your square showing and in its place. You win just when you're on the goal's
-  square and no flap has lifted or covered it.
-- **Folding** (src/view.stet). Each view that the vector code folds equals the plain
-  square-by-square version (src/folding.stet), mirrored walls included, for any sheet and any
-  sequence of folds.
-- **Reading a drawing** (src/drawing_reader.stet). If a drawing is accepted, the design gains just
-  its walls, S and G, each in its place, with the back turned over. Which drawings are accepted, and
-  how the text is split into lines and headings, is only tested.
-- **Giving up at once** (src/generator.stet). That only happens to a drawing that can't be solved,
-  whatever walls are added, or that leaves a flap no room for a door. More walls might have made a
-  maze of the second kind. Nothing is proved about a design for which all the tries fail.
-- **The usual maze comes first** (src/generator.stet). With `--folds` or `--moves`, the maze that the
-  number makes without them is offered unless the check refuses it. Without them, there's no second
-  search. That the check accepts every maze that fits is only tested.
-- **The walls in the pictures** (src/view.stet and src/picture.stet). A picture gets a box for each
-  wall of its view, and for no other wall. The front's view has just the front's walls, and the
-  back's has each behind its place on the front, whether it's turned like a page or tipped top to
-  bottom. A folded view has a wall between two squares just where a step is stopped. Where those
-  boxes land, and that each side and each step gets its place on a page, is only tested.
-- **A one-sided page's halves** (src/printout.stet). One gets the front's view and the other the
-  back's, which is tipped just if the layout says that it's below. Where the layout puts them, and
-  that their walls stop at the fold, is only tested.
-- **The solution's steps** (src/walkthrough.stet and src/solution.stet). Each step's folds and runs
-  are allowed from where the last one ended, its path is the one that they trace, and the last ends
-  at the goal. Its picture's walls come from the sheet as it's folded then. Putting the steps into
-  words and ink is only tested.
-- **The two files** (src/main.stet) are written from the same maze, made for the design that was
-  read.
-- **The scout** (src/contest.stet). Whatever it guesses, a try only counts if it's the next one and
-  began with the random numbers that the last one left. The first of the best tries keeps the lead.
-  That the cores ran the search to its end is checked at run time. That the first try's numbers
-  come from the seed, and that the leader is the maze that's offered, is only tested.
+- **The rules** (src/puzzle.stet). You can step to the next square just when there's paper there and
+  no wall between. You can fold one of the maze's creases, or open the last fold, just when the flap
+  fits and your square stays showing and in its place. You win just when you're on G and no flap has
+  lifted or covered it.
+- **Folding** (src/view.stet). For any sheet and any sequence of folds, the fast vector code shows
+  the same as the plain square-by-square version (src/folding.stet), mirrored walls included.
+- **Reading a drawing** (src/drawing_reader.stet). If a drawing is accepted, just its walls, S and G
+  are read, each in its place, with the back turned over. Which drawings are accepted, and how the
+  text is split into lines, comments and headings, is only tested.
+- **Giving up without trying** (src/generator.stet). That only happens if no added walls could make
+  your drawing solvable, or if a flap is found to have no room for a door. Finding such a flap is
+  only tested. After that message, or after a search that fails, a maze may still exist.
+- **The usual maze comes first** (src/generator.stet). With `--folds` or `--moves`, you get the maze
+  that the number makes without them, unless the check above refuses it. That the check accepts every
+  maze that fits is only tested.
+- **The walls in the pictures** (src/view.stet, src/picture.stet and src/printout.stet). The front
+  and the back are each drawn with all of their own walls and no others. The back is mirrored so that
+  each wall belongs behind its place on the front. On a one-sided page, it's mirrored across the edge
+  where the halves are joined.
+- **The solution's steps** (src/walkthrough.stet and src/solution.stet). Each step is allowed from
+  where the last one ended, and the last ends at G. Its picture shows its path on the sheet as it's
+  folded then, with a wall between two squares just where you can't step. That the steps are the
+  very route that was checked, with as many moves and folds, is only tested.
+- **The two files** (src/main.stet) are written from the same maze, made for the options and the
+  drawing that were read.
+- **Using several cores** (src/contest.stet). The tries at a maze are counted in order, each with the
+  random numbers that the one before it left, and the first of the best keeps the lead. That the
+  search ran to its end is checked on every run. That the tries start from the maze's number, and
+  that the leader is the maze you get, is only tested.
 
-The proofs are about calls that return, so they don't rule out a panic.
+The proofs about pictures and steps say what's drawn, and not where. The layout of the pages, the
+place of each wall's ink, and the wording of the directions are only tested.
 
 **Only tested:**
 - The plain version of folding agrees with a model of real paper, folded in piles.
 - The generator finds mazes, with a full border on the front, and the check accepts them. It finds
   one for every drawing that's a maze already, and fits.
-- The second search. test/difficulty.py asks it for six kinds of maze with 20 numbers each, and
-  checks that they're found in two seconds, differ, and are full of passages. It also checks that
-  giving up at 32x32 takes under ten seconds. The fewest folds are compared with a plain search by
-  the rules.
+- The search for a maze that fits `--folds` or `--moves`. test/difficulty.py asks it for six kinds of
+  maze with 20 numbers each, and checks that they're found in two seconds, differ, and are full of
+  passages. It also checks that giving up at 32x32 takes under ten seconds. The fewest folds are
+  compared with a plain search by the rules.
 - The fast builder and search give just what their plain versions in the tests give, down to the
-  choice among equally short routes and the count of forks. The scout's guesses are mostly right,
-  which only matters for speed.
+  choice among equally short routes and the count of forks. The guesses that let several cores
+  share the tries are mostly right, which only matters for speed.
 - Several cores give the same maze as one, and 100 sample runs print and save just the bytes
   that test/stack.py has digests of.
 - The options give the grid, the creases, the folds and the moves that they name, and the terminal
   shows the maze. The file that `--walls` names is the one that's read.
 - The numbers in "The solution has…" and in the front page's line about folds, and that this line
   is clear of the grid and the rules.
-- With `--one-sided`, the join and the size of the squares, for every grid on both papers. Also the
-  page's words, and that nothing but the maze's PDF and one message changes.
+- With `--one-sided`, the join and the size of the squares, for every grid on both papers. Also that
+  the walls stop at the fold, the page's words, and that nothing but the maze's PDF and one message
+  changes.
 - Saving. A new maze replaces no file, and a kill, a power cut or a disk fault leaves no maze beside
   another's solution.
 - The ink. test/play_printed.py, which needs Python 3, puts a PDF's back behind its front, folds it,
