@@ -49,3 +49,43 @@ The first four are gaps that README.md or NOTES.md admits.
   closed output, and the edges of each option's values.
 - The PDF files' offsets and lengths, and that the text fits the page, for one large maze. There was
   no PDF viewer or printer to try.
+
+## 2027-01-09, a second look at the same code
+No new bug. The one above, with lines that end in CR alone, is still there.
+
+### For the owner to decide
+1. **"Found no maze" where `--moves 1-9999` finds one at once.** On `10x12 --left 1 --bottom 4`, draw
+   one closed room on the front, around columns 5 to 8 and rows 3 to 6. Put S in row 3 and G in row
+   6, both in column 7. That was refused for all 30 numbers tried, and made for all 30 with
+   `--moves 1-9999`, which rules out nothing. The same happened to 14 of 600 random drawings of closed
+   rooms. It's settled that a plain run gets no second search, but neither the message nor README.md
+   gives this way around it.
+2. **"Found no maze" with nothing drawn at all.** `10x3 --right 3 --right 4`, `3x9 --top 3 --bottom 2`
+   and `5x7 --top 1 --top 2 --top 3` were each refused for 100 numbers out of 100. Each has a maze,
+   which the program accepts if it's drawn in full. No blank grid of 8x8 or more was refused.
+3. **Giving up took 7 seconds on one core, and 6 on four.** That was `32x32 --left 2 --left 3 --left 4
+   --right 10 --folds 4 --seed 1`, with only a G in the top right square and four walls around it,
+   which plainly has no maze. README.md says about three seconds at most. A search for slower cases
+   found none near NOTES.md's ten.
+4. **A finished drawing can fit no `--folds` at all.** If it can be won with 2 folds, but its shortest
+   route makes 3, both `--folds 2` and `--folds 3` are refused. That's what the ticket for `--folds`
+   asked, but README.md's account of the option doesn't say that the shortest route has to make N.
+
+### What was tried
+- Rule 7 in NOTES.md, against earlier builds. On 1,200 random designs, with and without drawings, the
+  first finished version (a022663) gave the same exit code and maze. The last one before `--one-sided`
+  (71b69b9) also gave the same messages and PDF bytes, with `--folds` or `--moves` on many of them.
+- Nine pages were drawn by a throwaway renderer and looked at: fronts, backs, both one-sided joins and
+  solutions, up to 32x32. Nothing was amiss, except that with `3x9 --left 1 --right 1 --top 3` the
+  letter C lies on the line that's cut. The words weren't drawn, and there's still no real viewer.
+- 283 mazes up to 12x12 that the builder wouldn't carve, made by changing walls while a separate model
+  of paper still called them mazes, mostly toward more folds. Each was accepted, also with its own
+  moves and, apart from item 4, its own folds. All passed test/play_printed.py's checks of the ink.
+- 3,500 blank designs, with every choice of creases for 5x5, 6x6, 5x7 and 8x8. 1,600 with S and G in
+  corners or side by side, all of which got a maze. Every `--folds`, and 24 exact `--moves`, on four
+  designs. None panicked.
+- Drawings with tabs, long dashes, no-break spaces, indents or Latin-1, which are all refused, and one
+  from a pipe and one of 80 MB, which are read.
+- 400 new mazes in one folder, eight at a time, with none lost. Replacing a private or hard-linked
+  PDF, a working folder that's gone, and odd values of `STET_CORES`. Ctrl-C, SIGTERM and SIGHUP during
+  a save do just what a kill does in item 2 of the review above.
