@@ -687,3 +687,102 @@ test "the terminal shows these, with or without --one-sided" with scenarios {
     expect run.exit_code == 0 and run.stdout == shown and run.stderr.contains(message)
   })
 }
+
+const readme_front = """
+  FRONT
+  +   +   +   +   +   +
+    S     :   |
+  +---+---+   +   +   +
+          :
+  +   +   +   +   +   +
+          :
+  +   +   +   +   +   +
+
+  """
+
+const blank_back = """
+  BACK
+  +   +   +   +   +   +
+              :
+  +   +   +   +   +   +
+              :
+  +   +   +   +   +   +
+              :
+  +   +   +   +   +   +
+
+  """
+
+const readme_maze_1 = """
+  # Maze 1
+
+  FRONT
+  +---+---+---+---+---+
+  | S     :   |       |
+  +---+---+   +---+   +
+  |       :       | G |
+  +   +   +---+---+---+
+  |   |   :           |
+  +---+---+---+---+---+
+
+  BACK
+  +---+---+---+---+---+
+  |           :   |
+  +   +---+   +   +   +
+  |   |       |       |
+  +   +   +---+   +---+
+  |   |       |
+  +---+---+---+---+---+
+
+  """
+
+test "a sketch whose lines end in CR alone is in the maze" with scenarios {
+  with_tool(() => {
+    write_file("walls.txt", "{sketch_help}\n\n{readme_front}\n{blank_back}".replace("\n", "\r"))
+    run = run_command("5x3 --left 2 --walls walls.txt --seed 1")
+    expect run.exit_code == 0 and run.stdout == readme_maze_1
+  })
+}
+
+const walled_back = """
+  BACK
+  +   +   +   +   +   +
+      |       :
+  +   +   +   +   +   +
+              :
+  +   +   +   +   +   +
+              :
+  +   +   +   +   +   +
+
+  """
+
+test "a drawing may mix its line endings" with scenarios {
+  var walls = "# Mine\n{readme_front}".replace("\n", "\r")
+  endings = ["\r\n", "\r\n", "\r\n", "\r\r\n", "\n", "\n", "\n", "\n"]
+  for at, line in walled_back.lines() { walls.add("{line}{endings[at]}") }
+
+  with_tool(() => {
+    write_file("walls.txt", walls)
+    expect run_command("5x3 --left 2 --walls walls.txt --sketch")
+      == CommandResult { stdout: "{sketch_help}\n\n{readme_front}\n{walled_back}" }
+  })
+}
+
+test "a CR alone counts in the line number of a mistake" with scenarios {
+  with_tool(() => {
+    write_file("walls.txt", "# Mine\n{readme_front}".replace("S", "X").replace("\n", "\r"))
+    expect run_command("5x3 --left 2 --walls walls.txt --seed 1") == refusal(
+      "line 4 of the walls: only S and G may go in a square. A | has to be right below a +"
+    )
+  })
+}
+
+test "a drawing with neither side is refused" with scenarios {
+  (walls, last_line) = each(("", 1), ("\u{feff}", 1), ("# Nothing is drawn yet.\n\n", 2))
+  purpose = each("--seed 1", "--sketch")
+  with_tool(() => {
+    write_file("walls.txt", walls)
+    expect run_command("5x3 --left 2 --walls walls.txt {purpose}") == refusal(
+      "line {last_line} of the walls: expected FRONT or BACK, but the drawing has neither"
+    )
+  })
+}
