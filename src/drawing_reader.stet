@@ -31,6 +31,11 @@ pub fn read_into(edit design: Design, text: Str) {
     }
   }
 
+  // A text in which no side was found is never taken for a drawing of nothing.
+  claim if succeeds {
+    any line in lines_of(text) { side_named(line.trim()) is not none }
+  }
+
   lines = lines_of(text)
   height = design.drawn.grid.height
   var at = 0

@@ -45,6 +45,43 @@ test "comments, a short dash and an editor's habits are accepted" {
   expect read(loose) == plain
 }
 
+type Reading = accepted(Design) | refused(Mistake)
+
+fn reading_of(text: Str, grid: Grid) -> Reading {
+  design = read(text, grid) catch mistake { return :refused(mistake) }
+  :accepted(design)
+}
+
+// Ends each line in one of the ways that editors do, or the last in none.
+fn with_any_endings(lines: [Str], edit rng: random.Rng) -> Text {
+  endings = rng.sample(["\r", "\n", "\r\n", "\r\r\n"], rng.between(1, 4))
+  var text = ""
+  for at, line in lines {
+    text.add(line)
+    if at == lines.size - 1 and not line.is_empty() and rng.chance(0.5) { break }
+
+    // Any other ending would make one with the CR before it.
+    text.add(if text.ends_with("\r") { "\r" } else { endings[rng.below(endings.size)] })
+  }
+
+  text
+}
+
+test "a drawing or a mistake is read the same, however its lines end" (grid: Grid, seed: u32) {
+  var rng = random.new(seed)
+  drawn = drawing.draw(Design { ..blank(grid), drawn: samples.random_sheet(grid, 3, edit rng) })
+  var lines = drawn.lines()
+  for _ in 0..rng.below(3) {
+    lines.insert(0, if rng.chance(0.5) { "# Mine" } else { "" })
+  }
+
+  if rng.chance(0.3) { lines[rng.below(lines.size)] = "X" }
+  if rng.chance(0.3) { lines.truncate(rng.between(1, lines.size)) }
+
+  expect reading_of(with_any_endings(lines, edit rng), grid)
+    == reading_of("{lines.join("\n")}\n", grid)
+}
+
 test "each mistake is reported with its line" {
   (text, line_number, problem) = each(
     ("walls", 1, Problem.no_heading),
