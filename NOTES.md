@@ -11,7 +11,8 @@ None.
 4. A folded view shows what I'd see on real paper, square by square, with its walls mirrored.
 5. The two printed sides line up, so that the paper in my hands is the maze that was checked. With
    `--one-sided`, that holds once I've folded the piece in half, for the doors on that fold too.
-6. Every wall that I drew is in the maze, where I drew it, and so are my S and G.
+6. Every wall in a drawing that I give is in the maze, where I drew it, and so are my S and G, or
+   else the run is refused.
 7. A maze's number makes the same maze from the same options, in every version and on any number of
    cores.
 8. I can't win a maze that was made with `--folds N` in fewer than N folds, however I play, and its
@@ -50,6 +51,9 @@ None.
   `--moves` exits with 1 and names them. It's "no room for a door", with 2, just where a run without
   them would say so.
 - The values of `--folds` and `--moves` are written in digits alone, with no sign or space.
+- A drawing may mix its line endings. CRs just before an LF are part of that one ending, and any other
+  CR ends a line, also in the line numbers of messages.
+- A drawing with no FRONT or BACK line, even an empty one, exits with 2, also with `--sketch`.
 - A gap in a drawing may become a wall: only walls, S and G are kept. The front always has a full
   border.
 - With `--one-sided`, the two halves together fit in the space that a two-sided grid may take, with

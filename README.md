@@ -55,7 +55,8 @@ one exists. `--sketch` checks their values, and otherwise ignores them.
     tmp/paper-maze 5x3 --left 2 --sketch > walls.txt
 
 Type walls over the spaces, and an S and a G if you like. The back is shown turned over, as it's
-printed, and you can leave out a side that has nothing on it. Dots are creases.
+printed, and you can leave out one side if it has nothing on it. Dots are creases. Lines may end in
+LF, CR LF or CR alone.
 
     FRONT
     +   +   +   +   +   +
@@ -108,8 +109,9 @@ that fails this check is never saved.
 - **Folding** (src/view.stet). For any sheet and any sequence of folds, the fast vector code shows
   the same as the plain square-by-square version (src/folding.stet), mirrored walls included.
 - **Reading a drawing** (src/drawing_reader.stet). If a drawing is accepted, just its walls, S and G
-  are read, each in its place, with the back turned over. Which drawings are accepted, and how the
-  text is split into lines, comments and headings, is only tested.
+  are read, each in its place, with the back turned over. One with no FRONT or BACK line is refused.
+  Which others are accepted, and how the text is split into lines, comments and headings, is only
+  tested.
 - **Giving up without trying** (src/generator.stet). That only happens if no added walls could make
   your drawing solvable, or if a flap is found to have no room for a door. Finding such a flap is
   only tested. After that message, or after a search that fails, a maze may still exist.

@@ -5,6 +5,7 @@ import ./sheet { Coordinate, Direction, Extent, Face, Grid, Side, Square }
 
 pub table Problem  | message: Str {
   no_heading       | "expected FRONT or BACK. Was this drawn for a grid with more rows?"
+  no_side          | "expected FRONT or BACK, but the drawing has neither"
   too_few_rows     | "the drawing ends early. Was it made for a grid with fewer rows?"
   bad_corners      | "expected a + at every fourth character, with one more + than the grid has columns"
   bad_level_wall   | "only - and . may go between two corners"
@@ -18,7 +19,7 @@ pub table Problem  | message: Str {
 pub data Mistake { line_number: Int, problem: Problem }
 
 // Adds a drawing's walls, start and goal to a design. Its creases are only a guide for the eye, and
-// a side that has nothing on it may be left out.
+// one side may be left out if it has nothing on it.
 pub fn read_into(edit design: Design, text: Str) {
   // The design gains all that's drawn, and nothing else.
   claim if succeeds {
@@ -38,7 +39,7 @@ pub fn read_into(edit design: Design, text: Str) {
 
   lines = lines_of(text)
   height = design.drawn.grid.height
-  var at = 0
+  var at = 0, has_side = false
   while at < lines.size {
     invariant every stroke: Stroke {
       if fits(stroke, design.drawn.grid) {
@@ -53,10 +54,27 @@ pub fn read_into(edit design: Design, text: Str) {
     side = side_named(heading) else fail Mistake { line_number: at, problem: :no_heading }
     read_side(edit design, side, lines, at)
     at += 2 * height + 1
+    has_side = true
+  }
+
+  if not has_side {
+    fail Mistake { line_number: max(lines.size, 1), problem: :no_side }
   }
 }
 
-fn lines_of(text: Str) -> List<Str> { text.trim_prefix("\u{feff}").lines() }
+// A line ends in an LF, with any CRs that are just before it, or else in a CR alone.
+fn lines_of(text: Str) -> List<Str> {
+  // An editor may add a byte order mark to a file that has one.
+  var rest = text.trim_prefix("\u{feff}").trim_prefix("\u{feff}"), lines = List<Str>()
+  while not rest.is_empty() {
+    (before, after_lf) = rest.cut('\n')
+    unended = if after_lf is none { before.trim_suffix("\r") } else { before.trim_end_chars("\r") }
+    for line in unended.split('\r') { lines.push(line) }
+    rest = after_lf else ""
+  }
+
+  lines
+}
 
 fn side_named(heading: Str) -> Side? { Side.from_name(heading.lower_ascii()) }
 

@@ -42,7 +42,7 @@ test "the back's left edge is behind the front's right edge" {
 test "comments, a short dash and an editor's habits are accepted" {
   plain = read(side("FRONT", "+---+   +   +", ""))
   loose = side("\u{feff}# Mine\n\nfront ", "+ - +   +   +  ", " ").replace("\n", "\r\n")
-  expect read(loose) == plain
+  expect read(loose) == plain and read("\u{feff}{loose}") == plain
 }
 
 type Reading = accepted(Design) | refused(Mistake)
