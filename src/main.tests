@@ -786,3 +786,15 @@ test "a drawing with neither side is refused" with scenarios {
     )
   })
 }
+
+const second_walls = "--walls can be given just once. Put both sides in one file"
+
+test "a side in each of two files is refused" with scenarios {
+  with_tool(() => {
+    write_file("front.txt", readme_front)
+    write_file("back.txt", walled_back)
+    expect run_command("5x3 --left 2 --walls front.txt --walls back.txt --seed 1")
+      == refusal(second_walls)
+    expect read_file("maze-1.pdf") is none
+  })
+}
