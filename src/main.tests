@@ -1,4 +1,5 @@
 // These tests run the real main on a simulated machine.
+import random
 import server/scenarios { CommandResult, main_host, read_file, run_command, write_file }
 
 fn with_tool(scene: fn()) { scenarios.run(main, autostart: false, scene) }
@@ -796,5 +797,46 @@ test "a side in each of two files is refused" with scenarios {
     expect run_command("5x3 --left 2 --walls front.txt --walls back.txt --seed 1")
       == refusal(second_walls)
     expect read_file("maze-1.pdf") is none
+  })
+}
+
+test "however --walls is given, the drawing is read or the run is refused" (seed: u32)
+    with scenarios {
+  var rng = random.new(seed), words: List<Text> = ["5x3", "--left 2", "--seed 1"]
+  files = List.filled_by(rng.between(1, 3), _ => ["a.txt", "b.txt", "--walls"][rng.below(3)])
+  for file in files {
+    words.push(if rng.chance(0.5) { "--walls ./{file}" } else { "--walls={file}" })
+  }
+
+  is_sketch = rng.chance(0.5)
+  if is_sketch { words.push("--sketch") }
+  rng.shuffle(edit words)
+
+  with_tool(() => {
+    for file in files { write_file(file, readme_front) }
+    run = run_command(words.join(" "))
+    if files.size > 1 {
+      expect run == refusal(second_walls)
+    } else {
+      expect run.stdout
+        == if is_sketch { "{sketch_help}\n\n{readme_front}\n{blank_back}" } else { readme_maze_1 }
+    }
+  })
+}
+
+test "any other option that's repeated, apart from a crease, takes its last value" with scenarios {
+  (first, last) = each(
+    ("--seed 1", "--seed 7"),
+    ("--folds 2", "--folds 1"),
+    ("--moves 1-2", "--moves 1-99"),
+    ("--paper letter", "--paper a4"),
+    ("--out elsewhere", "-o ."),
+    ("--one-sided", "--one-sided"),
+  )
+
+  with_tool(() => {
+    repeated = (run_command("5x3 --left 2 --seed 7 {first} {last}"), saved_pair())
+    expect repeated.0.exit_code == 0
+    expect repeated == (run_command("5x3 --left 2 --seed 7 {last}"), saved_pair())
   })
 }
