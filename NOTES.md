@@ -54,6 +54,8 @@ None.
 - A drawing may mix its line endings. CRs just before an LF are part of that one ending, and any other
   CR ends a line, also in the line numbers of messages.
 - A drawing with no FRONT or BACK line, even an empty one, exits with 2, also with `--sketch`.
+- A second `--walls` exits with 2, even for the same file or with `--sketch`. Repeated creases add up,
+  and any other repeated option takes its last value.
 - A gap in a drawing may become a wall: only walls, S and G are kept. The front always has a full
   border.
 - With `--one-sided`, the two halves together fit in the space that a two-sided grid may take, with

@@ -67,7 +67,7 @@ LF, CR LF or CR alone.
             :
     +   +   +   +   +   +
 
-Then make a maze around them:
+Keep both sides in one file, since `--walls` can be given just once. Then make a maze around them:
 
     tmp/paper-maze 5x3 --left 2 --walls walls.txt
 
@@ -150,7 +150,7 @@ place of each wall's ink, and the wording of the directions are only tested.
 - Several cores give the same maze as one, and 100 sample runs print and save just the bytes
   that test/stack.py has digests of.
 - The options give the grid, the creases, the folds and the moves that they name, and the terminal
-  shows the maze. The file that `--walls` names is the one that's read.
+  shows the maze. The file that `--walls` names is the one that's read, and a second is refused.
 - The numbers in "The solution has…" and in the front page's line about folds, and that this line
   is clear of the grid and the rules.
 - With `--one-sided`, the join and the size of the squares, for every grid on both papers. Also that

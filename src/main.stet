@@ -17,7 +17,7 @@ import ./generator
 import ./maze { Maze }
 import ./pdf { Paper }
 import ./printout
-import ./options { BadOption, Options }
+import ./options { BadOption, Options, refuse_second_walls }
 import ./puzzle { count_folds }
 import ./sheet { Sheet }
 import ./solution
@@ -66,6 +66,7 @@ fn read_design(options: Options) -> Design {
   creases = options.creases(grid)
   var design = Design { drawn: Sheet.blank(grid), creases, difficulty: options.difficulty(creases) }
   if options.walls is some(file) {
+    refuse_second_walls()
     drawing_reader.read_into(edit design, io.read_text(file.path()))
   }
 

@@ -39,6 +39,14 @@ pub Options is cli.Cli {
 
 pub type BadOption { pub readonly message: Text }
 
+// `cli.read` keeps only an option's last value, and the help would call a list repeatable. So this
+// counts in the arguments that it accepted, where no value can look like an option.
+pub fn refuse_second_walls() {
+  if Env.args().count(word => word == "--walls" or word.starts_with("--walls=")) > 1 {
+    fail BadOption { message: "--walls can be given just once. Put both sides in one file" }
+  }
+}
+
 pub fn Options.grid(self) -> Grid {
   parse_grid(@size) else fail BadOption {
     message: "the size has to be like 10x12, with each number from 2 to {sheet.max_extent}",
