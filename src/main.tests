@@ -176,6 +176,14 @@ test "whatever cuts a save short, any maze that's left is beside its own solutio
   })
 }
 
+test "two runs at once leave what they would one after the other" with scenarios {
+  has_earlier_pair = each(false, true)
+  with_tool(() => {
+    if has_earlier_pair { expect run_command("3x2 --left 1 --seed 5").exit_code == 0 }
+    scenarios.check_concurrent("5x7 --left 2 --seed 5", "6x7 --left 2 --seed 5")
+  })
+}
+
 test "a full disk replaces both files or neither" with scenarios {
   free_bytes = 1000 * each(0..16)
   with_tool(() => {
