@@ -1,5 +1,7 @@
 // These tests run the real main on a simulated machine.
 import random
+import sim
+import tasks
 import server/scenarios { CommandResult, main_host, read_file, run_command, write_file }
 
 fn with_tool(scene: fn()) { scenarios.run(main, autostart: false, scene) }
@@ -181,6 +183,43 @@ test "two runs at once leave what they would one after the other" with scenarios
   with_tool(() => {
     if has_earlier_pair { expect run_command("3x2 --left 1 --seed 5").exit_code == 0 }
     scenarios.check_concurrent("5x7 --left 2 --seed 5", "6x7 --left 2 --seed 5")
+  })
+}
+
+// These save different mazes with one number. They name one folder in different ways.
+const rivals: List<Text> = [
+  "3x2 --left 1 --seed 7",
+  "2x3 --top 1 --seed 7 -o .",
+  "3x2 --right 1 --seed 7 -o ../here",
+]
+
+fn pair_from(arguments: Str) -> (Text?, Text?) {
+  expect run_command(arguments).exit_code == 0
+  saved_pair()
+}
+
+test "however several runs overlap or fail, a maze is left with its own solution" with scenarios {
+  with_tool(() => {
+    pairs = rivals.map(arguments => pair_from(arguments))
+    runs = simulate(() => tasks.map(rivals, arguments => run_command(arguments)))
+    left = saved_pair()
+    expect pairs.has(left) or (left.0 is none and runs.any(run => run.exit_code != 0))
+  })
+}
+
+test "a run that's killed at any point holds up no later one" with scenarios {
+  operation = each(1..=40)
+  with_tool(() => {
+    later = pair_from(rivals[1])
+    (_, killed) = sim.pause_at_file_operation(
+      operation,
+      1m,
+      () => run_command(rivals[0]),
+      caller => sim.kill(caller),
+    )
+
+    if operation == 40 { expect killed is none }  // So no operation was left out.
+    expect pair_from(rivals[1]) == later
   })
 }
 

@@ -1,0 +1,44 @@
+#!/usr/bin/env python3
+"""Starts many runs of the built program, $PROGRAM, that save the same number in one folder."""
+import os
+import pathlib
+import subprocess
+
+SIZES = [f"{columns}x7" for columns in range(5, 13)]
+PAIR = ["maze-5.pdf", "solution-5.pdf"]
+
+
+def start(size, folder, *options):
+    command = [os.environ["PROGRAM"], size, "--left", "2", "--seed", "5", *options]
+    return subprocess.Popen(command, cwd=folder, stdout=subprocess.DEVNULL, stderr=subprocess.PIPE)
+
+
+def finish(run):
+    _, messages = run.communicate(timeout=30)
+    assert run.returncode == 0, messages
+
+
+def pair_in(folder):
+    return [(folder / name).read_bytes() for name in PAIR]
+
+
+here = pathlib.Path()
+pairs = []
+for size in SIZES:
+    finish(start(size, here))
+    pairs.append(pair_in(here))
+
+# Each folder starts out empty, and then has a pair to replace. Half of the runs reach it by a link.
+for number in range(20):
+    folder, link = here / f"folder-{number}", here / f"link-{number}"
+    folder.mkdir()
+    link.symlink_to(folder)
+    for _ in range(5):
+        runs = [start(size, folder) for size in SIZES[::2]]
+        runs += [start(size, here, "--out", link) for size in SIZES[1::2]]
+        for run in runs:
+            finish(run)
+        assert pair_in(folder) in pairs, "a maze is beside another's solution"
+
+    others = set(os.listdir(folder)) - set(PAIR)
+    assert len(others) <= 1 and all(name.startswith(".") for name in others), others
