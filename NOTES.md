@@ -21,6 +21,7 @@ None.
    printed one has at most HIGH.
 10. `--one-sided` changes only the maze's PDF and the message that says what was saved. The terminal
     shows the same maze, and the solution's PDF has the same bytes.
+11. A maze is never left beside another's solution, however many runs save in its folder at once.
 
 ## Other rules that a user would notice
 - A side has 2 to 32 squares, and a maze has 1 to 4 creases.
@@ -65,12 +66,14 @@ None.
   lands behind the front. Its letters are upright on the page.
 - On a one-sided page, each half's walls stop at the line where they're joined, and the back's border
   is no thicker than the front's. A pale hairline shows where to cut wherever the back has no border.
-- A new maze gets a number that no maze or solution in its folder has.
+- A new maze gets a number that no maze or solution in its folder has when the run begins.
 - Giving `--seed` a number that's in the folder already replaces both of its files. If either can't
   be written, both stay as they were, and the command exits with 3. A kill or a disk fault at the
-  last moment can leave a solution with no maze, but never a maze beside another's solution.
-- Runs don't lock the folder. Two that save the same number there at the same moment, from different
-  options, can leave one's maze beside the other's solution.
+  last moment can leave a solution with no maze.
+- Of runs that save the same number in one folder at once, all succeed, and the pair of the last to
+  save stays. A run waits for its turn as long as it takes, but never for one that was killed.
+- Any user may write .paper-maze.lock, so that several can share a folder. A run that can't lock it,
+  as on a disk that has no locks, replaces nothing and exits with 3.
 - `--walls` and `--out` may be links, but a link inside the `--out` folder can't lead out of it. A
   PDF file that's a link isn't replaced.
 - The files can't be saved in /dev, apart from /dev/shm.

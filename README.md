@@ -15,7 +15,8 @@ shows both sides in the terminal, and saves two files:
 
 Leave out `--seed` for a new maze. A grid can be up to 32x32, with one to four creases from
 `--left`, `--right`, `--top` and `--bottom`, each less than halfway in. `--paper letter` replaces
-A4, and `--out FOLDER` says where to save.
+A4, and `--out FOLDER` says where to save. Runs that save in one folder take turns, by way of an
+empty hidden file, .paper-maze.lock. You can delete it when none is running.
 
 ## Printing on one side
 If your printer can't print on both sides, add `--one-sided`:
@@ -156,8 +157,8 @@ place of each wall's ink, and the wording of the directions are only tested.
 - With `--one-sided`, the join and the size of the squares, for every grid on both papers. Also that
   the walls stop at the fold, the page's words, and that nothing but the maze's PDF and one message
   changes.
-- Saving. A new maze replaces no file, and a kill, a power cut or a disk fault leaves no maze beside
-  another's solution.
+- Saving. A new maze replaces no file that was there when it began. A kill, a power cut, a disk fault
+  or several runs at once leave no maze beside another's solution, and a killed run holds up no other.
 - The ink. test/play_printed.py, which needs Python 3, puts a PDF's back behind its front, folds it,
   and follows the written directions. It holds each of the solution's pictures against that paper:
   the side that shows, the walls, the creases, S, G and the trail. It also finds a drawing's walls

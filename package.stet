@@ -4,4 +4,4 @@ stet 55 sha384:26ddffcae810c9e652173bd82c143449b901fbec22662ef3d37be99e9c436ea6b
 // Don't list the working folder itself, or no link that the user names could lead out of it.
 limits src/main.stet
   may read $--walls
-  may edit $--out, maze-*.pdf, solution-*.pdf
+  may edit $--out, maze-*.pdf, solution-*.pdf, .paper-maze.lock

@@ -5,6 +5,7 @@
 import cli
 import cores
 import file_changes { Writer, save_by_writer }
+import file_details
 import io
 import system
 import ./builder { Design }
@@ -100,11 +101,32 @@ fn write_in_pieces(edit file: Writer, fill: fn(fn([u8]) fails io.Error) fails io
   file.flush()
 }
 
+// Waits until no other run is saving in the folder. The turn lasts until the result is dropped, or
+// the run is killed. The lock is on a file because the limits can't list the working folder.
+fn take_turn(folder: Path) -> io.File {
+  path: Path = "{folder}/.paper-maze.lock"
+  file = create_for_everyone(path) catch io.Error { reason: :exists, .. } {
+    io.open_to_write(path, create: false)
+  }
+
+  file.lock()
+  file
+}
+
+// Locking a file takes the right to write it, and several users may share a folder.
+fn create_for_everyone(path: Path) -> io.File {
+  file = io.create_new(path, replacing: none)
+  file_details.set_metadata(file, mode: 0o666) catch _ {}  // Some disks have no modes.
+  file
+}
+
 // A maze is never left without its own solution. Both files are written before either takes its
-// name. Then any earlier maze is removed, the solution takes its place, and the maze comes last.
+// name. Then, in one turn, any earlier maze is removed, the solution takes its place, and the maze
+// comes last.
 fn save_pages(folder: Path, paper: Paper, is_one_sided: Bool, maze: Maze, seed: u64) {
   title = "Folding maze {seed}"
   io.make_folders(folder)
+  var turn: io.File? = none
   save_by_writer(maze_path(folder, seed), maze_file => {
     write_in_pieces(
       edit maze_file,
@@ -112,10 +134,13 @@ fn save_pages(folder: Path, paper: Paper, is_one_sided: Bool, maze: Maze, seed: 
     )
     save_by_writer(solution_path(folder, seed), solution_file => {
       write_in_pieces(edit solution_file, add => solution.write_solution(maze, title, paper, add))
+      turn = take_turn(folder)
       if io.exists(maze_path(folder, seed)) { io.remove(maze_path(folder, seed)) }
     })
   })
 
+  // A message can block, and mustn't keep other runs waiting.
+  _ = take turn
   sides = if is_one_sided { "one side" } else { "both sides" }
   io.print_error("Saved maze-{seed}.pdf, to print on {sides}, and solution-{seed}.pdf.")
 }

@@ -223,6 +223,14 @@ test "a run that's killed at any point holds up no later one" with scenarios {
   })
 }
 
+test "a run that can't take its turn replaces neither file" with scenarios {
+  with_tool(() => {
+    earlier = pair_from(rivals[0])
+    main_host().edit_disk(disk => disk.denied.push(".paper-maze.lock"))
+    expect run_command(rivals[1]).exit_code == 3 and saved_pair() == earlier
+  })
+}
+
 test "a full disk replaces both files or neither" with scenarios {
   free_bytes = 1000 * each(0..16)
   with_tool(() => {

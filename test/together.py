@@ -40,5 +40,6 @@ for number in range(20):
             finish(run)
         assert pair_in(folder) in pairs, "a maze is beside another's solution"
 
-    others = set(os.listdir(folder)) - set(PAIR)
-    assert len(others) <= 1 and all(name.startswith(".") for name in others), others
+    lock = folder / ".paper-maze.lock"
+    assert sorted(os.listdir(folder)) == [lock.name, *PAIR]
+    assert lock.stat().st_mode & 0o777 == 0o666, "another user couldn't take a turn"
