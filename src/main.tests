@@ -895,3 +895,196 @@ test "any other option that's repeated, apart from a crease, takes its last valu
     expect repeated == (run_command("5x3 --left 2 --seed 7 {last}"), saved_pair())
   })
 }
+
+const closed_room = """
+  FRONT
+  +   +   +   +   +   +   +   +   +   +   +
+
+  +   +   +   +   +   +   +   +   +   +   +
+
+  +   +   +   +   +---+---+---+---+   +   +
+                  |         S     |
+  +   +   +   +   +   +   +   +   +   +   +
+                  |               |
+  +   +   +   +   +   +   +   +   +   +   +
+                  |               |
+  +   +   +   +   +   +   +   +   +   +   +
+                  |         G     |
+  +   +   +   +   +---+---+---+---+   +   +
+
+  +   +   +   +   +   +   +   +   +   +   +
+
+  +   +   +   +   +   +   +   +   +   +   +
+
+  +   +   +   +   +   +   +   +   +   +   +
+
+  +   +   +   +   +   +   +   +   +   +   +
+
+  +   +   +   +   +   +   +   +   +   +   +
+
+  +   +   +   +   +   +   +   +   +   +   +
+
+  """
+
+const room_maze_0 = """
+  # Maze 0
+
+  FRONT
+  +---+---+---+---+---+---+---+---+---+---+
+  |   :                       |           |
+  +   +   +   +---+---+---+   +   +---+   +
+  |   |   |       |               |   |   |
+  +   +---+---+   +---+---+---+---+   +   +
+  |   :   |       |         S     |       |
+  +---+---+   +---+---+---+   +---+   +---+
+  |   |           |       |       |       |
+  +   +---+   +   +   +   +---+   +---+   +
+  |   :   |   |   |   |       |   |   |   |
+  +---+   +   +   +   +---+---+   +   +   +
+  |   |       |   |         G |   |       |
+  +   +---+---+---+---+---+---+---+   +   +
+  |   |       |                   |   |   |
+  +   +   +   +---+---+---+   +   +   +   +
+  |   |   |       |           |   |   |   |
+  + . + . +---+ . +---+ . +---+ . + . +---+
+  |   |       |           |       |       |
+  +   +---+   +---+---+---+   +   +---+   +
+  |   :       |       |       |           |
+  +---+   +---+---+   +---+---+---+   +---+
+  |   :           |   |       |           |
+  +---+---+   +---+   +   +   +   +---+---+
+  |   :               |   |               |
+  +---+---+---+---+---+---+---+---+---+---+
+
+  BACK
+  +---+---+---+---+---+---+---+---+---+---+
+  |       |           |               :   |
+  +   +---+   +---+   +   +---+   +---+   +
+  |   |       |       |   |           |   |
+  +   +   +---+---+   +---+---+---+   +---+
+  |   |           |   |           |   |
+  +   +---+---+   +---+   +---+   +   +---+
+  |   |       |           |       |   |
+  +   +   +   +   +---+---+   +---+   +   +
+  |   |   |       |   |       |       |   |
+  +   +   +---+---+   +   +---+---+   +   +
+  |           |       |   |           |
+  +   +---+---+   +   +   +   +---+---+---+
+  |   |           |       |           :   |
+  +   +   +---+   +---+---+---+---+---+   +
+  |   |   |       |       |           :   |
+  + . + . +---+ . +---+ . + . +---+---+ . +
+  |   |   |   |   |       |           |   |
+  +---+   +   +---+---+   +---+---+   +---+
+  |           |               |       |
+  +   +---+   +   +---+---+   +   +---+---+
+  |       |       |       |           |   |
+  +---+   +   +---+   +---+---+---+---+   +
+  |   |   |   |   |                   :   |
+  +   +---+   +   +   +---+---+---+---+   +
+
+  """
+
+const room_maze_0_with_3_folds = """
+  # Maze 0
+
+  FRONT
+  +---+---+---+---+---+---+---+---+---+---+
+  |   :           |                       |
+  +   +---+   +---+   +---+---+---+---+   +
+  |   :   |   |       |                   |
+  +---+   +---+   +---+---+---+---+---+   +
+  |   :   |       |       | S |   |       |
+  +   +---+   +---+   +---+   +   +   +---+
+  |   :       |   |       |       |       |
+  +---+   +---+   +   +   +---+   +   +   +
+  |   :   |   |   |   |       |   |   |   |
+  +   +   +   +   +---+   +   +---+   +---+
+  |   |   |   |   |       | G     |   |   |
+  +   +   +   +   +---+---+---+---+   +   +
+  |   |   |   |       |   |       |       |
+  +   +   +   +---+   +   +   +   +---+---+
+  |   |   |       |           |           |
+  +---+ . +---+ . +---+ . + . +---+---+ . +
+  |   :           |   |   |   |       |   |
+  +   +---+   +---+   +   +---+   +   +   +
+  |   :   |       |   |   |   |   |       |
+  +   +   +---+   +   +   +   +   +---+---+
+  |   |       |       |   |   |       |   |
+  +   +---+---+---+---+   +   +---+   +   +
+  |   |                   |               |
+  +---+---+---+---+---+---+---+---+---+---+
+
+  BACK
+  +---+---+---+---+---+---+---+---+---+---+
+  |   |           |           |       |
+  +   +   +---+   +   +---+---+   +   +---+
+  |       |       |   |   |       |   |   |
+  +   +---+   +---+   +   +   +---+---+   +
+  |       |               |   |       :   |
+  +---+   +   +---+   +   +   +   +---+---+
+  |       |       |   |   |           |
+  +---+---+---+   +---+---+   +---+---+---+
+  |   |           |           |       :   |
+  +   +   +---+---+---+---+   +   +---+---+
+  |   |       |   |           |   |   :
+  +   +   +   +   +---+   +---+   +   +---+
+  |       |   |   |       |   |   |   :   |
+  +   +   +   +   +   +   +   +   +---+---+
+  |   |   |   |       |   |   |   |   :   |
+  + . +---+ . +---+---+ . + . + . +---+ . +
+  |       |   |       |           |   :   |
+  +   +   +---+   +   +   +---+---+   +---+
+  |   |   |       |       |           :   |
+  +---+   +   +---+---+---+---+---+---+   +
+  |               |               |   |
+  +---+---+---+   +---+   +---+   +   +   +
+  |           |   |       |       |   :
+  +   +---+   +   +---+   +   +---+---+---+
+
+  """
+
+const shut_in_goal = """
+  FRONT
+  +   +   +   +   +---+
+                  | G |
+  +   +   +   +   +---+
+
+  +   +   +   +   +   +
+
+  +   +   +   +   +   +
+
+  """
+
+const room_run = "10x12 --left 1 --bottom 4 --walls walls.txt --seed 0"
+
+test "a closed room gets the maze that --moves 1-9999 gives" with scenarios {
+  with_tool(() => {
+    write_file("walls.txt", closed_room)
+    run = run_command(room_run)
+    expect run.exit_code == 0 and run.stdout == room_maze_0 and run.stderr.contains("39 moves")
+
+    files = (read_file("maze-0.pdf"), read_file("solution-0.pdf"))
+    expect run_command("{room_run} --moves 1-9999") == run
+    expect (read_file("maze-0.pdf"), read_file("solution-0.pdf")) == files
+  })
+}
+
+test "a closed room with --folds gets its own second search" with scenarios {
+  with_tool(() => {
+    write_file("walls.txt", closed_room)
+    run = run_command("{room_run} --folds 3")
+    expect run.exit_code == 0 and run.stdout == room_maze_0_with_3_folds
+    expect run.stderr.contains("3 folds")
+  })
+}
+
+test "a plain run that has no maze names no option" with scenarios {
+  with_tool(() => {
+    write_file("walls.txt", shut_in_goal)
+    expect run_command("5x3 --left 2 --walls walls.txt --seed 1") == CommandResult {
+      exit_code: 1,
+      stderr: "paper-maze: found no maze that needs every crease. Try a larger grid, or fewer creases or walls\n",
+    }
+  })
+}
