@@ -38,9 +38,12 @@ pub fn generate(design: Design, seed: u64, effort: Effort = Effort {}, cores: In
     asked == design and next_seed == seed and design.difficulty != any_difficulty
   }
 
-  // It gives up only if the design is hopeless, or if the drawing as it is won't do either.
+  // It gives up only if the design is hopeless, or if neither the tailor nor the drawing has a
+  // maze.
   claim if result is none {
-    is_hopeless(design) returned true or as_drawn(design) returned none
+    is_hopeless(design) returned true
+      or (as_drawn(design) returned none
+        and (Design.sealed_edge(design) returned some(_) or tailor.find(_, _, _) returned none))
   }
 
   ordinary = ordinary_maze(without_difficulty(design), seed, effort, cores)

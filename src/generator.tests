@@ -172,6 +172,15 @@ test "a drawing that's a maze already, and fits, is never refused" (seed: u32) {
   expect generate(design, seed, effort) is not none
 }
 
+test "asking for nothing gives just what a range that rules out nothing does" (seed: u32) {
+  var rng = random.new(seed)
+  design = samples.random_design(7, edit rng)
+  loose = Design { ..design, difficulty: Difficulty { moves: MoveRange { low: 1, high: 9999 } } }
+  effort = Effort { tries: rng.below(4), finalists: 2, work: rng.below(200_000) }
+  expect generate(design, seed, effort).map(found => (found.puzzle, found.solution))
+    == generate(loose, seed, effort).map(found => (found.puzzle, found.solution))
+}
+
 test "it finds a maze that folds a flap again" {
   (design, folds) = each(
     (design_of(5, 4, [(:left, 2)]), 2),
