@@ -35,15 +35,18 @@ None.
 - The solution's pictures show each crease where it lies on the flat sheet, even under a flap. One
   that a wider flap has lifted is left out.
 - Of up to 24 good mazes, the one whose route has the most forks is offered.
-- The search gives up after 10,000 tries, so "found no maze" doesn't mean that none exists. It only
-  carves mazes in which every flap has a door. If it carves none, a drawing that has S and G and is
-  a maze already is offered as it is. Any other drawing that leaves no room for a door is refused.
-  If the drawn walls alone keep S from G, it says "found no maze" without trying.
-- With `--folds` or `--moves`, the maze that the number makes without them is offered if it fits.
-  If not, a second search looks for another, and last a drawing that's a maze already is offered as
-  it is, if that fits. A near miss is never offered. A run without them gets no second search.
+- The first search gives up after 10,000 tries. It only carves mazes in which every flap has a door.
+  If it carves none, a drawing that has S and G and is a maze already is offered as it is. Any other
+  drawing that leaves no room for a door is refused. If the drawn walls alone keep S from G, it says
+  "found no maze" without trying.
+- With `--folds` or `--moves`, the first search's maze is offered if it fits. If not, a second search
+  looks for another, and last a drawing that's a maze already is offered as it is, if that fits. A
+  near miss is never offered.
+- Without them, a run whose first search finds nothing gives just the maze that `--moves 1-9999` gives
+  for its number. If there's none, its message names neither option. Runs with other values of those
+  options aren't offered that maze first, even where it fits.
 - The second search stops after a fixed amount of work, and not by the clock. With the first, that
-  takes ten seconds at most. So here too, finding none doesn't mean that none exists.
+  takes ten seconds at most. So "found no maze" doesn't mean that none exists.
 - Of up to 24 mazes that the second search finds, the one with the most forks is offered. With
   `--moves` alone, it folds each crease once, and only tries up to three more folds if that fails.
 - With `--folds`, the printed solution is one of the shortest that makes just that many folds. An

@@ -44,9 +44,13 @@ something else, use either of these options, or both:
 - `--moves LOW-HIGH` makes one whose shortest solution has LOW to HIGH moves, from 1 to 9999. A
   step, a fold and an opening each count as one.
 
-If the number's usual maze fits, you get that. Otherwise it looks for another, which mostly takes
-well under a second. If it finds none, it exits with 1 and saves nothing, after about three seconds
-at most. Each fold uses two squares along its flap's edge, so many folds need a large grid.
+If the maze from the number's first search fits, you get that. Otherwise a second search looks for
+another, which mostly takes well under a second. If it finds none, it exits with 1 and saves nothing,
+within ten seconds. Each fold uses two squares along its flap's edge, so many folds need a large grid.
+
+Without either option, there's a second search only if the first finds no maze at all. You then get
+just what `--moves 1-9999` gives. Other values search in their own way, and may not find that maze
+even if it fits them.
 
 Both work with drawn walls, though a large drawing that's nearly full may get "found no maze" when
 one exists. `--sketch` checks their values, and otherwise ignores them.
@@ -80,8 +84,9 @@ can't save. If it can't print, it exits with 101, or with 141 for a closed pipe,
 been saved by then.
 
 A 32x32 maze with four creases takes 10 to 40 ms on four cores, and about 4 MB. Crowded
-creases take longer, and giving up on a large maze can take a second or two. `STET_CORES=1` keeps it
-to one core, and a number makes the same maze on any number of them.
+creases take longer, and giving up on a large maze can take up to ten seconds. The searches count
+their work and not the time, so a slow or busy machine may need more. `STET_CORES=1` keeps it to one
+core, and a number makes the same maze on any number of them.
 
 To time a stack of mazes, run `PROGRAM=tmp/paper-maze test/stack.py`.
 
@@ -116,9 +121,12 @@ that fails this check is never saved.
 - **Giving up without trying** (src/generator.stet). That only happens if no added walls could make
   your drawing solvable, or if a flap is found to have no room for a door. Finding such a flap is
   only tested. After that message, or after a search that fails, a maze may still exist.
-- **The usual maze comes first** (src/generator.stet). With `--folds` or `--moves`, you get the maze
-  that the number makes without them, unless the check above refuses it. That the check accepts every
-  maze that fits is only tested.
+- **The first search's maze comes first** (src/generator.stet). If there is one, a plain run gives it.
+  So does one with `--folds` or `--moves`, unless the check above refuses it. That the check accepts
+  every maze that fits is only tested.
+- **The second search** (src/generator.stet). A run that tries at all gives up only after that has
+  found nothing too. A plain run asks it for `--moves 1-9999`, with the same number. That both runs
+  then give the same maze is only tested.
 - **The walls in the pictures** (src/view.stet, src/picture.stet and src/printout.stet). The front
   and the back are each drawn with all of their own walls and no others. The back is mirrored so that
   each wall belongs behind its place on the front. On a one-sided page, it's mirrored across the edge
@@ -143,8 +151,8 @@ place of each wall's ink, and the wording of the directions are only tested.
   one for every drawing that's a maze already, and fits.
 - The search for a maze that fits `--folds` or `--moves`. test/difficulty.py asks it for six kinds of
   maze with 20 numbers each, and checks that they're found in two seconds, differ, and are full of
-  passages. It also checks that giving up at 32x32 takes under ten seconds. The fewest folds are
-  compared with a plain search by the rules.
+  passages. It also checks that giving up takes under ten seconds on four 32x32 designs, one of them
+  with neither option. The fewest folds are compared with a plain search by the rules.
 - The fast builder and search give just what their plain versions in the tests give, down to the
   choice among equally short routes and the count of forks. The guesses that let several cores
   share the tries are mostly right, which only matters for speed.

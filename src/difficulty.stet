@@ -16,6 +16,10 @@ pub data Difficulty { folds: FoldCount? = none, moves: MoveRange? = none }
 
 pub const any_difficulty = Difficulty {}
 
+// The widest range that can be asked for. The tailor counts its work differently with a range than
+// with none, and so may make another maze.
+pub const any_moves = Difficulty { moves: MoveRange { low: 1, high: max_moves } }
+
 // Returns the solution to print, or none if the puzzle doesn't fit. It has the fewest moves, and if
 // a number of folds was asked for, the fewest folds as well.
 pub fn Difficulty.solution(self, search: Search) -> List<Move>? {

@@ -1,8 +1,8 @@
 // Tries candidates until enough of them need every crease, and offers the most puzzling of those.
-// If that isn't as hard as the design asks, it has the tailor look for another.
+// If there's none, or it isn't as hard as the design asks, it has the tailor look for another.
 import ./builder { Design, Site }
 import ./contest { Contest, Effort, run_try }
-import ./difficulty { any_difficulty }
+import ./difficulty { any_difficulty, any_moves }
 import ./evidence { is_never_won }
 import ./folding { Edge }
 import ./maze { Maze }
@@ -19,23 +19,31 @@ const min_squares_for_threads = 200
 pub fn generate(design: Design, seed: u64, effort: Effort = Effort {}, cores: Int = 1) -> Maze? {
   claim if result is some(found) { found.design == design }
 
-  // It offers the seed's ordinary maze, unless a difficulty was asked for and that maze fails the
-  // check. Without a difficulty, there's no second search.
+  // It offers the seed's ordinary maze, if there is one, unless a difficulty was asked for and that
+  // maze fails the check.
   claim before ordinary_maze(plain, first_seed, limits, _) {
     plain == without_difficulty(design) and first_seed == seed and limits == effort
   }
 
   claim last ordinary_maze(_, _, _, _) returned made
-    and if design.difficulty == any_difficulty {
-      result == made
-    } else {
-      made is not some(usual)
-        or result?.puzzle == usual.puzzle
-        or maze.verify(usual.puzzle, design) returned none
+    and if made is some(usual) {
+      if design.difficulty == any_difficulty {
+        result == made
+      } else {
+        result?.puzzle == usual.puzzle or maze.verify(usual.puzzle, design) returned none
+      }
     }
 
+  // Without a difficulty, the second search is that of `--moves 1-9999`, and is only made if
+  // there's no ordinary maze.
   claim before tailor.find(asked, next_seed, _) {
-    asked == design and next_seed == seed and design.difficulty != any_difficulty
+    next_seed == seed
+      and if design.difficulty == any_difficulty {
+        asked == Design { ..design, difficulty: any_moves }
+          and ordinary_maze(_, _, _, _) returned none
+      } else {
+        asked == design
+      }
   }
 
   // It gives up only if the design is hopeless, or if neither the tailor nor the drawing has a
@@ -46,16 +54,17 @@ pub fn generate(design: Design, seed: u64, effort: Effort = Effort {}, cores: In
         and (Design.sealed_edge(design) returned some(_) or tailor.find(_, _, _) returned none))
   }
 
-  ordinary = ordinary_maze(without_difficulty(design), seed, effort, cores)
-  if design.difficulty == any_difficulty { return ordinary }
-  if ordinary is some(usual) and maze.verify(usual.puzzle, design) is some(fitting) {
-    return fitting
+  is_plain = design.difficulty == any_difficulty
+  if ordinary_maze(without_difficulty(design), seed, effort, cores) is some(usual) {
+    if is_plain { return usual }
+    if maze.verify(usual.puzzle, design) is some(fitting) { return fitting }
   }
 
   if is_hopeless(design) { return none }
   if design.sealed_edge() is not none { return as_drawn(design) }
 
-  tailored = tailor.find(design, seed, effort) else return as_drawn(design)
+  sought = if is_plain { Design { ..design, difficulty: any_moves } } else { design }
+  tailored = tailor.find(sought, seed, effort) else return as_drawn(design)
   maze.verify(tailored, design) else panic("the tailor accepted a puzzle that the check refuses")
 }
 

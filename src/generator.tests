@@ -36,7 +36,7 @@ test "a seed repeats its maze, and another gives a new one" {
 test "it keeps the drawn walls" (seed: u32) {
   var rng = random.new(seed), design = design_of(7, 6, [(:right, 2), (:top, 2)])
   design.drawn = samples.random_sheet(design.drawn.grid, 12, edit rng)
-  if generate(design, seed, Effort { tries: 20, finalists: 1 }) is some(found) {
+  if generate(design, seed, Effort { tries: 20, finalists: 1, work: 100_000 }) is some(found) {
     expect samples.keeps_walls(found.puzzle.sheet, design.drawn)
   }
 }
@@ -79,7 +79,7 @@ test "no try succeeds at a design that's called hopeless" (seed: u32) {
   }
 }
 
-// The plain version, which is made of the plain builder and the plain search.
+// The plain version, which is made of the plain builder and the plain search. The tailor has none.
 fn plain_generate(design: Design, seed: u64, effort: Effort) -> (Puzzle, List<Move>)? {
   var rng = random.new(seed), finalists = List<(Puzzle, List<Move>)>()
   for tries in 0..effort.tries {
@@ -89,7 +89,10 @@ fn plain_generate(design: Design, seed: u64, effort: Effort) -> (Puzzle, List<Mo
     if plain_solution(candidate) is some(route) { finalists.push((candidate, route)) }
   }
 
-  if finalists.is_empty() { return plain_as_drawn(design) }
+  if finalists.is_empty() {
+    return plain_as_drawn(design) else plain_tailored(design, seed, effort)
+  }
+
   try finalists.max_by(((puzzle, route)) => (plain_search.forks(puzzle, route), route.size))
 }
 
@@ -107,10 +110,17 @@ fn plain_as_drawn(design: Design) -> (Puzzle, List<Move>)? {
   (drawn, try plain_solution(drawn))
 }
 
+fn plain_tailored(design: Design, seed: u64, effort: Effort) -> (Puzzle, List<Move>)? {
+  if design.sealed_edge() is not none { return none }
+  difficulty = Difficulty { moves: MoveRange { low: 1, high: 9999 } }
+  tailored = try tailor.find(Design { ..design, difficulty }, seed, effort)
+  (tailored, try plain_solution(tailored))
+}
+
 fn expect_plain_maze(seed: u32) {
   var rng = random.new(seed)
   design = samples.random_design(7, edit rng)
-  effort = Effort { tries: 12, finalists: rng.between(1, 5) }
+  effort = Effort { tries: 12, finalists: rng.between(1, 5), work: 100_000 }
   expect generate(design, seed, effort).map(found => (found.puzzle, found.solution))
     == plain_generate(design, seed, effort)
 }
@@ -122,7 +132,7 @@ test "both versions offer a drawing that's a maze, if no try gave one" { expect_
 test "a maze keeps all of its design, and has a full border on the front" (seed: u32) {
   var rng = random.new(seed)
   design = samples.random_design(10, edit rng)
-  found = generate(design, seed, Effort { tries: 60, finalists: 1 }) else return
+  found = generate(design, seed, Effort { tries: 60, finalists: 1, work: 100_000 }) else return
   made = found.puzzle
   expect samples.keeps_walls(made.sheet, design.drawn) and made.creases == design.creases
   expect design.start is none or made.start == design.start
@@ -159,7 +169,7 @@ fn difficulty_of(puzzle: Puzzle) -> Difficulty {
 test "the ordinary maze is offered if it fits" (seed: u32) {
   var rng = random.new(seed), design = samples.random_design(6, edit rng)
   effort = Effort { tries: 20, finalists: 2, work: 100_000 }
-  usual = generate(design, seed, effort) else return
+  usual = ordinary_maze(design, seed, effort, cores: 1) else return
   design.difficulty = difficulty_of(usual.puzzle)
   expect generate(design, seed, effort)?.puzzle == usual.puzzle
 }

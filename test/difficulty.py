@@ -55,6 +55,17 @@ for options in IMPOSSIBLE:
     for name in "--folds", "--moves":
         assert (name in done.stderr) == (name in options), done.stderr
 
+# G is shut in a corner that no flap reaches, so a plain run goes to the end of both searches.
+lines = ["+   " * 32 + "+", ""] * 32 + ["+   " * 32 + "+"]
+lines[0] = lines[2] = "+   " * 31 + "+---+"
+lines[1] = "    " * 31 + "| G |"
+with open("walls.txt", "w") as file:
+    file.write("\n".join(["FRONT", *lines]))
+
+done = run("32x32 --left 8 --walls walls.txt", 0, max_seconds=10)
+assert (done.returncode, done.stdout, os.listdir()) == (1, "", ["walls.txt"])
+assert "needs every crease" in done.stderr, done.stderr
+
 for options in PROMISED:
     mazes = set()
     for seed in range(20):
