@@ -1088,3 +1088,19 @@ test "a plain run that has no maze names no option" with scenarios {
     }
   })
 }
+
+// Returns the size in points of each crease's letter in a PDF.
+fn crease_letter_sizes(file: Str) -> List<F64> {
+  file.lines()
+    .filter(line => ["A", "B", "C", "D"].any(letter => line.ends_with("({letter}) Tj ET")))
+    .map(line => line.cut_text(" Tf").0.cut_last(' ').1?.to_float() else panic("it has no size"))
+}
+
+test "the crease letters in a large maze's solution are at least 6 points" with scenarios {
+  arguments = each("32x32 --left 8 --right 5 --top 9 --bottom 7", "16x20 --left 4")
+  with_tool(() => {
+    expect run_command("{arguments} --seed 2").exit_code == 0
+    file = read_file("solution-2.pdf") else panic("it wasn't saved")
+    expect crease_letter_sizes(file).min() is some(smallest) and smallest >= 6.0
+  })
+}
