@@ -86,6 +86,13 @@ def hard(index):
     return options, drawing(columns, rows, 0.05, marks) if index % 5 < 2 else None
 
 
+def legible(index):
+    """The largest grids whose solutions have their crease letters on the paper, and some smaller."""
+    paper, rows = [("a4", 14), ("letter", 13)][index % 2]
+    size = f"16x{rows}" if index < 4 else f"{between(8, 16)}x{between(8, rows)}"
+    return f"{size} --paper {paper}" + creases(EDGES[index % 4 :], 1, 3), None
+
+
 def make_maze(folder, arguments, walls, seed, environment):
     """Returns the run, and how many seconds it took."""
     command = [PROGRAM, *arguments, "--seed", str(seed)]
@@ -133,6 +140,7 @@ STACKS = [
     (drawn, "5a7a27f3db4854e5"),
     (odd, "5968a081f6a22ac9"),
     (hard, "826bf5cbc770f71c"),
+    (legible, "3fb05a73fd4fe243"),
 ]
 
 ONE_CORE = {**os.environ, "STET_CORES": "1"}
@@ -145,4 +153,4 @@ for design, expected in STACKS:
     assert digest == expected, f"the {design.__name__} mazes differ on one core"
     for seed, (options, walls) in enumerate(designs[:6]):
         compare_one_sided(seed, options, walls)
-    print(f"{design.__name__:6}{seconds:7.3f} s, {alone:.3f} s on one core, {failures} without a maze")
+    print(f"{design.__name__:8}{seconds:7.3f} s, {alone:.3f} s on one core, {failures} without a maze")

@@ -1,0 +1,157 @@
+#!/usr/bin/env python3
+"""Checks, from the ink alone, that the crease letters in the solutions of $PROGRAM can be read.
+
+It tries every width and every height from 8 up on both papers, mostly with creases that are one
+square apart. The steps of their solutions fold the paper so that creases lie on its edges.
+"""
+import collections
+import itertools
+import math
+import os
+import random
+import re
+import subprocess
+
+TABLE = "0.94 0.94 0.95"
+N = r"([\d.]+)"
+ROUNDING = 0.03
+
+Box = collections.namedtuple("Box", "left bottom right top")
+Badge = collections.namedtuple("Badge", "letter color center radius size origin")
+
+# Only `random` itself is sure to give the same numbers in every version of Python.
+fraction = random.Random(1).random
+
+
+def between(low, high):
+    return low + int(fraction() * (high - low + 1))
+
+
+def found(pattern, commands):
+    return [tuple(map(float, match)) for match in re.findall(pattern, commands)]
+
+
+def boxes_of(commands):
+    return [Box(x, y, x + w, y + h) for x, y, w, h in found(rf"{N} {N} {N} {N} re f", commands)]
+
+
+def words_of(page):
+    """No character is wider than the font's size."""
+    words = re.findall(rf"{N} Tf {N} {N} Td \((..+)\)", page)
+    words = [(float(size), float(x), float(y), len(text)) for size, x, y, text in words]
+    return [Box(x, y - size / 4, x + size * count, y + size) for size, x, y, count in words]
+
+
+def badges_of(commands):
+    """A letter is written on the disc that's drawn just before it."""
+    badges = []
+    pattern = rf"(?m)^(\S+ \S+ \S+) rg (.* c) f\n.* {N} Tf {N} {N} Td \(([A-D])\)"
+    for color, curves, size, x, y, letter in re.findall(pattern, commands):
+        rim = found(rf"{N} {N} c", curves)
+        center = tuple(sum(each) / 4 for each in zip(*rim))
+        radius = math.dist(center, rim[0])
+        badges.append(Badge(letter, color, center, radius, float(size), (float(x), float(y))))
+    return badges
+
+
+def creases_of(commands):
+    """Returns the two ends of the dashed line of each color."""
+    lines = re.findall(rf"(?m)^(\S+ \S+ \S+) RG .* \[[\d.]+\] 0 d {N} {N} m {N} {N} l", commands)
+    return {color: ((float(a), float(b)), (float(c), float(d))) for color, a, b, c, d in lines}
+
+
+def touches(badge, box):
+    x, y = badge.center
+    nearest = min(max(x, box.left), box.right), min(max(y, box.bottom), box.top)
+    return math.dist(badge.center, nearest) <= badge.radius
+
+
+def line_between(ends):
+    xs, ys = zip(*ends)
+    return Box(min(xs), min(ys), max(xs), max(ys))
+
+
+def check_picture(commands, columns, other_pictures):
+    table, paper, *ink = boxes_of(commands)
+    pitch = (table.right - table.left) / columns
+    creases, badges = creases_of(commands), badges_of(commands)
+    assert [badge.color for badge in badges] == list(creases), "a crease has no letter"
+
+    for badge in badges:
+        assert badge.size >= 6, f"a letter is {badge.size} points"
+        far_corner = [each + 0.72 * badge.size for each in badge.origin]
+        for corner in badge.origin, far_corner:
+            assert math.dist(corner, badge.center) < badge.radius, "a letter is off its disc"
+
+        ends = creases[badge.color]
+        axis = 0 if ends[0][0] == ends[1][0] else 1
+        assert abs(badge.center[axis] - ends[0][axis]) < ROUNDING, "a letter is out of line"
+        for color, other in creases.items():
+            assert color == badge.color or not touches(badge, line_between(other)), "it's on another"
+
+        if touches(badge, paper):
+            # The trail, S and G keep to the middle of the squares.
+            corner = (badge.center[0] - table.left) / pitch, (table.top - badge.center[1]) / pitch
+            assert all(abs(each - round(each)) < 0.01 for each in corner), "it's on a passage"
+            assert badge.radius < 0.27 * pitch + ROUNDING, "an enlarged letter is on the paper"
+        else:
+            assert not any(touches(badge, box) for box in ink), "a letter is on a wall"
+            gap = min(math.dist(badge.center, end) for end in ends) - badge.radius
+            assert gap < badge.radius, "a letter is far from its crease"
+        assert not any(touches(badge, box) for box in other_pictures), "it's on another picture"
+
+
+def check_solution(name, columns):
+    with open(name) as file:
+        pages = re.findall(r"stream\n(.*?)\nendstream", file.read(), re.S)
+
+    for page in pages:
+        pictures = re.split(f"(?={TABLE} rg)", page)[1:]
+        tables = [boxes_of(each.partition("\n")[0])[0] for each in pictures]
+        for at, commands in enumerate(pictures):
+            check_picture(commands, columns, tables[:at] + tables[at + 1 :])
+
+        badges, words = badges_of(page), words_of(page)
+        for badge in badges:
+            assert not any(touches(badge, box) for box in words), "a letter is on the words"
+            assert min(badge.center) - badge.radius > 28, "a printer may cut off a letter"
+        for one, other in itertools.combinations(badges, 2):
+            assert math.dist(one.center, other.center) > one.radius + other.radius, "letters overlap"
+
+
+def any_creases(columns, rows):
+    spans = {"left": columns, "right": columns, "top": rows, "bottom": rows}
+    chosen = set()
+    for _ in range(2):
+        edge = list(spans)[between(0, 3)]
+        deepest = (spans[edge] - 1) // 2
+        depth = between(1, min(deepest, 6))
+        chosen |= {f"--{edge} {depth}", f"--{edge} {min(depth + 1, deepest)}"}
+    return " ".join(sorted(chosen))
+
+
+def make_and_check(options):
+    print(options, flush=True)
+    command = [os.environ["PROGRAM"], *options.split(), "--seed", "2"]
+    subprocess.run(command, check=True, capture_output=True)
+    check_solution("solution-2.pdf", int(options.partition("x")[0]))
+
+
+for paper in "a4", "letter":
+    for design in [
+        "32x32 --left 8 --right 5 --top 9 --bottom 7",
+        "32x32 --left 3 --left 4 --left 5 --left 6",
+        "32x32 --bottom 3 --bottom 4 --bottom 5 --bottom 6",
+        "32x32 --left 1 --right 1 --top 1 --bottom 1",
+        "31x31 --left 15 --right 15 --top 15 --bottom 15",
+        "32x14 --top 2 --top 3 --right 1 --right 2",
+        "2x32 --top 5 --bottom 6",
+        "32x2 --left 5 --right 6",
+        "3x32 --left 1 --right 1 --top 3",
+        "32x3 --top 1 --bottom 1 --left 3",
+    ]:
+        make_and_check(f"{design} --paper {paper}")
+
+    for extent in range(8, 33):
+        for columns, rows in (extent, between(8, extent)), (between(8, extent), extent):
+            make_and_check(f"{columns}x{rows} {any_creases(columns, rows)} --paper {paper}")
