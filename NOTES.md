@@ -34,6 +34,10 @@ None.
 - The solution has the fewest moves, where a step, a fold and an opening each count as one.
 - The solution's pictures show each crease where it lies on the flat sheet, even under a flap. One
   that a wider flap has lifted is left out.
+- A crease's letter in a solution is at least 6 points. On a grid of over 16 columns, or over 14 rows
+  (13 on letter paper), it's 6.6, and sits just off the paper as that's folded, in line with its crease.
+  That's at the top or left for a crease on an even grid line, and otherwise at the bottom or right.
+  S, G and the letters in the maze's own PDF still shrink with the squares.
 - Of up to 24 good mazes, the one whose route has the most forks is offered.
 - The first search gives up after 10,000 tries. It only carves mazes in which every flap has a door.
   If it carves none, a drawing that has S and G and is a maze already is offered as it is. Any other

@@ -11,7 +11,8 @@ shows both sides in the terminal, and saves two files:
 
 - **maze-5.pdf** has the two sides and the rules. Print it on one sheet, flipping on the long edge,
   and cut along the border.
-- **solution-5.pdf** has a picture of the folded sheet and directions for each step.
+- **solution-5.pdf** has a picture of the folded sheet and directions for each step. On a large
+  grid, each crease's letter is just beyond an end of its line, so that it can be 6 points or more.
 
 Leave out `--seed` for a new maze. A grid can be up to 32x32, with one to four creases from
 `--left`, `--right`, `--top` and `--bottom`, each less than halfway in. `--paper letter` replaces
@@ -156,7 +157,7 @@ place of each wall's ink, and the wording of the directions are only tested.
 - The fast builder and search give just what their plain versions in the tests give, down to the
   choice among equally short routes and the count of forks. The guesses that let several cores
   share the tries are mostly right, which only matters for speed.
-- Several cores give the same maze as one, and 100 sample runs print and save just the bytes
+- Several cores give the same maze as one, and 120 sample runs print and save just the bytes
   that test/stack.py has digests of.
 - The options give the grid, the creases, the folds and the moves that they name, and the terminal
   shows the maze. The file that `--walls` names is the one that's read, and a second is refused.
@@ -167,6 +168,8 @@ place of each wall's ink, and the wording of the directions are only tested.
   changes.
 - Saving. A new maze replaces no file that was there when it began. A kill, a power cut, a disk fault
   or several runs at once leave no maze beside another's solution, and a killed run holds up no other.
+- The crease letters in a solution. test/letters.py checks that each is 6 points or more, is in line
+  with its crease, and covers no passage, words or other letter.
 - The ink. test/play_printed.py, which needs Python 3, puts a PDF's back behind its front, folds it,
   and follows the written directions. It holds each of the solution's pictures against that paper:
   the side that shows, the walls, the creases, S, G and the trail. It also finds a drawing's walls

@@ -25,6 +25,17 @@ const wall_width = 0.16
 // one that hangs from corner x.
 const wall_count = 2 * max_extent + 2
 
+// A badge's letter is this many times its radius.
+const letter_scale = 1.5
+
+// A smaller letter is hard to read. These are in points.
+const min_letter_size = 6.0
+const enlarged_radius = 4.4
+
+// How far an enlarged letter's center is from the paper. That keeps two apart at a corner of the
+// paper, and takes less than half of the gap between two pictures.
+const enlarged_offset = 6.4
+
 // Where a grid is on a page. `pitch` is the size of a square.
 pub data Frame { grid: Grid, origin: Point, pitch: F64 }
 
@@ -203,7 +214,17 @@ fn Frame.reach(
 
 // Draws a crease as a dashed line across an area, with its letter on a corner between squares,
 // where it hides no passage. That's the corner nearest the middle that's on no other crease.
-pub fn Frame.draw_crease(self, edit page: Page, area: Area, creases: [Crease], index: Size) {
+//
+// If the letter would be too small to read, and there's room around the area, it's enlarged and
+// goes just beyond an end of the line.
+pub fn Frame.draw_crease(
+  self,
+  edit page: Page,
+  area: Area,
+  creases: [Crease],
+  index: Size,
+  has_room_around: Bool = false,
+) {
   crease = creases[index]
   label = Label.all[index]
   is_upright = crease.edge.has_upright_creases()
@@ -211,13 +232,27 @@ pub fn Frame.draw_crease(self, edit page: Page, area: Area, creases: [Crease], i
   pen = Pen { color: label.color, width: @pitch * wall_width / 3.0, dash: @pitch / 6.0 }
   page.stroke([@along(crease, first), @along(crease, last)], pen)
 
+  radius = 0.27 * @pitch
+  if has_room_around and letter_scale * radius < min_letter_size {
+    // Creases that are one square apart use opposite ends, since their letters would overlap.
+    (end, offset) = if crease.line % 2 == 0 {
+      (first, -enlarged_offset)
+    } else {
+      (last, enlarged_offset)
+    }
+
+    tip = @along(crease, end)
+    center = if is_upright { tip.moved(0.0, offset) } else { tip.moved(offset, 0.0) }
+    return draw_badge(edit page, center, enlarged_radius, label.letter, label.color)
+  }
+
   crossings = creases
     .filter(other => other.edge.has_upright_creases() != is_upright)
     .map(other => Int(other.line))
   corners = List.filled_by(last - first + 1, step => first + step)
   spot = corners.min_by(line => (crossings.has(line), (2 * line - first - last).abs()))
     else panic("an area has corners")
-  draw_badge(edit page, @along(crease, spot), 0.27 * @pitch, label.letter, label.color)
+  draw_badge(edit page, @along(crease, spot), radius, label.letter, label.color)
 }
 
 fn Frame.along(self, crease: Crease, line: Int) -> Point {
@@ -238,7 +273,7 @@ pub fn Frame.draw_goal(self, edit page: Page, square: Square) {
 
 // The capitals that are used here are all about 0.72 of the font's size, both across and up.
 fn draw_badge(edit page: Page, center: Point, radius: F64, letter: Str, color: Color) {
-  size = 1.5 * radius
+  size = letter_scale * radius
   page.fill_disc(center, radius, color)
   page.write(
     center.moved(-0.36 * size, 0.36 * size),

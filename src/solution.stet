@@ -105,7 +105,7 @@ fn draw_step(edit page: Page, frame: Frame, puzzle: Puzzle, step: Step) {
   frame.draw_walls(edit page, view)
   for index, crease in puzzle.creases {
     if view.area.has_line_of(crease) {
-      frame.draw_crease(edit page, view.area, puzzle.creases, index)
+      frame.draw_crease(edit page, view.area, puzzle.creases, index, has_room_around: true)
     }
   }
 

@@ -143,6 +143,7 @@ for paper in "a4", "letter":
         "32x32 --left 3 --left 4 --left 5 --left 6",
         "32x32 --bottom 3 --bottom 4 --bottom 5 --bottom 6",
         "32x32 --left 1 --right 1 --top 1 --bottom 1",
+        "32x32 --left 2 --left 4 --top 2 --top 4",
         "31x31 --left 15 --right 15 --top 15 --bottom 15",
         "32x14 --top 2 --top 3 --right 1 --right 2",
         "2x32 --top 5 --bottom 6",

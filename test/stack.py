@@ -17,7 +17,7 @@ import time
 PROGRAM = os.path.abspath(os.environ["PROGRAM"])
 EDGES = ["left", "right", "top", "bottom"]
 
-# The digests are older than this line, so they leave it out. play_printed.py checks its numbers.
+# The digests leave this line out. play_printed.py checks its numbers.
 SUMMARY = re.compile(rb"The solution has \d+ moves, with \d+ folds?\.\n\Z")
 
 # Only `random` itself is sure to give the same numbers in every version of Python.
@@ -135,11 +135,11 @@ def compare_one_sided(seed, options, walls):
 
 
 STACKS = [
-    (small, "f06d52cada13168c"),
-    (large, "8948bb49e505f2ee"),
-    (drawn, "5a7a27f3db4854e5"),
-    (odd, "5968a081f6a22ac9"),
-    (hard, "826bf5cbc770f71c"),
+    (small, "51fb33e4847eb241"),
+    (large, "ca4e4741bd3e0a2e"),
+    (drawn, "37e58a00fb574118"),
+    (odd, "3c62e47b0c91a656"),
+    (hard, "cd2eec473915288a"),
     (legible, "3fb05a73fd4fe243"),
 ]
 
