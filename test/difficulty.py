@@ -1,5 +1,6 @@
 #!/usr/bin/env python3
 """Times the built program, $PROGRAM, as it looks for mazes of a given difficulty on one core."""
+import math
 import os
 import re
 import subprocess
@@ -62,7 +63,10 @@ lines[1] = "    " * 31 + "| G |"
 with open("walls.txt", "w") as file:
     file.write("\n".join(["FRONT", *lines]))
 
-done = run("32x32 --left 8 --walls walls.txt", 0, max_seconds=10)
+# This takes nearly half of its limit, so the time that it waits for a core is left out.
+before = os.times().children_user
+done = run("32x32 --left 8 --walls walls.txt", 0, max_seconds=math.inf)
+assert os.times().children_user - before < 10, "giving up took over ten seconds of work"
 assert (done.returncode, done.stdout, os.listdir()) == (1, "", ["walls.txt"])
 assert "needs every crease" in done.stderr, done.stderr
 

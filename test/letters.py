@@ -32,12 +32,13 @@ def found(pattern, commands):
 
 
 def boxes_of(commands):
-    return [Box(x, y, x + w, y + h) for x, y, w, h in found(rf"{N} {N} {N} {N} re f", commands)]
+    boxes = found(rf"rg {N} {N} {N} {N} re f", commands)
+    return [Box(x, y, x + w, y + h) for x, y, w, h in boxes]
 
 
 def words_of(page):
     """No character is wider than the font's size."""
-    words = re.findall(rf"{N} Tf {N} {N} Td \((..+)\)", page)
+    words = re.findall(rf"BT \S+ {N} Tf {N} {N} Td \((..+)\)", page)
     words = [(float(size), float(x), float(y), len(text)) for size, x, y, text in words]
     return [Box(x, y - size / 4, x + size * count, y + size) for size, x, y, count in words]
 
@@ -73,6 +74,8 @@ def line_between(ends):
 
 def check_picture(commands, columns, other_pictures):
     table, paper, *ink = boxes_of(commands)
+    lefts, bottoms, rights, tops = zip(*ink)
+    inked = Box(min(lefts), min(bottoms), max(rights), max(tops))
     pitch = (table.right - table.left) / columns
     creases, badges = creases_of(commands), badges_of(commands)
     assert [badge.color for badge in badges] == list(creases), "a crease has no letter"
@@ -95,7 +98,7 @@ def check_picture(commands, columns, other_pictures):
             assert all(abs(each - round(each)) < 0.01 for each in corner), "it's on a passage"
             assert badge.radius < 0.27 * pitch + ROUNDING, "an enlarged letter is on the paper"
         else:
-            assert not any(touches(badge, box) for box in ink), "a letter is on a wall"
+            assert not touches(badge, inked), "a letter is on a wall"
             gap = min(math.dist(badge.center, end) for end in ends) - badge.radius
             assert gap < badge.radius, "a letter is far from its crease"
         assert not any(touches(badge, box) for box in other_pictures), "it's on another picture"
