@@ -24,63 +24,60 @@ None.
 11. A maze is never left beside another's solution, however many runs save in its folder at once.
 
 ## Other rules that a user would notice
-- A side has 2 to 32 squares, and a maze has 1 to 4 creases.
-- One fold may go on top of another. The last is opened first, even where two flaps lie side by side.
+
+### Folding and winning
 - A flap always folds toward the player, from the edge that its option names.
 - A fold has to leave some of the paper under it showing. A crease that was lifted along with a
   wider flap from the same edge can't be folded until that flap is opened.
-- Reaching the goal wins even while the sheet is folded. The start and the goal are on the front.
+- The start and the goal are on the front, and reaching the goal wins even while the sheet is folded.
+
+### Which maze is offered
+- A run offers the first of these that fits its options, and never a near miss:
+  1. The first search's maze. That search ignores `--folds` and `--moves`, and gives up after 10,000
+     tries. If it carves nothing, a drawing that has S and G and is a maze already takes its place.
+  2. The second search's maze. That search aims at `--folds` and `--moves`, or at `--moves 1-9999` if
+     neither was given, and stops after a fixed amount of work. Without `--folds`, it folds each
+     crease once, and only tries up to three more folds if that fails.
+  3. The drawing as it is.
+- Each search finds up to 24 mazes, and keeps the one whose route has the most forks.
+- Neither search is made if the drawn walls leave a flap no room for a door, or keep S from G by
+  themselves. With no room for a door, a drawing that isn't a maze already exits with 2, whatever
+  `--folds` and `--moves` say. Any other run that finds no maze exits with 1, and names whichever of
+  those two options it was given.
+- With `--folds`, a route that's as short as the printed solution may make more folds.
+
+### Options and drawings
+- The values of `--folds` and `--moves` are written in digits alone, with no sign or space.
+- Repeated creases add up, but the same one can't be given twice. A second `--walls` exits with 2,
+  even for the same file. Any other repeated option takes its last value.
+- `--sketch` reads the options and the drawing as any run does, and refuses the same mistakes in them.
+  Beyond that, it ignores `--folds`, `--moves` and `--one-sided`.
+- A drawing's lines may end in LF, CR LF or CR, in any mix. CRs just before an LF are part of that one
+  ending, and any other CR ends a line, also in the line numbers of messages.
+- A drawing with no FRONT or BACK line, even an empty one, exits with 2.
+- A gap in a drawing may become a wall: only walls, S and G are kept. The front always has a full
+  border.
+
+### The pages
 - Creases are lettered A to D in the order left, right, top, bottom, and narrowest first.
-- The solution has the fewest moves, where a step, a fold and an opening each count as one.
 - The solution's pictures show each crease where it lies on the flat sheet, even under a flap. One
   that a wider flap has lifted is left out.
 - A crease's letter in a solution is at least 6 points. On a grid of over 16 columns, or over 14 rows
   (13 on letter paper), it's 6.6, and sits just off the paper as that's folded, in line with its crease.
   That's at the top or left for a crease on an even grid line, and otherwise at the bottom or right.
-  S, G and the letters in the maze's own PDF still shrink with the squares.
-- Of up to 24 good mazes, the one whose route has the most forks is offered.
-- The first search gives up after 10,000 tries. It only carves mazes in which every flap has a door.
-  If it carves none, a drawing that has S and G and is a maze already is offered as it is. Any other
-  drawing that leaves no room for a door is refused. If the drawn walls alone keep S from G, it says
-  "found no maze" without trying.
-- With `--folds` or `--moves`, the first search's maze is offered if it fits. If not, a second search
-  looks for another, and last a drawing that's a maze already is offered as it is, if that fits. A
-  near miss is never offered.
-- Without them, a run whose first search finds nothing gives just the maze that `--moves 1-9999` gives
-  for its number. If there's none, its message names neither option. Runs with other values of those
-  options aren't offered that maze first, even where it fits.
-- The second search stops after a fixed amount of work, and not by the clock. With the first, that
-  takes ten seconds at most. So "found no maze" doesn't mean that none exists.
-- Of up to 24 mazes that the second search finds, the one with the most forks is offered. With
-  `--moves` alone, it folds each crease once, and only tries up to three more folds if that fails.
-- With `--folds`, the printed solution is one of the shortest that makes just that many folds. An
-  equally short one may make more.
-- A drawing that leaves a flap no room for a door, is a maze anyway, and doesn't fit `--folds` or
-  `--moves` exits with 1 and names them. It's "no room for a door", with 2, just where a run without
-  them would say so.
-- The values of `--folds` and `--moves` are written in digits alone, with no sign or space.
-- A drawing may mix its line endings. CRs just before an LF are part of that one ending, and any other
-  CR ends a line, also in the line numbers of messages.
-- A drawing with no FRONT or BACK line, even an empty one, exits with 2, also with `--sketch`.
-- A second `--walls` exits with 2, even for the same file or with `--sketch`. Repeated creases add up,
-  and any other repeated option takes its last value.
-- A gap in a drawing may become a wall: only walls, S and G are kept. The front always has a full
-  border.
 - With `--one-sided`, the two halves together fit in the space that a two-sided grid may take, with
-  squares as large as that allows, up to the same 64 points. The two ways to join them are compared
-  after that limit, so a grid that reaches it both ways has its back on the right.
-- A back that's below the front is printed upside down from the one in the terminal, so that it
-  lands behind the front. Its letters are upright on the page.
+  squares as large as that allows, up to the same 64 points. The back is to the right of the front,
+  unless it gets larger squares below. There it's upside down from the one in the terminal, so that
+  it lands behind the front, but its letters are upright.
 - On a one-sided page, each half's walls stop at the line where they're joined, and the back's border
   is no thicker than the front's. A pale hairline shows where to cut wherever the back has no border.
-- A new maze gets a number that no maze or solution in its folder has when the run begins.
-- Giving `--seed` a number that's in the folder already replaces both of its files. If either can't
-  be written, both stay as they were, and the command exits with 3. A kill or a disk fault at the
-  last moment can leave a solution with no maze.
-- Of runs that save the same number in one folder at once, all succeed, and the pair of the last to
-  save stays. A run waits for its turn as long as it takes, but never for one that was killed.
-- Any user may write .paper-maze.lock, so that several can share a folder. A run that can't lock it,
-  as on a disk that has no locks, replaces nothing and exits with 3.
+
+### Saving
+- A new maze gets a number that no maze or solution in its folder has when the run begins. A `--seed`
+  that's in the folder already replaces both of its files.
+- A run writes both files, and then waits for its turn to put them in place. It waits as long as that
+  takes, but never for a run that was killed. So runs that save one number at once all succeed. If a
+  run can't write either file, or can't lock .paper-maze.lock, which any user may write, it replaces
+  nothing and exits with 3. A kill or a disk fault at the last moment can leave a solution with no maze.
 - `--walls` and `--out` may be links, but a link inside the `--out` folder can't lead out of it. A
-  PDF file that's a link isn't replaced.
-- The files can't be saved in /dev, apart from /dev/shm.
+  PDF file that's a link isn't replaced, and nothing is saved in /dev, apart from /dev/shm.

@@ -14,7 +14,7 @@ shows both sides in the terminal, and saves two files:
 - **solution-5.pdf** has a picture of the folded sheet and directions for each step. On a large
   grid, each crease's letter is just beyond an end of its line, so that it can be 6 points or more.
 
-Leave out `--seed` for a new maze. A grid can be up to 32x32, with one to four creases from
+Leave out `--seed` for a new maze. A grid can be from 2x2 to 32x32, with one to four creases from
 `--left`, `--right`, `--top` and `--bottom`, each less than halfway in. `--paper letter` replaces
 A4, and `--out FOLDER` says where to save. Runs that save in one folder take turns, by way of an
 empty hidden file, .paper-maze.lock. You can delete it when none is running.
@@ -90,6 +90,13 @@ their work and not the time, so a slow or busy machine may need more. `STET_CORE
 core, and a number makes the same maze on any number of them.
 
 To time a stack of mazes, run `PROGRAM=tmp/paper-maze test/stack.py`.
+
+## Limits
+- With `--folds N`, it's a shortest route that has to make N folds. So a finished drawing may fit no
+  N as it's drawn.
+- "Found no maze" can be said where one exists, even on a small or narrow grid with nothing drawn.
+- S and G, and the letters in the maze's own PDF, shrink with the squares.
+- Two runs that draw the same number at the same moment leave the later one's pair of files.
 
 ## How to play
 Fold a flap over whenever the square that you're on is neither lifted nor covered. Step on and off
