@@ -3,6 +3,14 @@ import random
 import sim
 import tasks
 import server/scenarios { CommandResult, main_host, read_file, run_command, write_file }
+import ./sample_output {
+  blank_sketch, maze_around_nook, maze_around_room, maze_around_start, one_fold_maze, tall_maze,
+  three_fold_maze, three_fold_maze_around_room, two_fold_maze,
+}
+import ./sample_walls {
+  back_with_wall, blank_back, closed_room, door_on_crease, folded_twice, front_with_start,
+  goal_in_nook, goal_under_flap, shut_in_goal,
+}
 
 fn with_tool(scene: fn()) { scenarios.run(main, autostart: false, scene) }
 
@@ -253,46 +261,6 @@ test "a flap that's drawn with no room for a door is refused" with scenarios {
   })
 }
 
-// The route steps off the flap just where it hides G, and then opens it.
-const goal_under_flap = """
-  FRONT
-  +---+---+
-  |   |   |
-  +   +   +
-  |   | G |
-  + . +---+
-  | S     |
-  +---+---+
-
-  BACK
-  +---+---+
-  |   |
-  +   +   +
-
-  + . + . +
-
-  +   +   +
-
-  """
-
-// The left edge has no door. But once the narrow flap is folded, its crease is the wide one's edge.
-const door_on_crease = """
-  FRONT
-  +---+---+---+---+---+
-  |   |   :     G |   |
-  +---+---+---+---+---+
-  |   | S :           |
-  +---+---+---+---+---+
-
-  BACK
-  +---+   +   +   +   +
-      |       :   :   |
-  +   +   +   +   +   +
-              :   :   |
-  +---+   +   +   +   +
-
-  """
-
 test "a maze that's drawn in full is offered" with scenarios {
   (arguments, walls) =
     each(("2x3 --bottom 1", goal_under_flap), ("5x2 --left 1 --left 2", door_on_crease))
@@ -330,77 +298,11 @@ test "a sketch ignores any difficulty that's allowed" with scenarios {
   })
 }
 
-const maze_0 = """
-  # Maze 0
-
-  FRONT
-  +---+---+---+---+---+
-  |       :   | G |   |
-  +---+---+   +   +   +
-  |   |   :           |
-  +   +   +   +---+---+
-  |   |   |   |       |
-  +   +   +---+---+   +
-  |   |   |           |
-  +   +   +   +---+---+
-  |       :   |     S |
-  +---+---+---+---+---+
-
-  BACK
-  +---+---+---+---+---+
-  |       |   :       |
-  +---+   +   +---+   +
-  |       |   :   |   |
-  +   +---+---+   +---+
-  |   |   |   :
-  +   +   +   +   +---+
-  |       |   |       |
-  +   +   +   +   +---+
-  |   |       |
-  +---+---+---+---+---+
-
-  """
-
-const maze_133 = """
-  # Maze 133
-
-  FRONT
-  +---+---+---+---+---+---+
-  |   | S :       |   |   |
-  +   +---+   +   +   +   +
-  |       :   |           |
-  + . +---+ . +---+---+ . +
-  |   |   :           |   |
-  +---+   +---+---+---+   +
-  |       |       |   |   |
-  +   +---+   +   +   +---+
-  |       :   |   |       |
-  +   +---+---+   +---+   +
-  |       :   |       | G |
-  +---+---+---+---+---+---+
-
-  BACK
-  +---+   +---+---+---+---+
-  |   |   |       |       |
-  +   +   +---+   +   +   +
-  |           |   :   |   |
-  + . + . +---+---+ . +---+
-  |   |   |       |
-  +   +---+---+   +---+   +
-  |       |   |   :       |
-  +   +---+   +   +   +---+
-  |   |       |   |       |
-  +   +   +   +---+   +---+
-  |   |   |       :
-  +---+---+---+---+---+---+
-
-  """
-
 test "a number's usual maze is offered if it fits" with scenarios {
   (arguments, shown, summary) = each(
-    ("5x5 --left 2 --seed 0", maze_0, "19 moves"),
-    ("5x5 --left 2 --seed 0 --folds 1 --moves 19-19", maze_0, "19 moves"),
-    ("6x6 --left 2 --top 2 --seed 133 --folds 2", maze_133, "2 folds"),
+    ("5x5 --left 2 --seed 0", one_fold_maze, "19 moves"),
+    ("5x5 --left 2 --seed 0 --folds 1 --moves 19-19", one_fold_maze, "19 moves"),
+    ("6x6 --left 2 --top 2 --seed 133 --folds 2", two_fold_maze, "2 folds"),
   )
 
   with_tool(() => {
@@ -408,31 +310,6 @@ test "a number's usual maze is offered if it fits" with scenarios {
     expect run.exit_code == 0 and run.stdout == shown and run.stderr.contains(summary)
   })
 }
-
-const folded_twice = """
-  FRONT
-  +---+---+---+---+---+
-  |   |   |           |
-  +---+---+   +---+---+
-  |   |   |   |     G |
-  +---+---+   +---+---+
-  |   |   |           |
-  +---+---+---+---+---+
-  |   |   |   | S     |
-  +---+---+---+---+---+
-
-  BACK
-  +---+---+---+---+---+
-  |   |   |   |
-  +---+---+---+   +---+
-  |   |   |   |
-  +---+---+---+---+---+
-  |   |   |   |   |
-  +---+---+---+---+   +
-  |   |   |   |   |
-  +---+---+---+---+---+
-
-  """
 
 test "a maze that's drawn in full is offered if it fits" with scenarios {
   with_tool(() => {
@@ -554,278 +431,49 @@ test "--one-sided is in the help, and takes no value" with scenarios {
   })
 }
 
-const tall_maze_0 = """
-  # Maze 0
-
-  FRONT
-  +---+---+---+---+---+
-  |   |   |   |       |
-  +   +   +   +---+   +
-  |       :       |   |
-  +   +---+---+   +   +
-  |   |   :   |   | G |
-  +   +   +---+   +---+
-  |   |   |   |       |
-  +   +   +   +---+   +
-  |   |   :   |       |
-  +   +   +---+---+   +
-  |   |   :   |       |
-  +   +   +---+   +---+
-  | S     |           |
-  +---+---+---+---+---+
-
-  BACK
-  +---+---+---+---+---+
-  |   |       |   |
-  +   +---+   +   +   +
-  |       |   |       |
-  +   +---+   +   +---+
-  |       |   |       |
-  +---+   +   +   +---+
-  |       |   :   |
-  +   +---+---+   +---+
-  |           :       |
-  +   +---+---+   +---+
-  |           |       |
-  +   +---+   +---+   +
-  |       |   :   |
-  +---+---+---+---+---+
-
-  """
-
-const tall_maze_1 = """
-  # Maze 1
-
-  FRONT
-  +---+---+---+---+---+---+
-  |   |   :   |           |
-  +   +---+   +---+---+   +
-  |       |   |       |   |
-  + . + . + . + . + . + . +
-  |   |   :   |   |   |   |
-  +   +   +---+   +---+   +
-  |   |   |   |   | S |   |
-  +   +   +   +   +   +   +
-  |   |   | G |   |   |   |
-  +   +   +---+   +   +   +
-  |   |   :   |   |   |   |
-  +---+   +---+   +   +---+
-  |       |       |   |   |
-  +---+   +   +---+   +   +
-  |       |   |           |
-  +   +---+   +---+---+   +
-  |       :           |   |
-  +---+---+---+---+---+---+
-
-  BACK
-  +   +---+---+   +---+---+
-  |           |   :   |
-  +   +   +   +   +---+   +
-  |   |   |       :   |
-  + . + . +---+---+---+---+
-  |   |       |   |       |
-  +---+---+   +   +   +---+
-  |               |   |
-  +---+---+   +   +   +---+
-  |       |   |   :       |
-  +---+   +---+---+---+---+
-  |       |   |   :       |
-  +   +   +   +   +---+   +
-  |   |   |       |   |   |
-  +   +---+   +---+   +   +
-  |           |   :   |
-  +   +---+---+   +---+   +
-  |           |   :
-  +---+---+---+---+---+---+
-
-  """
-
-const walled_goal = """
-  FRONT
-  +   +   +   +   +   +
-              |     G
-  +   +   +   +   +   +
-              |
-  +   +   +   +---+   +
-
-  +   +   +   +   +   +
-
-  +   +   +   +   +   +
-
-  +   +   +   +   +   +
-
-  +   +   +   +   +   +
-                    S
-  +   +   +   +   +   +
-
-  """
-
-const tall_maze_3 = """
-  # Maze 3
-
-  FRONT
-  +---+---+---+---+---+
-  |       :   |     G |
-  +---+   +---+---+---+
-  |       :   |       |
-  +   +---+   +---+   +
-  |   |   :           |
-  +---+---+   +   +   +
-  |       :   |   |   |
-  +   +---+   +---+   +
-  |   |   :   |       |
-  +   +---+---+---+---+
-  |       :           |
-  +---+---+---+   +   +
-  |       :       | S |
-  +---+---+---+---+---+
-
-  BACK
-  +---+---+---+---+---+
-  |       |   :
-  +   +   +---+   +---+
-  |   |   |   |   |
-  +   +---+   +   +---+
-  |           :   |   |
-  +   +---+---+   +   +
-  |           |   |   |
-  +   +   +   +   +   +
-  |   |   |   |   |
-  +   +   +---+   +   +
-  |   |       |   |   |
-  +   +---+   +   +   +
-  |       |   |       |
-  +---+---+---+---+---+
-
-  """
-
-const small_sketch = """
-  # Type over the spaces to draw walls: | below a corner, and --- between two. Dots are creases.
-  # You may put an S and a G on the front, for the start and the goal.
-  # The back is shown turned over. Leave gaps in its edges, as they're the doors of the flaps.
-
-  FRONT
-  +   +   +   +
-      :
-  +   +   +   +
-      :
-  +   +   +   +
-      :
-  +   +   +   +
-      :
-  +   +   +   +
-
-  BACK
-  +   +   +   +
-          :
-  +   +   +   +
-          :
-  +   +   +   +
-          :
-  +   +   +   +
-          :
-  +   +   +   +
-
-  """
-
 test "the terminal shows these, with or without --one-sided" with scenarios {
   (arguments, shown, message) = each(
-    ("5x7 --left 2 --seed 0 --one-sided", tall_maze_0, "one side"),
-    ("5x7 --left 2 --seed 0", tall_maze_0, "both sides"),
-    ("6x9 --left 2 --top 2 --folds 3 --seed 1 --paper letter --one-sided", tall_maze_1, "3 folds"),
-    ("--one-sided 5x7 --left 2 --walls walls.txt --seed 3", tall_maze_3, "one side"),
-    ("3x4 --left 1 --sketch --one-sided", small_sketch, ""),
+    ("5x7 --left 2 --seed 0 --one-sided", tall_maze, "one side"),
+    ("5x7 --left 2 --seed 0", tall_maze, "both sides"),
+    (
+      "6x9 --left 2 --top 2 --folds 3 --seed 1 --paper letter --one-sided",
+      three_fold_maze,
+      "3 folds",
+    ),
+    ("--one-sided 5x7 --left 2 --walls walls.txt --seed 3", maze_around_nook, "one side"),
+    ("3x4 --left 1 --sketch --one-sided", blank_sketch, ""),
   )
 
   with_tool(() => {
-    write_file("walls.txt", walled_goal)
+    write_file("walls.txt", goal_in_nook)
     run = run_command(arguments)
     expect run.exit_code == 0 and run.stdout == shown and run.stderr.contains(message)
   })
 }
 
-const readme_front = """
-  FRONT
-  +   +   +   +   +   +
-    S     :   |
-  +---+---+   +   +   +
-          :
-  +   +   +   +   +   +
-          :
-  +   +   +   +   +   +
-
-  """
-
-const blank_back = """
-  BACK
-  +   +   +   +   +   +
-              :
-  +   +   +   +   +   +
-              :
-  +   +   +   +   +   +
-              :
-  +   +   +   +   +   +
-
-  """
-
-const readme_maze_1 = """
-  # Maze 1
-
-  FRONT
-  +---+---+---+---+---+
-  | S     :   |       |
-  +---+---+   +---+   +
-  |       :       | G |
-  +   +   +---+---+---+
-  |   |   :           |
-  +---+---+---+---+---+
-
-  BACK
-  +---+---+---+---+---+
-  |           :   |
-  +   +---+   +   +   +
-  |   |       |       |
-  +   +   +---+   +---+
-  |   |       |
-  +---+---+---+---+---+
-
-  """
-
 test "a sketch whose lines end in CR alone is in the maze" with scenarios {
   with_tool(() => {
-    write_file("walls.txt", "{sketch_help}\n\n{readme_front}\n{blank_back}".replace("\n", "\r"))
+    write_file("walls.txt", "{sketch_help}\n\n{front_with_start}\n{blank_back}".replace("\n", "\r"))
     run = run_command("5x3 --left 2 --walls walls.txt --seed 1")
-    expect run.exit_code == 0 and run.stdout == readme_maze_1
+    expect run.exit_code == 0 and run.stdout == maze_around_start
   })
 }
 
-const walled_back = """
-  BACK
-  +   +   +   +   +   +
-      |       :
-  +   +   +   +   +   +
-              :
-  +   +   +   +   +   +
-              :
-  +   +   +   +   +   +
-
-  """
-
 test "a drawing may mix its line endings" with scenarios {
-  var walls = "# Mine\n{readme_front}".replace("\n", "\r")
+  var walls = "# Mine\n{front_with_start}".replace("\n", "\r")
   endings = ["\r\n", "\r\n", "\r\n", "\r\r\n", "\n", "\n", "\n", "\n"]
-  for at, line in walled_back.lines() { walls.add("{line}{endings[at]}") }
+  for at, line in back_with_wall.lines() { walls.add("{line}{endings[at]}") }
 
   with_tool(() => {
     write_file("walls.txt", walls)
     expect run_command("5x3 --left 2 --walls walls.txt --sketch")
-      == CommandResult { stdout: "{sketch_help}\n\n{readme_front}\n{walled_back}" }
+      == CommandResult { stdout: "{sketch_help}\n\n{front_with_start}\n{back_with_wall}" }
   })
 }
 
 test "a CR alone counts in the line number of a mistake" with scenarios {
   with_tool(() => {
-    write_file("walls.txt", "# Mine\n{readme_front}".replace("S", "X").replace("\n", "\r"))
+    write_file("walls.txt", "# Mine\n{front_with_start}".replace("S", "X").replace("\n", "\r"))
     expect run_command("5x3 --left 2 --walls walls.txt --seed 1") == refusal(
       "line 4 of the walls: only S and G may go in a square. A | has to be right below a +"
     )
@@ -847,8 +495,8 @@ const second_walls = "--walls can be given just once. Put both sides in one file
 
 test "a side in each of two files is refused" with scenarios {
   with_tool(() => {
-    write_file("front.txt", readme_front)
-    write_file("back.txt", walled_back)
+    write_file("front.txt", front_with_start)
+    write_file("back.txt", back_with_wall)
     expect run_command("5x3 --left 2 --walls front.txt --walls back.txt --seed 1")
       == refusal(second_walls)
     expect read_file("maze-1.pdf") is none
@@ -868,13 +516,17 @@ test "however --walls is given, the drawing is read or the run is refused" (seed
   rng.shuffle(edit words)
 
   with_tool(() => {
-    for file in files { write_file(file, readme_front) }
+    for file in files { write_file(file, front_with_start) }
     run = run_command(words.join(" "))
     if files.size > 1 {
       expect run == refusal(second_walls)
     } else {
       expect run.stdout
-        == if is_sketch { "{sketch_help}\n\n{readme_front}\n{blank_back}" } else { readme_maze_1 }
+        == if is_sketch {
+          "{sketch_help}\n\n{front_with_start}\n{blank_back}"
+        } else {
+          maze_around_start
+        }
     }
   })
 }
@@ -896,173 +548,13 @@ test "any other option that's repeated, apart from a crease, takes its last valu
   })
 }
 
-const closed_room = """
-  FRONT
-  +   +   +   +   +   +   +   +   +   +   +
-
-  +   +   +   +   +   +   +   +   +   +   +
-
-  +   +   +   +   +---+---+---+---+   +   +
-                  |         S     |
-  +   +   +   +   +   +   +   +   +   +   +
-                  |               |
-  +   +   +   +   +   +   +   +   +   +   +
-                  |               |
-  +   +   +   +   +   +   +   +   +   +   +
-                  |         G     |
-  +   +   +   +   +---+---+---+---+   +   +
-
-  +   +   +   +   +   +   +   +   +   +   +
-
-  +   +   +   +   +   +   +   +   +   +   +
-
-  +   +   +   +   +   +   +   +   +   +   +
-
-  +   +   +   +   +   +   +   +   +   +   +
-
-  +   +   +   +   +   +   +   +   +   +   +
-
-  +   +   +   +   +   +   +   +   +   +   +
-
-  """
-
-const room_maze_0 = """
-  # Maze 0
-
-  FRONT
-  +---+---+---+---+---+---+---+---+---+---+
-  |   :                       |           |
-  +   +   +   +---+---+---+   +   +---+   +
-  |   |   |       |               |   |   |
-  +   +---+---+   +---+---+---+---+   +   +
-  |   :   |       |         S     |       |
-  +---+---+   +---+---+---+   +---+   +---+
-  |   |           |       |       |       |
-  +   +---+   +   +   +   +---+   +---+   +
-  |   :   |   |   |   |       |   |   |   |
-  +---+   +   +   +   +---+---+   +   +   +
-  |   |       |   |         G |   |       |
-  +   +---+---+---+---+---+---+---+   +   +
-  |   |       |                   |   |   |
-  +   +   +   +---+---+---+   +   +   +   +
-  |   |   |       |           |   |   |   |
-  + . + . +---+ . +---+ . +---+ . + . +---+
-  |   |       |           |       |       |
-  +   +---+   +---+---+---+   +   +---+   +
-  |   :       |       |       |           |
-  +---+   +---+---+   +---+---+---+   +---+
-  |   :           |   |       |           |
-  +---+---+   +---+   +   +   +   +---+---+
-  |   :               |   |               |
-  +---+---+---+---+---+---+---+---+---+---+
-
-  BACK
-  +---+---+---+---+---+---+---+---+---+---+
-  |       |           |               :   |
-  +   +---+   +---+   +   +---+   +---+   +
-  |   |       |       |   |           |   |
-  +   +   +---+---+   +---+---+---+   +---+
-  |   |           |   |           |   |
-  +   +---+---+   +---+   +---+   +   +---+
-  |   |       |           |       |   |
-  +   +   +   +   +---+---+   +---+   +   +
-  |   |   |       |   |       |       |   |
-  +   +   +---+---+   +   +---+---+   +   +
-  |           |       |   |           |
-  +   +---+---+   +   +   +   +---+---+---+
-  |   |           |       |           :   |
-  +   +   +---+   +---+---+---+---+---+   +
-  |   |   |       |       |           :   |
-  + . + . +---+ . +---+ . + . +---+---+ . +
-  |   |   |   |   |       |           |   |
-  +---+   +   +---+---+   +---+---+   +---+
-  |           |               |       |
-  +   +---+   +   +---+---+   +   +---+---+
-  |       |       |       |           |   |
-  +---+   +   +---+   +---+---+---+---+   +
-  |   |   |   |   |                   :   |
-  +   +---+   +   +   +---+---+---+---+   +
-
-  """
-
-const room_maze_0_with_3_folds = """
-  # Maze 0
-
-  FRONT
-  +---+---+---+---+---+---+---+---+---+---+
-  |   :           |                       |
-  +   +---+   +---+   +---+---+---+---+   +
-  |   :   |   |       |                   |
-  +---+   +---+   +---+---+---+---+---+   +
-  |   :   |       |       | S |   |       |
-  +   +---+   +---+   +---+   +   +   +---+
-  |   :       |   |       |       |       |
-  +---+   +---+   +   +   +---+   +   +   +
-  |   :   |   |   |   |       |   |   |   |
-  +   +   +   +   +---+   +   +---+   +---+
-  |   |   |   |   |       | G     |   |   |
-  +   +   +   +   +---+---+---+---+   +   +
-  |   |   |   |       |   |       |       |
-  +   +   +   +---+   +   +   +   +---+---+
-  |   |   |       |           |           |
-  +---+ . +---+ . +---+ . + . +---+---+ . +
-  |   :           |   |   |   |       |   |
-  +   +---+   +---+   +   +---+   +   +   +
-  |   :   |       |   |   |   |   |       |
-  +   +   +---+   +   +   +   +   +---+---+
-  |   |       |       |   |   |       |   |
-  +   +---+---+---+---+   +   +---+   +   +
-  |   |                   |               |
-  +---+---+---+---+---+---+---+---+---+---+
-
-  BACK
-  +---+---+---+---+---+---+---+---+---+---+
-  |   |           |           |       |
-  +   +   +---+   +   +---+---+   +   +---+
-  |       |       |   |   |       |   |   |
-  +   +---+   +---+   +   +   +---+---+   +
-  |       |               |   |       :   |
-  +---+   +   +---+   +   +   +   +---+---+
-  |       |       |   |   |           |
-  +---+---+---+   +---+---+   +---+---+---+
-  |   |           |           |       :   |
-  +   +   +---+---+---+---+   +   +---+---+
-  |   |       |   |           |   |   :
-  +   +   +   +   +---+   +---+   +   +---+
-  |       |   |   |       |   |   |   :   |
-  +   +   +   +   +   +   +   +   +---+---+
-  |   |   |   |       |   |   |   |   :   |
-  + . +---+ . +---+---+ . + . + . +---+ . +
-  |       |   |       |           |   :   |
-  +   +   +---+   +   +   +---+---+   +---+
-  |   |   |       |       |           :   |
-  +---+   +   +---+---+---+---+---+---+   +
-  |               |               |   |
-  +---+---+---+   +---+   +---+   +   +   +
-  |           |   |       |       |   :
-  +   +---+   +   +---+   +   +---+---+---+
-
-  """
-
-const shut_in_goal = """
-  FRONT
-  +   +   +   +   +---+
-                  | G |
-  +   +   +   +   +---+
-
-  +   +   +   +   +   +
-
-  +   +   +   +   +   +
-
-  """
-
 const room_run = "10x12 --left 1 --bottom 4 --walls walls.txt --seed 0"
 
 test "a closed room gets the maze that --moves 1-9999 gives" with scenarios {
   with_tool(() => {
     write_file("walls.txt", closed_room)
     run = run_command(room_run)
-    expect run.exit_code == 0 and run.stdout == room_maze_0 and run.stderr.contains("39 moves")
+    expect run.exit_code == 0 and run.stdout == maze_around_room and run.stderr.contains("39 moves")
 
     files = (read_file("maze-0.pdf"), read_file("solution-0.pdf"))
     expect run_command("{room_run} --moves 1-9999") == run
@@ -1074,7 +566,7 @@ test "a closed room with --folds gets its own second search" with scenarios {
   with_tool(() => {
     write_file("walls.txt", closed_room)
     run = run_command("{room_run} --folds 3")
-    expect run.exit_code == 0 and run.stdout == room_maze_0_with_3_folds
+    expect run.exit_code == 0 and run.stdout == three_fold_maze_around_room
     expect run.stderr.contains("3 folds")
   })
 }
