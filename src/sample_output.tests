@@ -1,6 +1,13 @@
 // What the terminal shows for some commands. A number has to make the same maze in every version,
 // so these never change.
 
+// Every sketch begins with this.
+pub const sketch_heading = """
+  # Type over the spaces to draw walls: | below a corner, and --- between two. Dots are creases.
+  # You may put an S and a G on the front, for the start and the goal.
+  # The back is shown turned over. Leave gaps in its edges, as they're the doors of the flaps.
+  """
+
 // 3x4 --left 1 --sketch
 pub const blank_sketch = """
   # Type over the spaces to draw walls: | below a corner, and --- between two. Dots are creases.
