@@ -1,8 +1,8 @@
 // How the real main reads the file that `--walls` names.
 import server/scenarios { CommandResult, run_command, write_file }
 import ./main { refusal, with_tool }
-import ./sample_output { maze_around_start, sketch_heading }
-import ./sample_walls { back_with_wall, blank_back, front_with_start }
+import ./sample_output { maze_around_start, sketch_heading, sketch_of_loose_back }
+import ./sample_walls { back_with_wall, blank_back, front_with_start, loose_back }
 
 test "walls drawn on a sketch are in the maze" with scenarios {
   with_tool(() => {
@@ -17,6 +17,14 @@ test "walls drawn on a sketch are in the maze" with scenarios {
     made = front.lines()
     expect made[1][2] == 'S' and made[1][12] == '|' and made[1][18] == 'G'
     expect made[4][4..13] == "+---+---+"
+  })
+}
+
+test "a sketch shows a drawing of the back alone, with the creases" with scenarios {
+  with_tool(() => {
+    write_file("walls.txt", loose_back)
+    expect run_command("3x3 --right 1 --bottom 1 --walls walls.txt --sketch")
+      == CommandResult { stdout: sketch_of_loose_back }
   })
 }
 

@@ -2,11 +2,12 @@
 // options.tests, drawn_walls.tests, pages.tests and saving.tests run it with these helpers.
 import server/scenarios { CommandResult, read_file, run_command, write_file }
 import ./sample_output {
-  blank_sketch, maze_around_nook, maze_around_room, one_fold_maze, tall_maze, three_fold_maze,
-  three_fold_maze_around_room, two_fold_maze,
+  blank_sketch, four_crease_maze, maze_around_nook, maze_around_room, nested_flap_maze,
+  one_fold_maze, one_way_maze, short_maze, tall_maze, three_fold_maze, three_fold_maze_around_room,
+  two_fold_maze,
 }
 import ./sample_walls {
-  closed_room, door_on_crease, folded_twice, goal_in_nook, goal_under_flap, shut_in_goal,
+  closed_room, door_on_crease, folded_twice, goal_in_nook, goal_under_flap, shut_in_goal, two_ways,
 }
 
 pub fn with_tool(scene: fn()) { scenarios.run(main, autostart: false, scene) }
@@ -73,6 +74,22 @@ test "the terminal shows these, with or without --one-sided" with scenarios {
   })
 }
 
+test "creases add up, on one edge or several" with scenarios {
+  (arguments, shown, summary) = each(
+    (
+      "6x6 --left 1 --right 2 --top 2 --bottom 1 --seed 4",
+      four_crease_maze,
+      "40 moves, with 4 folds",
+    ),
+    ("9x4 --right 3 --right 1 --seed 9 --seed 2", nested_flap_maze, "31 moves, with 2 folds"),
+  )
+
+  with_tool(() => {
+    run = run_command(arguments)
+    expect run.exit_code == 0 and run.stdout == shown and run.stderr.contains(summary)
+  })
+}
+
 // The order in which mazes are tried
 
 test "the first search's maze is offered if it fits" with scenarios {
@@ -83,6 +100,19 @@ test "the first search's maze is offered if it fits" with scenarios {
   )
 
   with_tool(() => {
+    run = run_command(arguments)
+    expect run.exit_code == 0 and run.stdout == shown and run.stderr.contains(summary)
+  })
+}
+
+test "the second search's maze is offered if nothing before it fits" with scenarios {
+  (arguments, shown, summary) = each(
+    ("6x6 --bottom 2 --moves 8-9 --seed 1", short_maze, "9 moves, with 1 fold."),
+    ("6x5 --left 1 --walls walls.txt --seed 0 --folds 2", one_way_maze, "13 moves, with 2 folds"),
+  )
+
+  with_tool(() => {
+    write_file("walls.txt", two_ways)
     run = run_command(arguments)
     expect run.exit_code == 0 and run.stdout == shown and run.stderr.contains(summary)
   })
@@ -160,9 +190,21 @@ test "a flap that's drawn with no room for a door is refused" with scenarios {
   with_tool(() => {
     corners = "+   +   +   +"
     write_file("walls.txt", "BACK\n{corners}\n|\n{corners}\n|\n{corners}\n")
-    expect run_command("3x2 --right 1 --walls walls.txt")
-      == refusal("the right flap has no room for a door: leave a gap in the back's border")
+    for seed in ["", " --seed 1"] {
+      expect run_command("3x2 --right 1 --walls walls.txt{seed}")
+        == refusal("the right flap has no room for a door: leave a gap in the back's border")
+    }
+
+    expect saved_pair(1) == (none, none)
     expect run_command("3x2 --left 1 --walls walls.txt --seed 1").exit_code == 0
+  })
+}
+
+test "a flap with no room for a door is refused even if the walls keep S from G" with scenarios {
+  with_tool(() => {
+    write_file("walls.txt", door_on_crease.replace("  :     G |", "  :   | G |"))
+    expect run_command("5x2 --left 1 --left 2 --walls walls.txt")
+      == refusal("the left flap has no room for a door: leave a gap in the back's border")
   })
 }
 

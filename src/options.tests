@@ -22,6 +22,7 @@ test "bad creases are refused" with scenarios {
     expect run_command("9x8 --bottom 4") == refusal(
       "--bottom 4 doesn't fit: a flap needs at least one of the 8 rows, and fewer than half, so that there's somewhere to stand"
     )
+    expect scenarios.count_files_containing("%PDF") == 0
   })
 }
 

@@ -37,6 +37,20 @@ pub const back_with_wall = """
 
   """
 
+// A 3x3 back with no front, a comment, a heading in lower case and a short dash.
+pub const loose_back = """
+  # Only the back
+  back
+  +   +   + - +
+      |
+  +   +   +   +
+
+  +   +   +   +
+
+  +---+   +   +
+
+  """
+
 // With `5x3 --left 2`, no flap reaches G.
 pub const shut_in_goal = """
   FRONT
@@ -167,5 +181,34 @@ pub const folded_twice = """
   +---+---+---+---+   +
   |   |   |   |   |
   +---+---+---+---+---+
+
+  """
+
+// A finished maze for `6x5 --left 1`. Its shortest route makes 2 folds, and a way around makes 1.
+pub const two_ways = """
+  FRONT
+  +---+---+---+---+---+---+
+  |   |     G |   |   |   |
+  +---+---+---+---+---+---+
+  |   |                   |
+  +---+   +---+---+---+   +
+  |   |       |   |   |   |
+  +---+---+   +---+---+   +
+  |   |                   |
+  +---+---+---+---+---+---+
+  |   |     S |   |   |   |
+  +---+---+---+---+---+---+
+  BACK
+  +---+---+---+---+---+---+
+  |   |   |   |   |   |    
+  +---+---+---+---+---+   +
+  |   |   |   |   |   |    
+  +---+---+---+---+---+---+
+  |   |   |   |   |   |   |
+  +---+---+---+---+---+---+
+  |   |   |   |   |   |    
+  +---+---+---+---+---+   +
+  |   |   |   |   |   |    
+  +---+---+---+---+---+---+
 
   """

@@ -45,10 +45,12 @@ test "a new maze changes no file, whichever are there and whatever is drawn" wit
 // Saves that fail
 
 test "a maze that can't be saved isn't shown" with scenarios {
+  (option, contents) = each(("-o", ""), ("--out", "not a folder\n"))
   with_tool(() => {
-    write_file("taken", "")
-    run = run_command("5x4 --left 1 --seed 7 -o taken")
+    write_file("taken", contents)
+    run = run_command("5x4 --left 1 --seed 7 {option} taken")
     expect run.exit_code == 3 and run.stdout == "" and run.stderr.contains("taken")
+    expect read_file("taken") == contents and saved_pair(7) == (none, none)
   })
 }
 
