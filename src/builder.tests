@@ -4,7 +4,8 @@ import ./samples
 import ./search { Search }
 import ./sheet { Face, Grid }
 
-fn random_design(edit rng: random.Rng) -> Design {
+// Returns a design that has room for a route, and no drawn start or goal.
+fn roomy_design(edit rng: random.Rng) -> Design {
   grid = Grid { width: rng.between(5, 10), height: rng.between(5, 10) }
   Design {
     drawn: samples.random_sheet(grid, rng.between(5, 30), edit rng),
@@ -14,7 +15,7 @@ fn random_design(edit rng: random.Rng) -> Design {
 
 test "a candidate keeps the drawn walls, and its carved route solves it" (seed: u32) {
   var rng = random.new(seed)
-  design = random_design(edit rng)
+  design = roomy_design(edit rng)
   var dice = Dice(seed), tree = Tree()
   for _ in 0..5 {
     candidate = Site(design).build(0.5, edit tree, edit dice) else continue

@@ -9,7 +9,7 @@ import ./sheet { Direction, Face, Grid, Sheet, Square }
 
 const quick = Effort { tries: 400, finalists: 2 }
 
-fn design_of(width: sheet.Extent, height: sheet.Extent, depths: [(Edge, Int)]) -> Design {
+fn blank_design(width: sheet.Extent, height: sheet.Extent, depths: [(Edge, Int)]) -> Design {
   grid = Grid { width, height }
   creases = depths.map(((edge, depth)) => Crease.at_depth(grid, edge, depth) else panic("too deep"))
   Design { drawn: Sheet.blank(grid), creases }
@@ -17,24 +17,24 @@ fn design_of(width: sheet.Extent, height: sheet.Extent, depths: [(Edge, Int)]) -
 
 test "it finds a maze for each kind of design" {
   design = each(
-    design_of(3, 2, [(:left, 1)]),
-    design_of(6, 7, [(:bottom, 3)]),
-    design_of(8, 6, [(:left, 2), (:right, 3)]),
-    design_of(8, 8, [(:top, 1), (:top, 3)]),
-    design_of(7, 7, [(:left, 2), (:right, 2), (:top, 2), (:bottom, 2)]),
+    blank_design(3, 2, [(:left, 1)]),
+    blank_design(6, 7, [(:bottom, 3)]),
+    blank_design(8, 6, [(:left, 2), (:right, 3)]),
+    blank_design(8, 8, [(:top, 1), (:top, 3)]),
+    blank_design(7, 7, [(:left, 2), (:right, 2), (:top, 2), (:bottom, 2)]),
   )
 
   expect generate(design, 1, quick)?.puzzle.creases == design.creases
 }
 
 test "a seed repeats its maze, and another gives a new one" {
-  design = design_of(6, 6, [(:left, 2)])
+  design = blank_design(6, 6, [(:left, 2)])
   expect generate(design, 1, quick)?.puzzle == generate(design, 1, quick)?.puzzle
   expect generate(design, 1, quick)?.puzzle != generate(design, 2, quick)?.puzzle
 }
 
 test "it keeps the drawn walls" (seed: u32) {
-  var rng = random.new(seed), design = design_of(7, 6, [(:right, 2), (:top, 2)])
+  var rng = random.new(seed), design = blank_design(7, 6, [(:right, 2), (:top, 2)])
   design.drawn = samples.random_sheet(design.drawn.grid, 12, edit rng)
   if generate(design, seed, Effort { tries: 20, finalists: 1, work: 100_000 }) is some(found) {
     expect samples.keeps_walls(found.puzzle.sheet, design.drawn)
@@ -42,7 +42,7 @@ test "it keeps the drawn walls" (seed: u32) {
 }
 
 test "it offers nothing if the drawn walls shut a flap" {
-  var design = design_of(5, 3, [(:left, 1)])
+  var design = blank_design(5, 3, [(:left, 1)])
   for y in 0..3 {
     design.drawn.add_wall(Face { side: :back, square: Square { x: 0, y } }, :left)
   }
@@ -51,7 +51,7 @@ test "it offers nothing if the drawn walls shut a flap" {
 }
 
 test "a goal that's walled in is hopeless, unless a flap leads to it" {
-  var design = design_of(7, 3, [(:left, 1)])
+  var design = blank_design(7, 3, [(:left, 1)])
   design.start = Square { x: 4, y: 1 }
   for y in 0..3 {
     design.drawn.add_wall(Face { side: :front, square: Square { x: 6, y } }, :left)
@@ -59,7 +59,7 @@ test "a goal that's walled in is hopeless, unless a flap leads to it" {
 
   expect is_hopeless(Design { ..design, goal: Square { x: 6, y: 0 } })
 
-  split = design_of(3, 2, [(:left, 1)])
+  split = blank_design(3, 2, [(:left, 1)])
   bridge = samples.bridge()
   expect not is_hopeless(Design {
     ..split,
@@ -193,10 +193,10 @@ test "asking for nothing gives just what a range that rules out nothing does" (s
 
 test "it finds a maze that folds a flap again" {
   (design, folds) = each(
-    (design_of(5, 4, [(:left, 2)]), 2),
-    (design_of(8, 8, [(:bottom, 3)]), 3),
-    (design_of(8, 8, [(:right, 2), (:top, 2)]), 4),
-    (design_of(9, 8, [(:left, 1), (:left, 3)]), 3),
+    (blank_design(5, 4, [(:left, 2)]), 2),
+    (blank_design(8, 8, [(:bottom, 3)]), 3),
+    (blank_design(8, 8, [(:right, 2), (:top, 2)]), 4),
+    (blank_design(9, 8, [(:left, 1), (:left, 3)]), 3),
   )
 
   found = generate(Design { ..design, difficulty: Difficulty { folds } }, 1, quick)

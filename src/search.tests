@@ -7,33 +7,6 @@ import ./puzzle { Place, count_folds }
 import ./sheet { Face }
 import ./samples { bridge, bridge_crease, bridge_solution }
 
-// A search by the rules alone. It returns the fewest moves to each place, by trying every move of
-// the rules.
-fn distances(puzzle: Puzzle, creases: [Crease]) -> Map<Place, Int> {
-  moves = Direction.all.map(direction => Move.walk(direction))
-    + creases.map(crease => Move.fold(crease))
-    + [Move.unfold]
-  var found = Map.of_pairs([(puzzle.first_place(), 0)])
-  var layer: List<Place> = [puzzle.first_place()]
-  var distance = 0
-  while not layer.is_empty() {
-    distance += 1
-    var next_layer = List<Place>()
-    for place in layer {
-      for move in moves {
-        if puzzle.after(place, move) is some(next) and not found.has(next) {
-          found[next] = distance
-          next_layer.push(next)
-        }
-      }
-    }
-
-    layer = next_layer
-  }
-
-  found
-}
-
 fn fewest_moves(puzzle: Puzzle, found: Map<Place, Int>) -> Int? {
   found.filter_map((place, distance) => if puzzle.is_won(place) { distance } else { none }).min()
 }
@@ -48,7 +21,7 @@ test "the route is legal, and as short as the rules allow" (seed: u32) {
   var rng = random.new(seed)
   puzzle = samples.random_puzzle(edit rng)
   route = Search(puzzle).shortest_route()
-  expect route?.size == fewest_moves(puzzle, distances(puzzle, puzzle.creases))
+  expect route?.size == fewest_moves(puzzle, plain_play.distances(puzzle, puzzle.creases))
   if route is some(moves) { expect puzzle.is_solved_by(moves) }
 }
 
@@ -56,7 +29,7 @@ test "without a crease, it reaches what the rules allow" (seed: u32) {
   var rng = random.new(seed)
   puzzle = samples.random_puzzle(edit rng)
   search = Search(puzzle)
-  found = distances(puzzle, puzzle.creases[1..])
+  found = plain_play.distances(puzzle, puzzle.creases[1..])
   is_solvable = fewest_moves(puzzle, found) is not none
   expect search.is_solvable_without(puzzle.creases[0]) == is_solvable
   if not is_solvable {
@@ -67,7 +40,7 @@ test "without a crease, it reaches what the rules allow" (seed: u32) {
 test "its distances are the fewest moves by the rules" (seed: u32) {
   var rng = random.new(seed)
   puzzle = samples.random_puzzle(edit rng)
-  found = distances(puzzle, puzzle.creases)
+  found = plain_play.distances(puzzle, puzzle.creases)
   limit = fewest_moves(puzzle, found) else 1000
   for folds, heights in Search(puzzle).distances(Height(limit)) {
     for square in puzzle.sheet.grid.squares() {
@@ -81,7 +54,7 @@ test "its counts of folds are the fewest by the rules" (seed: u32) {
   var rng = random.new(seed)
   puzzle = samples.random_puzzle(edit rng)
   limit = rng.between(1, 4)
-  found = plain_play.distances(puzzle, limit)
+  found = plain_play.distances_by_folds(puzzle, limit)
   for folds, heights in Search(puzzle).fold_terrain(u8(limit)) {
     for square in puzzle.sheet.grid.squares() {
       height = Int(heights[square.y][square.x])
