@@ -1,8 +1,7 @@
-// Tries candidates until enough of them need every crease, and offers the most puzzling of those.
-// If there's none, or it isn't as hard as the design asks, it has the tailor look for another.
+// Chooses the maze to offer, from the first search, the second search and the user's own drawing.
 import ./builder { Design, Site }
 import ./contest { Contest, Effort, run_try }
-import ./difficulty { any_difficulty, any_moves }
+import ./difficulty { Difficulty, any_difficulty, any_moves }
 import ./evidence { is_never_won }
 import ./folding { Edge }
 import ./maze { Maze }
@@ -14,33 +13,49 @@ import ./tailor
 // A smaller grid is done before threads would pay for themselves.
 const min_squares_for_threads = 200
 
-// Returns none if it found no maze that's as hard as the design asks. The same design and seed
-// always give the same answer, on any number of cores.
-pub fn generate(design: Design, seed: u64, effort: Effort = Effort {}, cores: Int = 1) -> Maze? {
-  claim if result is some(found) { found.design == design }
+pub data NoMaze { difficulty: Difficulty }
 
-  // It offers the seed's ordinary maze, if there is one, unless a difficulty was asked for and that
-  // maze fails the check.
-  claim before ordinary_maze(plain, first_seed, limits, _) {
-    plain == without_difficulty(design) and first_seed == seed and limits == effort
+// The flap on this edge has no room for a door, so the design has no maze of any difficulty.
+pub data NoDoor { edge: Edge }
+
+// Returns the first maze that fits the design. The same design and seed always give the same
+// answer, on any number of cores.
+pub fn generate(design: Design, seed: u64, effort: Effort = Effort {}, cores: Int = 1) -> Maze {
+  claim if succeeds { result.design == design }
+
+  // The first search depends on the seed, and not on the difficulty.
+  claim before first_search(open, first_seed, limits, _) {
+    open == without_difficulty(design) and first_seed == seed and limits == effort
   }
 
-  claim last ordinary_maze(_, _, _, _) returned made
-    and if made is some(usual) {
-      if design.difficulty == any_difficulty {
-        result == made
-      } else {
-        result?.puzzle == usual.puzzle or maze.verify(usual.puzzle, design) returned none
-      }
-    }
+  // Unless no search could succeed, the first is made. Its maze is offered, unless a difficulty was
+  // asked for and it fails the check.
+  claim Design.sealed_edge(design) returned some(_)
+    or is_hopeless(design) returned true
+    or (last first_search(_, _, _, _) returned first
+      and if first is some(carved) {
+        if design.difficulty == any_difficulty {
+          succeeds and result == carved
+        } else {
+          (succeeds and result.puzzle == carved.puzzle)
+            or maze.verify(carved.puzzle, design) returned none
+        }
+      })
+
+  // If nothing was carved, a drawing that fits is offered.
+  claim first_search(_, _, _, _) returned some(_)
+    or is_hopeless(design) returned true
+    or (last as_drawn(design) returned drawing
+      and if drawing is some(drawn) { succeeds and result == drawn })
 
   // Without a difficulty, the second search is that of `--moves 1-9999`, and is only made if
-  // there's no ordinary maze.
+  // neither the first nor the drawing has a maze.
   claim before tailor.find(asked, next_seed, _) {
     next_seed == seed
       and if design.difficulty == any_difficulty {
         asked == Design { ..design, difficulty: any_moves }
-          and ordinary_maze(_, _, _, _) returned none
+          and first_search(_, _, _, _) returned none
+          and as_drawn(design) returned none
       } else {
         asked == design
       }
@@ -48,37 +63,38 @@ pub fn generate(design: Design, seed: u64, effort: Effort = Effort {}, cores: In
 
   // It gives up only if the design is hopeless, or if neither the tailor nor the drawing has a
   // maze.
-  claim if result is none {
+  claim if fails {
     is_hopeless(design) returned true
       or (as_drawn(design) returned none
         and (Design.sealed_edge(design) returned some(_) or tailor.find(_, _, _) returned none))
   }
 
-  is_plain = design.difficulty == any_difficulty
-  if ordinary_maze(without_difficulty(design), seed, effort, cores) is some(usual) {
-    if is_plain { return usual }
-    if maze.verify(usual.puzzle, design) is some(fitting) { return fitting }
+  no_maze = NoMaze { difficulty: design.difficulty }
+
+  // Both searches need room for a door in every flap, so only the drawing is left without it.
+  if design.sealed_edge() is some(edge) {
+    if as_drawn(design) is some(drawn) { return drawn }
+    if as_drawn(without_difficulty(design)) is none { fail NoDoor { edge } }
+    fail no_maze
   }
 
-  if is_hopeless(design) { return none }
-  if design.sealed_edge() is not none { return as_drawn(design) }
+  if is_hopeless(design) { fail no_maze }
 
-  sought = if is_plain { Design { ..design, difficulty: any_moves } } else { design }
-  tailored = tailor.find(sought, seed, effort) else return as_drawn(design)
-  maze.verify(tailored, design) else panic("the tailor accepted a puzzle that the check refuses")
-}
+  // The drawing comes before the second search only if the first carved nothing.
+  if first_search(without_difficulty(design), seed, effort, cores) is some(carved) {
+    if checked_against(carved, design) is some(fitting) { return fitting }
+  } else if as_drawn(design) is some(drawn) {
+    return drawn
+  }
 
-// Returns the edge of a flap that has no room for a door, if that's why the design has no maze of
-// any difficulty.
-pub fn doorless_edge(design: Design) -> Edge? {
-  edge = try design.sealed_edge()
-  if as_drawn(without_difficulty(design)) is none { edge } else { none }
+  if second_search(design, seed, effort) is some(tailored) { return tailored }
+  as_drawn(design) else fail no_maze
 }
 
 fn without_difficulty(design: Design) -> Design { Design { ..design, difficulty: any_difficulty } }
 
-// Returns none if no try gave a maze, and the drawing isn't one either.
-fn ordinary_maze(design: Design, seed: u64, effort: Effort, cores: Int) -> Maze? {
+// Tries candidates until enough of them need every crease, and returns the most puzzling of those.
+fn first_search(design: Design, seed: u64, effort: Effort, cores: Int) -> Maze? {
   proved require design.difficulty == any_difficulty
   claim if result is some(found) { found.design == design }
 
@@ -86,16 +102,8 @@ fn ordinary_maze(design: Design, seed: u64, effort: Effort, cores: Int) -> Maze?
   claim before Contest.new(first_seed, limits) { first_seed == seed and limits == effort }
   claim before Contest.winner(contest) { contest.is_over() }
 
-  // It gives up only if the design is hopeless, or if neither the builder nor the drawing has a
-  // maze.
-  claim if result is none {
-    is_hopeless(design) returned true
-      or (as_drawn(design) returned none
-        and (Design.sealed_edge(design) returned some(_) or Contest.winner(_) returned none))
-  }
-
-  if is_hopeless(design) { return none }
-  if design.sealed_edge() is not none { return as_drawn(design) }
+  // It gives up only if the contest has no winner.
+  claim if result is none { Contest.winner(_) returned none }
 
   site = Site(design)
   var contest = Contest(seed, effort)
@@ -105,8 +113,20 @@ fn ordinary_maze(design: Design, seed: u64, effort: Effort, cores: Int) -> Maze?
     while not contest.is_over() { _ = contest.add(run_try(site, contest.tries, contest.dice)) }
   }
 
-  winner = contest.winner() else return as_drawn(design)
+  winner = try contest.winner()
   maze.verify(winner, design) else panic("the search accepted a puzzle that the check refuses")
+}
+
+// Returns the same maze for this design, if it fits. The check is slow, so it isn't repeated.
+fn checked_against(found: Maze, design: Design) -> Maze? {
+  if found.design == design { found } else { maze.verify(found.puzzle, design) }
+}
+
+// Has the tailor aim at the design's difficulty, or at the widest range of moves if it has none.
+fn second_search(design: Design, seed: u64, effort: Effort) -> Maze? {
+  aim = if design.difficulty == any_difficulty { any_moves } else { design.difficulty }
+  tailored = try tailor.find(Design { ..design, difficulty: aim }, seed, effort)
+  maze.verify(tailored, design) else panic("the tailor accepted a puzzle that the check refuses")
 }
 
 // A drawing may be a maze already, with a kind of route that the builder never carves. It only

@@ -1,5 +1,5 @@
 import random
-import ./difficulty { Difficulty, MoveRange }
+import ./difficulty { MoveRange }
 import ./folding { Crease }
 import ./plain_builder
 import ./plain_play
@@ -15,6 +15,11 @@ fn blank_design(width: sheet.Extent, height: sheet.Extent, depths: [(Edge, Int)]
   Design { drawn: Sheet.blank(grid), creases }
 }
 
+// Returns none if the design is refused, for either reason.
+fn offered(design: Design, seed: u64, effort: Effort) -> Maze? {
+  generate(design, seed, effort) catch _ { none }
+}
+
 test "it finds a maze for each kind of design" {
   design = each(
     blank_design(3, 2, [(:left, 1)]),
@@ -24,19 +29,19 @@ test "it finds a maze for each kind of design" {
     blank_design(7, 7, [(:left, 2), (:right, 2), (:top, 2), (:bottom, 2)]),
   )
 
-  expect generate(design, 1, quick)?.puzzle.creases == design.creases
+  expect offered(design, 1, quick)?.puzzle.creases == design.creases
 }
 
 test "a seed repeats its maze, and another gives a new one" {
   design = blank_design(6, 6, [(:left, 2)])
-  expect generate(design, 1, quick)?.puzzle == generate(design, 1, quick)?.puzzle
-  expect generate(design, 1, quick)?.puzzle != generate(design, 2, quick)?.puzzle
+  expect offered(design, 1, quick)?.puzzle == offered(design, 1, quick)?.puzzle
+  expect offered(design, 1, quick)?.puzzle != offered(design, 2, quick)?.puzzle
 }
 
 test "it keeps the drawn walls" (seed: u32) {
   var rng = random.new(seed), design = blank_design(7, 6, [(:right, 2), (:top, 2)])
   design.drawn = samples.random_sheet(design.drawn.grid, 12, edit rng)
-  if generate(design, seed, Effort { tries: 20, finalists: 1, work: 100_000 }) is some(found) {
+  if offered(design, seed, Effort { tries: 20, finalists: 1, work: 100_000 }) is some(found) {
     expect samples.keeps_walls(found.puzzle.sheet, design.drawn)
   }
 }
@@ -47,7 +52,7 @@ test "it offers nothing if the drawn walls shut a flap" {
     design.drawn.add_wall(Face { side: :back, square: Square { x: 0, y } }, :left)
   }
 
-  expect generate(design, 1, Effort { tries: 30 }) is none
+  expect generate(design, 1, Effort { tries: 30 }) fails NoDoor { edge: :left }
 }
 
 test "a goal that's walled in is hopeless, unless a flap leads to it" {
@@ -121,7 +126,7 @@ fn expect_plain_maze(seed: u32) {
   var rng = random.new(seed)
   design = samples.random_design(7, edit rng)
   effort = Effort { tries: 12, finalists: rng.between(1, 5), work: 100_000 }
-  expect generate(design, seed, effort).map(found => (found.puzzle, found.solution))
+  expect offered(design, seed, effort).map(found => (found.puzzle, found.solution))
     == plain_generate(design, seed, effort)
 }
 
@@ -132,7 +137,7 @@ test "both versions offer a drawing that's a maze, if no try gave one" { expect_
 test "a maze keeps all of its design, and has a full border on the front" (seed: u32) {
   var rng = random.new(seed)
   design = samples.random_design(10, edit rng)
-  found = generate(design, seed, Effort { tries: 60, finalists: 1, work: 100_000 }) else return
+  found = offered(design, seed, Effort { tries: 60, finalists: 1, work: 100_000 }) else return
   made = found.puzzle
   expect samples.keeps_walls(made.sheet, design.drawn) and made.creases == design.creases
   expect design.start is none or made.start == design.start
@@ -150,7 +155,7 @@ fn has_full_border(sheet: Sheet) -> Bool {
 test "a drawing that's a maze already is never refused, however few the tries" (seed: u32) {
   var rng = random.new(seed)
   design = samples.design_of(samples.random_maze(edit rng))
-  found = generate(design, seed, Effort { tries: rng.below(20) })
+  found = offered(design, seed, Effort { tries: rng.below(20) })
   expect found is some(made) and has_full_border(made.puzzle.sheet)
 }
 
@@ -166,12 +171,12 @@ fn difficulty_of(puzzle: Puzzle) -> Difficulty {
   }
 }
 
-test "the ordinary maze is offered if it fits" (seed: u32) {
+test "the first search's maze, or the drawing in its place, is offered if it fits" (seed: u32) {
   var rng = random.new(seed), design = samples.random_design(6, edit rng)
   effort = Effort { tries: 20, finalists: 2, work: 100_000 }
-  usual = ordinary_maze(design, seed, effort, cores: 1) else return
-  design.difficulty = difficulty_of(usual.puzzle)
-  expect generate(design, seed, effort)?.puzzle == usual.puzzle
+  first = first_search(design, seed, effort, cores: 1) else as_drawn(design) else return
+  design.difficulty = difficulty_of(first.puzzle)
+  expect offered(design, seed, effort)?.puzzle == first.puzzle
 }
 
 test "a drawing that's a maze already, and fits, is never refused" (seed: u32) {
@@ -179,7 +184,7 @@ test "a drawing that's a maze already, and fits, is never refused" (seed: u32) {
   drawn = samples.random_maze(edit rng)
   design = Design { ..samples.design_of(drawn), difficulty: difficulty_of(drawn) }
   effort = Effort { tries: rng.below(20), work: rng.below(100_000) }
-  expect generate(design, seed, effort) is not none
+  expect offered(design, seed, effort) is not none
 }
 
 test "asking for nothing gives just what a range that rules out nothing does" (seed: u32) {
@@ -187,8 +192,8 @@ test "asking for nothing gives just what a range that rules out nothing does" (s
   design = samples.random_design(7, edit rng)
   loose = Design { ..design, difficulty: Difficulty { moves: MoveRange { low: 1, high: 9999 } } }
   effort = Effort { tries: rng.below(4), finalists: 2, work: rng.below(200_000) }
-  expect generate(design, seed, effort).map(found => (found.puzzle, found.solution))
-    == generate(loose, seed, effort).map(found => (found.puzzle, found.solution))
+  expect offered(design, seed, effort).map(found => (found.puzzle, found.solution))
+    == offered(loose, seed, effort).map(found => (found.puzzle, found.solution))
 }
 
 test "it finds a maze that folds a flap again" {
@@ -199,7 +204,7 @@ test "it finds a maze that folds a flap again" {
     (blank_design(9, 8, [(:left, 1), (:left, 3)]), 3),
   )
 
-  found = generate(Design { ..design, difficulty: Difficulty { folds } }, 1, quick)
+  found = offered(Design { ..design, difficulty: Difficulty { folds } }, 1, quick)
     else panic("it found none")
   expect difficulty_of(found.puzzle).folds == folds
 }
@@ -215,7 +220,7 @@ test "whatever it offers fits by the plain rules, and keeps its design" (seed: u
     else => Difficulty { folds, moves: range }
   }
 
-  found = generate(design, seed, Effort { tries: 5, finalists: 1, work: 500_000 }) else return
+  found = offered(design, seed, Effort { tries: 5, finalists: 1, work: 500_000 }) else return
   made = found.puzzle
   actual = difficulty_of(made)
   expect design.difficulty.folds is none or actual.folds == folds

@@ -13,8 +13,7 @@ import ./contest { Contest }
 import ./difficulty { Difficulty }
 import ./drawing
 import ./drawing_reader { Mistake }
-import ./folding { Edge }
-import ./generator
+import ./generator { NoDoor, NoMaze }
 import ./maze { Maze }
 import ./pdf { Paper }
 import ./printout
@@ -26,8 +25,6 @@ import ./solution
 // A new maze's number is short enough to copy from the page.
 const new_seeds = 1_000_000
 
-type NoMaze { difficulty: Difficulty }
-type NoDoor { edge: Edge }
 type NotSaved { error: io.Error }
 
 const sketch_help = """
@@ -151,11 +148,7 @@ fn run(options: Options) {
 
   folder: Path = if options.out is some(out) { out.path() } else { "." }
   seed = (options.seed else unused_seed(folder)) catch error { fail NotSaved { error } }
-  maze = generator.generate(design, seed, cores: cores.count()) else {
-    if generator.doorless_edge(design) is some(edge) { fail NoDoor { edge } }
-    fail NoMaze { difficulty: design.difficulty }
-  }
-
+  maze = generator.generate(design, seed, cores: cores.count())
   save_pages(folder, options.paper, options.one_sided, maze, seed) catch error {
     fail NotSaved { error }
   }

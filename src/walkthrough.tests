@@ -31,7 +31,7 @@ test "the steps make the solution's moves, and each picture shows where they lea
     creases: [Crease { edge: :left, line: 4 }, Crease { edge: :top, line: 4 }],
   }
 
-  found = generator.generate(design, u64(each(0..6)), Effort { finalists: 1 }) else panic("no maze")
+  found = generator.generate(design, u64(each(0..6)), Effort { finalists: 1 })
   var moves = List<Move>()
   for step in steps_of(found) {
     expect 1 <= step.runs.size <= max_runs

@@ -56,7 +56,7 @@ for options in IMPOSSIBLE:
     for name in "--folds", "--moves":
         assert (name in done.stderr) == (name in options), done.stderr
 
-# G is shut in a corner that no flap reaches, so a plain run goes to the end of both searches.
+# G is shut in a corner that no flap reaches, so a run with no difficulty goes to the end of both searches.
 lines = ["+   " * 32 + "+", ""] * 32 + ["+   " * 32 + "+"]
 lines[0] = lines[2] = "+   " * 31 + "+---+"
 lines[1] = "    " * 31 + "| G |"
