@@ -16,7 +16,7 @@ import ./drawing_reader { Mistake }
 import ./generator { NoDoor, NoMaze }
 import ./maze { Maze }
 import ./pdf { Paper }
-import ./printout
+import ./printout { Sides }
 import ./options { BadOption, Options, refuse_second_walls }
 import ./puzzle { count_folds }
 import ./sheet { Sheet }
@@ -120,15 +120,12 @@ fn create_for_everyone(path: Path) -> io.File {
 // A maze is never left without its own solution. Both files are written before either takes its
 // name. Then, in one turn, any earlier maze is removed, the solution takes its place, and the maze
 // comes last.
-fn save_pages(folder: Path, paper: Paper, is_one_sided: Bool, maze: Maze, seed: u64) {
+fn save_pages(folder: Path, paper: Paper, sides: Sides, maze: Maze, seed: u64) {
   title = "Folding maze {seed}"
   io.make_folders(folder)
   var turn: io.File? = none
   save_by_writer(maze_path(folder, seed), maze_file => {
-    write_in_pieces(
-      edit maze_file,
-      add => printout.write_maze(maze, title, paper, is_one_sided, add),
-    )
+    write_in_pieces(edit maze_file, add => printout.write_maze(maze, title, paper, sides, add))
     save_by_writer(solution_path(folder, seed), solution_file => {
       write_in_pieces(edit solution_file, add => solution.write_solution(maze, title, paper, add))
       turn = take_turn(folder)
@@ -138,8 +135,7 @@ fn save_pages(folder: Path, paper: Paper, is_one_sided: Bool, maze: Maze, seed: 
 
   // A message can block, and mustn't keep other runs waiting.
   _ = take turn
-  sides = if is_one_sided { "one side" } else { "both sides" }
-  io.print_error("Saved maze-{seed}.pdf, to print on {sides}, and solution-{seed}.pdf.")
+  io.print_error("Saved maze-{seed}.pdf, to print on {sides.description}, and solution-{seed}.pdf.")
 }
 
 fn run(options: Options) {
@@ -149,7 +145,7 @@ fn run(options: Options) {
   folder: Path = if options.out is some(out) { out.path() } else { "." }
   seed = (options.seed else unused_seed(folder)) catch error { fail NotSaved { error } }
   maze = generator.generate(design, seed, cores: cores.count())
-  save_pages(folder, options.paper, options.one_sided, maze, seed) catch error {
+  save_pages(folder, options.paper, options.sides(), maze, seed) catch error {
     fail NotSaved { error }
   }
 

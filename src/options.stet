@@ -3,6 +3,7 @@ import cli
 import ./difficulty { Difficulty, FoldCount, MoveCount, MoveRange, max_folds, max_moves }
 import ./folding { Crease, Edge }
 import ./pdf { Paper }
+import ./printout { Sides }
 import ./puzzle { Creases, max_creases }
 import ./sheet { Extent, Grid }
 
@@ -45,6 +46,10 @@ pub fn refuse_second_walls() {
   if Env.args().count(word => word == "--walls" or word.starts_with("--walls=")) > 1 {
     fail BadOption { message: "--walls can be given just once. Put both sides in one file" }
   }
+}
+
+pub fn Options.sides(self) -> Sides {
+  if @one_sided { :one } else { :both }
 }
 
 pub fn Options.grid(self) -> Grid {

@@ -1,5 +1,6 @@
 // The maze itself, as two pages to print on the two sides of one sheet, or as one page that has the
 // front and the back as two halves, to fold and glue.
+import ./difficulty { Difficulty }
 import ./folding { Area, Crease, Edge }
 import ./maze { Maze }
 import ./pdf { Color, Font, Page, Paper, Pen, Point }
@@ -24,8 +25,13 @@ const back_bleed = Bleed.all_round(8.0)
 // The back's border has gaps, and a drawing's may be nearly all gap. This is too faint for a wall.
 const cutting_guide = Pen { color: Color { red: 0.75, green: 0.75, blue: 0.75 }, width: 0.5 }
 
-const instructions = """
-  Print on both sides, flipping on the long edge. Cut along the middle of the border on this side.
+// The instructions begin with one of these lines, and go on with `common_instructions`.
+const two_sided_preparation =
+  "Print on both sides, flipping on the long edge. Cut along the middle of the border on this side."
+
+const one_sided_preparation = "Cut out both halves as one piece, along the middle of the border. Fold in half, ink outside, and glue."
+
+const common_instructions = """
   Crease each dashed line, folding the narrow flap toward you, and open it again.
 
   1. Trace a way from S to G. You can't do it while the paper is flat: you'll need every crease!
@@ -35,40 +41,58 @@ const instructions = """
   5. Stay on the paper. Dashed lines aren't walls. Never fold a flap back to show its underside.
   """
 
-const one_sided_first_line = "Cut out both halves as one piece, along the middle of the border. Fold in half, ink outside, and glue."
+// Which sides of the paper the maze is printed on.
+pub table Sides | description: Str {
+  both          | "both sides"
+  one           | "one side"
+}
 
-// Where a one-sided page has the back, with the edge of each half that's joined to the other.
-table Join | front_edge: Edge | back_edge: Edge {
-  right    | :right           | :left
-  below    | :bottom          | :top
+// Where a one-sided page has the back, in whole grids from the front, with the edge of each half
+// that's joined to the other.
+table Join | across: Int | down: Int | front_edge: Edge | back_edge: Edge {
+  right    | 1           | 0         | :right           | :left
+  below    | 0           | 1         | :bottom          | :top
 }
 
 data Halves { front: Frame, back: Frame, join: Join }
 
-// Passes the PDF file to `add`, in pieces.
-pub fn write_maze<E>(
-  maze: Maze,
-  title: Str,
-  paper: Paper,
-  is_one_sided: Bool,
-  add: fn([u8]) fails E,
-) {
-  page_count = if is_one_sided { 1 } else { 2 }
-  pdf.write_document(paper, page_count, is_two_sided: not is_one_sided, add, (edit page, index) => {
-    if index == 0 {
-      write_title(edit page, title)
-      if is_one_sided {
-        draw_halves(edit page, maze.puzzle)
-      } else {
-        draw_front(edit page, frame_on(paper, maze.puzzle.sheet.grid), maze.puzzle, Bleed {})
-      }
+// The back's walls and creases, as they're printed.
+data Back { view: View, creases: List<Crease> }
 
-      write_instructions(edit page, is_one_sided)
-      if maze.design.difficulty.folds is some(count) { write_challenge(edit page, count) }
-    } else {
-      draw_back_page(edit page, maze.puzzle, title)
-    }
-  })
+fn Back.turned_over(puzzle: Puzzle) -> Back {
+  claim result.view == View.turned_over(puzzle.sheet)
+
+  creases = puzzle.creases.map(crease => crease.turned_over(puzzle.sheet.grid))
+  Back { view: View.turned_over(puzzle.sheet), creases }
+}
+
+fn Back.tipped_over(puzzle: Puzzle) -> Back {
+  claim result.view == View.tipped_over(puzzle.sheet)
+
+  creases = puzzle.creases.map(crease => crease.tipped_over(puzzle.sheet.grid))
+  Back { view: View.tipped_over(puzzle.sheet), creases }
+}
+
+// Passes the PDF file to `add`, in pieces.
+pub fn write_maze<E>(maze: Maze, title: Str, paper: Paper, sides: Sides, add: fn([u8]) fails E) {
+  match sides {
+    :both => pdf.write_document(paper, 2, is_two_sided: true, add, (edit page, index) => {
+      if index == 0 {
+        draw_front_page(edit page, maze, title)
+      } else {
+        draw_back_page(edit page, maze.puzzle, title)
+      }
+    })
+    :one => pdf.write_document(paper, 1, is_two_sided: false, add, (edit page, _) => {
+      draw_one_sided_page(edit page, maze, title)
+    })
+  }
+}
+
+fn draw_front_page(edit page: Page, maze: Maze, title: Str) {
+  write_title(edit page, title)
+  draw_front(edit page, frame_on(page.paper, maze.puzzle.sheet.grid), maze.puzzle, Bleed {})
+  write_instructions(edit page, two_sided_preparation, maze.design.difficulty)
 }
 
 fn draw_back_page(edit page: Page, puzzle: Puzzle, title: Str) {
@@ -76,13 +100,14 @@ fn draw_back_page(edit page: Page, puzzle: Puzzle, title: Str) {
   claim before Frame.draw_walls(_, _, view, _) { view == View.turned_over(puzzle.sheet) }
 
   write_title(edit page, "{title}: the back")
-  draw_back(
-    edit page,
-    frame_on(page.paper, puzzle.sheet.grid),
-    puzzle,
-    is_tipped: false,
-    back_bleed,
-  )
+  frame = frame_on(page.paper, puzzle.sheet.grid)
+  draw_back(edit page, frame, Back.turned_over(puzzle), back_bleed)
+}
+
+fn draw_one_sided_page(edit page: Page, maze: Maze, title: Str) {
+  write_title(edit page, title)
+  draw_halves(edit page, maze.puzzle)
+  write_instructions(edit page, one_sided_preparation, maze.design.difficulty)
 }
 
 // Each half's walls stop where they're joined. The front's border would otherwise wrap around the
@@ -104,9 +129,14 @@ fn draw_halves(edit page: Page, puzzle: Puzzle) {
   claim Frame.draw_walls.calls.size == 2
 
   Halves { front, back, join } = halves_on(page.paper, puzzle.sheet.grid)
+  mirrored = match join {
+    :right => Back.turned_over(puzzle)
+    :below => Back.tipped_over(puzzle)
+  }
+
   back.outline(edit page, Area.of_grid(back.grid), cutting_guide)
   draw_front(edit page, front, puzzle, front.trimmed_at(join.front_edge))
-  draw_back(edit page, back, puzzle, is_tipped: join is :below, back.trimmed_at(join.back_edge))
+  draw_back(edit page, back, mirrored, back.trimmed_at(join.back_edge))
 }
 
 fn draw_front(edit page: Page, frame: Frame, puzzle: Puzzle, bleed: Bleed) {
@@ -118,31 +148,21 @@ fn draw_front(edit page: Page, frame: Frame, puzzle: Puzzle, bleed: Bleed) {
   frame.draw_goal(edit page, puzzle.goal)
 }
 
-// The back is turned like a page, unless it's tipped over, top to bottom.
-fn draw_back(edit page: Page, frame: Frame, puzzle: Puzzle, is_tipped: Bool, bleed: Bleed) {
-  grid = puzzle.sheet.grid
-  creases = puzzle.creases.map(crease => if is_tipped {
-    crease.tipped_over(grid)
-  } else {
-    crease.turned_over(grid)
-  })
-
-  for crease in creases {
-    frame.fill(edit page, flap_of(grid, crease), picture.flap_tint)
+fn draw_back(edit page: Page, frame: Frame, back: Back, bleed: Bleed) {
+  for crease in back.creases {
+    frame.fill(edit page, flap_of(frame.grid, crease), picture.flap_tint)
   }
 
-  view = if is_tipped { View.tipped_over(puzzle.sheet) } else { View.turned_over(puzzle.sheet) }
-  draw_side(edit page, frame, view, creases, bleed)
+  draw_side(edit page, frame, back.view, back.creases, bleed)
 }
 
-fn write_instructions(edit page: Page, is_one_sided: Bool) {
-  var lines = instructions.lines()
-  if is_one_sided { lines[0] = one_sided_first_line }
-
+fn write_instructions(edit page: Page, preparation: Str, difficulty: Difficulty) {
   top = instructions_top(page.paper)
-  for index, line in lines {
+  for index, line in [preparation] + common_instructions.lines() {
     page.write(Point { x: margin, y: top + line_height * F64(index) }, body_font, line)
   }
+
+  if difficulty.folds is some(count) { write_challenge(edit page, count) }
 }
 
 // This goes in the gap between the grid and the instructions, so it moves neither.
@@ -165,22 +185,22 @@ fn frame_on(paper: Paper, grid: Grid) -> Frame {
   Frame.fit(grid, top_left, width, min(height, max_pitch * F64(grid.height)))
 }
 
-// Joins the halves in the way that gives larger squares, and centers them across the page.
+// Joins the halves in the way that gives larger squares.
 fn halves_on(paper: Paper, grid: Grid) -> Halves {
-  (width, height) = grid_room(paper)
-  (columns, rows) = (F64(grid.width), F64(grid.height))
-  right_pitch = min(min(width / (2.0 * columns), height / rows), max_pitch)
-  below_pitch = min(min(width / columns, height / (2.0 * rows)), max_pitch)
-  (join, pitch, all_columns) = if below_pitch > right_pitch {
-    (Join.below, below_pitch, columns)
-  } else {
-    (Join.right, right_pitch, 2.0 * columns)
-  }
+  (right, below) = (joined(paper, grid, :right), joined(paper, grid, :below))
+  if below.front.pitch > right.front.pitch { below } else { right }
+}
 
-  origin = Point { x: (paper.width - pitch * all_columns) / 2.0, y: content_top }
+// Makes the halves as large as they can be, and centers them across the page.
+fn joined(paper: Paper, grid: Grid, join: Join) -> Halves {
+  (width, height) = grid_room(paper)
+  (back_x, back_y) = (join.across * grid.width, join.down * grid.height)
+  (columns, rows) = (F64(back_x + grid.width), F64(back_y + grid.height))
+  pitch = min(min(width / columns, height / rows), max_pitch)
+
+  origin = Point { x: (paper.width - pitch * columns) / 2.0, y: content_top }
   front = Frame { grid, origin, pitch }
-  joint = if join is :below { front.corner(0, grid.height) } else { front.corner(grid.width, 0) }
-  Halves { front, back: Frame { ..front, origin: joint }, join }
+  Halves { front, back: Frame { ..front, origin: front.corner(back_x, back_y) }, join }
 }
 
 // Returns the width and the height of the space that the squares may take.
@@ -189,7 +209,7 @@ fn grid_room(paper: Paper) -> (F64, F64) {
 }
 
 fn instructions_top(paper: Paper) -> F64 {
-  paper.height - margin - line_height * F64(instructions.lines().size - 1)
+  paper.height - margin - line_height * F64(common_instructions.lines().size)
 }
 
 fn draw_side(edit page: Page, frame: Frame, view: View, creases: [Crease], bleed: Bleed) {
