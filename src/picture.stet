@@ -39,12 +39,11 @@ const enlarged_offset = 6.4
 // Where a grid is on a page. `pitch` is the size of a square.
 pub data Frame { grid: Grid, origin: Point, pitch: F64 }
 
-// The walls that touch each edge of the paper reach this many points farther beyond it than usual.
-pub data Bleed { left: F64 = 0.0, top: F64 = 0.0, right: F64 = 0.0, bottom: F64 = 0.0 }
-
-pub fn Bleed.all_round(points: F64) -> Bleed {
-  Bleed { left: points, top: points, right: points, bottom: points }
-}
+// How the walls end where they touch an edge of the paper.
+pub type Border =
+  | centered            // They overhang by half of their width, as on any other grid line.
+  | bleed(points: F64)  // They reach this much farther, on every edge.
+  | trimmed(Edge)       // They stop at this edge, and are centered on the others.
 
 // Returns the largest frame that fits in a box, centered across it and starting at its top.
 pub fn Frame.fit(grid: Grid, top_left: Point, width: F64, height: F64) -> Frame {
@@ -79,33 +78,31 @@ pub fn Frame.outline(self, edit page: Page, area: Area, pen: Pen) {
   )
 }
 
-// A wall is centered on its grid line. Returns the bleed that takes off what's beyond one edge.
-pub fn Frame.trimmed_at(self, edge: Edge) -> Bleed {
-  trim = -@half_wall()
-  match edge {
-    :left => Bleed { left: trim }
-    :right => Bleed { right: trim }
-    :top => Bleed { top: trim }
-    :bottom => Bleed { bottom: trim }
+// Returns how far the walls that touch an edge of the paper reach beyond it.
+fn Frame.overhang(self, border: Border, edge: Edge) -> F64 {
+  match border {
+    :centered => @half_wall()
+    :bleed(points) => @half_wall() + points
+    :trimmed(cut) => if edge == cut { 0.0 } else { @half_wall() }
   }
 }
 
 fn Frame.half_wall(self) -> F64 { wall_width * @pitch / 2.0 }
 
-pub fn Frame.draw_walls(self, edit page: Page, view: View, bleed: Bleed = Bleed {}) {
+pub fn Frame.draw_walls(self, edit page: Page, view: View, border: Border = :centered) {
   // Each box that's drawn is that of one of the view's walls.
   claim before Page.fill_spans(_, _, wide, tall) {
     any y in view.area.top..=view.area.bottom {
       any wall in 0..wall_count {
         is_present(view, y, wall)
-          and wide == @span_across(old page, view.area, wall, bleed)
-          and tall == @span_down(old page, view.area, y, wall % 2, bleed)
+          and wide == @span_across(old page, view.area, wall, border)
+          and tall == @span_down(old page, view.area, y, wall % 2, border)
       }
     }
   }
 
   // And no wall is left out.
-  claim every y in view.area.top..=view.area.bottom { @has_drawn_line(old page, view, y, bleed) }
+  claim every y in view.area.top..=view.area.bottom { @has_drawn_line(old page, view, y, border) }
 
   area = view.area
 
@@ -113,17 +110,17 @@ pub fn Frame.draw_walls(self, edit page: Page, view: View, bleed: Bleed = Bleed 
   var across = [Span.empty(); wall_count], present = [0; wall_count]
   for wall in 2 * area.left..2 * area.right + 2 {
     invariant every done in 2 * area.left..wall {
-      across[done] == @span_across(old page, area, done, bleed)
+      across[done] == @span_across(old page, area, done, border)
     }
 
-    across[wall] = @span_across(page, area, wall, bleed)
+    across[wall] = @span_across(page, area, wall, border)
   }
 
   brush = Brush(ink)
   for y in area.top..area.bottom + 1 {
-    invariant every done in area.top..y { @has_drawn_line(old page, view, done, bleed) }
+    invariant every done in area.top..y { @has_drawn_line(old page, view, done, border) }
 
-    down = [@span_down(page, area, y, 0, bleed), @span_down(page, area, y, 1, bleed)]
+    down = [@span_down(page, area, y, 0, border), @span_down(page, area, y, 1, border)]
     count = list_walls(view, y, edit present)
     for at, wall in present[..count] {
       invariant every done in present[..at] { is_drawn(across[done], down[done % 2]) }
@@ -137,12 +134,12 @@ pub fn Frame.draw_walls(self, edit page: Page, view: View, bleed: Bleed = Bleed 
   }
 }
 
-spec fn Frame.has_drawn_line(self, page: Page, view: View, y: Line, bleed: Bleed) -> Bool {
+spec fn Frame.has_drawn_line(self, page: Page, view: View, y: Line, border: Border) -> Bool {
   every wall in 0..wall_count {
     if is_present(view, y, wall) {
       is_drawn(
-        @span_across(page, view.area, wall, bleed),
-        @span_down(page, view.area, y, wall % 2, bleed),
+        @span_across(page, view.area, wall, border),
+        @span_down(page, view.area, y, wall % 2, border),
       )
     }
   }
@@ -152,13 +149,15 @@ spec fn is_drawn(across: Span, down: Span) -> Bool {
   Page.fill_spans(_, _, across, down) returned _
 }
 
-fn Frame.span_across(self, page: Page, area: Area, wall: Int, bleed: Bleed) -> Span {
+fn Frame.span_across(self, page: Page, area: Area, wall: Int, border: Border) -> Span {
   (from, to) = (wall / 2, wall / 2 + 1 - wall % 2)
-  page.across(@reach(@origin.x, from, to, area.left, area.right, (bleed.left, bleed.right)))
+  overhangs = (@overhang(border, :left), @overhang(border, :right))
+  page.across(@reach(@origin.x, from, to, area.left, area.right, overhangs))
 }
 
-fn Frame.span_down(self, page: Page, area: Area, y: Int, length: Int, bleed: Bleed) -> Span {
-  page.down(@reach(@origin.y, y, y + length, area.top, area.bottom, (bleed.top, bleed.bottom)))
+fn Frame.span_down(self, page: Page, area: Area, y: Int, length: Int, border: Border) -> Span {
+  overhangs = (@overhang(border, :top), @overhang(border, :bottom))
+  page.down(@reach(@origin.y, y, y + length, area.top, area.bottom, overhangs))
 }
 
 // Puts the numbers of the walls that begin on a level grid line at the start of `present`, and
@@ -196,7 +195,7 @@ spec fn is_present(view: View, y: Line, wall: Int) -> Bool {
 }
 
 // Returns where a wall's ink begins and ends along one axis. The wall runs from one grid line to
-// another, and the paper from `low` to `high`, with a bleed at each.
+// another, and the paper from `low` to `high`, with an overhang at each.
 fn Frame.reach(
   self,
   origin: F64,
@@ -204,11 +203,11 @@ fn Frame.reach(
   to: Int,
   low: Int,
   high: Int,
-  bleeds: (F64, F64),
+  overhangs: (F64, F64),
 ) -> (F64, F64) {
   half = @half_wall()
-  before = if from == low { half + bleeds.0 } else { half }
-  after = if to == high { half + bleeds.1 } else { half }
+  before = if from == low { overhangs.0 } else { half }
+  after = if to == high { overhangs.1 } else { half }
   (origin + @pitch * F64(from) - before, origin + @pitch * F64(to) + after)
 }
 

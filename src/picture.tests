@@ -4,30 +4,39 @@ import ./samples
 import ./sheet { Sheet }
 
 // The plain version, which works out each wall's box by itself.
-fn Frame.draw_walls_plainly(self, edit page: Page, view: View, bleed: Bleed) {
+fn Frame.draw_walls_plainly(self, edit page: Page, view: View, border: Border) {
   area = view.area
   for y in area.top..=area.bottom {
     for x in area.left..=area.right {
       if (view.level_walls(y) >> x) & 1 == 1 {
-        @draw_wall(edit page, Area { left: x, top: y, right: x + 1, bottom: y }, area, bleed)
+        @draw_wall(edit page, Area { left: x, top: y, right: x + 1, bottom: y }, area, border)
       }
 
       if y < area.bottom and (view.upright_walls(y) >> x) & 1 == 1 {
-        @draw_wall(edit page, Area { left: x, top: y, right: x, bottom: y + 1 }, area, bleed)
+        @draw_wall(edit page, Area { left: x, top: y, right: x, bottom: y + 1 }, area, border)
       }
     }
   }
 }
 
-fn Frame.draw_wall(self, edit page: Page, wall: Area, paper: Area, bleed: Bleed) {
+fn Frame.draw_wall(self, edit page: Page, wall: Area, paper: Area, border: Border) {
   half = wall_width * @pitch / 2.0
-  left = if wall.left == paper.left { half + bleed.left } else { half }
-  top = if wall.top == paper.top { half + bleed.top } else { half }
-  right = if wall.right == paper.right { half + bleed.right } else { half }
-  bottom = if wall.bottom == paper.bottom { half + bleed.bottom } else { half }
+  left = if wall.left == paper.left { half + extra_reach(border, :left, half) } else { half }
+  top = if wall.top == paper.top { half + extra_reach(border, :top, half) } else { half }
+  right = if wall.right == paper.right { half + extra_reach(border, :right, half) } else { half }
+  bottom = if wall.bottom == paper.bottom {
+    half + extra_reach(border, :bottom, half)
+  } else {
+    half
+  }
 
   top_left = @corner(wall.left, wall.top).moved(-left, -top)
   page.fill_box(top_left, @corner(wall.right, wall.bottom).moved(right, bottom), ink)
+}
+
+fn extra_reach(border: Border, edge: Edge, half_wall: F64) -> F64 {
+  if border is :bleed(points) { return points }
+  if border == :trimmed(edge) { -half_wall } else { 0.0 }
 }
 
 test "walls are drawn as the plain version draws them" (grid: Grid, paper: Paper, seed: u32) {
@@ -39,10 +48,10 @@ test "walls are drawn as the plain version draws them" (grid: Grid, paper: Paper
   }
 
   frame = Frame.fit(grid, Point { x: 44.0, y: 88.0 }, 250.0, 215.0)
-  bleeds = [Bleed {}, Bleed.all_round(8.0)] + Edge.all.map(edge => frame.trimmed_at(edge))
-  bleed = bleeds[rng.below(bleeds.size)]
-  frame.draw_walls(edit page, view, bleed)
-  frame.draw_walls_plainly(edit plain, view, bleed)
+  borders = [Border.centered, Border.bleed(8.0)] + Edge.all.map(edge => Border.trimmed(edge))
+  border = borders[rng.below(borders.size)]
+  frame.draw_walls(edit page, view, border)
+  frame.draw_walls_plainly(edit plain, view, border)
   expect page.commands() == plain.commands()
 }
 
@@ -57,6 +66,6 @@ test "trimmed walls stop at that edge, and still reach past the opposite one" {
   )
 
   var page = Page(:letter)
-  frame.draw_walls(edit page, View.flat(Sheet.solid(grid)), frame.trimmed_at(edge))
+  frame.draw_walls(edit page, View.flat(Sheet.solid(grid)), :trimmed(edge))
   expect page.commands().contains("rg {kept} re") and page.commands().contains("rg {trimmed} re")
 }

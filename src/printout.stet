@@ -4,7 +4,7 @@ import ./difficulty { Difficulty }
 import ./folding { Area, Crease, Edge }
 import ./maze { Maze }
 import ./pdf { Color, Font, Page, Paper, Pen, Point }
-import ./picture { Bleed, Frame, ink }
+import ./picture { Border, Frame, ink }
 import ./puzzle { Puzzle }
 import ./sheet { Grid }
 import ./view { View }
@@ -20,7 +20,7 @@ const max_pitch = 64.0
 
 // Printers don't line up the two sides exactly. So the walls at the back's edge reach this far past
 // the cut, and still show where the doors are.
-const back_bleed = Bleed.all_round(8.0)
+const back_border = Border.bleed(8.0)
 
 // The back's border has gaps, and a drawing's may be nearly all gap. This is too faint for a wall.
 const cutting_guide = Pen { color: Color { red: 0.75, green: 0.75, blue: 0.75 }, width: 0.5 }
@@ -91,7 +91,7 @@ pub fn write_maze<E>(maze: Maze, title: Str, paper: Paper, sides: Sides, add: fn
 
 fn draw_front_page(edit page: Page, maze: Maze, title: Str) {
   write_title(edit page, title)
-  draw_front(edit page, frame_on(page.paper, maze.puzzle.sheet.grid), maze.puzzle, Bleed {})
+  draw_front(edit page, frame_on(page.paper, maze.puzzle.sheet.grid), maze.puzzle, :centered)
   write_instructions(edit page, two_sided_preparation, maze.design.difficulty)
 }
 
@@ -101,7 +101,7 @@ fn draw_back_page(edit page: Page, puzzle: Puzzle, title: Str) {
 
   write_title(edit page, "{title}: the back")
   frame = frame_on(page.paper, puzzle.sheet.grid)
-  draw_back(edit page, frame, Back.turned_over(puzzle), back_bleed)
+  draw_back(edit page, frame, Back.turned_over(puzzle), back_border)
 }
 
 fn draw_one_sided_page(edit page: Page, maze: Maze, title: Str) {
@@ -135,25 +135,25 @@ fn draw_halves(edit page: Page, puzzle: Puzzle) {
   }
 
   back.outline(edit page, Area.of_grid(back.grid), cutting_guide)
-  draw_front(edit page, front, puzzle, front.trimmed_at(join.front_edge))
-  draw_back(edit page, back, mirrored, back.trimmed_at(join.back_edge))
+  draw_front(edit page, front, puzzle, :trimmed(join.front_edge))
+  draw_back(edit page, back, mirrored, :trimmed(join.back_edge))
 }
 
-fn draw_front(edit page: Page, frame: Frame, puzzle: Puzzle, bleed: Bleed) {
+fn draw_front(edit page: Page, frame: Frame, puzzle: Puzzle, border: Border) {
   claim Frame.draw_walls called
   claim before Frame.draw_walls(_, _, view, _) { view == View.flat(puzzle.sheet) }
 
-  draw_side(edit page, frame, View.flat(puzzle.sheet), puzzle.creases, bleed)
+  draw_side(edit page, frame, View.flat(puzzle.sheet), puzzle.creases, border)
   frame.draw_start(edit page, puzzle.start)
   frame.draw_goal(edit page, puzzle.goal)
 }
 
-fn draw_back(edit page: Page, frame: Frame, back: Back, bleed: Bleed) {
+fn draw_back(edit page: Page, frame: Frame, back: Back, border: Border) {
   for crease in back.creases {
     frame.fill(edit page, flap_of(frame.grid, crease), picture.flap_tint)
   }
 
-  draw_side(edit page, frame, back.view, back.creases, bleed)
+  draw_side(edit page, frame, back.view, back.creases, border)
 }
 
 fn write_instructions(edit page: Page, preparation: Str, difficulty: Difficulty) {
@@ -212,8 +212,8 @@ fn instructions_top(paper: Paper) -> F64 {
   paper.height - margin - line_height * F64(common_instructions.lines().size)
 }
 
-fn draw_side(edit page: Page, frame: Frame, view: View, creases: [Crease], bleed: Bleed) {
-  frame.draw_walls(edit page, view, bleed)
+fn draw_side(edit page: Page, frame: Frame, view: View, creases: [Crease], border: Border) {
+  frame.draw_walls(edit page, view, border)
   for index in 0..creases.size { frame.draw_crease(edit page, view.area, creases, index) }
 }
 
