@@ -211,47 +211,64 @@ fn Frame.reach(
   (origin + @pitch * F64(from) - before, origin + @pitch * F64(to) + after)
 }
 
-// Draws a crease as a dashed line across an area, with its letter on a corner between squares,
-// where it hides no passage. That's the corner nearest the middle that's on no other crease.
-//
-// If the letter would be too small to read, and there's room around the area, it's enlarged and
-// goes just beyond an end of the line.
-pub fn Frame.draw_crease(
+// Draws a dashed line across an area.
+pub fn Frame.draw_crease(self, edit page: Page, area: Area, crease: Crease, label: Label) {
+  (first, last) = ends_of(crease, area)
+  pen = Pen { color: label.color, width: @pitch * wall_width / 3.0, dash: @pitch / 6.0 }
+  page.stroke([@along(crease, first), @along(crease, last)], pen)
+}
+
+// Puts a crease's letter on a corner between squares, where it hides no passage. That's the corner
+// nearest the middle that's on none of the other creases.
+pub fn Frame.draw_letter_on(
   self,
   edit page: Page,
   area: Area,
+  crease: Crease,
+  label: Label,
   creases: [Crease],
-  index: Size,
-  has_room_around: Bool = false,
 ) {
-  crease = creases[index]
-  label = Label.all[index]
-  is_upright = crease.edge.has_upright_creases()
-  (first, last) = if is_upright { (area.top, area.bottom) } else { (area.left, area.right) }
-  pen = Pen { color: label.color, width: @pitch * wall_width / 3.0, dash: @pitch / 6.0 }
-  page.stroke([@along(crease, first), @along(crease, last)], pen)
-
-  radius = 0.27 * @pitch
-  if has_room_around and letter_scale * radius < min_letter_size {
-    // Creases that are one square apart use opposite ends, since their letters would overlap.
-    (end, offset) = if crease.line % 2 == 0 {
-      (first, -enlarged_offset)
-    } else {
-      (last, enlarged_offset)
-    }
-
-    tip = @along(crease, end)
-    center = if is_upright { tip.moved(0.0, offset) } else { tip.moved(offset, 0.0) }
-    return draw_badge(edit page, center, enlarged_radius, label.letter, label.color)
-  }
-
+  (first, last) = ends_of(crease, area)
   crossings = creases
-    .filter(other => other.edge.has_upright_creases() != is_upright)
+    .filter(other => other.edge.has_upright_creases() != crease.edge.has_upright_creases())
     .map(other => Int(other.line))
   corners = List.filled_by(last - first + 1, step => first + step)
   spot = corners.min_by(line => (crossings.has(line), (2 * line - first - last).abs()))
     else panic("an area has corners")
-  draw_badge(edit page, @along(crease, spot), radius, label.letter, label.color)
+  draw_badge(edit page, @along(crease, spot), @corner_radius(), label.letter, label.color)
+}
+
+// Says whether a letter that fits on a corner is large enough to read.
+pub fn Frame.has_legible_corners(self) -> Bool {
+  letter_scale * @corner_radius() >= min_letter_size
+}
+
+fn Frame.corner_radius(self) -> F64 { 0.27 * @pitch }
+
+// Puts an enlarged letter just beyond an end of its crease, so it needs room around the area.
+pub fn Frame.draw_letter_beyond(self, edit page: Page, area: Area, crease: Crease, label: Label) {
+  (first, last) = ends_of(crease, area)
+
+  // Creases that are one square apart use opposite ends, since their letters would overlap.
+  (end, offset) = if crease.line % 2 == 0 {
+    (first, -enlarged_offset)
+  } else {
+    (last, enlarged_offset)
+  }
+
+  tip = @along(crease, end)
+  center = if crease.edge.has_upright_creases() {
+    tip.moved(0.0, offset)
+  } else {
+    tip.moved(offset, 0.0)
+  }
+
+  draw_badge(edit page, center, enlarged_radius, label.letter, label.color)
+}
+
+// Returns the grid lines on which a crease enters and leaves an area.
+fn ends_of(crease: Crease, area: Area) -> (Line, Line) {
+  if crease.edge.has_upright_creases() { (area.top, area.bottom) } else { (area.left, area.right) }
 }
 
 fn Frame.along(self, crease: Crease, line: Int) -> Point {

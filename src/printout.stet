@@ -4,7 +4,7 @@ import ./difficulty { Difficulty }
 import ./folding { Area, Crease, Edge }
 import ./maze { Maze }
 import ./pdf { Color, Font, Page, Paper, Pen, Point }
-import ./picture { Border, Frame, ink }
+import ./picture { Border, Frame, Label, ink }
 import ./puzzle { Puzzle }
 import ./sheet { Grid }
 import ./view { View }
@@ -214,7 +214,11 @@ fn instructions_top(paper: Paper) -> F64 {
 
 fn draw_side(edit page: Page, frame: Frame, view: View, creases: [Crease], border: Border) {
   frame.draw_walls(edit page, view, border)
-  for index in 0..creases.size { frame.draw_crease(edit page, view.area, creases, index) }
+  for index, crease in creases {
+    label = Label.all[index]
+    frame.draw_crease(edit page, view.area, crease, label)
+    frame.draw_letter_on(edit page, view.area, crease, label, creases)
+  }
 }
 
 fn flap_of(grid: Grid, crease: Crease) -> Area {

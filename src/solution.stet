@@ -103,15 +103,24 @@ fn draw_step(edit page: Page, frame: Frame, puzzle: Puzzle, step: Step) {
   }
 
   frame.draw_walls(edit page, view)
-  for index, crease in puzzle.creases {
-    if view.area.has_line_of(crease) {
-      frame.draw_crease(edit page, view.area, puzzle.creases, index, has_room_around: true)
-    }
-  }
-
+  draw_creases(edit page, frame, view.area, puzzle.creases)
   draw_trail(edit page, frame, step.path)
   if is_showing(puzzle, step.folds, puzzle.start) { frame.draw_start(edit page, puzzle.start) }
   if is_showing(puzzle, step.folds, puzzle.goal) { frame.draw_goal(edit page, puzzle.goal) }
+}
+
+// There's room around a step's picture, so letters that would be too small on the paper go there.
+fn draw_creases(edit page: Page, frame: Frame, area: Area, creases: [Crease]) {
+  for index, crease in creases {
+    if not area.has_line_of(crease) { continue }
+    label = Label.all[index]
+    frame.draw_crease(edit page, area, crease, label)
+    if frame.has_legible_corners() {
+      frame.draw_letter_on(edit page, area, crease, label, creases)
+    } else {
+      frame.draw_letter_beyond(edit page, area, crease, label)
+    }
+  }
 }
 
 fn is_showing(puzzle: Puzzle, folds: [Crease], square: Square) -> Bool {
