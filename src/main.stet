@@ -4,8 +4,6 @@
 // if it can't save the pages.
 import cli
 import cores
-import file_changes { Writer, save_by_writer }
-import file_details
 import io
 import system
 import ./builder { Design }
@@ -14,16 +12,12 @@ import ./difficulty { Difficulty }
 import ./drawing
 import ./drawing_reader { Mistake }
 import ./generator { NoDoor, NoMaze }
-import ./maze { Maze }
-import ./pdf { Paper }
-import ./printout { Sides }
 import ./options { BadOption, Options, refuse_second_walls }
+import ./printout
 import ./puzzle { count_folds }
+import ./saving
 import ./sheet { Sheet }
 import ./solution
-
-// A new maze's number is short enough to copy from the page.
-const new_seeds = 1_000_000
 
 type NotSaved { error: io.Error }
 
@@ -75,80 +69,17 @@ fn print_drawing(heading: Str, design: Design) {
   Console.print("{heading}\n\n{drawing.draw(design).trim_end()}")
 }
 
-fn maze_path(folder: Path, seed: u64) -> Path { "{folder}/maze-{seed}.pdf" }
-
-fn solution_path(folder: Path, seed: u64) -> Path { "{folder}/solution-{seed}.pdf" }
-
-// Returns a random number that no maze or solution in the folder has.
-fn unused_seed(folder: Path) -> u64 {
-  var seed = u64(Random.below(new_seeds))
-  while io.exists(maze_path(folder, seed)) or io.exists(solution_path(folder, seed)) { seed += 1 }
-  seed
-}
-
-// A writer would otherwise hold on to several pages. All of them are written when this returns.
-fn write_in_pieces(edit file: Writer, fill: fn(fn([u8]) fails io.Error) fails io.Error) {
-  fill(piece => {
-    for chunk in piece.chunks(32 * 1024) {
-      file.add(chunk)
-      if chunk.size > 4096 { file.flush() }
-    }
-  })
-
-  file.flush()
-}
-
-// Waits until no other run is saving in the folder. The turn lasts until the result is dropped, or
-// the run is killed. The lock is on a file because the limits can't list the working folder.
-fn take_turn(folder: Path) -> io.File {
-  path: Path = "{folder}/.paper-maze.lock"
-  file = create_for_everyone(path) catch io.Error { reason: :exists, .. } {
-    io.open_to_write(path, create: false)
-  }
-
-  file.lock()
-  file
-}
-
-// Locking a file takes the right to write it, and several users may share a folder.
-fn create_for_everyone(path: Path) -> io.File {
-  file = io.create_new(path, replacing: none)
-  file_details.set_metadata(file, mode: 0o666) catch _ {}  // Some disks have no modes.
-  file
-}
-
-// A maze is never left without its own solution. Both files are written before either takes its
-// name. Then, in one turn, any earlier maze is removed, the solution takes its place, and the maze
-// comes last.
-fn save_pages(folder: Path, paper: Paper, sides: Sides, maze: Maze, seed: u64) {
-  title = "Folding maze {seed}"
-  io.make_folders(folder)
-  var turn: io.File? = none
-  save_by_writer(maze_path(folder, seed), maze_file => {
-    write_in_pieces(edit maze_file, add => printout.write_maze(maze, title, paper, sides, add))
-    save_by_writer(solution_path(folder, seed), solution_file => {
-      write_in_pieces(edit solution_file, add => solution.write_solution(maze, title, paper, add))
-      turn = take_turn(folder)
-      if io.exists(maze_path(folder, seed)) { io.remove(maze_path(folder, seed)) }
-    })
-  })
-
-  // A message can block, and mustn't keep other runs waiting.
-  _ = take turn
-  io.print_error("Saved maze-{seed}.pdf, to print on {sides.description}, and solution-{seed}.pdf.")
-}
-
 fn run(options: Options) {
   design = read_design(options)
   if options.sketch { return print_drawing(sketch_help, design) }
 
   folder: Path = if options.out is some(out) { out.path() } else { "." }
-  seed = (options.seed else unused_seed(folder)) catch error { fail NotSaved { error } }
+  seed = (options.seed else saving.unused_seed(folder)) catch error { fail NotSaved { error } }
   maze = generator.generate(design, seed, cores: cores.count())
-  save_pages(folder, options.paper, options.sides(), maze, seed) catch error {
-    fail NotSaved { error }
-  }
+  sides = options.sides()
+  saving.save_pair(folder, seed, maze, options.paper, sides) catch error { fail NotSaved { error } }
 
+  io.print_error("Saved maze-{seed}.pdf, to print on {sides.description}, and solution-{seed}.pdf.")
   folds = count_folds(maze.solution).with_noun("fold")
   io.print_error("The solution has {maze.solution.size} moves, with {folds}.")
 
