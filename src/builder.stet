@@ -8,22 +8,13 @@
 // A maze's number has to make the same maze in every version, so the order of the draws is fixed.
 import masks
 import ./canvas { Canvas }
+import ./design { Design }
 import ./dice { Dice, limit_for }
-import ./difficulty { Difficulty, any_difficulty }
 import ./folding { Area, Crease, Edge }
 import ./layout { FaceId, Layer, Layout, Plane, flap_layer, layer_unit }
-import ./puzzle { Creases, Puzzle }
+import ./puzzle { Puzzle }
 import ./sheet { Face, Grid, Rows, Sheet, Side, Square, max_extent }
 import ./tree { Spot, Tree, spot_count, spot_of, square_at }
-
-// What the user chose. `drawn` has the walls that must be in the puzzle.
-pub data Design {
-  drawn: Sheet,
-  creases: Creases,
-  start: Square? = none,
-  goal: Square? = none,
-  difficulty: Difficulty = any_difficulty,
-}
 
 // A dead end keeps growing from its tip this often, and otherwise branches somewhere else.
 const winding = 0.85
@@ -88,9 +79,9 @@ pub fn nearest(end_count: Int, sprawl: Sprawl) -> Int {
 
 // Returns an edge that has a crease, but whose back is drawn as one long wall. `build` could never
 // carve a door there, and a full border is a natural thing to draw.
-pub fn Design.sealed_edge(self) -> Edge? {
-  edges = @creases.map(crease => crease.edge)
-  edges.first_where(edge => door_sites(@drawn, edge).is_empty())
+pub fn sealed_edge(design: Design) -> Edge? {
+  edges = design.creases.map(crease => crease.edge)
+  edges.first_where(edge => door_sites(design.drawn, edge).is_empty())
 }
 
 // Lists the faces along an edge of the back where no wall was drawn.

@@ -7,7 +7,7 @@
 //   +---+---+---+
 //
 // `|` and `---` are walls, and dots are creases.
-import ./builder { Design }
+import ./design { Design }
 import ./folding { Crease }
 import ./sheet { Square, max_extent }
 import ./view { View }

@@ -1,5 +1,5 @@
 // Reads the walls that a user drew, in the form that the drawing module writes.
-import ./builder { Design }
+import ./design { Design }
 import ./drawing { pitch }
 import ./sheet { Coordinate, Direction, Extent, Face, Grid, Side, Square }
 

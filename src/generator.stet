@@ -1,6 +1,7 @@
 // Chooses the maze to offer, from the first search, the second search and the user's own drawing.
-import ./builder { Design, Site }
+import ./builder { Site, sealed_edge }
 import ./contest { Contest, Effort, run_try }
+import ./design { Design }
 import ./difficulty { Difficulty, any_difficulty, any_moves }
 import ./evidence { is_never_won }
 import ./folding { Edge }
@@ -30,7 +31,7 @@ pub fn generate(design: Design, seed: u64, effort: Effort = Effort {}, cores: In
 
   // Unless no search could succeed, the first is made. Its maze is offered, unless a difficulty was
   // asked for and it fails the check.
-  claim Design.sealed_edge(design) returned some(_)
+  claim sealed_edge(design) returned some(_)
     or is_hopeless(design) returned true
     or (last first_search(_, _, _, _) returned first
       and if first is some(carved) {
@@ -66,13 +67,13 @@ pub fn generate(design: Design, seed: u64, effort: Effort = Effort {}, cores: In
   claim if fails {
     is_hopeless(design) returned true
       or (as_drawn(design) returned none
-        and (Design.sealed_edge(design) returned some(_) or tailor.find(_, _, _) returned none))
+        and (sealed_edge(design) returned some(_) or tailor.find(_, _, _) returned none))
   }
 
   no_maze = NoMaze { difficulty: design.difficulty }
 
   // Both searches need room for a door in every flap, so only the drawing is left without it.
-  if design.sealed_edge() is some(edge) {
+  if sealed_edge(design) is some(edge) {
     if as_drawn(design) is some(drawn) { return drawn }
     if as_drawn(without_difficulty(design)) is none { fail NoDoor { edge } }
     fail no_maze

@@ -116,7 +116,7 @@ fn plain_as_drawn(design: Design) -> (Puzzle, List<Move>)? {
 }
 
 fn plain_tailored(design: Design, seed: u64, effort: Effort) -> (Puzzle, List<Move>)? {
-  if design.sealed_edge() is not none { return none }
+  if sealed_edge(design) is not none { return none }
   difficulty = Difficulty { moves: MoveRange { low: 1, high: 9999 } }
   tailored = try tailor.find(Design { ..design, difficulty }, seed, effort)
   (tailored, try plain_solution(tailored))

@@ -6,8 +6,8 @@ import cli
 import cores
 import io
 import system
-import ./builder { Design }
 import ./contest { Contest }
+import ./design { Design }
 import ./difficulty { Difficulty }
 import ./drawing
 import ./drawing_reader { Mistake }

@@ -1,6 +1,6 @@
 // The check that every maze has to pass before it's offered. The fast search only proposes a route
 // and some evidence, and both are checked here.
-import ./builder { Design }
+import ./design { Design }
 import ./evidence {
   Height, is_far, is_many_folds_away, is_trapped, needs, takes_at_least, takes_folds,
 }

@@ -1,7 +1,7 @@
 // The plain version of the builder, which works a square at a time. The fast one has to give the
 // same puzzles from the same random numbers.
 import random
-import ./builder { Design }
+import ./design { Design }
 import ./folding { Crease, Edge, Sight, look }
 import ./puzzle { Puzzle }
 import ./sheet { Direction, Face, Sheet, Side, Square, max_extent }

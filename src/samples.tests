@@ -1,6 +1,6 @@
 // Sheets, creases and puzzles for the other tests.
 import random
-import ./builder { Design }
+import ./design { Design }
 import ./folding { Area, Crease, Edge }
 import ./puzzle { Move, Place, Puzzle }
 import ./search { Search }

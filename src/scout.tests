@@ -1,5 +1,5 @@
 import random
-import ./builder { Design }
+import ./design { Design }
 import ./samples
 
 // A scout is wrong about once in a thousand large tries, so these tests have fixed seeds.

@@ -1,5 +1,5 @@
 import random
-import ./builder
+import ./design { Design }
 import ./plain_builder
 import ./plain_play
 import ./plain_search
@@ -116,7 +116,7 @@ test "it gives the plain search's answers" (seed: u32) {
 test "it gives the plain search's answers on the largest sheet" {
   var rng = random.new(each(0..3))
   drawn = samples.random_sheet(sheet.largest_grid, 20, edit rng)
-  design = builder.Design { drawn, creases: samples.largest_creases }
+  design = Design { drawn, creases: samples.largest_creases }
   for _ in 0..3 {
     if plain_builder.build(design, 0.3, edit rng) is some(candidate) {
       expect_plain_answers(candidate)

@@ -5,8 +5,9 @@
 //
 // A maze's number has to make the same maze on any machine, so this counts its work and never reads
 // the clock. A change to its draws or its costs would change the mazes that numbers make.
-import ./builder { Design, Luck, Route, Site, Sprawl }
+import ./builder { Luck, Route, Site, Sprawl }
 import ./contest { Effort, Finalist, judge }
+import ./design { Design }
 import ./detour { add_detours }
 import ./dice { Dice }
 import ./difficulty { MoveRange }

@@ -1,5 +1,5 @@
-import ./builder { Design }
 import ./contest { Effort }
+import ./design { Design }
 import ./generator
 import ./samples { bridge, bridge_crease }
 import ./sheet { Grid, Sheet }
