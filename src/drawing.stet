@@ -9,7 +9,8 @@
 // `|` and `---` are walls, and dots are creases.
 import ./design { Design }
 import ./folding { Crease }
-import ./sheet { Square, max_extent }
+import ./puzzle { Puzzle }
+import ./sheet { Sheet, Square, max_extent }
 import ./view { View }
 
 // Each square takes four characters, counting the wall or the corner before it.
@@ -19,13 +20,21 @@ pub const pitch = 4
 const level_pieces: [Str; 4] = ["   +", "---+", " . +", "---+"]
 const upright_pieces: [u8; 4] = [' ', '|', ':', '|']
 
-pub fn draw(design: Design) -> Text {
+pub fn draw_design(design: Design) -> Text {
+  draw_sheet(design.drawn, design.creases, design.start, design.goal)
+}
+
+pub fn draw_puzzle(puzzle: Puzzle) -> Text {
+  draw_sheet(puzzle.sheet, puzzle.creases, puzzle.start, puzzle.goal)
+}
+
+fn draw_sheet(sheet: Sheet, creases: [Crease], start: Square?, goal: Square?) -> Text {
   var text = List<u8>()
   text.extend("FRONT\n")
-  draw_side(edit text, View.flat(design.drawn), design.creases, design.start, design.goal)
+  draw_side(edit text, View.flat(sheet), creases, start, goal)
   text.extend("\nBACK\n")
-  back_creases = design.creases.map(crease => crease.turned_over(design.drawn.grid))
-  draw_side(edit text, View.turned_over(design.drawn), back_creases, none, none)
+  back_creases = creases.map(crease => crease.turned_over(sheet.grid))
+  draw_side(edit text, View.turned_over(sheet), back_creases, none, none)
   text.into_text() else panic("a drawing is ASCII")
 }
 

@@ -33,5 +33,5 @@ fn example_design() -> Design {
 }
 
 test "the back's walls and creases are drawn turned over" {
-  expect draw(example_design()) == example
+  expect draw_design(example_design()) == example
 }

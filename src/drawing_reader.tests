@@ -30,7 +30,7 @@ test "what's drawn reads back the same" (grid: Grid, seed: u32) {
     goal: ends[1],
   }
 
-  expect read(drawing.draw(design), grid) == design
+  expect read(drawing.draw_design(design), grid) == design
 }
 
 test "the back's left edge is behind the front's right edge" {
@@ -69,7 +69,8 @@ fn with_any_endings(lines: [Str], edit rng: random.Rng) -> Text {
 
 test "a drawing or a mistake is read the same, however its lines end" (grid: Grid, seed: u32) {
   var rng = random.new(seed)
-  drawn = drawing.draw(Design { ..blank(grid), drawn: samples.random_sheet(grid, 3, edit rng) })
+  drawn =
+    drawing.draw_design(Design { ..blank(grid), drawn: samples.random_sheet(grid, 3, edit rng) })
   var lines = drawn.lines()
   for _ in 0..rng.below(3) {
     lines.insert(0, if rng.chance(0.5) { "# Mine" } else { "" })

@@ -65,13 +65,13 @@ fn read_design(options: Options) -> Design {
   design
 }
 
-fn print_drawing(heading: Str, design: Design) {
-  Console.print("{heading}\n\n{drawing.draw(design).trim_end()}")
-}
+fn print_drawing(heading: Str, text: Str) { Console.print("{heading}\n\n{text.trim_end()}") }
 
 fn run(options: Options) {
   design = read_design(options)
-  if options.sketch { return print_drawing(sketch_help, design) }
+  if options.sketch {
+    return print_drawing(sketch_help, drawing.draw_design(design))
+  }
 
   folder: Path = if options.out is some(out) { out.path() } else { "." }
   seed = (options.seed else saving.unused_seed(folder)) catch error { fail NotSaved { error } }
@@ -82,14 +82,7 @@ fn run(options: Options) {
   io.print_error("Saved maze-{seed}.pdf, to print on {sides.description}, and solution-{seed}.pdf.")
   folds = count_folds(maze.solution).with_noun("fold")
   io.print_error("The solution has {maze.solution.size} moves, with {folds}.")
-
-  puzzle = maze.puzzle
-  print_drawing("# Maze {seed}", Design {
-    drawn: puzzle.sheet,
-    creases: puzzle.creases,
-    start: puzzle.start,
-    goal: puzzle.goal,
-  })
+  print_drawing("# Maze {seed}", drawing.draw_puzzle(maze.puzzle))
 }
 
 fn no_maze_message(asked: Difficulty) -> Text {
