@@ -138,7 +138,8 @@ pub fn Site.new(design: Design) -> Site {
 // Returns none if the route ran into a corner. Another try may succeed. The tree is only scratch
 // space, which may be used again for the same site.
 pub fn Site.build(self, sprawl: Sprawl, edit tree: Tree, edit dice: Dice) -> Puzzle? {
-  @fill_around(try @carve_route(sprawl, edit tree, edit dice), edit tree, edit dice)
+  route = try @carve_route_with_false_doors(sprawl, edit tree, edit dice)
+  @fill_around(route, edit tree, edit dice)
 }
 
 // Grows dead ends from a route until they fill both sides.
@@ -163,15 +164,20 @@ fn Site.puzzle_of(self, route: Route, sheet: Sheet) -> Puzzle {
   }
 }
 
-// Carves a route and its false doors, but no dead ends.
-pub fn Site.carve_route(self, sprawl: Sprawl, edit tree: Tree, edit luck: any Luck) -> Route? {
-  var route = try @carve_bare_route(@design.creases.size, sprawl, edit tree, edit luck)
+// Carves all that comes before the dead ends.
+pub fn Site.carve_route_with_false_doors(
+  self,
+  sprawl: Sprawl,
+  edit tree: Tree,
+  edit luck: any Luck,
+) -> Route? {
+  var route = try @carve_route(@design.creases.size, sprawl, edit tree, edit luck)
   @add_false_doors(edit route, edit luck)
   route
 }
 
-// Carves just a route, which folds every crease, and some again if that's too few folds.
-pub fn Site.carve_bare_route(
+// Carves a route with no false doors. It folds every crease, and some again to make `fold_count`.
+pub fn Site.carve_route(
   self,
   fold_count: Int,
   sprawl: Sprawl,

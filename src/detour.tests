@@ -10,7 +10,7 @@ test "each detour makes the solution two moves longer, and keeps the drawn walls
   design.creases = [design.creases[0]]
   site = Site(design)
   for _ in 0..10 {
-    var route = site.carve_bare_route(rng.between(1, 3), 0.05, edit tree, edit dice) else continue
+    var route = site.carve_route(rng.between(1, 3), 0.05, edit tree, edit dice) else continue
     bare = site.bare_puzzle(route)
     solution = Search(bare).shortest_route() else panic("the route is a solution")
     count = rng.below(12)

@@ -44,7 +44,7 @@ pub fn Scout.restart(edit self, dice: Dice) { @forecast.restart(dice) }
 // Goes past one call of `Site.build`, and returns where that probably leaves the dice.
 pub fn Scout.pass_try(edit self, site: Site, sprawl: Sprawl) -> Bookmark {
   var tree = Tree()
-  if site.carve_route(sprawl, edit tree, edit self) is some(route) {
+  if site.carve_route_with_false_doors(sprawl, edit tree, edit self) is some(route) {
     for side in Side.all { @pass_dead_ends(site, route.canvas, side, edit tree) }
   }
 

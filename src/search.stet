@@ -10,7 +10,8 @@ import ./sheet { Coordinate, Direction, Sheet, Square, all_walls, max_extent }
 import ./tree { Lanes, Spot, border, spot_count, spot_of, stride_of }
 import ./view { View, no_paper, on_flap }
 
-const max_moves = 8
+// A place has a byte of moves.
+const moves_per_place = 8
 
 // The number of the move that opens the last fold.
 const unfold = 4
@@ -29,7 +30,7 @@ type Folding {
   // The number of the place that wins, or `no_place` if a flap hides the goal.
   winning_place: Int,
   // What each move adds to a visit. Those that lead backward wrap around.
-  leaps: [Visit; max_moves],
+  leaps: [Visit; moves_per_place],
   move_count: Int = 4,
 }
 
@@ -48,10 +49,10 @@ const no_place = -1
 // The positions of a byte's bits, lowest first.
 const bit_positions = make_bit_positions()
 
-fn make_bit_positions() -> [[u8; max_moves]; 256] {
-  var positions = [[u8(0); max_moves]; 256]
+fn make_bit_positions() -> [[u8; moves_per_place]; 256] {
+  var positions = [[u8(0); moves_per_place]; 256]
   for byte in 0..256 {
-    for bit in 0..max_moves {
+    for bit in 0..moves_per_place {
       if byte & (1 << bit) != 0 { positions[byte][(byte % (1 << bit)).count_ones()] = u8(bit) }
     }
   }
@@ -86,7 +87,7 @@ fn Search.add_foldings(edit self, puzzle: Puzzle, folds: [Crease], view: View) {
     } else {
       no_place
     },
-    leaps: [0; max_moves],
+    leaps: [0; moves_per_place],
   }
 
   for direction in Direction.all {
@@ -338,7 +339,7 @@ simd fn Search.explore_with(self, banned: Crease?, watch: fn([Visit])) -> Explor
   way_back[@start] = at_start
   while count > 0 {
     watch(nearest[..count])
-    if next.size < count * max_moves { next.grow_to(2 * count * max_moves, 0) }
+    if next.size < count * moves_per_place { next.grow_to(2 * count * moves_per_place, 0) }
     var next_count = 0
     for visit in nearest[..count] {
       place = place_of(visit)
@@ -349,10 +350,10 @@ simd fn Search.explore_with(self, banned: Crease?, watch: fn([Visit])) -> Explor
       moves = @moves[place] & ~u8.wrap(visit)
       positions = bit_positions[moves]
       leaps = folding.leaps
-      var visits = [u32(0); max_moves]
-      for k in 0..max_moves { visits[k] = (visit & ~255) +% leaps[positions[k] & 7] }
-      edit room = next[next_count..next_count + max_moves]
-      for k in 0..max_moves { room[k] = visits[k] }
+      var visits = [u32(0); moves_per_place]
+      for k in 0..moves_per_place { visits[k] = (visit & ~255) +% leaps[positions[k] & 7] }
+      edit room = next[next_count..next_count + moves_per_place]
+      for k in 0..moves_per_place { room[k] = visits[k] }
       next_count += moves.count_ones()
     }
 

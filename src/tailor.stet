@@ -74,7 +74,7 @@ fn fitting_route(
   edit meter: Meter,
 ) -> Route? {
   sprawl = any_sprawl(edit meter.dice)
-  var route = try site.carve_bare_route(fold_count, sprawl, edit tree, edit meter)
+  var route = try site.carve_route(fold_count, sprawl, edit tree, edit meter)
   if design.difficulty.moves is some(range)
       and not stretch(edit route, site, design, range, edit meter) {
     return none
