@@ -1,12 +1,9 @@
 #!/usr/bin/env python3
 """Times the built program, $PROGRAM, as it looks for mazes of a given difficulty on one core."""
-import math
 import os
 import re
-import subprocess
-import time
 
-ONE_CORE = {**os.environ, "STET_CORES": "1"}
+import program
 
 # Each of these has to be found for every number from 0 to 19.
 PROMISED = [
@@ -26,15 +23,6 @@ IMPOSSIBLE = [
 ]
 
 
-def run(options, seed, max_seconds):
-    command = [os.environ["PROGRAM"], *options.split(), "--seed", str(seed)]
-    start = time.perf_counter()
-    done = subprocess.run(command, env=ONE_CORE, capture_output=True, text=True)
-    seconds = time.perf_counter() - start
-    assert seconds < max_seconds, f"{options} --seed {seed} took {seconds:.1f} s"
-    return done
-
-
 def check_passages(side):
     """No square is walled in, there's no open room, and there are dead ends."""
     lines = [line.ljust(len(side.split("\n")[1])) for line in side.splitlines()[1:]]
@@ -51,30 +39,29 @@ def check_passages(side):
 
 
 for options in IMPOSSIBLE:
-    done = run(options, 0, max_seconds=10)
-    assert (done.returncode, done.stdout, os.listdir()) == (1, "", []), options
+    done = program.run(options, 0, one_core=True)
+    assert done.seconds < 10, f"{options} took {done.seconds:.1f} s"
+    assert (done.exit_code, done.stdout, os.listdir()) == (1, "", []), options
     for name in "--folds", "--moves":
         assert (name in done.stderr) == (name in options), done.stderr
 
-# G is shut in a corner that no flap reaches, so a run with no difficulty goes to the end of both searches.
+# G is shut in a corner that no flap reaches, so both searches go on to their ends.
 lines = ["+   " * 32 + "+", ""] * 32 + ["+   " * 32 + "+"]
 lines[0] = lines[2] = "+   " * 31 + "+---+"
 lines[1] = "    " * 31 + "| G |"
-with open("walls.txt", "w") as file:
-    file.write("\n".join(["FRONT", *lines]))
+done = program.run("32x32 --left 8", 0, walls="\n".join(["FRONT", *lines]), one_core=True)
 
 # This takes nearly half of its limit, so the time that it waits for a core is left out.
-before = os.times().children_user
-done = run("32x32 --left 8 --walls walls.txt", 0, max_seconds=math.inf)
-assert os.times().children_user - before < 10, "giving up took over ten seconds of work"
-assert (done.returncode, done.stdout, os.listdir()) == (1, "", ["walls.txt"])
+assert done.work_seconds < 10, "giving up took over ten seconds of work"
+assert (done.exit_code, done.stdout, os.listdir()) == (1, "", ["walls.txt"])
 assert "needs every crease" in done.stderr, done.stderr
 
 for options in PROMISED:
     mazes = set()
     for seed in range(20):
-        done = run(options, seed, max_seconds=2)
-        assert done.returncode == 0, f"{options} --seed {seed}: {done.stderr}"
+        done = program.run(options, seed, one_core=True)
+        assert done.seconds < 2, f"{options} --seed {seed} took {done.seconds:.1f} s"
+        assert done.exit_code == 0, f"{options} --seed {seed}: {done.stderr}"
         _, front, back = done.stdout.split("\n\n")
         check_passages(front)
         check_passages(back)

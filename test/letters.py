@@ -7,10 +7,10 @@ square apart. The steps of their solutions fold the paper so that creases lie on
 import collections
 import itertools
 import math
-import os
-import random
 import re
-import subprocess
+
+import program
+from chance import between
 
 TABLE = "0.94 0.94 0.95"
 N = r"([\d.]+)"
@@ -18,13 +18,6 @@ ROUNDING = 0.03
 
 Box = collections.namedtuple("Box", "left bottom right top")
 Badge = collections.namedtuple("Badge", "letter color center radius size origin")
-
-# Only `random` itself is sure to give the same numbers in every version of Python.
-fraction = random.Random(1).random
-
-
-def between(low, high):
-    return low + int(fraction() * (high - low + 1))
 
 
 def found(pattern, commands):
@@ -134,9 +127,7 @@ def any_creases(columns, rows):
 
 
 def make_and_check(options):
-    print(options, flush=True)
-    command = [os.environ["PROGRAM"], *options.split(), "--seed", "2"]
-    subprocess.run(command, check=True, capture_output=True)
+    program.make_maze(options, 2)
     check_solution("solution-2.pdf", int(options.partition("x")[0]))
 
 

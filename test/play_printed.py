@@ -12,9 +12,9 @@ import collections
 import functools
 import itertools
 import math
-import os
 import re
-import subprocess
+
+import program
 
 STEPS = {"up": (0, -1), "right": (1, 0), "down": (0, 1), "left": (-1, 0)}
 NUMBER = r"([\d.]+)"
@@ -380,14 +380,7 @@ def check_drawing(paper, drawing):
 
 
 def print_maze(options, seed, drawing):
-    print(options, seed, flush=True)
-    command = [os.environ["PROGRAM"], *options.split(), "--seed", str(seed)]
-    if drawing:
-        with open("walls.txt", "w") as file:
-            file.write(drawing)
-        command += ["--walls", "walls.txt"]
-
-    run = subprocess.run(command, check=True, capture_output=True, text=True)
+    run = program.make_maze(options, seed, drawing)
     paper = Paper(f"maze-{seed}.pdf", *map(int, options.split()[0].split("x")))
     check_printed_creases(paper, options)
     if drawing:

@@ -6,26 +6,17 @@ runs print and save is compared with a digest. If a page's words change, see tha
 did before you renew those. With --one-sided, only the maze's PDF and one message may differ.
 """
 import hashlib
-import os
 import pathlib
-import random
 import re
-import subprocess
 import tempfile
-import time
 
-PROGRAM = os.path.abspath(os.environ["PROGRAM"])
+import program
+from chance import between, fraction
+
 EDGES = ["left", "right", "top", "bottom"]
 
 # The digests leave this line out. play_printed.py checks its numbers.
-SUMMARY = re.compile(rb"The solution has \d+ moves, with \d+ folds?\.\n\Z")
-
-# Only `random` itself is sure to give the same numbers in every version of Python.
-fraction = random.Random(1).random
-
-
-def between(low, high):
-    return low + int(fraction() * (high - low + 1))
+SUMMARY = re.compile(r"The solution has \d+ moves, with \d+ folds?\.\n\Z")
 
 
 def creases(edges, low, high):
@@ -93,44 +84,36 @@ def legible(index):
     return f"{size} --paper {paper}" + creases(EDGES[index % 4 :], 1, 3), None
 
 
-def make_maze(folder, arguments, walls, seed, environment):
-    """Returns the run, and how many seconds it took."""
-    command = [PROGRAM, *arguments, "--seed", str(seed)]
-    if walls:
-        (folder / "walls.txt").write_text(walls)
-        command += ["--walls", "walls.txt"]
-
-    start = time.perf_counter()
-    run = subprocess.run(command, cwd=folder, env=environment, capture_output=True)
-    return run, time.perf_counter() - start
+def run_in_new_folder(options, seed, walls, one_core=False):
+    """Returns the run, and the bytes of each PDF file that it saved, in the order of their names."""
+    with tempfile.TemporaryDirectory(dir=".") as folder:
+        run = program.run(options, seed, folder, walls, one_core)
+        files = sorted(pathlib.Path(folder).glob("*.pdf"))
+        return run, {file.name: file.read_bytes() for file in files}
 
 
-def run_stack(designs, environment):
+def run_stack(designs, one_core):
     digest, seconds, failures = hashlib.sha256(), 0, 0
     for seed, (options, walls) in enumerate(designs):
-        with tempfile.TemporaryDirectory(dir=".") as name:
-            folder = pathlib.Path(name)
-            run, duration = make_maze(folder, options.split(), walls, seed, environment)
-            seconds += duration
+        run, files = run_in_new_folder(options, seed, walls, one_core)
+        seconds += run.seconds
 
-            failures += run.returncode == 1
-            messages, summaries = SUMMARY.subn(b"", run.stderr)
-            assert summaries == (run.returncode == 0), "just a saved maze has a summary"
-            digest.update(bytes([run.returncode]) + run.stdout + messages)
-            for file in sorted(folder.glob("*.pdf")):
-                digest.update(file.name.encode() + file.read_bytes())
+        failures += run.exit_code == 1
+        messages, summaries = SUMMARY.subn("", run.stderr)
+        assert summaries == (run.exit_code == 0), "just a saved maze has a summary"
+        digest.update(bytes([run.exit_code]) + (run.stdout + messages).encode())
+        for name, contents in files.items():
+            digest.update(name.encode() + contents)
     return digest.hexdigest()[:16], seconds, failures
 
 
 def compare_one_sided(seed, options, walls):
     results = []
-    for flag, sides in ([], b"on both sides,"), (["--one-sided"], b"on one side,"):
-        with tempfile.TemporaryDirectory(dir=".") as name:
-            folder = pathlib.Path(name)
-            run, _ = make_maze(folder, [*options.split(), *flag], walls, seed, os.environ)
-            assert (sides in run.stderr) == (run.returncode == 0)
-            solutions = [file.read_bytes() for file in folder.glob("solution-*.pdf")]
-            results.append((run.returncode, run.stdout, run.stderr.replace(sides, b""), solutions))
+    for flag, sides in ("", "on both sides,"), ("--one-sided", "on one side,"):
+        run, files = run_in_new_folder(f"{options} {flag}", seed, walls)
+        assert (sides in run.stderr) == (run.exit_code == 0)
+        solutions = [files[name] for name in files if name.startswith("solution-")]
+        results.append((run.exit_code, run.stdout, run.stderr.replace(sides, ""), solutions))
     assert results[0] == results[1], f"--one-sided changes more of {options} --seed {seed}"
 
 
@@ -143,13 +126,11 @@ STACKS = [
     (legible, "3fb05a73fd4fe243"),
 ]
 
-ONE_CORE = {**os.environ, "STET_CORES": "1"}
-
 for design, expected in STACKS:
     designs = [design(index) for index in range(20)]
-    digest, seconds, failures = run_stack(designs, os.environ)
+    digest, seconds, failures = run_stack(designs, one_core=False)
     assert digest == expected, f"the {design.__name__} mazes have changed, to {digest}"
-    digest, alone, _ = run_stack(designs, ONE_CORE)
+    digest, alone, _ = run_stack(designs, one_core=True)
     assert digest == expected, f"the {design.__name__} mazes differ on one core"
     for seed, (options, walls) in enumerate(designs[:6]):
         compare_one_sided(seed, options, walls)

@@ -2,15 +2,15 @@
 """Starts many runs of the built program, $PROGRAM, that save the same number in one folder."""
 import os
 import pathlib
-import subprocess
+
+import program
 
 SIZES = [f"{columns}x7" for columns in range(5, 13)]
 PAIR = ["maze-5.pdf", "solution-5.pdf"]
 
 
-def start(size, folder, *options):
-    command = [os.environ["PROGRAM"], size, "--left", "2", "--seed", "5", *options]
-    return subprocess.Popen(command, cwd=folder, stdout=subprocess.DEVNULL, stderr=subprocess.PIPE)
+def start(size, folder, options=""):
+    return program.start(f"{size} --left 2 {options}", 5, folder)
 
 
 def finish(run):
@@ -35,7 +35,7 @@ for number in range(20):
     link.symlink_to(folder)
     for _ in range(5):
         runs = [start(size, folder) for size in SIZES[::2]]
-        runs += [start(size, here, "--out", link) for size in SIZES[1::2]]
+        runs += [start(size, here, f"--out {link}") for size in SIZES[1::2]]
         for run in runs:
             finish(run)
         assert pair_in(folder) in pairs, "a maze is beside another's solution"
