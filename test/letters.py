@@ -7,51 +7,37 @@ square apart. The steps of their solutions fold the paper so that creases lie on
 import collections
 import itertools
 import math
-import re
 
 import program
 from chance import between
+from ink import Box, boxes_of, discs_of, pictures_of, read_pdf, strokes_of, texts_of
 
-TABLE = "0.94 0.94 0.95"
-N = r"([\d.]+)"
 ROUNDING = 0.03
 
-Box = collections.namedtuple("Box", "left bottom right top")
-Badge = collections.namedtuple("Badge", "letter color center radius size origin")
+Badge = collections.namedtuple("Badge", "color center radius size origin")
 
 
-def found(pattern, commands):
-    return [tuple(map(float, match)) for match in re.findall(pattern, commands)]
-
-
-def boxes_of(commands):
-    boxes = found(rf"rg {N} {N} {N} {N} re f", commands)
-    return [Box(x, y, x + w, y + h) for x, y, w, h in boxes]
-
-
-def words_of(page):
+def boxes_around_words(page):
     """No character is wider than the font's size."""
-    words = re.findall(rf"BT \S+ {N} Tf {N} {N} Td \((..+)\)", page)
-    words = [(float(size), float(x), float(y), len(text)) for size, x, y, text in words]
-    return [Box(x, y - size / 4, x + size * count, y + size) for size, x, y, count in words]
+    texts = (text for text in texts_of(page) if len(text.words) > 1)
+    return [Box(x, y - size / 4, x + size * len(words), y + size) for words, (x, y), size in texts]
 
 
 def badges_of(commands):
     """A letter is written on the disc that's drawn just before it."""
-    badges = []
-    pattern = rf"(?m)^(\S+ \S+ \S+) rg (.* c) f\n.* {N} Tf {N} {N} Td \(([A-D])\)"
-    for color, curves, size, x, y, letter in re.findall(pattern, commands):
-        rim = found(rf"{N} {N} c", curves)
-        center = tuple(sum(each) / 4 for each in zip(*rim))
-        radius = math.dist(center, rim[0])
-        badges.append(Badge(letter, color, center, radius, float(size), (float(x), float(y))))
-    return badges
+    lines = commands.splitlines()
+    return [
+        Badge(disc.color, disc.center, disc.radius, text.size, text.origin)
+        for before, line in zip(lines, lines[1:])
+        for text in texts_of(line)
+        if text.words in ("A", "B", "C", "D")
+        for disc in discs_of(before)
+    ]
 
 
 def creases_of(commands):
     """Returns the two ends of the dashed line of each color."""
-    lines = re.findall(rf"(?m)^(\S+ \S+ \S+) RG .* \[[\d.]+\] 0 d {N} {N} m {N} {N} l", commands)
-    return {color: ((float(a), float(b)), (float(c), float(d))) for color, a, b, c, d in lines}
+    return {stroke.color: stroke.points for stroke in strokes_of(commands) if stroke.is_dashed}
 
 
 def touches(badge, box):
@@ -66,8 +52,8 @@ def line_between(ends):
 
 
 def check_picture(commands, columns, other_pictures):
-    table, paper, *ink = boxes_of(commands)
-    lefts, bottoms, rights, tops = zip(*ink)
+    table, paper, *rest = boxes_of(commands)
+    lefts, bottoms, rights, tops = zip(*((box.left, box.bottom, box.right, box.top) for box in rest))
     inked = Box(min(lefts), min(bottoms), max(rights), max(tops))
     pitch = (table.right - table.left) / columns
     creases, badges = creases_of(commands), badges_of(commands)
@@ -98,16 +84,14 @@ def check_picture(commands, columns, other_pictures):
 
 
 def check_solution(name, columns):
-    with open(name) as file:
-        pages = re.findall(r"stream\n(.*?)\nendstream", file.read(), re.S)
-
+    _, pages = read_pdf(name)
     for page in pages:
-        pictures = re.split(f"(?={TABLE} rg)", page)[1:]
+        pictures = pictures_of(page)
         tables = [boxes_of(each.partition("\n")[0])[0] for each in pictures]
         for at, commands in enumerate(pictures):
             check_picture(commands, columns, tables[:at] + tables[at + 1 :])
 
-        badges, words = badges_of(page), words_of(page)
+        badges, words = badges_of(page), boxes_around_words(page)
         for badge in badges:
             assert not any(touches(badge, box) for box in words), "a letter is on the words"
             assert min(badge.center) - badge.radius > 28, "a printer may cut off a letter"

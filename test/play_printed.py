@@ -15,62 +15,54 @@ import math
 import re
 
 import program
+from ink import FLAP, GUIDE, TABLE, TRAIL, WALL, WHITE
+from ink import boxes_of, discs_of, halves_of, pictures_of, read_pdf, strokes_of, texts_of
 
 STEPS = {"up": (0, -1), "right": (1, 0), "down": (0, 1), "left": (-1, 0)}
-NUMBER = r"([\d.]+)"
-
-INK, TABLE, WHITE, FLAP = "0.10 0.10 0.16", "0.94 0.94 0.95", "1.00 1.00 1.00", "1.00 0.94 0.72"
-TRAIL, GUIDE = "0.93 0.20 0.55", "0.75 0.75 0.75"
 
 
-def pages_of(name):
-    with open(name) as file:
-        text = file.read()
-    width = float(re.search(rf"MediaBox \[0 0 {NUMBER}", text)[1])
-    return width, re.findall(r"stream\n(.*?)\nendstream", text, re.S)
+def words_of(commands):
+    return " ".join(text.words for text in texts_of(commands))
 
 
-def found(pattern, page):
-    return [tuple(map(float, match)) for match in re.findall(pattern, page)]
+def origins_of(letter, commands):
+    return [text.origin for text in texts_of(commands) if text.words == letter]
 
 
-def words_of(page):
-    return " ".join(re.findall(r"\((.*)\) Tj", page))
+def walls_of(commands):
+    return [box for box in boxes_of(commands) if box.color == WALL]
 
 
-def dark_boxes(page):
-    return found(rf"{INK} rg {NUMBER} {NUMBER} {NUMBER} {NUMBER} re f", page)
-
-
-def boxes_of(page):
-    boxes = re.findall(rf"^(\S+ \S+ \S+) rg {NUMBER} {NUMBER} {NUMBER} {NUMBER} re f", page, re.M)
-    return [(color, *map(float, box)) for color, *box in boxes]
+def dashed_lines_of(commands):
+    return [stroke.points for stroke in strokes_of(commands) if stroke.is_dashed]
 
 
 def color_at(boxes, x, y):
     """A later box paints over an earlier one, and bare paper is white."""
-    covering = (color for color, a, b, w, h in boxes[::-1] if a <= x <= a + w and b <= y <= b + h)
-    return next(covering, WHITE)
+    for box in reversed(boxes):
+        if box.left <= x <= box.right and box.bottom <= y <= box.top:
+            return box.color
+    return WHITE
 
 
 class Paper:
     def __init__(self, name, columns, rows):
-        page_width, pages = pages_of(name)
+        page_width, pages = read_pdf(name)
         self.columns, self.rows = columns, rows
-        self.ink = {False: dark_boxes(pages[0]), True: dark_boxes(pages[-1])}
+        self.walls = {False: walls_of(pages[0]), True: walls_of(pages[-1])}
         self.back_boxes = boxes_of(pages[-1])
 
         # The cut follows the middle of the front's border.
-        boxes = self.ink[False]
-        half = max(min(w, h) for _, _, w, h in boxes) / 2
-        self.left = min(x for x, _, _, _ in boxes) + half
-        self.top = max(y + h for _, y, _, h in boxes) - half
+        boxes = self.walls[False]
+        half = max(min(box.right - box.left, box.top - box.bottom) for box in boxes) / 2
+        self.left = min(box.left for box in boxes) + half
+        self.top = max(box.top for box in boxes) - half
         if len(pages) == 1:
             front, back = self.fold_in_half(pages[0])
         else:
             front, back = pages
             self.hinge = 0, page_width / 2
-            self.pitch = (max(x + w for x, _, w, _ in boxes) - half - self.left) / columns
+            self.pitch = (max(box.right for box in boxes) - half - self.left) / columns
 
         self.start, self.goal = (tuple(map(int, self.mark(front, each))) for each in "SG")
         self.creases = self.read_creases(front, False)
@@ -79,8 +71,8 @@ class Paper:
 
     def fold_in_half(self, page):
         """Cuts along the hairline where the back has no border. Returns each half's commands."""
-        [guide] = re.findall(rf"{GUIDE} RG .*", page)
-        (left, top), _, (right, bottom), _, _ = found(rf"{NUMBER} {NUMBER} [ml] ", guide)
+        [guide] = (stroke for stroke in strokes_of(page) if stroke.color == GUIDE)
+        (left, top), _, (right, bottom), _, _ = guide.points
         self.pitch = (right - left) / self.columns
         assert abs((top - bottom) / self.rows - self.pitch) < 0.01, "the back is stretched"
 
@@ -91,11 +83,10 @@ class Paper:
         assert math.dist(corners, expected) < 0.01, "the back doesn't land on the front"
 
         axis, fold = self.hinge
-        for _, *box in self.back_boxes:
-            assert not box[axis] + 0.03 < fold < box[axis] + box[axis + 2] - 0.03, "ink is on the fold"
-
-        # The back begins with the tint of its flaps.
-        return re.split(f"(?={FLAP} rg)", page, maxsplit=1)
+        for box in self.back_boxes:
+            low, high = (box.left, box.right) if axis == 0 else (box.bottom, box.top)
+            assert not low + 0.03 < fold < high - 0.03, "ink is on the fold"
+        return halves_of(page)
 
     def behind(self, x, y):
         """Returns the point of the printout that ends up behind this one."""
@@ -107,14 +98,13 @@ class Paper:
         return (x - self.left) / self.pitch, (self.top - y) / self.pitch
 
     def mark(self, page, letter, is_back=False):
-        [(x, y)] = found(rf"{NUMBER} {NUMBER} Td \({letter}\)", page)
+        [(x, y)] = origins_of(letter, page)
         return self.on_grid(x, y, is_back)
 
     def read_creases(self, page, is_back):
         """Returns each letter's crease, as an axis and a grid line."""
         creases = {}
-        lines = found(rf"\[[\d.]+\] 0 d {NUMBER} {NUMBER} m {NUMBER} {NUMBER} l", page)
-        for letter, (x, y, far_x, _) in zip("ABCD", lines):
+        for letter, ((x, y), (far_x, _)) in zip("ABCD", dashed_lines_of(page)):
             axis = 0 if x == far_x else 1
             line = self.on_grid(x, y, is_back)[axis]
             assert abs(line - round(line)) < 0.01, "a crease is off the grid"
@@ -135,7 +125,7 @@ class Paper:
         x = self.left + self.pitch * (column + 0.5 + 0.46 * step[0] * x_sign)
         y = self.top - self.pitch * (row + 0.5 + 0.46 * step[1] * y_sign)
         x, y = self.behind(x, y) if is_back else (x, y)
-        return any(a <= x <= a + w and b <= y <= b + h for a, b, w, h in self.ink[is_back])
+        return color_at(self.walls[is_back], x, y) == WALL
 
     @functools.cache
     def piles(self, folds):
@@ -187,9 +177,10 @@ class Picture:
     def __init__(self, commands, paper):
         self.commands = commands
         self.boxes = boxes_of(commands)
-        _, self.left, self.bottom, width, height = self.boxes[0]
-        self.top, self.pitch = self.bottom + height, width / paper.columns
-        assert abs(height / paper.rows - self.pitch) < 0.01, "a picture is stretched"
+        table = self.boxes[0]
+        self.left, self.bottom, self.top = table.left, table.bottom, table.top
+        self.pitch = (table.right - self.left) / paper.columns
+        assert abs((self.top - self.bottom) / paper.rows - self.pitch) < 0.01, "a picture is stretched"
 
     def color_at(self, column, row):
         x, y = self.left + self.pitch * column, self.top - self.pitch * row
@@ -198,11 +189,11 @@ class Picture:
     def on_grid(self, x, y):
         return round((x - self.left) / self.pitch, 1), round((self.top - y) / self.pitch, 1)
 
-    def points(self, command):
-        return [self.on_grid(*point) for point in found(rf"{NUMBER} {NUMBER} [ml] ", command)]
+    def all_on_grid(self, points):
+        return [self.on_grid(*point) for point in points]
 
     def squares_with(self, letter):
-        marks = found(rf"{NUMBER} {NUMBER} Td \({letter}\)", self.commands)
+        marks = origins_of(letter, self.commands)
         return [tuple(map(int, self.on_grid(*mark))) for mark in marks]
 
 
@@ -216,7 +207,7 @@ def check_sheet(picture, paper, folds):
             beyond = paper.showing(folds, (column + x, row + y))
             sides = (scrap, (x, y)), (beyond, (-x, -y))
             is_wall = any(each and paper.has_wall(each, step) for each, step in sides)
-            is_inked = picture.color_at(column + 0.5 + 0.46 * x, row + 0.5 + 0.46 * y) == INK
+            is_inked = picture.color_at(column + 0.5 + 0.46 * x, row + 0.5 + 0.46 * y) == WALL
             assert is_inked == is_wall, "a picture's wall isn't the paper's"
 
     for letter, square in ("S", paper.start), ("G", paper.goal):
@@ -231,26 +222,25 @@ def check_creases(picture, paper, folds):
     high = [max(square[axis] for square in squares) + 1 for axis in (0, 1)]
     expected = []
     for letter, (axis, line) in paper.creases.items():
-        marks = found(rf"{NUMBER} {NUMBER} Td \({letter}\)", picture.commands)
+        marks = origins_of(letter, picture.commands)
         is_shown = low[axis] <= line <= high[axis]
         lines = [round(picture.on_grid(*mark)[axis]) for mark in marks]
         assert lines == [line] * is_shown, "a letter is astray"
         if is_shown:
             expected.append([(line, y) if axis == 0 else (x, line) for x, y in (low, high)])
 
-    dashed = re.findall(r"\[[\d.]+\] 0 d .*", picture.commands)
-    assert [picture.points(line) for line in dashed] == expected, "a crease is misplaced"
+    dashed = dashed_lines_of(picture.commands)
+    assert [picture.all_on_grid(line) for line in dashed] == expected, "a crease is misplaced"
 
 
 def check_trail(picture, path):
     centers = [(column + 0.5, row + 0.5) for column, row in path]
-    line, arrow = map(picture.points, re.findall(rf"{TRAIL} RG .*", picture.commands))
+    strokes = strokes_of(picture.commands)
+    line, arrow = (picture.all_on_grid(each.points) for each in strokes if each.color == TRAIL)
     assert line == centers, "the trail isn't the route"
 
-    [dot] = re.findall(rf"{TRAIL} rg .*", picture.commands)
-    ends = found(rf"{NUMBER} {NUMBER} c ", dot)
-    middle = (sum(each) / 4 for each in zip(*ends))
-    assert picture.on_grid(*middle) == centers[0], "the dot is astray"
+    [dot] = (disc for disc in discs_of(picture.commands) if disc.color == TRAIL)
+    assert picture.on_grid(*dot.center) == centers[0], "the dot is astray"
 
     behind = [(one + other) / 2 for one, other in zip(arrow[0], arrow[2])]
     assert arrow[1] == centers[-1], "the arrow is astray"
@@ -259,9 +249,9 @@ def check_trail(picture, path):
 
 def steps_of(name, paper):
     """Yields each step's picture, with the words beside it."""
-    for page in pages_of(name)[1]:
+    for page in read_pdf(name)[1]:
         floor = math.inf
-        for commands in re.split(f"(?={TABLE} rg)", page)[1:]:
+        for commands in pictures_of(page):
             picture = Picture(commands, paper)
             assert 0 < picture.bottom and picture.top < floor, "a picture is cut off or covered"
             floor = picture.bottom
@@ -354,11 +344,12 @@ def check_printed_creases(paper, options):
 
 def check_challenge(name, text):
     """The front has this line just once, below all of the grid's ink and above the rules."""
-    front = pages_of(name)[1][0]
-    [(size, y)] = found(rf"{NUMBER} Tf [\d.]+ {NUMBER} Td \({re.escape(text)}\)", front)
-    [(rules_size, rules_y)] = found(rf"{NUMBER} Tf [\d.]+ {NUMBER} Td \((?:Print on|Cut out) both", front)
-    assert y + size < min(bottom for _, bottom, _, _ in dark_boxes(front)), "it's on the grid"
-    assert y - size / 4 > rules_y + rules_size, "it's on the rules"
+    front = read_pdf(name)[1][0]
+    texts = texts_of(front)
+    [(_, (_, y), size)] = (each for each in texts if each.words == text)
+    [rules] = (each for each in texts if each.words.startswith(("Print on both", "Cut out both")))
+    assert y + size < min(box.bottom for box in walls_of(front)), "it's on the grid"
+    assert y - size / 4 > rules.origin[1] + rules.size, "it's on the rules"
 
 
 def check_drawing(paper, drawing):
