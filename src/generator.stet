@@ -14,9 +14,10 @@ import ./tailor
 // A smaller grid is done before threads would pay for themselves.
 const min_squares_for_threads = 200
 
+// Nothing that was tried is a maze of this difficulty. One may still exist.
 pub data NoMaze { difficulty: Difficulty }
 
-// The flap on this edge has no room for a door, so the design has no maze of any difficulty.
+// The flap on this edge has no room for a door, and the drawing isn't a maze of any difficulty.
 pub data NoDoor { edge: Edge }
 
 // Returns the first maze that fits the design. The same design and seed always give the same
